@@ -1,0 +1,46 @@
+// What a layout asks of a tree.
+import ./pattern { Pattern }
+import ./tree { Kind }
+
+pub data Layout { top: Contents }
+
+// What a folder holds. If it's open, it may also hold entries that no rule names.
+pub data Contents { rules: List<Rule>, is_open: Bool }
+
+// One line that names entries. A folder without `contents` may hold anything, and isn't read.
+pub data Rule {
+  line: Int,
+  pattern: Pattern,
+  kind: Kind?,  // none for any kind
+  count: Count,
+  contents: Contents?,
+}
+
+pub fn Rule.accepts(self, kind: Kind) -> Bool { @kind is none or @kind == kind }
+
+pub data Count { least: Size, most: Size? }
+
+pub type Amount = too_few | enough | too_many
+
+pub fn Count.is_forbidden(self) -> Bool { @most == 0 }
+
+pub fn Count.compare(self, found: Size) -> Amount {
+  if found < @least {
+    :too_few
+  } else if @most is some(most) and found > most {
+    :too_many
+  } else {
+    :enough
+  }
+}
+
+pub fn Count.describe(self) -> Text {
+  most = @most else return "at least {@least}"
+  if most == @least {
+    "exactly {most}"
+  } else if @least == 0 {
+    "at most {most}"
+  } else {
+    "{@least} to {most}"
+  }
+}

@@ -1,0 +1,93 @@
+// Turns a layout's lines into rules.
+import ./layout { Contents, Count, Layout, Rule }
+import ./outline { Line }
+import ./tree { Kind }
+
+pub fn parse(text: Str) -> Layout {
+  var parser = Parser {}
+  Layout { top: parser.read_contents(outline.read(text)) }
+}
+
+type Parser {
+  bound: List<Text> = [],  // the placeholders that have a value on the current line
+}
+
+fn Parser.read_contents(edit self, lines: [Line]) -> Contents {
+  var rules = List<Rule>(), is_open = false
+  for line in lines {
+    if line.says("...") {
+      refuse_children(line)
+      is_open = true
+    } else {
+      rules.push(@read_rule(line))
+    }
+  }
+
+  Contents { rules, is_open }
+}
+
+fn refuse_children(line: Line) {
+  if line.children.first() is some(child) {
+    fail child.mistake("this is indented under line {line.number}, which isn't a folder")
+  }
+}
+
+fn Parser.read_rule(edit self, line: Line) -> Rule {
+  pattern = line.words[0].pattern
+  (kind, count_words) = read_kind(line)
+  if kind != Kind.folder { refuse_children(line) }
+
+  outer_size = @bound.size
+  for part in pattern.parts {
+    if part is :placeholder(name) { @bound.push_unique(name) }
+  }
+
+  has_wildcard = pattern.parts.any(part => part is :any_char | :any_run)
+  is_exact = not has_wildcard and @bound.size == outer_size
+  count = read_count(line, count_words, is_exact)
+  if count.is_forbidden() and not line.children.is_empty() {
+    fail line.mistake("a forbidden folder can't have contents")
+  }
+
+  contents = if line.children.is_empty() { none } else { some(@read_contents(line.children)) }
+  @bound.truncate(outer_size)
+  Rule { line: line.number, pattern, kind, count, contents }
+}
+
+// Returns the kind, which is none for any kind, and the words that follow it.
+fn read_kind(line: Line) -> (Kind?, List<Text>) {
+  words = line.words[1..].map(word => copy word.text)
+  if line.words[0].ends_in_slash { return (Kind.folder, words) }
+
+  match words {
+    ["link", ..] => (Kind.link, words[1..])
+    ["any", ..] => (none, words[1..])
+    else => (Kind.file, words)
+  }
+}
+
+fn read_count(line: Line, words: [Text], is_exact: Bool) -> Count {
+  count = match words {
+    [] => if is_exact { Count { least: 1, most: 1 } } else { Count { least: 0, most: none } }
+    ["optional"] => Count { least: 0, most: 1 }
+    ["forbidden"] => Count { least: 0, most: 0 }
+    ["exactly", n] => Count { least: read_number(line, n), most: read_number(line, n) }
+    ["at", "least", n] => Count { least: read_number(line, n), most: none }
+    ["at", "most", n] => Count { least: 0, most: read_number(line, n) }
+    [low, "to", high] => Count { least: read_number(line, low), most: read_number(line, high) }
+    else => fail line.mistake(
+      "after the name, expected optional, forbidden, exactly N, at least N, at most N or N to M"
+        + " (a name with spaces needs quotes)"
+    )
+  }
+
+  if count.most is some(most) and most < count.least { fail line.mistake("the range is backward") }
+  if is_exact and count.least > 1 { fail line.mistake("only one entry can have this name") }
+
+  count
+}
+
+fn read_number(line: Line, word: Str) -> Size {
+  number = word.parse_digits(10) else fail line.mistake("{word} isn't a count")
+  Size.of(number) else fail line.mistake("{word} isn't a count")
+}

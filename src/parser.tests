@@ -1,0 +1,46 @@
+import ./outline { Mistake }
+
+fn first_rule(text: Str) -> Rule { parse(text).top.rules[0] }
+fn count_of(text: Str) -> Text { first_rule(text).count.describe() }
+
+expect first_rule("a").kind == Kind.file
+expect first_rule("a/").kind == Kind.folder
+expect first_rule("a link optional").kind == Kind.link
+expect first_rule("a any").kind == none
+
+expect count_of("a") == "exactly 1"
+expect count_of("*.md") == "at least 0"
+expect count_of(`{name}.md`) == "at least 0"
+expect count_of("a optional") == "at most 1"
+expect count_of("a forbidden") == "exactly 0"
+expect count_of("a* exactly 2") == "exactly 2"
+expect count_of("a* at least 2") == "at least 2"
+expect count_of("a*/ at most 3") == "at most 3"
+expect count_of("a* 2 to 3") == "2 to 3"
+
+test "a name is required once its placeholders have values" {
+  inner = first_rule("\{a}/\n  \{a}.md").contents else panic("the folder has contents")
+  expect inner.rules[0].count == Count { least: 1, most: 1 }
+}
+
+expect first_rule("a/").contents is none
+expect parse("a\n...").top.is_open
+expect not parse(`"..."`).top.is_open
+
+test "a line that makes no sense is refused" {
+  line = each(
+    "read me",
+    "a/ link",
+    "a exactly 2",
+    "a* 3 to 2",
+    "a* exactly -1",
+    "a* exactly 99999999999999999999",
+    "a* exactly 9223372036854775807",
+    "a/ forbidden\n  b",
+  )
+
+  expect parse("first\n{line}") fails Mistake { line: 2, .. }
+}
+
+expect parse("file\n  a") fails Mistake { line: 2, .. }
+expect parse("...\n  a") fails Mistake { line: 2, .. }
