@@ -43,6 +43,17 @@ pub fn Pattern.exact_name(self) -> Str? {
   name
 }
 
+pub fn Pattern.text(self) -> Text {
+  pieces = @parts.map(part => match part {
+    :literal(text) => copy text
+    :any_char => "?"
+    :any_run => "*"
+    :placeholder(name) => "\{{name}}"
+  })
+
+  pieces.join("")
+}
+
 // Returns the placeholders' values if `name` fits. Where it fits in several ways, the earlier parts
 // take as little as they can.
 pub fn Pattern.capture(self, name: Str) -> List<Binding>? {

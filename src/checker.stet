@@ -1,0 +1,146 @@
+// Walks a tree and holds it to a layout. It lists only the folders whose contents have rules.
+import ./findings { Finding, Obligation, Problem }
+import ./layout { Contents, Layout, Rule }
+import ./pattern { Binding, Pattern }
+import ./tree { Entry, Listing }
+
+// Returns the findings, sorted by path.
+pub fn check(layout: Layout) -> List<Finding> {
+  var checker = Checker {}
+  var found = checker.check_folder("", tree.list(""), layout.top)
+  found.sort_by(finding => finding.path[..])
+  found
+}
+
+type Checker {
+  bindings: List<Binding> = [],  // the values within the current match, outermost first
+}
+
+// `entries` is sorted by name.
+data Folder { path: Str, entries: [Entry] }
+
+fn Folder.path_of(self, index: Size) -> Text {
+  entry = @entries[index]
+  if entry.kind == :folder { "{@path}{entry.name}/" } else { "{@path}{entry.name}" }
+}
+
+// Returns the positions of the entries whose names fit, whatever their kinds.
+fn Folder.find(self, pattern: Pattern) -> List<Size> {
+  prefix = if pattern.parts.first() is some(:literal(text)) { text[..] } else { "" }
+  var found = List<Size>()
+  for index in @entries.partition_point(entry => entry.name < prefix)..@entries.size {
+    name = @entries[index].name
+    if not name.starts_with(prefix) { break }
+    if pattern.fits(name) { found.push(index) }
+    if pattern.exact_name() is not none { break }
+  }
+
+  found
+}
+
+// What some rules made of one folder. An entry is known by its position.
+data Outcome {
+  findings: List<Finding> = [],
+  claimed: Set<Size> = Set(),                  // the entries that count for a rule
+  excused: Set<Size> = Set(),                  // others that mustn't be reported as left over
+  wrong_kinds: Map<Size, Obligation> = Map(),  // those that only their kind kept from counting
+}
+
+fn Outcome.report(edit self, take path: Text, take problem: Problem) {
+  @findings.push(Finding { path, problem })
+}
+
+fn Checker.check_folder(
+  edit self,
+  path: Str,
+  listing: Listing,
+  contents: Contents,
+) -> List<Finding> {
+  match listing {
+    :unreadable(reason) => [Finding { path, problem: :unreadable(reason) }]
+    :entries(entries) => {
+      folder = Folder { path, entries }
+      var outcome = Outcome {}
+      for rule in contents.rules { @check_obligation(folder, rule, edit outcome) }
+      if not contents.is_open { report_leftovers(folder, edit outcome) }
+      outcome.findings
+    }
+  }
+}
+
+fn report_leftovers(folder: Folder, edit outcome: Outcome) {
+  for index, entry in folder.entries {
+    if outcome.claimed.has(index) or outcome.excused.has(index) { continue }
+
+    problem: Problem = match outcome.wrong_kinds.get(index) {
+      some(obligation) => :wrong_type(obligation, entry.kind)
+      none => :extra(entry.kind)
+    }
+
+    outcome.report(folder.path_of(index), problem)
+  }
+}
+
+fn Checker.check_obligation(edit self, folder: Folder, rule: Rule, edit outcome: Outcome) {
+  pattern = rule.pattern.fill(@bindings)
+  obligation = Obligation {
+    line: rule.line,
+    pattern,
+    kind: rule.kind,
+    count: rule.count,
+    bindings: @bindings,
+  }
+
+  named = folder.find(pattern)
+  matches = named.filter(index => rule.accepts(folder.entries[index].kind))
+  if rule.count.is_forbidden() {
+    for index in matches {
+      outcome.report(folder.path_of(index), :forbidden(obligation))
+      outcome.excused.add(index)
+    }
+
+    return
+  }
+
+  for index in named {
+    kind = folder.entries[index].kind
+    if rule.accepts(kind) {
+      outcome.claimed.add(index)
+      outcome.findings.append(@check_match(folder, index, rule, pattern))
+    } else if pattern.exact_name() is not none {
+      // The name is taken, so the entry isn't also missing.
+      outcome.claimed.add(index)
+      outcome.report(folder.path_of(index), :wrong_type(obligation, kind))
+      return
+    } else {
+      _ = outcome.wrong_kinds.get_or_insert(index, obligation)
+    }
+  }
+
+  path = folder.path + obligation.name()
+  match rule.count.compare(matches.size) {
+    :enough => {}
+    :too_few => outcome.report(path, :missing(obligation, matches.size))
+    :too_many => {
+      names = matches.map(index => copy folder.entries[index].name)
+      outcome.report(path, :too_many(obligation, names))
+    }
+  }
+}
+
+// Binds the placeholders to an entry's name, and checks what the entry holds.
+fn Checker.check_match(
+  edit self,
+  folder: Folder,
+  index: Size,
+  rule: Rule,
+  pattern: Pattern,
+) -> List<Finding> {
+  contents = rule.contents else return []
+  outer_size = @bindings.size
+  @bindings.append(pattern.capture(folder.entries[index].name) else panic("the name fits"))
+  path = folder.path_of(index)
+  found = @check_folder(path, tree.list(path), contents)
+  @bindings.truncate(outer_size)
+  found
+}

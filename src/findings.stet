@@ -1,0 +1,58 @@
+// What a check finds, and the verdict that follows.
+import ./layout { Count }
+import ./pattern { Binding, Pattern }
+import ./tree { Kind }
+
+// A rule within one match. `pattern` has the values in `bindings` filled in.
+pub data Obligation {
+  line: Int,
+  pattern: Pattern,
+  kind: Kind?,
+  count: Count,
+  bindings: List<Binding>,
+}
+
+// The name as a layout would have it, such as `*.md` or `docs/`.
+pub fn Obligation.name(self) -> Text {
+  if @kind == Kind.folder { "{@pattern.text()}/" } else { @pattern.text() }
+}
+
+// `path` is from the top of the tree, and a folder's ends in a slash.
+pub data Finding { path: Text, problem: Problem }
+
+pub type Problem =
+  | missing(Obligation, found: Size)
+  | too_many(Obligation, names: List<Text>)
+  | forbidden(Obligation)
+  | wrong_type(Obligation, found: Kind)
+  | extra(Kind)
+  | unreadable(reason: Text)
+
+pub type Severity = violation | unchecked
+
+pub fn Finding.severity(self) -> Severity {
+  match @problem {
+    :missing(_, _) | :too_many(_, _) | :forbidden(_) | :wrong_type(_, _) | :extra(_) => :violation
+    :unreadable(_) => :unchecked
+  }
+}
+
+pub fn count(findings: [Finding], severity: Severity) -> Int {
+  findings.count(finding => finding.severity() == severity)
+}
+
+pub table Verdict | exit_code: u8 {
+  fits            | 0
+  broken          | 1
+  incomplete      | 3
+}
+
+pub fn verdict(findings: [Finding]) -> Verdict {
+  if count(findings, :violation) > 0 {
+    :broken
+  } else if count(findings, :unchecked) > 0 {
+    :incomplete
+  } else {
+    :fits
+  }
+}
