@@ -1,0 +1,69 @@
+// Puts findings into words.
+import system
+import ./findings { Finding, Obligation, Problem }
+
+// One line, without its ending, in the form `PATH: CATEGORY: details`.
+pub fn line(finding: Finding) -> Text {
+  path = if finding.path.is_empty() { "./" } else { finding.path[..] }
+  escape("{path}: {describe(finding.problem)}")
+}
+
+pub fn totals(found: [Finding]) -> Text {
+  violations = findings.count(found, :violation).with_noun("violation", "violations")
+  unchecked = findings.count(found, :unchecked)
+  if unchecked == 0 { violations } else { "{violations}, {unchecked} unchecked" }
+}
+
+fn describe(problem: Problem) -> Text {
+  match problem {
+    :missing(obligation, _) if obligation.pattern.exact_name() is not none =>
+      "missing: expected {one(obligation)} {source(obligation)}"
+    :missing(obligation, found) =>
+      "missing: expected {amount(obligation)}, found {found} {source(obligation)}"
+    :too_many(obligation, names) => {
+      found = "found {names.size}: {names.join(", ")}"
+      "too many: expected {amount(obligation)}, {found} {source(obligation)}"
+    }
+    :forbidden(obligation) => "extra: {obligation.name()} is forbidden {source(obligation)}"
+    :wrong_type(obligation, found) =>
+      "wrong type: expected {one(obligation)}, found a {found.noun} {source(obligation)}"
+    :extra(kind) => "extra: no line allows this {kind.noun}"
+    :unreadable(reason) => "unchecked: can't read this folder: {reason}"
+  }
+}
+
+fn one(obligation: Obligation) -> Text {
+  if obligation.kind is some(kind) { "a {kind.noun}" } else { "an entry" }
+}
+
+fn amount(obligation: Obligation) -> Text {
+  count = obligation.count
+  is_singular = (count.most else count.least) == 1
+  noun = match obligation.kind {
+    some(kind) => if is_singular { "{kind.noun}" } else { "{kind.noun}s" }
+    none => if is_singular { "entry" } else { "entries" }
+  }
+
+  "{count.describe()} {noun}"
+}
+
+fn source(obligation: Obligation) -> Text {
+  values = obligation.bindings.map(binding => ", {binding.name}={binding.value}")
+  "(line {obligation.line}{values.join("")})"
+}
+
+// A name may hold any bytes, and mustn't be able to forge a line or to control a terminal.
+fn escape(text: Str) -> Text {
+  var escaped = ""
+  for c in text.chars {
+    if c == '\\' {
+      escaped.add(`\\`)
+    } else if c.is_unsafe_to_print() {
+      for byte in system.raw_name_bytes("{c}") { escaped.add("\\x{byte.hex(2)}") }
+    } else {
+      escaped.push_char(c)
+    }
+  }
+
+  escaped
+}

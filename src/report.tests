@@ -1,0 +1,21 @@
+import ./helpers { findings_of }
+
+fn lines(layout: Str, paths: Str) -> Text { findings_of(layout, paths).map(line).join("\n") }
+
+expect lines("\{a}/\n  \{a}.c", "x/") == "x/x.c: missing: expected a file (line 2, a=x)"
+expect lines("a any", "") == "a: missing: expected an entry (line 1)"
+expect lines("*/ 2 to 3", "a/") == "*/: missing: expected 2 to 3 folders, found 1 (line 1)"
+expect lines("? optional", "a b") == "?: too many: expected at most 1 file, found 2: a, b (line 1)"
+expect lines("*.o forbidden", "a.o") == "a.o: extra: *.o is forbidden (line 1)"
+expect lines("a/", "a@") == "a: wrong type: expected a folder, found a link (line 1)"
+expect lines("", "a/") == "a/: extra: no line allows this folder"
+expect lines("", "!") == "./: unchecked: can't read this folder: permission denied"
+
+expect totals(findings_of("a", "")) == "1 violation"
+expect totals(findings_of("a/\n  b", "a/!")) == "0 violations, 1 unchecked"
+
+expect escape(system.decode_file_name([0xff, '\n', 0x1b, '\\']) + "é") == `\xff\x0a\x1b\\é`
+
+test "nothing unsafe is printed" (name: List<u8>) {
+  expect not escape(system.decode_file_name(name)).char_list().any(c => c.is_unsafe_to_print())
+}
