@@ -34,7 +34,7 @@ pub fn FakeTree.new(paths: Str) -> FakeTree {
 
 pub FakeTree is Tree {
   fn list(self, path: Str) -> Tree.list {
-    if @unreadable.has(path) { return :ok(:unreadable("permission denied")) }
+    if @unreadable.has(path) { return :ok(:unreadable("access is denied")) }
     entries = @folders.get(path) else panic("only folders are listed")
     :ok(:entries(entries.map((name, kind) => Entry { name, kind })))
   }

@@ -9,7 +9,7 @@ expect lines("? optional", "a b") == "?: too many: expected at most 1 file, foun
 expect lines("*.o forbidden", "a.o") == "a.o: extra: *.o is forbidden (line 1)"
 expect lines("a/", "a@") == "a: wrong type: expected a folder, found a link (line 1)"
 expect lines("", "a/") == "a/: extra: no line allows this folder"
-expect lines("", "!") == "./: unchecked: can't read this folder: permission denied"
+expect lines("", "!") == "./: unchecked: can't read this folder: access is denied"
 
 expect totals(findings_of("a", "")) == "1 violation"
 expect totals(findings_of("a/\n  b", "a/!")) == "0 violations, 1 unchecked"

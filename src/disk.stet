@@ -1,0 +1,71 @@
+// The real tree. Folders are opened from the top's handle, so no link is followed, even one that's
+// swapped in during the check.
+import io
+import system { FileKind }
+import unix { FileInfo }
+import ./tree { Entry, Kind, Listing, Tree }
+
+// `denied` stands for a top that exists, but that this user can't open.
+pub type DiskTree = opened(io.Folder) | denied
+
+pub fn open(top: Path) -> DiskTree {
+  folder = io.Folder.open_to_read(top) catch io.Error { reason: :denied, .. } { return :denied }
+  :opened(folder)
+}
+
+pub DiskTree is Tree {
+  fn list(self, path: Str) -> Tree.list {
+    :opened(top) = self else return :ok(unreadable(:denied))
+    entries = read_below(top, path) catch e { return :ok(unreadable(e.reason)) }
+    :ok(:entries(entries))
+  }
+}
+
+fn unreadable(reason: system.FsError) -> Listing {
+  :unreadable(match reason {
+    // The folder above listed it as a folder a moment ago.
+    :missing | :not_folder | :link => "it changed during the check"
+    else => "{reason.error()}"
+  })
+}
+
+fn read_below(top: io.Folder, path: Str) -> List<Entry> {
+  if path.is_empty() {
+    read_entries(top)
+  } else {
+    read_entries(top.subfolder(path.trim_suffix("/")))
+  }
+}
+
+// The kinds come with the listing, so this needs no call for each entry.
+fn read_entries(folder: io.Folder) -> List<Entry> {
+  listed = match FileInfo.read_folder(folder.handle) {
+    :ok(listed) => listed
+    :failed(reason) => fail folder.error("", reason)
+  }
+
+  var entries = List<Entry>()
+  for entry in listed {
+    name = system.decode_file_name(entry.name)
+    kind = kind_of(entry.kind) else look_up_kind(folder, name)
+    entries.push(Entry { name, kind })
+  }
+
+  entries
+}
+
+// Some file systems leave the kinds out of a listing.
+fn look_up_kind(folder: io.Folder, name: Str) -> Kind {
+  stat = folder.stat(name) else fail folder.error(name, :missing)
+  kind_of(stat.kind) else fail folder.error(name, :unsupported)
+}
+
+table kind_of(kind: FileKind) -> Kind? {
+  :file                         => :file
+  :folder                       => :folder
+  :link                         => :link
+  :pipe                         => :pipe
+  :socket                       => :socket
+  :char_device or :block_device => :device
+  :unknown                      => none
+}

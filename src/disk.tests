@@ -1,0 +1,31 @@
+import file_details
+import system { FakeDisk }
+
+fn small_disk() -> FakeDisk {
+  var disk = FakeDisk.new()
+  disk.files["top/a/b"] = []
+  disk
+}
+
+with Fs, Disk, FileInfo, FileControl = small_disk()
+
+test "a kind that the listing leaves out is looked up" with Tree = open("top") {
+  FileInfo.read_folder.answer_next(:ok([unix.Entry { name: "a".bytes, kind: :unknown }]))
+  expect tree.list("") == :entries([Entry { name: "a", kind: :folder }])
+}
+
+test "a failed listing isn't an empty one" with Tree = open("top") {
+  FileInfo.read_folder.answer_next(:failed(each(:other, :denied, :too_large, :missing)))
+  expect tree.list("a/") is :unreadable(_)
+}
+
+test "a folder that's removed during the check is unreadable" with Tree = open("top") {
+  io.remove_tree("top/a")
+  expect tree.list("a/") == :unreadable("it changed during the check")
+}
+
+test "a link that's swapped in for a folder isn't followed" with Tree = open("top") {
+  io.rename("top/a", "elsewhere")
+  file_details.make_symlink("../elsewhere", "top/a")
+  expect tree.list("a/") == :unreadable("it changed during the check")
+}
