@@ -1,18 +1,21 @@
 // Walks a tree and holds it to a layout. It lists only the folders whose contents have rules.
+import ./captures { Captures }
 import ./findings { Finding, Obligation, Problem }
-import ./layout { Contents, Layout, Rule }
+import ./layout { Borrow, Contents, Layout, Rule }
 import ./pattern { Binding, Pattern }
+import ./scope
 import ./tree { Entry, Listing }
 
 // Returns the findings, sorted by path.
 pub fn check(layout: Layout) -> List<Finding> {
-  var checker = Checker {}
+  var checker = Checker { captures: Captures.new(layout.lookups) }
   var found = checker.check_folder("", tree.list(""), layout.top)
   found.sort_by(finding => finding.path[..])
   found
 }
 
 type Checker {
+  captures: Captures,
   bindings: List<Binding> = [],  // the values within the current match, outermost first
 }
 
@@ -57,11 +60,14 @@ fn Checker.check_folder(
   contents: Contents,
 ) -> List<Finding> {
   match listing {
-    :unreadable(reason) => [Finding { path, problem: :unreadable(reason) }]
+    :unreadable(reason) => {
+      for rule in contents.rules { @record_gaps(rule) }
+      [Finding { path, problem: :unreadable(reason) }]
+    }
     :entries(entries) => {
       folder = Folder { path, entries }
       var outcome = Outcome {}
-      for rule in contents.rules { @check_obligation(folder, rule, edit outcome) }
+      for rule in contents.rules { @check_rule(folder, rule, rule.borrows, edit outcome) }
       if not contents.is_open { report_leftovers(folder, edit outcome) }
       outcome.findings
     }
@@ -81,16 +87,51 @@ fn report_leftovers(folder: Folder, edit outcome: Outcome) {
   }
 }
 
-fn Checker.check_obligation(edit self, folder: Folder, rule: Rule, edit outcome: Outcome) {
-  pattern = rule.pattern.fill(@bindings)
-  obligation = Obligation {
+// Checks the rule once for each combination of the values in `borrows`.
+fn Checker.check_rule(
+  edit self,
+  folder: Folder,
+  rule: Rule,
+  borrows: [Borrow],
+  edit outcome: Outcome,
+) {
+  [borrow, ..] = borrows else return @check_obligation(folder, rule, edit outcome)
+  for value in @captures.values(borrow, @bindings) {
+    @bindings.push(Binding { name: borrow.name, value })
+    @check_rule(folder, rule, borrows[1..], edit outcome)
+    _ = @bindings.pop()
+  }
+
+  if @captures.has_gap(borrow, @bindings) {
+    // Any entry of the right shape may be for a value that couldn't be read.
+    obligation = @obligation(rule)
+    if not rule.count.is_forbidden() { outcome.excused.extend(folder.find(obligation.pattern)) }
+    outcome.report(folder.path + obligation.name(), :unknown_values(obligation, borrow.name))
+    @record_gaps(rule)
+  }
+}
+
+// Notes that this rule, and those inside it, may have matches that weren't seen.
+fn Checker.record_gaps(edit self, rule: Rule) {
+  @captures.record_gap(rule.line, @bindings)
+  if rule.contents is some(contents) {
+    for inner in contents.rules { @record_gaps(inner) }
+  }
+}
+
+fn Checker.obligation(self, rule: Rule) -> Obligation {
+  Obligation {
     line: rule.line,
-    pattern,
+    pattern: rule.pattern.fill(@bindings),
     kind: rule.kind,
     count: rule.count,
     bindings: @bindings,
   }
+}
 
+fn Checker.check_obligation(edit self, folder: Folder, rule: Rule, edit outcome: Outcome) {
+  obligation = @obligation(rule)
+  pattern = obligation.pattern
   named = folder.find(pattern)
   matches = named.filter(index => rule.accepts(folder.entries[index].kind))
   if rule.count.is_forbidden() {
@@ -136,11 +177,21 @@ fn Checker.check_match(
   rule: Rule,
   pattern: Pattern,
 ) -> List<Finding> {
-  contents = rule.contents else return []
+  name = folder.entries[index].name
   outer_size = @bindings.size
-  @bindings.append(pattern.capture(folder.entries[index].name) else panic("the name fits"))
-  path = folder.path_of(index)
-  found = @check_folder(path, tree.list(path), contents)
+  @bindings.append(pattern.capture(name) else panic("the name fits"))
+  if pattern.has_wildcard() {
+    @bindings.push(Binding { name: scope.wildcard_name(rule.line), value: name })
+  }
+
+  @captures.record(rule.line, @bindings)
+
+  var found = List<Finding>()
+  if rule.contents is some(contents) {
+    path = folder.path_of(index)
+    found = @check_folder(path, tree.list(path), contents)
+  }
+
   @bindings.truncate(outer_size)
   found
 }

@@ -27,13 +27,14 @@ pub type Problem =
   | wrong_type(Obligation, found: Kind)
   | extra(Kind)
   | unreadable(reason: Text)
+  | unknown_values(Obligation, placeholder: Text)  // Some may be in an unreadable folder.
 
 pub type Severity = violation | unchecked
 
 pub fn Finding.severity(self) -> Severity {
   match @problem {
     :missing(_, _) | :too_many(_, _) | :forbidden(_) | :wrong_type(_, _) | :extra(_) => :violation
-    :unreadable(_) => :unchecked
+    :unreadable(_) | :unknown_values(_, _) => :unchecked
   }
 }
 

@@ -52,6 +52,7 @@ pub fn label(finding: Finding) -> Text {
     :wrong_type(_, _) => "wrong_type"
     :extra(_) => "extra"
     :unreadable(_) => "unreadable"
+    :unknown_values(_, _) => "unknown_values"
   }
 }
 

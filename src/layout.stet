@@ -2,7 +2,7 @@
 import ./pattern { Pattern }
 import ./tree { Kind }
 
-pub data Layout { top: Contents }
+pub data Layout { top: Contents, lookups: List<Lookup> }
 
 // What a folder holds. If it's open, it may also hold entries that no rule names.
 pub data Contents { rules: List<Rule>, is_open: Bool }
@@ -14,7 +14,15 @@ pub data Rule {
   kind: Kind?,  // none for any kind
   count: Count,
   contents: Contents?,
+  borrows: List<Borrow>,  // The rule applies once for each combination of their values.
 }
+
+// A placeholder that was captured elsewhere. Its values are those that all of these lookups give.
+pub data Borrow { name: Text, lookups: List<Size> }
+
+// Asks for the values of `name` in the matches of `line` that agree with the current match on
+// `keys`. The keys are in the order in which a walk to that line binds them.
+pub data Lookup { line: Int, name: Text, keys: List<Text> }
 
 pub fn Rule.accepts(self, kind: Kind) -> Bool { @kind is none or @kind == kind }
 

@@ -1,25 +1,23 @@
 // Turns a layout's lines into rules.
 import ./layout { Contents, Count, Layout, Rule }
 import ./outline { Line }
+import ./scope { Scope }
 import ./tree { Kind }
 
 pub fn parse(text: Str) -> Layout {
-  var parser = Parser {}
-  Layout { top: parser.read_contents(outline.read(text)) }
+  var placeholders = Scope.new()
+  top = read_contents(outline.read(text), edit placeholders)
+  Layout { top, lookups: placeholders.lookups }
 }
 
-type Parser {
-  bound: List<Text> = [],  // the placeholders that have a value on the current line
-}
-
-fn Parser.read_contents(edit self, lines: [Line]) -> Contents {
+fn read_contents(lines: [Line], edit placeholders: Scope) -> Contents {
   var rules = List<Rule>(), is_open = false
   for line in lines {
     if line.says("...") {
       refuse_children(line)
       is_open = true
     } else {
-      rules.push(@read_rule(line))
+      rules.push(read_rule(line, edit placeholders))
     }
   }
 
@@ -32,26 +30,30 @@ fn refuse_children(line: Line) {
   }
 }
 
-fn Parser.read_rule(edit self, line: Line) -> Rule {
+fn read_rule(line: Line, edit placeholders: Scope) -> Rule {
   pattern = line.words[0].pattern
   (kind, count_words) = read_kind(line)
   if kind != Kind.folder { refuse_children(line) }
 
-  outer_size = @bound.size
-  for part in pattern.parts {
-    if part is :placeholder(name) { @bound.push_unique(name) }
-  }
-
-  has_wildcard = pattern.parts.any(part => part is :any_char | :any_run)
-  is_exact = not has_wildcard and @bound.size == outer_size
+  entered = placeholders.enter(line.number, pattern)
+  is_exact = not pattern.has_wildcard() and not entered.captures
   count = read_count(line, count_words, is_exact)
   if count.is_forbidden() and not line.children.is_empty() {
     fail line.mistake("a forbidden folder can't have contents")
   }
 
-  contents = if line.children.is_empty() { none } else { some(@read_contents(line.children)) }
-  @bound.truncate(outer_size)
-  Rule { line: line.number, pattern, kind, count, contents }
+  if count.is_forbidden() and entered.captures {
+    fail line.mistake("a forbidden name can't capture a placeholder, so use *")
+  }
+
+  contents = if line.children.is_empty() {
+    none
+  } else {
+    some(read_contents(line.children, edit placeholders))
+  }
+
+  placeholders.leave(entered)
+  Rule { line: line.number, pattern, kind, count, contents, borrows: entered.borrows }
 }
 
 // Returns the kind, which is none for any kind, and the words that follow it.

@@ -31,6 +31,7 @@ test "a line that makes no sense is refused" {
   line = each(
     "read me",
     "a/ link",
+    `{a}.bak forbidden`,
     "a exactly 2",
     "a* 3 to 2",
     "a* exactly -1",

@@ -1,6 +1,7 @@
 // Puts findings into words.
 import system
 import ./findings { Finding, Obligation, Problem }
+import ./scope
 
 // One line, without its ending, in the form `PATH: CATEGORY: details`.
 pub fn line(finding: Finding) -> Text {
@@ -29,6 +30,8 @@ fn describe(problem: Problem) -> Text {
       "wrong type: expected {one(obligation)}, found a {found.noun} {source(obligation)}"
     :extra(kind) => "extra: no line allows this {kind.noun}"
     :unreadable(reason) => "unchecked: can't read this folder: {reason}"
+    :unknown_values(obligation, placeholder) =>
+      "unchecked: not every \{{placeholder}} could be read {source(obligation)}"
   }
 }
 
@@ -48,7 +51,10 @@ fn amount(obligation: Obligation) -> Text {
 }
 
 fn source(obligation: Obligation) -> Text {
-  values = obligation.bindings.map(binding => ", {binding.name}={binding.value}")
+  values = obligation.bindings
+    .filter(binding => not scope.is_hidden(binding.name))
+    .map(binding => ", {binding.name}={binding.value}")
+
   "(line {obligation.line}{values.join("")})"
 }
 

@@ -10,6 +10,10 @@ expect lines("*.o forbidden", "a.o") == "a.o: extra: *.o is forbidden (line 1)"
 expect lines("a/", "a@") == "a: wrong type: expected a folder, found a link (line 1)"
 expect lines("", "a/") == "a/: extra: no line allows this folder"
 expect lines("", "!") == "./: unchecked: can't read this folder: access is denied"
+expect lines("*/\n  a", "x/") == "x/a: missing: expected a file (line 2)"
+
+expect lines("a/\n  \{x}\n\{x}.md", "a/!")
+  .ends_with("\n\{x}.md: unchecked: not every \{x} could be read (line 3)")
 
 expect totals(findings_of("a", "")) == "1 violation"
 expect totals(findings_of("a/\n  b", "a/!")) == "0 violations, 1 unchecked"

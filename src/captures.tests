@@ -1,0 +1,68 @@
+import ./helpers { summary }
+
+const services = `
+  services/
+    {service}/
+  tests/
+    {service}/
+  `
+
+test "a name that's captured in one place is required in another" {
+  expect summary(services, "services/a/ services/b/ tests/a/ tests/b/") == ""
+  expect summary(services, "services/a/ services/b/ tests/a/ tests/c/")
+    == "missing tests/b/, extra tests/c/"
+  expect summary(services, "services/ tests/") == ""
+}
+
+test "a borrowed name can be optional, counted or forbidden" {
+  expect summary("\{a}.c\n\{a}.h optional", "x.c y.c x.h z.h") == "extra z.h"
+  expect summary("\{a}/\n\{a}.* exactly 1", "x/ y/ x.a x.b") == "too_many x.*, missing y.*"
+  expect summary("\{a}.ts\n\{a}.js forbidden\n...", "x.ts x.js y.js") == "forbidden x.js"
+}
+
+const teams = `
+  teams/
+    {team}/
+      {service}/
+
+  `
+
+const two_teams = "teams/a/x/ teams/b/y/"
+
+test "values that were captured together stay together, in any order" {
+  expect summary(teams + "\{team}/\n  \{service}", two_teams + " a/x b/x")
+    == "extra b/x, missing b/y"
+  expect summary(teams + "\{service}/\n  \{team}", two_teams + " x/a y/a")
+    == "extra y/a, missing y/b"
+  expect summary(teams + "\{service}-\{team}", two_teams) == "missing x-a, missing y-b"
+}
+
+test "a value that's captured twice makes one obligation" {
+  expect summary(teams + "\{service}.md", "teams/a/x/ teams/b/x/") == "missing x.md"
+}
+
+test "values that were captured apart come in every combination" {
+  expect summary("\{page}.md\n\{language}/\n  \{page}.po", "a.md b.md de/a.po fr/b.po")
+    == "missing de/b.po, missing fr/a.po"
+}
+
+test "what's captured inside one folder makes no obligation in its neighbor" {
+  layout = each("*/", `{project}/`) + "\n  src/\n    \{unit}.c\n  \{unit}.md"
+  expect summary(layout, "a/src/x.c a/x.md b/src/y.c b/x.md") == "extra b/x.md, missing b/y.md"
+}
+
+test "nothing is extra for want of the names in an unreadable folder" {
+  expect summary(services, "services/! tests/a/")
+    == `unreadable services/, unknown_values tests/{service}/`
+}
+
+test "the names that could be read are still checked" {
+  expect summary(teams + "\{team}/\n  \{service}", "teams/a/! teams/b/y/ a/x b/x")
+    == `unknown_values a/{service}, extra b/x, missing b/y, unreadable teams/a/`
+}
+
+test "doubt passes on to what would have been captured next" {
+  layout = services + "\n    \{case}.py\n\{case}.out"
+  expect summary(layout, "services/! tests/a/x.py x.out")
+    == `unreadable services/, unknown_values tests/{service}/, unknown_values {case}.out`
+}

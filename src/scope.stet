@@ -1,0 +1,62 @@
+// Decides, as a layout is read, which line captures each placeholder and which lines borrow it.
+import ./layout { Borrow, Lookup }
+import ./pattern { Pattern }
+
+pub type Scope {
+  pub readonly lookups: List<Lookup> = [],
+  // the placeholders that have a value on the current line, outermost first
+  bound: List<Text> = [],
+  sources: List<Source> = [],
+}
+
+// The line that captures a placeholder, and all that's bound in a match of that line.
+data Source { name: Text, line: Int, bound: List<Text> }
+
+pub data Entered { borrows: List<Borrow>, captures: Bool, outer_size: Size }
+
+pub fn Scope.new() -> Scope { Scope {} }
+
+// Binds a line's placeholders until `leave`.
+pub fn Scope.enter(edit self, line: Int, pattern: Pattern) -> Entered {
+  outer_size = @bound.size
+  var borrows = List<Borrow>()
+  for name in @sources.map(source => copy source.name) {
+    if pattern.parts.has(:placeholder(name)) and not @bound.has(name) {
+      borrows.push(@borrow(name))
+      @bound.push(name)
+    }
+  }
+
+  first_new = @bound.size
+  for part in pattern.parts {
+    if part is :placeholder(name) { @bound.push_unique(name) }
+  }
+
+  new_names = copy @bound[first_new..]
+  if pattern.has_wildcard() { @bound.push(wildcard_name(line)) }
+  for name in new_names { @sources.push(Source { name, line, bound: @bound }) }
+
+  Entered { borrows, captures: not new_names.is_empty(), outer_size }
+}
+
+pub fn Scope.leave(edit self, entered: Entered) { @bound.truncate(entered.outer_size) }
+
+// A line with a wildcard binds its entry's whole name to this hidden placeholder. That keeps what's
+// captured in one such folder from making obligations in its neighbors.
+pub fn wildcard_name(line: Int) -> Text { "*{line}" }
+pub fn is_hidden(name: Str) -> Bool { name.starts_with("*") }
+
+// A value has to come from the line that captures it. It also has to go with the other values in
+// the match, as a service does with its team, so their lines are asked too if they know of it.
+fn Scope.borrow(edit self, name: Str) -> Borrow {
+  var ids = List<Size>()
+  for source in @sources {
+    if source.name == name or (@bound.has(source.name) and source.bound.has(name)) {
+      lookup = Lookup { line: source.line, name, keys: source.bound.filter(key => @bound.has(key)) }
+      @lookups.push_unique(lookup)
+      ids.push_unique(@lookups.find(lookup) else panic("it was just added"))
+    }
+  }
+
+  Borrow { name, lookups: ids }
+}
