@@ -1,10 +1,12 @@
 // Walks a tree and holds it to a layout. It lists only the folders whose contents have rules.
 import ./captures { Captures }
-import ./findings { Finding, Obligation, Problem }
+import ./findings { Finding, Obligation }
+import ./folder { Folder }
 import ./layout { Borrow, Contents, Layout, Rule }
+import ./outcome { Outcome }
 import ./pattern { Binding, Pattern }
 import ./scope
-import ./tree { Entry, Listing }
+import ./tree { Listing }
 
 // Returns the findings, sorted by path.
 pub fn check(layout: Layout) -> List<Finding> {
@@ -17,40 +19,6 @@ pub fn check(layout: Layout) -> List<Finding> {
 type Checker {
   captures: Captures,
   bindings: List<Binding> = [],  // the values within the current match, outermost first
-}
-
-// `entries` is sorted by name.
-data Folder { path: Str, entries: [Entry] }
-
-fn Folder.path_of(self, index: Size) -> Text {
-  entry = @entries[index]
-  if entry.kind == :folder { "{@path}{entry.name}/" } else { "{@path}{entry.name}" }
-}
-
-// Returns the positions of the entries whose names fit, whatever their kinds.
-fn Folder.find(self, pattern: Pattern) -> List<Size> {
-  prefix = if pattern.parts.first() is some(:literal(text)) { text[..] } else { "" }
-  var found = List<Size>()
-  for index in @entries.partition_point(entry => entry.name < prefix)..@entries.size {
-    name = @entries[index].name
-    if not name.starts_with(prefix) { break }
-    if pattern.fits(name) { found.push(index) }
-    if pattern.exact_name() is not none { break }
-  }
-
-  found
-}
-
-// What some rules made of one folder. An entry is known by its position.
-data Outcome {
-  findings: List<Finding> = [],
-  claimed: Set<Size> = Set(),                  // the entries that count for a rule
-  excused: Set<Size> = Set(),                  // others that mustn't be reported as left over
-  wrong_kinds: Map<Size, Obligation> = Map(),  // those that only their kind kept from counting
-}
-
-fn Outcome.report(edit self, take path: Text, take problem: Problem) {
-  @findings.push(Finding { path, problem })
 }
 
 fn Checker.check_folder(
@@ -68,22 +36,9 @@ fn Checker.check_folder(
       folder = Folder { path, entries }
       var outcome = Outcome {}
       for rule in contents.rules { @check_rule(folder, rule, rule.borrows, edit outcome) }
-      if not contents.is_open { report_leftovers(folder, edit outcome) }
+      if not contents.is_open { outcome.report_leftovers(folder) }
       outcome.findings
     }
-  }
-}
-
-fn report_leftovers(folder: Folder, edit outcome: Outcome) {
-  for index, entry in folder.entries {
-    if outcome.claimed.has(index) or outcome.excused.has(index) { continue }
-
-    problem: Problem = match outcome.wrong_kinds.get(index) {
-      some(obligation) => :wrong_type(obligation, entry.kind)
-      none => :extra(entry.kind)
-    }
-
-    outcome.report(folder.path_of(index), problem)
   }
 }
 

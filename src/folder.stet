@@ -1,0 +1,25 @@
+// One folder of the tree. An entry is known by its position.
+import ./pattern { Pattern }
+import ./tree { Entry }
+
+// `entries` is sorted by name.
+pub data Folder { path: Str, entries: [Entry] }
+
+pub fn Folder.path_of(self, index: Size) -> Text {
+  entry = @entries[index]
+  if entry.kind == :folder { "{@path}{entry.name}/" } else { "{@path}{entry.name}" }
+}
+
+// Returns the positions of the entries whose names fit, whatever their kinds.
+pub fn Folder.find(self, pattern: Pattern) -> List<Size> {
+  prefix = if pattern.parts.first() is some(:literal(text)) { text[..] } else { "" }
+  var found = List<Size>()
+  for index in @entries.partition_point(entry => entry.name < prefix)..@entries.size {
+    name = @entries[index].name
+    if not name.starts_with(prefix) { break }
+    if pattern.fits(name) { found.push(index) }
+    if pattern.exact_name() is not none { break }
+  }
+
+  found
+}
