@@ -1,8 +1,9 @@
 // Walks a tree and holds it to a layout. It lists only the folders whose contents have rules.
+import ./alternatives
 import ./captures { Captures }
 import ./findings { Finding, Obligation }
 import ./folder { Folder }
-import ./layout { Borrow, Contents, Layout, Rule }
+import ./layout { Borrow, Clause, Contents, Layout, Rule }
 import ./outcome { Outcome }
 import ./pattern { Binding, Pattern }
 import ./scope
@@ -29,17 +30,32 @@ fn Checker.check_folder(
 ) -> List<Finding> {
   match listing {
     :unreadable(reason) => {
-      for rule in contents.rules { @record_gaps(rule) }
+      @record_gaps_in(contents)
       [Finding { path, problem: :unreadable(reason) }]
     }
     :entries(entries) => {
       folder = Folder { path, entries }
-      var outcome = Outcome {}
-      for rule in contents.rules { @check_rule(folder, rule, rule.borrows, edit outcome) }
+      var outcome = @check_clauses(folder, contents.clauses)
       if not contents.is_open { outcome.report_leftovers(folder) }
       outcome.findings
     }
   }
+}
+
+fn Checker.check_clauses(edit self, folder: Folder, clauses: [Clause]) -> Outcome {
+  var outcome = Outcome {}
+  for clause in clauses {
+    match clause {
+      :rule(rule) => @check_rule(folder, rule, rule.borrows, edit outcome)
+      :choice(choice) => {
+        var tried = List<Outcome>()
+        for each in choice.alternatives { tried.push(@check_clauses(folder, each.clauses)) }
+        outcome.merge(alternatives.settle(folder, choice, tried))
+      }
+    }
+  }
+
+  outcome
 }
 
 // Checks the rule once for each combination of the values in `borrows`.
@@ -60,7 +76,7 @@ fn Checker.check_rule(
   if @captures.has_gap(borrow, @bindings) {
     // Any entry of the right shape may be for a value that couldn't be read.
     obligation = @obligation(rule)
-    if not rule.count.is_forbidden() { outcome.excused.extend(folder.find(obligation.pattern)) }
+    if not rule.count.is_forbidden() { outcome.doubtful.extend(folder.find(obligation.pattern)) }
     outcome.report(folder.path + obligation.name(), :unknown_values(obligation, borrow.name))
     @record_gaps(rule)
   }
@@ -69,8 +85,13 @@ fn Checker.check_rule(
 // Notes that this rule, and those inside it, may have matches that weren't seen.
 fn Checker.record_gaps(edit self, rule: Rule) {
   @captures.record_gap(rule.line, @bindings)
-  if rule.contents is some(contents) {
-    for inner in contents.rules { @record_gaps(inner) }
+  if rule.contents is some(contents) { @record_gaps_in(contents) }
+}
+
+// Choices are left out, since nothing outside one can use what it captures.
+fn Checker.record_gaps_in(edit self, contents: Contents) {
+  for clause in contents.clauses {
+    if clause is :rule(rule) { @record_gaps(rule) }
   }
 }
 
@@ -92,7 +113,7 @@ fn Checker.check_obligation(edit self, folder: Folder, rule: Rule, edit outcome:
   if rule.count.is_forbidden() {
     for index in matches {
       outcome.report(folder.path_of(index), :forbidden(obligation))
-      outcome.excused.add(index)
+      outcome.forbidden.add(index)
     }
 
     return

@@ -26,19 +26,23 @@ pub type Problem =
   | forbidden(Obligation)
   | wrong_type(Obligation, found: Kind)
   | extra(Kind)
+  | mixed(chosen_line: Int, other_line: Int)  // The entry belongs to another alternative.
+  | no_alternative(choice_line: Int, closest_line: Int)
   | unreadable(reason: Text)
   | unknown_values(Obligation, placeholder: Text)  // Some may be in an unreadable folder.
 
-pub type Severity = violation | unchecked
+pub type Severity = violation | unchecked | note
 
 pub fn Finding.severity(self) -> Severity {
   match @problem {
     :missing(_, _) | :too_many(_, _) | :forbidden(_) | :wrong_type(_, _) | :extra(_) => :violation
+    :mixed(_, _) => :violation
+    :no_alternative(_, _) => :note
     :unreadable(_) | :unknown_values(_, _) => :unchecked
   }
 }
 
-pub fn count(findings: [Finding], severity: Severity) -> Int {
+pub fn count(findings: [Finding], severity: Severity) -> Size {
   findings.count(finding => finding.severity() == severity)
 }
 

@@ -51,6 +51,8 @@ pub fn label(finding: Finding) -> Text {
     :forbidden(_) => "forbidden"
     :wrong_type(_, _) => "wrong_type"
     :extra(_) => "extra"
+    :mixed(_, _) => "mixed"
+    :no_alternative(_, line) => "closest_is_{line}"
     :unreadable(_) => "unreadable"
     :unknown_values(_, _) => "unknown_values"
   }

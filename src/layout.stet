@@ -5,7 +5,13 @@ import ./tree { Kind }
 pub data Layout { top: Contents, lookups: List<Lookup> }
 
 // What a folder holds. If it's open, it may also hold entries that no rule names.
-pub data Contents { rules: List<Rule>, is_open: Bool }
+pub data Contents { clauses: List<Clause>, is_open: Bool }
+
+pub type Clause = rule(Rule) | choice(Choice)
+
+// A `one of`.
+pub data Choice { line: Int, alternatives: List<Alternative> } where not alternatives.is_empty()
+pub data Alternative { line: Int, clauses: List<Clause> }
 
 // One line that names entries. A folder without `contents` may hold anything, and isn't read.
 pub data Rule {

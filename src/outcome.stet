@@ -4,8 +4,9 @@ import ./folder { Folder }
 
 pub data Outcome {
   findings: List<Finding> = [],
-  claimed: Set<Size> = Set(),                  // the entries that count for a rule
-  excused: Set<Size> = Set(),                  // others that mustn't be reported as left over
+  claimed: Set<Size> = Set(),  // the entries that count for a rule
+  forbidden: Set<Size> = Set(),  // those that were reported as forbidden
+  doubtful: Set<Size> = Set(),  // those that may count, for a value that couldn't be read
   wrong_kinds: Map<Size, Obligation> = Map(),  // those that only their kind kept from counting
 }
 
@@ -13,9 +14,21 @@ pub fn Outcome.report(edit self, take path: Text, take problem: Problem) {
   @findings.push(Finding { path, problem })
 }
 
+pub fn Outcome.accounts_for(self, entry: Size) -> Bool {
+  @claimed.has(entry) or @forbidden.has(entry) or @doubtful.has(entry)
+}
+
+pub fn Outcome.merge(edit self, take other: Outcome) {
+  @findings.append(take other.findings)
+  @claimed.add_all(other.claimed)
+  @forbidden.add_all(other.forbidden)
+  @doubtful.add_all(other.doubtful)
+  for entry, obligation in other.wrong_kinds { _ = @wrong_kinds.get_or_insert(entry, obligation) }
+}
+
 pub fn Outcome.report_leftovers(edit self, folder: Folder) {
   for index, entry in folder.entries {
-    if @claimed.has(index) or @excused.has(index) { continue }
+    if @accounts_for(index) { continue }
 
     problem: Problem = match @wrong_kinds.get(index) {
       some(obligation) => :wrong_type(obligation, entry.kind)

@@ -1,5 +1,5 @@
 // Turns a layout's lines into rules.
-import ./layout { Contents, Count, Layout, Rule }
+import ./layout { Alternative, Choice, Clause, Contents, Count, Layout, Rule }
 import ./outline { Line }
 import ./scope { Scope }
 import ./tree { Kind }
@@ -11,17 +11,53 @@ pub fn parse(text: Str) -> Layout {
 }
 
 fn read_contents(lines: [Line], edit placeholders: Scope) -> Contents {
-  var rules = List<Rule>(), is_open = false
+  var clauses = List<Clause>(), is_open = false
   for line in lines {
     if line.says("...") {
       refuse_children(line)
       is_open = true
     } else {
-      rules.push(read_rule(line, edit placeholders))
+      clauses.push(read_clause(line, edit placeholders))
     }
   }
 
-  Contents { rules, is_open }
+  Contents { clauses, is_open }
+}
+
+fn read_clause(line: Line, edit placeholders: Scope) -> Clause {
+  if line.says("...") {
+    fail line.mistake("this is for a whole folder, and not an alternative")
+  }
+
+  if line.says("all of") {
+    fail line.mistake("\"all of\" goes directly under \"one of\"")
+  }
+
+  if not line.says("one of") { return :rule(read_rule(line, edit placeholders)) }
+
+  require_children(line)
+  var alternatives = List<Alternative>()
+  placeholders.read_alternatives(line.children.size, (index, inner) => {
+    alternatives.push(read_alternative(line.children[index], edit inner))
+  })
+
+  :choice(Choice { line: line.number, alternatives })
+}
+
+fn read_alternative(line: Line, edit placeholders: Scope) -> Alternative {
+  var clauses = List<Clause>()
+  if line.says("all of") {
+    require_children(line)
+    for child in line.children { clauses.push(read_clause(child, edit placeholders)) }
+  } else {
+    clauses.push(read_clause(line, edit placeholders))
+  }
+
+  Alternative { line: line.number, clauses }
+}
+
+fn require_children(line: Line) {
+  if line.children.is_empty() { fail line.mistake("this needs lines indented under it") }
 }
 
 fn refuse_children(line: Line) {

@@ -1,6 +1,11 @@
 import ./outline { Mistake }
 
-fn first_rule(text: Str) -> Rule { parse(text).top.rules[0] }
+fn first_rule_in(contents: Contents) -> Rule {
+  :rule(rule) = contents.clauses[0] else panic("it starts with a rule")
+  rule
+}
+
+fn first_rule(text: Str) -> Rule { first_rule_in(parse(text).top) }
 fn count_of(text: Str) -> Text { first_rule(text).count.describe() }
 
 expect first_rule("a").kind == Kind.file
@@ -20,7 +25,7 @@ expect count_of("a* 2 to 3") == "2 to 3"
 
 test "a name is required once its placeholders have values" {
   inner = first_rule("\{a}/\n  \{a}.md").contents else panic("the folder has contents")
-  expect inner.rules[0].count == Count { least: 1, most: 1 }
+  expect first_rule_in(inner).count == Count { least: 1, most: 1 }
 }
 
 expect first_rule("a/").contents is none
@@ -30,6 +35,8 @@ expect not parse(`"..."`).top.is_open
 test "a line that makes no sense is refused" {
   line = each(
     "read me",
+    "one of",
+    "all of\n  a",
     "a/ link",
     `{a}.bak forbidden`,
     "a exactly 2",
@@ -45,3 +52,10 @@ test "a line that makes no sense is refused" {
 
 expect parse("file\n  a") fails Mistake { line: 2, .. }
 expect parse("...\n  a") fails Mistake { line: 2, .. }
+expect parse("one of\n  ...") fails Mistake { line: 2, .. }
+expect parse("one of\n  all of") fails Mistake { line: 2, .. }
+
+test "what an alternative captures can't be used after it" {
+  expect parse("one of\n  \{a}.c\n  b\n\{a}.h") fails Mistake { line: 4, .. }
+  expect parse("one of\n  one of\n    \{a}.c\n\{a}.h") fails Mistake { line: 4, .. }
+}

@@ -29,6 +29,10 @@ fn describe(problem: Problem) -> Text {
     :wrong_type(obligation, found) =>
       "wrong type: expected {one(obligation)}, found a {found.noun} {source(obligation)}"
     :extra(kind) => "extra: no line allows this {kind.noun}"
+    :mixed(chosen, other) =>
+      "extra: this belongs to the alternative on line {other}, not the one on line {chosen}"
+    :no_alternative(choice, closest) =>
+      "note: no alternative fits (line {choice}), and the one on line {closest} is closest"
     :unreadable(reason) => "unchecked: can't read this folder: {reason}"
     :unknown_values(obligation, placeholder) =>
       "unchecked: not every \{{placeholder}} could be read {source(obligation)}"

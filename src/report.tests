@@ -15,6 +15,11 @@ expect lines("*/\n  a", "x/") == "x/a: missing: expected a file (line 2)"
 expect lines("a/\n  \{x}\n\{x}.md", "a/!")
   .ends_with("\n\{x}.md: unchecked: not every \{x} could be read (line 3)")
 
+expect lines("one of\n  a\n  b", "a b") == `
+  ./: note: no alternative fits (line 1), and the one on line 2 is closest
+  b: extra: this belongs to the alternative on line 3, not the one on line 2
+  `
+
 expect totals(findings_of("a", "")) == "1 violation"
 expect totals(findings_of("a/\n  b", "a/!")) == "0 violations, 1 unchecked"
 

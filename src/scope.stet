@@ -1,5 +1,6 @@
 // Decides, as a layout is read, which line captures each placeholder and which lines borrow it.
 import ./layout { Borrow, Lookup }
+import ./outline { Mistake }
 import ./pattern { Pattern }
 
 pub type Scope {
@@ -7,6 +8,7 @@ pub type Scope {
   // the placeholders that have a value on the current line, outermost first
   bound: List<Text> = [],
   sources: List<Source> = [],
+  retired: List<Source> = [],  // captured in an alternative of a choice that has ended
 }
 
 // The line that captures a placeholder, and all that's bound in a match of that line.
@@ -27,6 +29,13 @@ pub fn Scope.enter(edit self, line: Int, pattern: Pattern) -> Entered {
     }
   }
 
+  for source in @retired {
+    if pattern.parts.has(:placeholder(source.name)) {
+      reason = "is captured in an alternative, on line {source.line}, and has no value outside it"
+      fail Mistake { line, message: "\{{source.name}} {reason}" }
+    }
+  }
+
   first_new = @bound.size
   for part in pattern.parts {
     if part is :placeholder(name) { @bound.push_unique(name) }
@@ -40,6 +49,20 @@ pub fn Scope.enter(edit self, line: Int, pattern: Pattern) -> Entered {
 }
 
 pub fn Scope.leave(edit self, entered: Entered) { @bound.truncate(entered.outer_size) }
+
+// Calls `read` with the position of each alternative. None of them sees what the others capture.
+pub fn Scope.read_alternatives(edit self, count: Size, read: fn(Size, edit Scope) fails Mistake) {
+  sources_size = @sources.size
+  retired_size = @retired.size
+  var private = List<Source>()
+  for index in 0..count {
+    read(index, edit self)
+    private.append(@sources.split_off(sources_size))
+    private.append(@retired.split_off(retired_size))
+  }
+
+  @retired.append(private)
+}
 
 // A line with a wildcard binds its entry's whole name to this hidden placeholder. That keeps what's
 // captured in one such folder from making obligations in its neighbors.

@@ -1,0 +1,55 @@
+// Settles a `one of`, once each of its alternatives has been checked.
+import ./findings { Finding, Problem }
+import ./folder { Folder }
+import ./layout { Choice }
+import ./outcome { Outcome }
+
+// `tried` has an outcome for each alternative. The result has the findings of just one of them.
+pub fn settle(folder: Folder, choice: Choice, take tried: List<Outcome>) -> Outcome {
+  // For each entry that an alternative names, the line of the first that does.
+  var owners = Map<Size, Int>(), doubtful = Set<Size>()
+  for index, each in tried {
+    for entry in each.claimed {
+      _ = owners.get_or_insert(entry, choice.alternatives[index].line)
+    }
+
+    doubtful.add_all(each.doubtful)
+  }
+
+  for index, edit each in tried {
+    for entry, owner in owners {
+      if each.accounts_for(entry) { continue }
+      each.report(folder.path_of(entry), :mixed(choice.alternatives[index].line, owner))
+    }
+  }
+
+  best = choose(tried.map(each => score(each.findings)))
+  var chosen = tried.remove(best)
+  if findings.count(chosen.findings, :violation) > 0 {
+    note: Problem = :no_alternative(choice.line, choice.alternatives[best].line)
+    chosen.findings.insert(0, Finding { path: folder.path, problem: note })
+  }
+
+  chosen.claimed.extend(owners.keys())
+  chosen.doubtful = doubtful
+  chosen
+}
+
+data Score { violations: Size, unchecked: Size }
+
+fn score(found: [Finding]) -> Score {
+  Score {
+    violations: findings.count(found, :violation),
+    unchecked: findings.count(found, :unchecked),
+  }
+}
+
+// Returns the position of the alternative to report. One that's known to fit beats an earlier one
+// that only might.
+fn choose(scores: [Score]) -> Size {
+  require not scores.is_empty()
+
+  scores.find(Score { violations: 0, unchecked: 0 })
+    else scores.find_min_by(each => each.violations)
+    else panic("there's at least one score")
+}

@@ -1,0 +1,64 @@
+import ./helpers { summary }
+
+const deployment = `
+  one of
+    Dockerfile
+    all of
+      chart.yaml
+      values.yaml
+      templates/
+        *.yaml at least 1
+  `
+
+test "any one alternative will do" {
+  expect summary(deployment, "Dockerfile") == ""
+  expect summary(deployment, "chart.yaml values.yaml templates/a.yaml") == ""
+}
+
+test "the alternative with the fewest violations is explained" {
+  expect summary(deployment, "") == "closest_is_2 , missing Dockerfile"
+  expect summary(deployment, "chart.yaml templates/a.yaml") == "closest_is_3 , missing values.yaml"
+}
+
+test "a tie goes to the first written" {
+  expect summary("one of\n  a\n  b", "") == "closest_is_2 , missing a"
+  expect summary("one of\n  b\n  a", "") == "closest_is_2 , missing b"
+  expect summary("one of\n  all of\n    a\n    b\n  c\n  d", "") == "closest_is_5 , missing c"
+}
+
+test "two alternatives can't be mixed, even where other entries are allowed" {
+  rest = each("", "\n...", "\n*")
+  expect summary("one of\n  a\n  b" + rest, "a b") == "closest_is_2 , mixed b"
+}
+
+test "an alternative that leaves out an entry doesn't hide one that has it" {
+  expect summary("one of\n  a\n  all of\n    a\n    b", "a b") == ""
+  expect summary("one of\n  a\n  a/", "a/") == ""
+}
+
+test "what one alternative forbids isn't thereby allowed in another" {
+  expect summary("one of\n  all of\n    a\n    x forbidden\n  b", "b x") == "extra x"
+}
+
+test "choices nest" {
+  layout = "one of\n  a\n  all of\n    b\n    one of\n      c\n      d"
+  expect summary(layout, "b d") == ""
+  expect summary(layout, "a d") == "closest_is_2 , mixed d"
+  expect summary(layout, "b c d") == "closest_is_3 , closest_is_6 , mixed d"
+}
+
+test "an alternative that can't be checked isn't passed, or given up for a broken one" {
+  expect summary(deployment, "chart.yaml values.yaml templates/!") == "unreadable templates/"
+  expect summary("one of\n  a/\n    b\n  a/", "a/!") == ""
+}
+
+test "each value of a placeholder chooses for itself" {
+  layout = "\{name}/\n  one of\n    \{name}.c\n    \{name}.go"
+  expect summary(layout, "a/a.c b/b.go") == ""
+}
+
+test "alternatives can each capture the same placeholder" {
+  layout = "one of\n  all of\n    \{a}.c\n    \{a}.h\n  all of\n    \{a}.ml\n    \{a}.mli"
+  expect summary(layout, "x.ml x.mli") == ""
+  expect summary(layout, "x.ml y.ml x.mli") == "closest_is_5 , missing y.mli"
+}
