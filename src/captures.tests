@@ -66,3 +66,8 @@ test "doubt passes on to what would have been captured next" {
   expect summary(layout, "services/! tests/a/x.py x.out")
     == `unreadable services/, unknown_values tests/{service}/, unknown_values {case}.out`
 }
+
+test "an ignored entry that might have been asked for isn't held against an alternative" {
+  layout = "ignore *.md\nsrc/\n  \{a}\none of\n  \{a}.md\n  all of\n    x.md\n    y"
+  expect summary(layout, "src/! x.md") == `unreadable src/, unknown_values {a}.md`
+}

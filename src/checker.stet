@@ -3,7 +3,7 @@ import ./alternatives
 import ./captures { Captures }
 import ./findings { Finding, Obligation }
 import ./folder { Folder }
-import ./layout { Borrow, Clause, Contents, Layout, Rule }
+import ./layout { Borrow, Clause, Contents, Filter, Layout, Rule, any_covers }
 import ./outcome { Outcome }
 import ./pattern { Binding, Pattern }
 import ./scope
@@ -20,6 +20,7 @@ pub fn check(layout: Layout) -> List<Finding> {
 type Checker {
   captures: Captures,
   bindings: List<Binding> = [],  // the values within the current match, outermost first
+  ignored: List<Filter> = [],    // those of the current folder and the ones above it
 }
 
 fn Checker.check_folder(
@@ -34,9 +35,12 @@ fn Checker.check_folder(
       [Finding { path, problem: :unreadable(reason) }]
     }
     :entries(entries) => {
-      folder = Folder { path, entries }
+      outer_size = @ignored.size
+      @ignored.extend(contents.ignored)
+      folder = Folder.new(path, entries, @ignored)
       var outcome = @check_clauses(folder, contents.clauses)
       if not contents.is_open { outcome.report_leftovers(folder) }
+      @ignored.truncate(outer_size)
       outcome.findings
     }
   }
@@ -108,7 +112,9 @@ fn Checker.obligation(self, rule: Rule) -> Obligation {
 fn Checker.check_obligation(edit self, folder: Folder, rule: Rule, edit outcome: Outcome) {
   obligation = @obligation(rule)
   pattern = obligation.pattern
-  named = folder.find(pattern)
+  if pattern.exact_name() is some(name) and any_covers(rule.exceptions, name, rule.kind) { return }
+
+  named = folder.select(pattern, rule.exceptions)
   matches = named.filter(index => rule.accepts(folder.entries[index].kind))
   if rule.count.is_forbidden() {
     for index in matches {

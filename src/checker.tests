@@ -49,3 +49,25 @@ test "an unreadable folder is unchecked, and its neighbors are still checked" {
 }
 
 test "a folder with no rules of its own isn't read" { expect summary("a/", "a/!") == "" }
+
+test "an exception doesn't count for its line" {
+  layout = "\{unit}.py except test_* __init__.py\ntest_\{unit}.py\n__init__.py"
+  expect summary(layout, "a.py test_a.py __init__.py") == ""
+  expect summary(layout, "a.py test_b.py __init__.py") == "missing test_a.py, extra test_b.py"
+}
+
+test "an exception lifts an obligation" {
+  expect summary("\{a}/\n\{a}.md except old.md", "new/ old/") == "missing new.md"
+}
+
+test "an ignored entry isn't extra, counted, captured or forbidden, at any depth" {
+  expect summary("\{a}/ exactly 1\n  b\nignore .* *~", ".git/! a/b a/b~") == ""
+  expect summary("ignore keep.o\n*.o forbidden", "keep.o") == ""
+  expect summary("ignore build/", "build") == "extra build"
+  expect summary("a/\n  ignore x\nb/\n  y optional", "a/x b/x") == "extra b/x"
+}
+
+test "an exact name finds an ignored entry" {
+  expect summary("ignore .*\n.gitignore", ".gitignore .git/") == ""
+  expect summary("ignore .*\n.env forbidden", ".env") == "forbidden .env"
+}

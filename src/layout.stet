@@ -5,7 +5,20 @@ import ./tree { Kind }
 pub data Layout { top: Contents, lookups: List<Lookup> }
 
 // What a folder holds. If it's open, it may also hold entries that no rule names.
-pub data Contents { clauses: List<Clause>, is_open: Bool }
+pub data Contents {
+  clauses: List<Clause>,
+  is_open: Bool,
+  ignored: List<Filter>,  // These hold in the folders below too.
+}
+
+// A name after `ignore` or `except`. It has no placeholders.
+pub data Filter { pattern: Pattern, folders_only: Bool }
+
+pub fn any_covers(filters: [Filter], name: Str, kind: Kind?) -> Bool {
+  filters.any(
+    filter => (kind == Kind.folder or not filter.folders_only) and filter.pattern.fits(name)
+  )
+}
 
 pub type Clause = rule(Rule) | choice(Choice)
 
@@ -19,6 +32,7 @@ pub data Rule {
   pattern: Pattern,
   kind: Kind?,  // none for any kind
   count: Count,
+  exceptions: List<Filter>,
   contents: Contents?,
   borrows: List<Borrow>,  // The rule applies once for each combination of their values.
 }

@@ -28,7 +28,7 @@ pub fn Outcome.merge(edit self, take other: Outcome) {
 
 pub fn Outcome.report_leftovers(edit self, folder: Folder) {
   for index, entry in folder.entries {
-    if @accounts_for(index) { continue }
+    if @accounts_for(index) or folder.ignored[index] { continue }
 
     problem: Problem = match @wrong_kinds.get(index) {
       some(obligation) => :wrong_type(obligation, entry.kind)

@@ -1,6 +1,6 @@
 // Turns a layout's lines into rules.
-import ./layout { Alternative, Choice, Clause, Contents, Count, Layout, Rule }
-import ./outline { Line }
+import ./layout { Alternative, Choice, Clause, Contents, Count, Filter, Layout, Rule }
+import ./outline { Line, Word }
 import ./scope { Scope }
 import ./tree { Kind }
 
@@ -11,21 +11,35 @@ pub fn parse(text: Str) -> Layout {
 }
 
 fn read_contents(lines: [Line], edit placeholders: Scope) -> Contents {
-  var clauses = List<Clause>(), is_open = false
+  var clauses = List<Clause>(), is_open = false, ignored = List<Filter>()
   for line in lines {
     if line.says("...") {
       refuse_children(line)
       is_open = true
+    } else if is_ignore(line) {
+      refuse_children(line)
+      ignored.append(read_filters(line, line.words[1..]))
     } else {
       clauses.push(read_clause(line, edit placeholders))
     }
   }
 
-  Contents { clauses, is_open }
+  Contents { clauses, is_open, ignored }
+}
+
+fn is_ignore(line: Line) -> Bool { line.words[0].text == "ignore" }
+
+fn read_filters(line: Line, words: [Word]) -> List<Filter> {
+  if words.is_empty() { fail line.mistake("expected the names to leave out") }
+  if words.any(word => word.pattern.has_placeholder()) {
+    fail line.mistake("a name to leave out can't have a placeholder")
+  }
+
+  words.map(word => Filter { pattern: word.pattern, folders_only: word.ends_in_slash })
 }
 
 fn read_clause(line: Line, edit placeholders: Scope) -> Clause {
-  if line.says("...") {
+  if line.says("...") or is_ignore(line) {
     fail line.mistake("this is for a whole folder, and not an alternative")
   }
 
@@ -68,7 +82,9 @@ fn refuse_children(line: Line) {
 
 fn read_rule(line: Line, edit placeholders: Scope) -> Rule {
   pattern = line.words[0].pattern
-  (kind, count_words) = read_kind(line)
+  except_at = line.words[1..].find_where(word => word.text == "except").map(at => at + 1)
+  exceptions = if except_at is some(at) { read_filters(line, line.words[at + 1..]) } else { [] }
+  (kind, count_words) = read_kind(line.words[..except_at else line.words.size])
   if kind != Kind.folder { refuse_children(line) }
 
   entered = placeholders.enter(line.number, pattern)
@@ -89,18 +105,18 @@ fn read_rule(line: Line, edit placeholders: Scope) -> Rule {
   }
 
   placeholders.leave(entered)
-  Rule { line: line.number, pattern, kind, count, contents, borrows: entered.borrows }
+  Rule { line: line.number, pattern, kind, count, exceptions, contents, borrows: entered.borrows }
 }
 
 // Returns the kind, which is none for any kind, and the words that follow it.
-fn read_kind(line: Line) -> (Kind?, List<Text>) {
-  words = line.words[1..].map(word => copy word.text)
-  if line.words[0].ends_in_slash { return (Kind.folder, words) }
+fn read_kind(words: [Word]) -> (Kind?, List<Text>) {
+  rest = words[1..].map(word => copy word.text)
+  if words[0].ends_in_slash { return (Kind.folder, rest) }
 
-  match words {
-    ["link", ..] => (Kind.link, words[1..])
-    ["any", ..] => (none, words[1..])
-    else => (Kind.file, words)
+  match rest {
+    ["link", ..] => (Kind.link, rest[1..])
+    ["any", ..] => (none, rest[1..])
+    else => (Kind.file, rest)
   }
 }
 

@@ -37,6 +37,9 @@ test "a line that makes no sense is refused" {
     "read me",
     "one of",
     "all of\n  a",
+    "ignore",
+    "* except",
+    `* except {a}`,
     "a/ link",
     `{a}.bak forbidden`,
     "a exactly 2",
@@ -52,6 +55,7 @@ test "a line that makes no sense is refused" {
 
 expect parse("file\n  a") fails Mistake { line: 2, .. }
 expect parse("...\n  a") fails Mistake { line: 2, .. }
+expect parse("one of\n  ignore a") fails Mistake { line: 2, .. }
 expect parse("one of\n  ...") fails Mistake { line: 2, .. }
 expect parse("one of\n  all of") fails Mistake { line: 2, .. }
 

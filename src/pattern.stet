@@ -39,6 +39,8 @@ pub fn Pattern.fill(self, bindings: [Binding]) -> Pattern {
 
 pub fn Pattern.has_wildcard(self) -> Bool { @parts.any(part => part is :any_char | :any_run) }
 
+pub fn Pattern.has_placeholder(self) -> Bool { @parts.any(part => part is :placeholder(_)) }
+
 // Returns the only name that fits, or none if the pattern leaves something open.
 pub fn Pattern.exact_name(self) -> Str? {
   [:literal(name)] = @parts else return none
