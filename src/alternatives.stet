@@ -7,13 +7,11 @@ import ./outcome { Outcome }
 // `tried` has an outcome for each alternative. The result has the findings of just one of them.
 pub fn settle(folder: Folder, choice: Choice, take tried: List<Outcome>) -> Outcome {
   // For each entry that an alternative names, the line of the first that does.
-  var owners = Map<Size, Int>(), doubtful = Set<Size>()
+  var owners = Map<Size, Int>()
   for index, each in tried {
-    for entry in each.claimed {
+    for entry, _ in each.claimed {
       _ = owners.get_or_insert(entry, choice.alternatives[index].line)
     }
-
-    doubtful.add_all(each.doubtful)
   }
 
   for index, edit each in tried {
@@ -25,13 +23,17 @@ pub fn settle(folder: Folder, choice: Choice, take tried: List<Outcome>) -> Outc
 
   best = choose(tried.map(each => score(each.findings)))
   var chosen = tried.remove(best)
+  for other in tried {
+    for entry, grip in other.claimed { chosen.add_claim(entry, grip) }
+    chosen.doubtful.add_all(other.doubtful)
+  }
+
   if findings.count(chosen.findings, :violation) > 0 {
     note: Problem = :no_alternative(choice.line, choice.alternatives[best].line)
     chosen.findings.insert(0, Finding { path: folder.path, problem: note })
+    for other in tried { chosen.vacancies.extend(other.vacancies) }
   }
 
-  chosen.claimed.extend(owners.keys())
-  chosen.doubtful = doubtful
   chosen
 }
 

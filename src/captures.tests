@@ -15,7 +15,7 @@ test "a name that's captured in one place is required in another" {
 }
 
 test "a borrowed name can be optional, counted or forbidden" {
-  expect summary("\{a}.c\n\{a}.h optional", "x.c y.c x.h z.h") == "extra z.h"
+  expect summary("\{a}.c\n\{a}.h optional", "x.c y.c x.h z.h") == "extra z.h, near_miss z.h"
   expect summary("\{a}/\n\{a}.* exactly 1", "x/ y/ x.a x.b") == "too_many x.*, missing y.*"
   expect summary("\{a}.ts\n\{a}.js forbidden\n...", "x.ts x.js y.js") == "forbidden x.js"
 }
@@ -48,7 +48,8 @@ test "values that were captured apart come in every combination" {
 
 test "what's captured inside one folder makes no obligation in its neighbor" {
   layout = each("*/", `{project}/`) + "\n  src/\n    \{unit}.c\n  \{unit}.md"
-  expect summary(layout, "a/src/x.c a/x.md b/src/y.c b/x.md") == "extra b/x.md, missing b/y.md"
+  expect summary(layout, "a/src/x.c a/x.md b/src/y.c b/x.md")
+    == "extra b/x.md, near_miss b/x.md, missing b/y.md"
 }
 
 test "nothing is extra for want of the names in an unreadable folder" {

@@ -4,7 +4,8 @@ import ./captures { Captures }
 import ./findings { Finding, Obligation }
 import ./folder { Folder }
 import ./layout { Borrow, Clause, Contents, Filter, Layout, Rule, any_covers }
-import ./outcome { Outcome }
+import ./near_misses
+import ./outcome { Grip, Outcome, Vacancy }
 import ./pattern { Binding, Pattern }
 import ./scope
 import ./tree { Listing }
@@ -40,6 +41,7 @@ fn Checker.check_folder(
       folder = Folder.new(path, entries, @ignored)
       var outcome = @check_clauses(folder, contents.clauses)
       if not contents.is_open { outcome.report_leftovers(folder) }
+      outcome.findings.append(near_misses.find(folder, outcome, contents.is_open))
       @ignored.truncate(outer_size)
       outcome.findings
     }
@@ -128,11 +130,11 @@ fn Checker.check_obligation(edit self, folder: Folder, rule: Rule, edit outcome:
   for index in named {
     kind = folder.entries[index].kind
     if rule.accepts(kind) {
-      outcome.claimed.add(index)
+      outcome.add_claim(index, grip(pattern))
       outcome.findings.append(@check_match(folder, index, rule, pattern))
     } else if pattern.exact_name() is not none {
       // The name is taken, so the entry isn't also missing.
-      outcome.claimed.add(index)
+      outcome.add_claim(index, :exact_name)
       outcome.report(folder.path_of(index), :wrong_type(obligation, kind))
       return
     } else {
@@ -140,14 +142,30 @@ fn Checker.check_obligation(edit self, folder: Folder, rule: Rule, edit outcome:
     }
   }
 
+  amount = rule.count.compare(matches.size)
+  if rule.count.has_room(matches.size) {
+    has_placeholder = rule.pattern.has_placeholder()
+    outcome.vacancies.push(Vacancy { obligation, is_unmet: amount == :too_few, has_placeholder })
+  }
+
   path = folder.path + obligation.name()
-  match rule.count.compare(matches.size) {
+  match amount {
     :enough => {}
     :too_few => outcome.report(path, :missing(obligation, matches.size))
     :too_many => {
       names = matches.map(index => copy folder.entries[index].name)
       outcome.report(path, :too_many(obligation, names))
     }
+  }
+}
+
+fn grip(pattern: Pattern) -> Grip {
+  if pattern.exact_name() is not none {
+    :exact_name
+  } else if pattern.has_placeholder() {
+    :placeholder
+  } else {
+    :wildcard
   }
 }
 

@@ -40,7 +40,7 @@ test "an entry counts for every line that it fits" {
 test "a placeholder keeps its value inside the folder that it named" {
   layout = "\{name}/\n  \{name}.c"
   expect summary(layout, "a/a.c b/b.c") == ""
-  expect summary(layout, "a/b.c b/b.c") == "missing a/a.c, extra a/b.c"
+  expect summary(layout, "a/b.c b/b.c") == "missing a/a.c, extra a/b.c, near_miss a/b.c"
 }
 
 test "an unreadable folder is unchecked, and its neighbors are still checked" {
@@ -53,7 +53,8 @@ test "a folder with no rules of its own isn't read" { expect summary("a/", "a/!"
 test "an exception doesn't count for its line" {
   layout = "\{unit}.py except test_* __init__.py\ntest_\{unit}.py\n__init__.py"
   expect summary(layout, "a.py test_a.py __init__.py") == ""
-  expect summary(layout, "a.py test_b.py __init__.py") == "missing test_a.py, extra test_b.py"
+  expect summary(layout, "a.py test_b.py __init__.py")
+    == "missing test_a.py, extra test_b.py, near_miss test_b.py"
 }
 
 test "an exception lifts an obligation" {

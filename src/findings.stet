@@ -28,6 +28,7 @@ pub type Problem =
   | extra(Kind)
   | mixed(chosen_line: Int, other_line: Int)  // The entry belongs to another alternative.
   | no_alternative(choice_line: Int, closest_line: Int)
+  | near_miss(Obligation)
   | unreadable(reason: Text)
   | unknown_values(Obligation, placeholder: Text)  // Some may be in an unreadable folder.
 
@@ -37,7 +38,7 @@ pub fn Finding.severity(self) -> Severity {
   match @problem {
     :missing(_, _) | :too_many(_, _) | :forbidden(_) | :wrong_type(_, _) | :extra(_) => :violation
     :mixed(_, _) => :violation
-    :no_alternative(_, _) => :note
+    :no_alternative(_, _) | :near_miss(_) => :note
     :unreadable(_) | :unknown_values(_, _) => :unchecked
   }
 }

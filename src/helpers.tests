@@ -53,6 +53,7 @@ pub fn label(finding: Finding) -> Text {
     :extra(_) => "extra"
     :mixed(_, _) => "mixed"
     :no_alternative(_, line) => "closest_is_{line}"
+    :near_miss(_) => "near_miss"
     :unreadable(_) => "unreadable"
     :unknown_values(_, _) => "unknown_values"
   }

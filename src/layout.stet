@@ -52,6 +52,8 @@ pub type Amount = too_few | enough | too_many
 
 pub fn Count.is_forbidden(self) -> Bool { @most == 0 }
 
+pub fn Count.has_room(self, found: Size) -> Bool { @most is not some(most) or found < most }
+
 pub fn Count.compare(self, found: Size) -> Amount {
   if found < @least {
     :too_few

@@ -33,6 +33,7 @@ fn describe(problem: Problem) -> Text {
       "extra: this belongs to the alternative on line {other}, not the one on line {chosen}"
     :no_alternative(choice, closest) =>
       "note: no alternative fits (line {choice}), and the one on line {closest} is closest"
+    :near_miss(obligation) => "near miss: close to {obligation.name()} {source(obligation)}"
     :unreadable(reason) => "unchecked: can't read this folder: {reason}"
     :unknown_values(obligation, placeholder) =>
       "unchecked: not every \{{placeholder}} could be read {source(obligation)}"

@@ -19,6 +19,7 @@ expect lines("one of\n  a\n  b", "a b") == `
   ./: note: no alternative fits (line 1), and the one on line 2 is closest
   b: extra: this belongs to the alternative on line 3, not the one on line 2
   `
+expect lines("src/\n...", "scr/").starts_with("scr/: near miss: close to src/ (line 1)\n")
 
 expect totals(findings_of("a", "")) == "1 violation"
 expect totals(findings_of("a/\n  b", "a/!")) == "0 violations, 1 unchecked"

@@ -19,12 +19,14 @@ fn tokens_of(pattern: Pattern) -> List<Token> {
   tokens
 }
 
+pub const max_edits = 2
+
 // How many edits still look like a slip. A short name is close to too many others, and a short
 // pattern such as `*.py` even more so.
 pub fn allowed_edits(pattern: Pattern) -> Size {
   letters = tokens_of(pattern).count(token => token is :char(_))
   shortest = if pattern.exact_name() is none { 4 } else { 3 }
-  if letters < shortest { 0 } else if letters < 10 { 1 } else { 2 }
+  if letters < shortest { 0 } else if letters < 10 { 1 } else { max_edits }
 }
 
 // `names` is sorted, so that a search can deal with all those that share a prefix at once.

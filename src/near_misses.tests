@@ -1,0 +1,46 @@
+import ./helpers { findings_of, summary }
+
+fn hints(layout: Str, paths: Str) -> Text {
+  found = findings_of(layout, paths).filter_map(finding => {
+    :near_miss(wanted) = finding.problem else return none
+    "{finding.path} for {wanted.name()}"
+  })
+
+  found.join(", ")
+}
+
+test "a near miss comes beside the violations, and not in their place" {
+  expect summary("README.md", "REDME.md") == "missing README.md, extra REDME.md, near_miss REDME.md"
+}
+
+expect hints("README.md", "readme.MD notes.md") == "readme.MD for README.md"
+expect hints("*.yaml", "deploy.yml") == "deploy.yml for *.yaml"
+expect hints("\{a}/\n\{a}.md", "billing/ biling.md") == "biling.md for billing.md"
+
+test "the closest name wins, and then the first" {
+  expect hints("production1\nproduction22", "production22x") == "production22x for production22"
+  expect hints("test1\ntest2", "test3") == "test3 for test1"
+}
+
+test "there's no hint if following it wouldn't help" {
+  expect hints("README.md", "README.md REDME.md") == ""
+  expect hints("docs/", "doc") == ""
+  expect hints("*.yaml except a.yaml", "a.yaml") == ""
+  expect hints("one of\n  Dockerfile\n  compose.yaml", "Dockerfile compose.yml") == ""
+}
+
+test "an allowed entry is suspected only if something is missing" {
+  rest = each("...", "*.md", `{page}.md`)
+  expect hints("README.md\n{rest}", "REDME.md") == "REDME.md for README.md"
+  expect hints("README.md optional\n{rest}", "REDME.md") == ""
+}
+
+test "an entry that's asked for isn't a slip" {
+  expect hints("test1\ntest2", "test1") == ""
+  expect hints("\{a}.c\n\{a}.h", "main.c") == ""
+}
+
+test "when no alternative fits, any of them may have been meant" {
+  layout = "one of\n  Dockerfile\n  compose.yaml" + each("", "\n...")
+  expect hints(layout, "compose.yml") == "compose.yml for compose.yaml"
+}
