@@ -1,0 +1,183 @@
+// Compares the checker with a slow model, which tries every value for every placeholder.
+import glob
+import ./findings
+import ./helpers { findings_of, label }
+import ./samples { Block, Item, Named, Sample }
+
+// The placeholders' values, and for each enclosing line's id, the path that it matched.
+type Match = Map<Text, Text>
+
+data Model { sample: Sample, matches: List<(Int, Match)> = [] }
+data Result { violations: List<Text> = [], named: Set<Text> = Set(), banned: Set<Text> = Set() }
+
+fn agree(a: Match, b: Match) -> Bool { a.all((key, value) => (b.get(key) else value) == value) }
+
+fn fill(pattern: Str, values: Match) -> Text {
+  var filled = "{pattern}"
+  for key, value in values { filled = filled.replace(key, value) }
+  filled
+}
+
+fn with_every_value(start: Match, placeholders: [Text]) -> List<Match> {
+  var all: List<Match> = [start]
+  for placeholder in placeholders {
+    var longer = List<Match>()
+    for each in all {
+      for value in samples.names {
+        longer.push(
+          Map.of_pairs(each.map((k, v) => (copy k, copy v)) + [(copy placeholder, copy value)])
+        )
+      }
+    }
+
+    all = longer
+  }
+
+  all
+}
+
+fn Model.children(self, folder: Str) -> List<Text> {
+  @sample.paths.filter(path => {
+    path.strip_prefix(folder) is some(rest) and rest != "" and not rest.trim_suffix("/").has('/')
+  })
+}
+
+// Whether each value was captured, in a match that agrees with this one.
+fn Model.was_captured(self, values: Match) -> Bool {
+  @sample.homes.all((placeholder, home) => {
+    not values.has(placeholder) or @matches.any(((id, seen)) => id == home and agree(seen, values))
+  })
+}
+
+fn Model.block(edit self, block: Block, folder: Str, values: Match) -> List<Text> {
+  var result = @items(block.items, folder, values)
+  for path in @children(folder) {
+    is_known = result.named.has(path) or result.banned.has(path)
+    if not block.is_open and not is_known { result.violations.push("unwanted {path}") }
+  }
+
+  result.violations
+}
+
+fn Model.items(edit self, items: [Item], folder: Str, values: Match) -> Result {
+  var result = Result {}
+  for item in items {
+    match item {
+      :named(line) => {
+        unbound =
+          samples.placeholders.filter(each => line.pattern.contains(each) and not values.has(each))
+        own = unbound.filter(each => @sample.homes.get(each) == line.id)
+        for each in with_every_value(values, unbound.filter(each => not own.has(each))) {
+          if @was_captured(each) { @obligation(line, folder, each, own, edit result) }
+        }
+      }
+      :one_of(options) => {
+        var tried = List<Result>(), named = Set<Text>()
+        for option in options { tried.push(@items(option, folder, values)) }
+        for each in tried { named.add_all(each.named) }
+        for edit each in tried {
+          for path in named.difference(each.named).difference(each.banned) {
+            each.violations.push("mixed {path}")
+          }
+        }
+
+        best = if tried[1].violations.size < tried[0].violations.size { tried[1] } else { tried[0] }
+        result.violations.extend(best.violations)
+        result.banned.add_all(best.banned)
+        result.named.add_all(named)
+      }
+    }
+  }
+
+  result
+}
+
+fn Model.obligation(
+  edit self,
+  line: Named,
+  folder: Str,
+  values: Match,
+  own: [Text],
+  edit result: Result,
+) {
+  is_exact = own.is_empty() and not line.pattern.has('*')
+  var count = 0
+  for path in @children(folder) {
+    name = path[folder.size..].trim_suffix("/")
+    fitting = with_every_value(values, own)
+      .filter(each => glob.matches_wildcard(fill(line.pattern, each), name))
+    var inner =
+      copy (fitting.min_by(each => own.sum(key => each.get(key)?.size else 0)) else continue)
+    if path.ends_with("/") != line.is_folder {
+      if not is_exact or line.quantity == :forbidden { continue }
+      result.violations.push("unwanted {path}")
+      result.named.add(path)
+      return
+    }
+
+    if line.quantity == :forbidden {
+      result.violations.push("forbidden {path}")
+      result.banned.add(path)
+      continue
+    }
+
+    count += 1
+    result.named.add(path)
+    inner["line {line.id}"] = path
+    @matches.push((line.id, inner))
+    if line.inside is some(inside) { result.violations.append(@block(inside, path, inner)) }
+  }
+
+  wanted = folder + fill(line.pattern, values) + if line.is_folder { "/" } else { "" }
+  if count < line.quantity.least { result.violations.push("missing {wanted}") }
+  if count > line.quantity.most { result.violations.push("too_many {wanted}") }
+}
+
+// The model doesn't tell an extra entry from a wrongly typed one.
+fn violations(found: [findings.Finding]) -> List<Text> {
+  found.filter(finding => finding.severity() == :violation).map(finding => {
+    kind = label(finding).replace("extra", "unwanted").replace("wrong_type", "unwanted")
+    "{kind} {finding.path}"
+  })
+}
+
+test "the checker finds what the model finds" {
+  set_time_limit(120s)
+  for seed in 0..5000 {
+    sample = samples.make(u64(seed))
+    layout = sample.top.text()
+    var model = Model { sample }
+    expected = model.block(sample.top, "", Map())
+    found = findings_of(layout, sample.paths.join(" "))
+    expect (layout, violations(found).sorted()) == (layout, expected.sorted())
+    expect (findings.verdict(found) == :fits) == expected.is_empty()
+  }
+}
+
+test "an unreadable folder never makes up a violation, or turns a failure into a pass" {
+  set_time_limit(120s)
+  for seed in 0..5000 {
+    sample = samples.make(u64(seed))
+    layout = sample.top.text()
+    paths = sample.paths.join(" ")
+    truth = violations(findings_of(layout, paths))
+    for folder in sample.paths.filter(path => path.ends_with("/") and path.count("/") <= 2) {
+      found = findings_of(layout, "{paths} {folder}!")
+      expect found.all(finding => finding.path == folder or not finding.path.starts_with(folder))
+      match findings.verdict(found) {
+        :fits => expect truth.is_empty()
+        :broken => expect not truth.is_empty()
+        :incomplete =>
+          expect found.any(each => each.path == folder and each.problem is :unreadable(_))
+      }
+
+      // An entry that no line allows may also be forbidden, for a value that couldn't be read.
+      made_up = violations(found).filter(each => {
+        not truth.has(each) and not truth.has(each.replace("unwanted", "forbidden"))
+      })
+
+      // With a choice, knowing less can make another alternative the closest.
+      if not sample.has_choice { expect (layout, folder, made_up) == (layout, folder, []) }
+    }
+  }
+}

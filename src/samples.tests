@@ -1,0 +1,124 @@
+// Random small layouts and trees, with so few names that they often overlap.
+import random { Rng }
+
+pub const names: List<Text> = ["a", "b", "a.c", "b.c", "a-b", "b-a"]
+pub const placeholders: List<Text> = [`{x}`, `{y}`]
+
+const patterns: List<Text> = [
+  "a",
+  "b",
+  "a.c",
+  "*",
+  "*.c",
+  `{x}`,
+  `{x}`,
+  `{y}`,
+  `{y}`,
+  `{x}.c`,
+  `{y}*.c`,
+  `{x}-{y}`,
+  `{y}-{x}`,
+]
+
+pub table Quantity | words: Str   | least: Int | most: Int {
+  one              | "exactly 1"  | 1          | 1
+  optional         | "optional"   | 0          | 1
+  plenty           | "at least 1" | 1          | 99
+  whatever         | "at least 0" | 0          | 99
+  forbidden        | "forbidden"  | 0          | 0
+}
+
+pub data Named { id: Int, pattern: Text, is_folder: Bool, quantity: Quantity, inside: Block? }
+
+pub type Item = named(Named) | one_of(List<List<Item>>)
+pub data Block { items: List<Item>, is_open: Bool }
+
+// `homes` has the id of the first line with each placeholder.
+pub data Sample { top: Block, homes: Map<Text, Int>, has_choice: Bool, paths: List<Text> }
+
+data Maker { rng: Rng, next_id: Int = 0, homes: Map<Text, Int> = Map(), has_choice: Bool = false }
+
+pub fn make(seed: u64) -> Sample {
+  var maker = Maker { rng: random.new(seed) }
+  top = maker.block(depth: 0, in_choice: false)
+  paths = maker.paths("", depth: 0)
+  Sample { top, homes: maker.homes, has_choice: maker.has_choice, paths }
+}
+
+fn Maker.block(edit self, depth: Int, in_choice: Bool) -> Block {
+  Block { items: @items(depth, in_choice), is_open: @rng.below(3) == 0 }
+}
+
+fn Maker.items(edit self, depth: Int, in_choice: Bool) -> List<Item> {
+  var items = List<Item>()
+  for _ in 0..=@rng.below(if in_choice { 2 } else { 3 }) {
+    if @rng.below(10) == 0 {
+      @has_choice = true
+      items.push(:one_of([@items(depth, in_choice: true), @items(depth, in_choice: true)]))
+    } else {
+      items.push(:named(@named(depth, in_choice)))
+    }
+  }
+
+  items
+}
+
+fn Maker.named(edit self, depth: Int, in_choice: Bool) -> Named {
+  pattern = patterns[@rng.below(patterns.size)]
+  quantity = Quantity.all[@rng.below(Quantity.all.size)]
+  fresh = placeholders.filter(each => pattern.contains(each) and not @homes.has(each))
+
+  // The parser refuses a forbidden line that captures, and the use of what an alternative captured.
+  if not fresh.is_empty() and (in_choice or quantity == :forbidden) {
+    return @named(depth, in_choice)
+  }
+
+  @next_id += 1
+  id = copy @next_id
+  for each in fresh { @homes[each] = id }
+
+  is_folder = not pattern.ends_with(".c") and @rng.below(4) > 0
+  has_inside = is_folder and quantity != :forbidden and depth < 2 and @rng.below(4) > 0
+  inside = if has_inside { some(@block(depth + 1, in_choice)) } else { none }
+  Named { id, pattern, is_folder, quantity, inside }
+}
+
+fn Maker.paths(edit self, folder: Str, depth: Int) -> List<Text> {
+  var paths = List<Text>()
+  for name in names {
+    if @rng.below(2) == 0 { continue }
+    if depth < 3 and @rng.below(6) < if name.ends_with(".c") { 1 } else { 5 } {
+      paths.push("{folder}{name}/")
+      paths.append(@paths("{folder}{name}/", depth + 1))
+    } else {
+      paths.push("{folder}{name}")
+    }
+  }
+
+  paths
+}
+
+pub fn Block.text(self, indent: Str = "") -> Text {
+  items_text(@items, indent) + if @is_open { "{indent}...\n" } else { "" }
+}
+
+fn items_text(items: [Item], indent: Str) -> Text {
+  var text = ""
+  for item in items {
+    match item {
+      :named(line) => {
+        slash = if line.is_folder { "/" } else { "" }
+        text.add("{indent}{line.pattern}{slash} {line.quantity.words}\n")
+        if line.inside is some(inside) { text.add(inside.text(indent + " ")) }
+      }
+      :one_of(options) => {
+        text.add("{indent}one of\n")
+        for option in options {
+          text.add("{indent} all of\n{items_text(option, indent + "  ")}")
+        }
+      }
+    }
+  }
+
+  text
+}
