@@ -49,10 +49,11 @@ fn Checker.check_folder(
 }
 
 fn Checker.check_clauses(edit self, folder: Folder, clauses: [Clause]) -> Outcome {
+  everything = folder.all()
   var outcome = Outcome {}
   for clause in clauses {
     match clause {
-      :rule(rule) => @check_rule(folder, rule, rule.borrows, edit outcome)
+      :rule(rule) => @check_rule(folder, rule, rule.borrows, everything, edit outcome)
       :choice(choice) => {
         var tried = List<Outcome>()
         for each in choice.alternatives { tried.push(@check_clauses(folder, each.clauses)) }
@@ -70,19 +71,24 @@ fn Checker.check_rule(
   folder: Folder,
   rule: Rule,
   borrows: [Borrow],
+  among: [Size],  // the entries whose names contain the values so far
   edit outcome: Outcome,
 ) {
-  [borrow, ..] = borrows else return @check_obligation(folder, rule, edit outcome)
-  for value in @captures.values(borrow, @bindings) {
-    @bindings.push(Binding { name: borrow.name, value })
-    @check_rule(folder, rule, borrows[1..], edit outcome)
+  [borrow, ..] = borrows else return @check_obligation(folder, rule, among, edit outcome)
+  values = @captures.values(borrow, @bindings)
+  for index, group in folder.group_by_value(among, values) {
+    @bindings.push(Binding { name: borrow.name, value: values[index] })
+    @check_rule(folder, rule, borrows[1..], group, edit outcome)
     _ = @bindings.pop()
   }
 
   if @captures.has_gap(borrow, @bindings) {
     // Any entry of the right shape may be for a value that couldn't be read.
     obligation = @obligation(rule)
-    if not rule.count.is_forbidden() { outcome.doubtful.extend(folder.find(obligation.pattern)) }
+    if not rule.count.is_forbidden() {
+      outcome.doubtful.extend(folder.find(obligation.pattern, among))
+    }
+
     outcome.report(folder.path + obligation.name(), :unknown_values(obligation, borrow.name))
     @record_gaps(rule)
   }
@@ -111,12 +117,18 @@ fn Checker.obligation(self, rule: Rule) -> Obligation {
   }
 }
 
-fn Checker.check_obligation(edit self, folder: Folder, rule: Rule, edit outcome: Outcome) {
+fn Checker.check_obligation(
+  edit self,
+  folder: Folder,
+  rule: Rule,
+  among: [Size],
+  edit outcome: Outcome,
+) {
   obligation = @obligation(rule)
   pattern = obligation.pattern
   if pattern.exact_name() is some(name) and any_covers(rule.exceptions, name, rule.kind) { return }
 
-  named = folder.select(pattern, rule.exceptions)
+  named = folder.select(pattern, among, rule.exceptions)
   matches = named.filter(index => rule.accepts(folder.entries[index].kind))
   if rule.count.is_forbidden() {
     for index in matches {

@@ -21,27 +21,45 @@ pub fn Folder.path_of(self, index: Size) -> Text {
   if entry.kind == :folder { "{@path}{entry.name}/" } else { "{@path}{entry.name}" }
 }
 
-// Returns the positions of the entries whose names fit, whatever their kinds.
-pub fn Folder.find(self, pattern: Pattern) -> List<Size> {
-  prefix = if pattern.parts.first() is some(:literal(text)) { text[..] } else { "" }
-  var found = List<Size>()
-  for index in @entries.partition_point(entry => entry.name < prefix)..@entries.size {
-    name = @entries[index].name
-    if not name.starts_with(prefix) { break }
-    if pattern.fits(name) { found.push(index) }
-    if pattern.exact_name() is not none { break }
-  }
+pub fn Folder.all(self) -> List<Size> { List.filled_by(@entries.size, index => index) }
 
-  found
+// Returns the entries whose names fit, whatever their kinds. All of those have to be in `among`.
+pub fn Folder.find(self, pattern: Pattern, among: [Size]) -> List<Size> {
+  name = pattern.exact_name() else return among.filter(index => pattern.fits(@entries[index].name))
+  index = @entries.partition_point(entry => entry.name < name)
+  if index < @entries.size and @entries[index].name == name { [index] } else { [] }
 }
 
 // Like `find`, less what's ignored or excepted. An exact name finds even those, so that an entry
 // that's there is never called missing.
-pub fn Folder.select(self, pattern: Pattern, exceptions: [Filter]) -> List<Size> {
-  found = @find(pattern)
+pub fn Folder.select(self, pattern: Pattern, among: [Size], exceptions: [Filter]) -> List<Size> {
+  found = @find(pattern, among)
   if pattern.exact_name() is not none { return found }
 
   found.filter(index => {
     not @ignored[index] and not any_covers(exceptions, @entries[index].name, @entries[index].kind)
   })
+}
+
+// For each value, returns those of `among` whose names contain it. This takes one pass over the
+// names, where trying `*-{service}.yaml` on each of them would take a pass for each service.
+pub fn Folder.group_by_value(self, among: [Size], values: [Text]) -> List<List<Size>> {
+  var positions = Map<List<u8>, Size>(), sizes = Set<Size>()
+  for position, value in values {
+    positions[value.bytes] = position
+    sizes.add(value.size)
+  }
+
+  var groups = List.filled(values.size, List<Size>())
+  for index in among {
+    name = @entries[index].name.bytes
+    for size in sizes {
+      for start in 0..=name.size - size {
+        position = positions.get(name[start..start + size]) else continue
+        if groups[position].last() != index { groups[position].push(index) }
+      }
+    }
+  }
+
+  groups
 }

@@ -1,0 +1,48 @@
+#!/bin/sh
+# Tries the built program, $PROGRAM, on wide and deep trees. Each run takes about a second at most,
+# so the time limit only catches work that has become quadratic.
+set -eu
+
+# Runs the program, and checks its exit code and its standard error, less any commas.
+expect() {
+  code=0
+  timeout 20 "$PROGRAM" layout tree > out 2> err || code=$?
+  [ "$code: $(tr -d , < err)" = "$1: $2" ] || { echo "expected $1: $2, but got $code: $(cat err)"; exit 1; }
+}
+
+count=${COUNT:-50000}
+mkdir -p tree/src tree/tests
+(cd tree/src && seq -f 'module%06g.py' "$count" | xargs touch)
+(cd tree/tests && seq -f 'test_module%06g.py' "$count" | xargs touch)
+
+with_tests() { printf 'src/\n  {unit}.py\ntests/\n  %s\n' "$1" > layout; }
+
+with_tests 'test_{unit}.py'
+expect 0 ""
+
+with_tests '*_{unit}.* exactly 1'
+expect 0 ""
+
+# Every name is wrong, and none is close.
+with_tests '{unit}_test.py'
+expect 1 "layout-check: $((2 * count)) violations"
+[ "$(grep -c 'near miss' out)" = 0 ]
+
+# Every name is a near miss, and has to be paired with its own.
+with_tests 'tests_{unit}.py'
+expect 1 "layout-check: $((2 * count)) violations"
+[ "$(grep -c '/test_\(.*\): near miss: close to tests_\1 ' out)" = "$count" ]
+
+# A path that's longer than the system's limit of 4,096 bytes.
+rm -r tree
+name=$(printf '%0100d' 0)
+path=tree indent=""
+: > layout
+for _ in $(seq 100); do
+  path="$path/$name"
+  echo "$indent*/" >> layout
+  indent="$indent "
+done
+echo "${indent}bottom" >> layout
+mkdir -p "$path"
+expect 1 "layout-check: 1 violation"
