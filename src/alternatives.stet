@@ -46,10 +46,19 @@ fn score(found: [Finding]) -> Score {
   }
 }
 
+spec fn fits(score: Score) -> Bool { score.violations == 0 and score.unchecked == 0 }
+
 // Returns the position of the alternative to report. One that's known to fit beats an earlier one
 // that only might.
 fn choose(scores: [Score]) -> Size {
   require not scores.is_empty()
+  claim result < scores.size
+  claim every each in scores { scores[result].violations <= each.violations }
+  claim if scores.any(each => fits(each)) {
+    fits(scores[result]) and every earlier in 0..result { not fits(scores[earlier]) }
+  } else {
+    every earlier in 0..result { scores[earlier].violations > scores[result].violations }
+  }
 
   scores.find(Score { violations: 0, unchecked: 0 })
     else scores.find_min_by(each => each.violations)

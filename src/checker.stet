@@ -30,6 +30,10 @@ fn Checker.check_folder(
   listing: Listing,
   contents: Contents,
 ) -> List<Finding> {
+  claim if listing is :unreadable(_) {
+    result.size == 1 and result[0].path == path and result[0].problem is :unreadable(_)
+  }
+
   match listing {
     :unreadable(reason) => {
       @record_gaps_in(contents)

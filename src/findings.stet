@@ -53,7 +53,14 @@ pub table Verdict | exit_code: u8 {
   incomplete      | 3
 }
 
+spec fn is_hint(problem: Problem) -> Bool { problem is :near_miss(_) | :no_alternative(_, _) }
+spec fn is_doubt(problem: Problem) -> Bool { problem is :unreadable(_) | :unknown_values(_, _) }
+
 pub fn verdict(findings: [Finding]) -> Verdict {
+  claim (result.exit_code == 0) == findings.all(each => is_hint(each.problem))
+  claim (result.exit_code == 1)
+    == findings.any(each => not is_hint(each.problem) and not is_doubt(each.problem))
+
   if count(findings, :violation) > 0 {
     :broken
   } else if count(findings, :unchecked) > 0 {

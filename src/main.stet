@@ -10,6 +10,8 @@ import ./parser
 import ./report
 import ./tree { Tree }
 
+claim never uses files except [files.read]
+
 // Checks a folder against a written layout. Exits with 0 if it fits, 1 if it doesn't, 2 if the
 // check couldn't be run, and 3 if nothing is wrong but a part couldn't be checked.
 data Options {

@@ -74,8 +74,52 @@ pub fn Pattern.capture(self, name: Str) -> List<Binding>? {
 
 pub fn Pattern.fits(self, name: Str) -> Bool { split(@parts, name.bytes) is not none }
 
+spec fn piece(name: [u8], cuts: [Size], index: Int) -> [u8] { name[cuts[index]..cuts[index + 1]] }
+
+// Whether the cuts so far give each part a piece that it can stand for.
+spec fn is_sound(parts: [Part], name: [u8], cuts: [Size]) -> Bool {
+  1 <= cuts.size <= parts.size + 1
+    and cuts[0] == 0
+    and (every cut in cuts { cut <= name.size })
+    and (every i in 0..cuts.size - 1 { cuts[i] <= cuts[i + 1] })
+    and (every i in 0..cuts.size - 1 {
+      if parts[i] is :literal(text) { piece(name, cuts, i) == text.bytes }
+    })
+    and (every i in 0..cuts.size - 1 {
+      every earlier in 0..i {
+        if parts[i] is :placeholder(_) and parts[earlier] == parts[i] {
+          piece(name, cuts, earlier) == piece(name, cuts, i)
+        }
+      }
+    })
+}
+
+spec fn is_whole(parts: [Part], name: [u8], cuts: [Size]) -> Bool {
+  is_sound(parts, name, cuts) and cuts.size == parts.size + 1 and cuts[parts.size] == name.size
+}
+
+proof fn one_more_cut(parts: [Part], name: [u8], cuts: [Size], end: Size) {
+  require is_sound(parts, name, cuts), cuts.size <= parts.size
+  require cuts[cuts.size - 1] <= end <= name.size
+  require if parts[cuts.size - 1] is :literal(text) { name[cuts[cuts.size - 1]..end] == text.bytes }
+  require if parts[cuts.size - 1] is :placeholder(_) {
+    every earlier in 0..cuts.size - 1 {
+      if parts[earlier] == parts[cuts.size - 1] {
+        piece(name, cuts, earlier) == name[cuts[cuts.size - 1]..end]
+      }
+    }
+  }
+
+  claim is_sound(parts, name, cuts + [end])
+
+  prove every i in 0..cuts.size - 1 { piece(name, cuts + [end], i) == piece(name, cuts, i) }
+  prove piece(name, cuts + [end], cuts.size - 1) == name[cuts[cuts.size - 1]..end]
+}
+
 // Cuts `name` into a piece for each part. Part i has the bytes from result[i] to result[i + 1].
 fn split(parts: [Part], name: [u8]) -> List<Size>? {
+  claim if result is some(cuts) { is_whole(parts, name, cuts) }
+
   // Most names that don't fit are turned away here, before any search.
   for part in parts {
     if part is :literal(text) and not name.contains(text) { return none }
@@ -108,12 +152,16 @@ fn split_rest(
   edit cuts: List<Size>,
   edit dead_ends: Set<SearchState>,
 ) -> Bool {
+  proved require is_sound(parts, name, cuts)
+  claim if result { is_whole(parts, name, cuts) } else { cuts == old cuts }
+
   index = cuts.size - 1
   start = cuts[index]
   if index == parts.size { return start == name.size }
 
   if parts[index] is :literal(text) {
     if not name[start..].starts_with(text) { return false }
+    proof one_more_cut(parts, name, cuts, start + text.size)
     cuts.push(start + text.size)
     if split_rest(parts, name, edit cuts, edit dead_ends) { return true }
     _ = cuts.pop()
@@ -124,7 +172,10 @@ fn split_rest(
   if dead_ends.has(state) { return false }
 
   for end in start..name.size + 1 {
+    invariant cuts == old cuts
+
     if not can_take(parts, name, cuts, end) { continue }
+    proof one_more_cut(parts, name, cuts, end)
     cuts.push(end)
     if split_rest(parts, name, edit cuts, edit dead_ends) { return true }
     _ = cuts.pop()
@@ -138,22 +189,34 @@ fn starts_char(byte: u8) -> Bool { not (0x80 <= byte < 0xc0) }
 
 // Whether the next part can have the bytes from the last cut up to `end`.
 fn can_take(parts: [Part], name: [u8], cuts: [Size], end: Size) -> Bool {
+  claim if result and parts[cuts.size - 1] is :placeholder(_) {
+    every earlier in 0..cuts.size - 1 {
+      if parts[earlier] == parts[cuts.size - 1] {
+        piece(name, cuts, earlier) == name[cuts[cuts.size - 1]..end]
+      }
+    }
+  }
+
   if end < name.size and not starts_char(name[end]) { return false }
 
   index = cuts.size - 1
-  piece = name[cuts[index]..end]
+  taken = name[cuts[index]..end]
   match parts[index] {
-    :literal(text) => piece == text.bytes
-    :any_char => piece.count(starts_char) == 1
+    :literal(text) => taken == text.bytes
+    :any_char => taken.count(starts_char) == 1
     :any_run => true
     :placeholder(_) => {
       for earlier in 0..index {
-        if parts[earlier] == parts[index] and name[cuts[earlier]..cuts[earlier + 1]] != piece {
+        invariant every i in 0..earlier {
+          if parts[i] == parts[index] { piece(name, cuts, i) == taken }
+        }
+
+        if parts[earlier] == parts[index] and name[cuts[earlier]..cuts[earlier + 1]] != taken {
           return false
         }
       }
 
-      not piece.is_empty()
+      not taken.is_empty()
     }
   }
 }
