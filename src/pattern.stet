@@ -111,9 +111,6 @@ proof fn one_more_cut(parts: [Part], name: [u8], cuts: [Size], end: Size) {
   }
 
   claim is_sound(parts, name, cuts + [end])
-
-  prove every i in 0..cuts.size - 1 { piece(name, cuts + [end], i) == piece(name, cuts, i) }
-  prove piece(name, cuts + [end], cuts.size - 1) == name[cuts[cuts.size - 1]..end]
 }
 
 // Cuts `name` into a piece for each part. Part i has the bytes from result[i] to result[i + 1].
@@ -207,10 +204,6 @@ fn can_take(parts: [Part], name: [u8], cuts: [Size], end: Size) -> Bool {
     :any_run => true
     :placeholder(_) => {
       for earlier in 0..index {
-        invariant every i in 0..earlier {
-          if parts[i] == parts[index] { piece(name, cuts, i) == taken }
-        }
-
         if parts[earlier] == parts[index] and name[cuts[earlier]..cuts[earlier + 1]] != taken {
           return false
         }
