@@ -25,6 +25,7 @@ fn unreadable(reason: system.FsError) -> Listing {
   :unreadable(match reason {
     // The folder above listed it as a folder a moment ago.
     :missing | :not_folder | :link => "it changed during the check"
+    :other => "the system reported an error"  // The library's words for this are about writes.
     else => "{reason.error()}"
   })
 }

@@ -19,6 +19,11 @@ test "a failed listing isn't an empty one" with Tree = open("top") {
   expect tree.list("a/") is :unreadable(_)
 }
 
+test "a failing disk is described as a failed read" with Tree = open("top") {
+  FileInfo.read_folder.answer_next(:failed(:other))
+  expect tree.list("a/") == :unreadable("the system reported an error")
+}
+
 test "a folder that's removed during the check is unreadable" with Tree = open("top") {
   io.remove_tree("top/a")
   expect tree.list("a/") == :unreadable("it changed during the check")

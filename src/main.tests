@@ -43,6 +43,22 @@ test "an unreadable folder neither passes nor fails" with scenarios {
   })
 }
 
+test "whichever call to the disk fails, a good tree isn't called broken" with scenarios {
+  failing_call = each(0..30)
+  with_tool(() => {
+    main_host().edit_disk(disk => disk.failing_calls = [failing_call])
+    result = run_command("layout tree")
+    match result.exit_code {
+      0 => expect result == CommandResult {}
+      2 => expect result.stdout == ""  // The layout or the top couldn't be opened.
+      else => {
+        expect result.exit_code == 3 and result.stdout.lines().size == 1
+        expect result.stdout.contains(": unchecked: can't read this folder")
+      }
+    }
+  })
+}
+
 fn refusal(message: Str) -> CommandResult {
   CommandResult { exit_code: 2, stderr: "layout-check: {message}\n" }
 }

@@ -1,3 +1,4 @@
+import system
 import ./outline { Mistake }
 
 fn first_rule_in(contents: Contents) -> Rule {
@@ -62,4 +63,24 @@ expect parse("one of\n  all of") fails Mistake { line: 2, .. }
 test "what an alternative captures can't be used after it" {
   expect parse("one of\n  \{a}.c\n  b\n\{a}.h") fails Mistake { line: 4, .. }
   expect parse("one of\n  one of\n    \{a}.c\n\{a}.h") fails Mistake { line: 4, .. }
+}
+
+const every_feature = `
+  ignore .git/ '*'  # comment
+  {a}-?/ 1 to 2 except é*
+    one of
+      "x y" link
+      all of
+        {a}.c optional
+    ...
+  `
+
+test "a damaged layout is read or refused, and never panics" (position: u16, new_byte: u8?) {
+  var damaged = copy every_feature.bytes
+  index = Int(position) % damaged.size
+  if new_byte is some(byte) { damaged[index] = byte } else { damaged.truncate(index) }
+  _ = parse(system.decode_file_name(damaged)) catch mistake {
+    expect 1 <= mistake.line <= 8
+    return
+  }
 }
