@@ -20,3 +20,27 @@ The spec is a short brief, so these were decided here.
    nothing elsewhere is called extra for want of the names in it.
 5. A near miss is only a hint. It never changes the verdict.
 6. Checking changes nothing, and never leaves the tree.
+
+## Other rules
+- Where a name fits in several ways, earlier parts take as little as they can, so `{a}-{b}` reads
+  `x-y-z` as `x` and `y-z`.
+- With the services `api` and `api-v2`, the file `api-v2-a.yaml` counts for both in
+  `{service}-*.yaml`. A separator that no value contains avoids that.
+- Names are compared byte for byte, so case and Unicode normalization matter.
+- An exact name of the wrong kind is one violation, and isn't also missing. An entry of the wrong
+  kind for a wildcard or a new placeholder is reported only where it would otherwise be extra.
+- Too few or too many entries for a line is one violation. Each forbidden entry is one.
+- An alternative's violations are those of its own lines, at any depth, and one for each entry that
+  only the other alternatives name. One that's known to fit beats an earlier one that's unchecked.
+- A near miss is an entry of the right kind whose name, ignoring case, is within one edit of a name
+  that has room for it. That's two edits from 10 literal characters up, and none below 3, or below 4
+  in a pattern. An edit adds, drops, replaces or swaps characters.
+- An entry that breaks no rule is only a near miss for something that's missing.
+- Only folders with lines under them are listed, so no other is reported as unchecked. Listing one
+  takes both read and search permission.
+- A folder that vanishes or is replaced by a link during the check is unchecked. So is a top folder
+  that can't be opened for lack of permission. One that doesn't exist exits with 2.
+- The top folder may be a link. The layout's own file gets no special treatment if it's in the tree.
+- In the report, a control character or an invalid byte is written as `\xNN`, and a backslash as `\\`.
+- A layout is indented with spaces, has one level of folders on each line, and has no `**`. Only its
+  first mistake is reported.
