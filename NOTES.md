@@ -32,12 +32,15 @@ The spec is a short brief, so these were decided here.
 - Too few or too many entries for a line is one violation. Each forbidden entry is one.
 - An alternative's violations are those of its own lines, at any depth, and one for each entry that
   only the other alternatives name. One that's known to fit beats an earlier one that's unchecked.
+- An alternative isn't known to fit while another may name an entry that it doesn't, for a value
+  that couldn't be read. It's then reported with the other's unchecked parts.
 - A near miss is an entry of the right kind whose name, ignoring case, is within one edit of a name
   that has room for it. That's two edits from 10 literal characters up, and none below 3, or below 4
   in a pattern. An edit adds, drops, replaces or swaps characters.
 - An entry that breaks no rule is only a near miss for something that's missing.
-- Only folders with lines under them are listed, so no other is reported as unchecked. Listing one
-  takes both read and search permission.
+- Only folders with lines under them are listed, so no other is reported as unchecked. Nor is one
+  that matters only to an alternative that wasn't picked. Listing a folder takes both read and search
+  permission.
 - A folder that vanishes or is replaced by a link during the check is unchecked. So is a top folder
   that can't be opened for lack of permission. One that doesn't exist exits with 2.
 - The top folder may be a link. The layout's own file gets no special treatment if it's in the tree.

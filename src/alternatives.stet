@@ -4,7 +4,7 @@ import ./folder { Folder }
 import ./layout { Choice }
 import ./outcome { Outcome }
 
-// `tried` has an outcome for each alternative. The result has the findings of just one of them.
+// `tried` has an outcome for each alternative. The result has the violations of just one of them.
 pub fn settle(folder: Folder, choice: Choice, take tried: List<Outcome>) -> Outcome {
   // For each entry that an alternative names, the line of the first that does.
   var owners = Map<Size, Int>()
@@ -14,7 +14,9 @@ pub fn settle(folder: Folder, choice: Choice, take tried: List<Outcome>) -> Outc
     }
   }
 
+  doubts = tried.map(each => shared_doubts(tried, each))
   for index, edit each in tried {
+    each.findings.extend(doubts[index])
     for entry, owner in owners {
       if each.accounts_for(entry) { continue }
       each.report(folder.path_of(entry), :mixed(choice.alternatives[index].line, owner))
@@ -35,6 +37,21 @@ pub fn settle(folder: Folder, choice: Choice, take tried: List<Outcome>) -> Outc
   }
 
   chosen
+}
+
+// If another alternative may name an entry that this one doesn't, then this one may be broken. So
+// what's unchecked in that one is unchecked here too.
+fn shared_doubts(tried: [Outcome], own: Outcome) -> List<Finding> {
+  var found = List<Finding>()
+  for other in tried {
+    if other.doubtful.any(entry => {
+      not own.doubtful.has(entry) and not tried.any(each => each.claimed.has(entry))
+    }) {
+      found.append(other.findings.filter(finding => finding.severity() == :unchecked))
+    }
+  }
+
+  found
 }
 
 data Score { violations: Size, unchecked: Size }

@@ -52,6 +52,14 @@ test "an alternative that can't be checked isn't passed, or given up for a broke
   expect summary("one of\n  a/\n    b\n  a/", "a/!") == ""
 }
 
+test "an alternative isn't passed while another may name an entry that it doesn't" {
+  layout = "one of\n all of\n  src/\n   \{unit}\n  \{unit}.md\n all of\n  src/\n  index"
+  expect summary(layout, "src/a a.md index") == "closest_is_2 , mixed index"
+  expect summary(layout, "src/ a.md index") == "extra a.md"
+  expect summary(layout, "src/! a.md index") == `unreadable src/, unknown_values {unit}.md`
+  expect summary(layout, "src/! index") == ""
+}
+
 test "each value of a placeholder chooses for itself" {
   layout = "\{name}/\n  one of\n    \{name}.c\n    \{name}.go"
   expect summary(layout, "a/a.c b/b.go") == ""
