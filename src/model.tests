@@ -7,7 +7,7 @@ import ./samples { Block, Item, Named, Sample }
 // The placeholders' values, and for each enclosing line's id, the path that it matched.
 type Match = Map<Text, Text>
 
-data Model { sample: Sample, matches: List<(Int, Match)> = [] }
+data Model { sample: Sample, matches: List<(Int, Match)> = [], ignored: List<Text> = [] }
 data Result { violations: List<Text> = [], named: Set<Text> = Set(), banned: Set<Text> = Set() }
 
 fn agree(a: Match, b: Match) -> Bool { a.all((key, value) => (b.get(key) else value) == value) }
@@ -42,6 +42,16 @@ fn Model.children(self, folder: Str) -> List<Text> {
   })
 }
 
+fn name_of(path: Str) -> Str { path.trim_suffix("/").split('/').last() else path }
+
+fn Model.is_ignored(self, path: Str) -> Bool {
+  @ignored.any(filter => glob.matches_wildcard(filter, name_of(path)))
+}
+
+fn is_excepted(line: Named, name: Str) -> Bool {
+  line.exception is some(filter) and glob.matches_wildcard(filter, name)
+}
+
 // Whether each value was captured, in a match that agrees with this one.
 fn Model.was_captured(self, values: Match) -> Bool {
   @sample.homes.all((placeholder, home) => {
@@ -50,12 +60,14 @@ fn Model.was_captured(self, values: Match) -> Bool {
 }
 
 fn Model.block(edit self, block: Block, folder: Str, values: Match) -> List<Text> {
+  if block.ignored is some(filter) { @ignored.push(filter) }
   var result = @items(block.items, folder, values)
   for path in @children(folder) {
-    is_known = result.named.has(path) or result.banned.has(path)
+    is_known = result.named.has(path) or result.banned.has(path) or @is_ignored(path)
     if not block.is_open and not is_known { result.violations.push("unwanted {path}") }
   }
 
+  if block.ignored is not none { _ = @ignored.pop() }
   result.violations
 }
 
@@ -81,7 +93,8 @@ fn Model.items(edit self, items: [Item], folder: Str, values: Match) -> Result {
           }
         }
 
-        best = if tried[1].violations.size < tried[0].violations.size { tried[1] } else { tried[0] }
+        fewest = tried.map(each => each.violations.size).min()
+        best = tried.filter(each => each.violations.size == fewest)[0]
         result.violations.extend(best.violations)
         result.banned.add_all(best.banned)
         result.named.add_all(named)
@@ -100,10 +113,14 @@ fn Model.obligation(
   own: [Text],
   edit result: Result,
 ) {
-  is_exact = own.is_empty() and not line.pattern.has('*')
+  is_exact = own.is_empty() and not line.pattern.has('*') and not line.pattern.has('?')
+  if is_exact and is_excepted(line, fill(line.pattern, values)) { return }
+
   var count = 0
   for path in @children(folder) {
-    name = path[folder.size..].trim_suffix("/")
+    name = name_of(path)
+    if not is_exact and (@is_ignored(path) or is_excepted(line, name)) { continue }
+
     fitting = with_every_value(values, own)
       .filter(each => glob.matches_wildcard(fill(line.pattern, each), name))
     var inner =
@@ -143,7 +160,7 @@ fn violations(found: [findings.Finding]) -> List<Text> {
 
 test "the checker finds what the model finds" {
   set_time_limit(120s)
-  for seed in 0..5000 {
+  for seed in 0..8000 {
     sample = samples.make(u64(seed))
     layout = sample.top.text()
     var model = Model { sample }
@@ -156,7 +173,7 @@ test "the checker finds what the model finds" {
 
 test "an unreadable folder never makes up a violation, or turns a failure into a pass" {
   set_time_limit(120s)
-  for seed in 0..5000 {
+  for seed in 0..8000 {
     sample = samples.make(u64(seed))
     layout = sample.top.text()
     paths = sample.paths.join(" ")

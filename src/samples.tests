@@ -10,6 +10,7 @@ const patterns: List<Text> = [
   "a.c",
   "*",
   "*.c",
+  "?",
   `{x}`,
   `{x}`,
   `{y}`,
@@ -20,6 +21,8 @@ const patterns: List<Text> = [
   `{y}-{x}`,
 ]
 
+const filters: List<Text> = ["a", "*.c", "b*"]
+
 pub table Quantity | words: Str   | least: Int | most: Int {
   one              | "exactly 1"  | 1          | 1
   optional         | "optional"   | 0          | 1
@@ -28,15 +31,28 @@ pub table Quantity | words: Str   | least: Int | most: Int {
   forbidden        | "forbidden"  | 0          | 0
 }
 
-pub data Named { id: Int, pattern: Text, is_folder: Bool, quantity: Quantity, inside: Block? }
+pub data Named {
+  id: Int,
+  pattern: Text,
+  is_folder: Bool,
+  quantity: Quantity,
+  exception: Text?,
+  inside: Block?,
+}
 
 pub type Item = named(Named) | one_of(List<List<Item>>)
-pub data Block { items: List<Item>, is_open: Bool }
+pub data Block { items: List<Item>, is_open: Bool, ignored: Text? }
 
 // `homes` has the id of the first line with each placeholder.
 pub data Sample { top: Block, homes: Map<Text, Int>, has_choice: Bool, paths: List<Text> }
 
-data Maker { rng: Rng, next_id: Int = 0, homes: Map<Text, Int> = Map(), has_choice: Bool = false }
+data Maker {
+  rng: Rng,
+  next_id: Int = 0,
+  homes: Map<Text, Int> = Map(),
+  retired: Set<Text> = Set(),  // the placeholders of alternatives that have ended
+  has_choice: Bool = false,
+}
 
 pub fn make(seed: u64) -> Sample {
   var maker = Maker { rng: random.new(seed) }
@@ -46,7 +62,11 @@ pub fn make(seed: u64) -> Sample {
 }
 
 fn Maker.block(edit self, depth: Int, in_choice: Bool) -> Block {
-  Block { items: @items(depth, in_choice), is_open: @rng.below(3) == 0 }
+  Block { items: @items(depth, in_choice), is_open: @rng.below(3) == 0, ignored: @filter() }
+}
+
+fn Maker.filter(edit self) -> Text? {
+  if @rng.below(8) == 0 { filters[@rng.below(filters.size)] } else { none }
 }
 
 fn Maker.items(edit self, depth: Int, in_choice: Bool) -> List<Item> {
@@ -54,12 +74,21 @@ fn Maker.items(edit self, depth: Int, in_choice: Bool) -> List<Item> {
   for _ in 0..=@rng.below(if in_choice { 2 } else { 3 }) {
     if @rng.below(10) == 0 {
       @has_choice = true
-      items.push(:one_of([@items(depth, in_choice: true), @items(depth, in_choice: true)]))
+      var options: List<List<Item>> = [@alternative(depth), @alternative(depth)]
+      if not in_choice and @rng.below(3) == 0 { options.push(@alternative(depth)) }
+      items.push(:one_of(options))
     } else {
       items.push(:named(@named(depth, in_choice)))
     }
   }
 
+  items
+}
+
+fn Maker.alternative(edit self, depth: Int) -> List<Item> {
+  outer = @homes.keys()
+  items = @items(depth, in_choice: true)
+  @retired.extend(@homes.keys().filter(each => not outer.has(each)))
   items
 }
 
@@ -69,7 +98,8 @@ fn Maker.named(edit self, depth: Int, in_choice: Bool) -> Named {
   fresh = placeholders.filter(each => pattern.contains(each) and not @homes.has(each))
 
   // The parser refuses a forbidden line that captures, and the use of what an alternative captured.
-  if not fresh.is_empty() and (in_choice or quantity == :forbidden) {
+  is_retired = @retired.any(each => pattern.contains(each))
+  if is_retired or (quantity == :forbidden and not fresh.is_empty()) {
     return @named(depth, in_choice)
   }
 
@@ -80,7 +110,7 @@ fn Maker.named(edit self, depth: Int, in_choice: Bool) -> Named {
   is_folder = not pattern.ends_with(".c") and @rng.below(4) > 0
   has_inside = is_folder and quantity != :forbidden and depth < 2 and @rng.below(4) > 0
   inside = if has_inside { some(@block(depth + 1, in_choice)) } else { none }
-  Named { id, pattern, is_folder, quantity, inside }
+  Named { id, pattern, is_folder, quantity, exception: @filter(), inside }
 }
 
 fn Maker.paths(edit self, folder: Str, depth: Int) -> List<Text> {
@@ -99,7 +129,8 @@ fn Maker.paths(edit self, folder: Str, depth: Int) -> List<Text> {
 }
 
 pub fn Block.text(self, indent: Str = "") -> Text {
-  items_text(@items, indent) + if @is_open { "{indent}...\n" } else { "" }
+  ignore = if @ignored is some(filter) { "{indent}ignore {filter}\n" } else { "" }
+  ignore + items_text(@items, indent) + if @is_open { "{indent}...\n" } else { "" }
 }
 
 fn items_text(items: [Item], indent: Str) -> Text {
@@ -108,7 +139,8 @@ fn items_text(items: [Item], indent: Str) -> Text {
     match item {
       :named(line) => {
         slash = if line.is_folder { "/" } else { "" }
-        text.add("{indent}{line.pattern}{slash} {line.quantity.words}\n")
+        except = if line.exception is some(filter) { " except {filter}" } else { "" }
+        text.add("{indent}{line.pattern}{slash} {line.quantity.words}{except}\n")
         if line.inside is some(inside) { text.add(inside.text(indent + " ")) }
       }
       :one_of(options) => {
