@@ -1,4 +1,5 @@
 // Patterns for one name, such as `test_{module}.py`, and the values that their placeholders take.
+part proofs/pattern
 
 pub type Part =
   | literal(Text)
@@ -9,7 +10,38 @@ pub type Part =
 pub data Pattern { parts: List<Part> = [] }
 pub data Binding { name: Text, value: Text }
 
+// A placeholder's value is the first that it was given.
+pub spec fn value_in(values: [Binding], placeholder: Str) -> Text? {
+  values.first_where(each => each.name == placeholder)?.value
+}
+
+pub spec fn none_empty(values: [Binding]) -> Bool {
+  every each in values { each.value != "" }
+}
+
+// Whether `part` can stand for the bytes of `name` from `start` to `end`.
+pub spec fn stands_for(part: Part, values: [Binding], name: [u8], start: Int, end: Int) -> Bool {
+  0 <= start <= end <= name.size and match part {
+    :literal(text) => name[start..end] == text.bytes
+    :any_char => name.is_boundary(end) and name[start..end].char_count() == 1
+    :any_run => name.is_boundary(end)
+    :placeholder(placeholder) =>
+      value_in(values, placeholder) is some(value) and name[start..end] == value.bytes
+  }
+}
+
+// What it means to fit: the name, from `start` on, is the parts one after another, with each
+// placeholder replaced by its one value.
+pub spec fn spells(parts: [Part], values: [Binding], name: [u8], start: Int) -> Bool {
+  if parts.size == 0 { return start == name.size }
+  any end in 0..=name.size {
+    stands_for(parts[0], values, name, start, end) and spells(parts[1..], values, name, end)
+  }
+}
+
 pub fn value_of(bindings: [Binding], name: Str) -> Str? {
+  claim result == value_in(bindings, name)
+
   binding = try bindings.first_where(each => each.name == name)
   binding.value
 }
@@ -61,7 +93,7 @@ pub fn Pattern.text(self) -> Text {
 // Returns the placeholders' values if `name` fits. Where it fits in several ways, the earlier parts
 // take as little as they can.
 pub fn Pattern.capture(self, name: Str) -> List<Binding>? {
-  cuts = try split(@parts, name.bytes)
+  cuts = try split(@parts, name)
   var bindings = List<Binding>()
   for index, part in @parts {
     if part is :placeholder(placeholder) and value_of(bindings, placeholder) is none {
@@ -72,69 +104,56 @@ pub fn Pattern.capture(self, name: Str) -> List<Binding>? {
   bindings
 }
 
-pub fn Pattern.fits(self, name: Str) -> Bool { split(@parts, name.bytes) is not none }
-
-spec fn piece(name: [u8], cuts: [Size], index: Int) -> [u8] { name[cuts[index]..cuts[index + 1]] }
-
-// Whether the cuts so far give each part a piece that it can stand for.
-spec fn is_sound(parts: [Part], name: [u8], cuts: [Size]) -> Bool {
-  1 <= cuts.size <= parts.size + 1
-    and cuts[0] == 0
-    and (every cut in cuts { cut <= name.size })
-    and (every i in 0..cuts.size - 1 { cuts[i] <= cuts[i + 1] })
-    and (every i in 0..cuts.size - 1 {
-      if parts[i] is :literal(text) { piece(name, cuts, i) == text.bytes }
-    })
-    and (every i in 0..cuts.size - 1 {
-      every earlier in 0..i {
-        if parts[i] is :placeholder(_) and parts[earlier] == parts[i] {
-          piece(name, cuts, earlier) == piece(name, cuts, i)
-        }
-      }
-    })
-}
-
-spec fn is_whole(parts: [Part], name: [u8], cuts: [Size]) -> Bool {
-  is_sound(parts, name, cuts) and cuts.size == parts.size + 1 and cuts[parts.size] == name.size
-}
-
-proof fn one_more_cut(parts: [Part], name: [u8], cuts: [Size], end: Size) {
-  require is_sound(parts, name, cuts), cuts.size <= parts.size
-  require cuts[cuts.size - 1] <= end <= name.size
-  require if parts[cuts.size - 1] is :literal(text) { name[cuts[cuts.size - 1]..end] == text.bytes }
-  require if parts[cuts.size - 1] is :placeholder(_) {
-    every earlier in 0..cuts.size - 1 {
-      if parts[earlier] == parts[cuts.size - 1] {
-        piece(name, cuts, earlier) == name[cuts[cuts.size - 1]..end]
-      }
-    }
-  }
-
-  claim is_sound(parts, name, cuts + [end])
-}
+pub fn Pattern.fits(self, name: Str) -> Bool { split(@parts, name) is not none }
 
 // Cuts `name` into a piece for each part. Part i has the bytes from result[i] to result[i + 1].
-fn split(parts: [Part], name: [u8]) -> List<Size>? {
-  claim if result is some(cuts) { is_whole(parts, name, cuts) }
+fn split(parts: [Part], name: Str) -> List<Size>? {
+  claim if result is some(cuts) { is_whole(parts, name.bytes, cuts) }
+  claim every values: List<Binding> {
+    if none_empty(values) and spells(parts, values, name.bytes, 0) { result is not none }
+  }
 
   // Most names that don't fit are turned away here, before any search.
   for part in parts {
-    if part is :literal(text) and not name.contains(text) { return none }
+    if part is :literal(text) and not name.contains(text) {
+      prove every values: List<Binding> { not spells(parts, values, name.bytes, 0) } by {
+        literals_appear(parts, values, name.bytes, 0)
+      }
+
+      return none
+    }
   }
 
   var cuts: List<Size> = [0], dead_ends = Set<SearchState>()
+  prove every values: List<Binding> {
+    if none_empty(values) and spells(parts, values, name.bytes, 0) {
+      finishes(parts, name.bytes, cuts, values)
+    }
+  }
+
   if split_rest(parts, name, edit cuts, edit dead_ends) { cuts } else { none }
 }
 
 // All that the rest of a search depends on. `repeats` has the pieces that later parts must repeat.
-data SearchState { index: Int, start: Int, repeats: List<List<u8>> }
+data SearchState { index: Int, start: Int, repeats: List<Repeat> }
+data Repeat { placeholder: Text, piece: List<u8> }
 
 fn search_state(parts: [Part], name: [u8], cuts: [Size]) -> SearchState {
+  proved require is_sound(parts, name, cuts)
+  claim result.index == cuts.size - 1 and result.start == cuts[cuts.size - 1]
+  claim every values: List<Binding> {
+    has_repeats(values, result.repeats) == has_pieces(values, parts, name, cuts, cuts.size - 1)
+  }
+
   index = cuts.size - 1
-  var repeats = List<List<u8>>()
+  var repeats = List<Repeat>()
   for earlier in 0..index {
-    if parts[earlier] is :placeholder(_) and parts[index..].has(parts[earlier]) {
-      repeats.push(name[cuts[earlier]..cuts[earlier + 1]])
+    invariant every values: List<Binding> {
+      has_repeats(values, repeats) == has_pieces(values, parts, name, cuts, earlier)
+    }
+
+    if parts[earlier] is :placeholder(placeholder) and parts[index..].has(parts[earlier]) {
+      repeats.push(Repeat { placeholder, piece: name[cuts[earlier]..cuts[earlier + 1]] })
     }
   }
 
@@ -145,39 +164,48 @@ fn search_state(parts: [Part], name: [u8], cuts: [Size]) -> SearchState {
 // stars would take exponential time.
 fn split_rest(
   parts: [Part],
-  name: [u8],
+  name: Str,
   edit cuts: List<Size>,
   edit dead_ends: Set<SearchState>,
 ) -> Bool {
-  proved require is_sound(parts, name, cuts)
-  claim if result { is_whole(parts, name, cuts) } else { cuts == old cuts }
+  proved require is_sound(parts, name.bytes, cuts)
+  proved require every state in dead_ends { is_dead(parts, name.bytes, state) }
+  claim if result { is_whole(parts, name.bytes, cuts) } else { cuts == old cuts }
+  claim result or is_stuck(parts, name.bytes, old cuts)
+  claim every state in dead_ends { is_dead(parts, name.bytes, state) }
 
   index = cuts.size - 1
   start = cuts[index]
   if index == parts.size { return start == name.size }
 
   if parts[index] is :literal(text) {
-    if not name[start..].starts_with(text) { return false }
-    proof one_more_cut(parts, name, cuts, start + text.size)
+    proof stuck_at_literal(parts, name, cuts, text)
+    if not name.bytes[start..].starts_with(text) { return false }
+    proof utf8_match(name.bytes, text.bytes, start)
+    proof one_more_cut(parts, name.bytes, cuts, start + text.size)
     cuts.push(start + text.size)
     if split_rest(parts, name, edit cuts, edit dead_ends) { return true }
     _ = cuts.pop()
     return false
   }
 
-  state = search_state(parts, name, cuts)
+  state = search_state(parts, name.bytes, cuts)
+  prove is_dead(parts, name.bytes, state) == is_stuck(parts, name.bytes, cuts)
   if dead_ends.has(state) { return false }
 
   for end in start..name.size + 1 {
     invariant cuts == old cuts
+    invariant every each in dead_ends { is_dead(parts, name.bytes, each) }
+    invariant every tried in start..end { leads_nowhere(parts, name.bytes, old cuts, tried) }
 
-    if not can_take(parts, name, cuts, end) { continue }
-    proof one_more_cut(parts, name, cuts, end)
+    if not can_take(parts, name.bytes, cuts, end) { continue }
+    proof one_more_cut(parts, name.bytes, cuts, end)
     cuts.push(end)
     if split_rest(parts, name, edit cuts, edit dead_ends) { return true }
     _ = cuts.pop()
   }
 
+  proof stuck_if_no_cut_helps(parts, name, cuts)
   dead_ends.add(state)
   false
 }
@@ -186,18 +214,14 @@ fn starts_char(byte: u8) -> Bool { not (0x80 <= byte < 0xc0) }
 
 // Whether the next part can have the bytes from the last cut up to `end`.
 fn can_take(parts: [Part], name: [u8], cuts: [Size], end: Size) -> Bool {
-  claim if result and parts[cuts.size - 1] is :placeholder(_) {
-    every earlier in 0..cuts.size - 1 {
-      if parts[earlier] == parts[cuts.size - 1] {
-        piece(name, cuts, earlier) == name[cuts[cuts.size - 1]..end]
-      }
-    }
-  }
+  proved require is_sound(parts, name, cuts), cuts.size <= parts.size
+  claim result == is_good_piece(parts, name, cuts, cuts.size - 1, end)
 
   if end < name.size and not starts_char(name[end]) { return false }
 
   index = cuts.size - 1
   taken = name[cuts[index]..end]
+  proof counts_chars(taken)
   match parts[index] {
     :literal(text) => taken == text.bytes
     :any_char => taken.count(starts_char) == 1
