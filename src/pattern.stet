@@ -39,6 +39,20 @@ pub spec fn spells(parts: [Part], values: [Binding], name: [u8], start: Int) -> 
   }
 }
 
+// Whether each placeholder that `known` gives a value has the same one in `values`.
+pub spec fn keeps(values: [Binding], known: [Binding]) -> Bool {
+  every each in known { value_in(values, each.name) == value_in(known, each.name) }
+}
+
+// Whether just the same names fit both, given these values.
+pub spec fn is_alike(a: [Part], b: [Part], values: [Binding]) -> Bool {
+  every name: Text {
+    every start in 0..=name.size {
+      spells(a, values, name.bytes, start) == spells(b, values, name.bytes, start)
+    }
+  }
+}
+
 pub fn value_of(bindings: [Binding], name: Str) -> Str? {
   claim result == value_in(bindings, name)
 
@@ -48,8 +62,14 @@ pub fn value_of(bindings: [Binding], name: Str) -> Str? {
 
 // Joins neighboring literals, so that a pattern for a single name has a single part.
 pub fn Pattern.add(edit self, take part: Part) {
+  claim is_as_if_pushed(old @parts, old part, @parts)
+  claim every each in @parts {
+    each is :literal(_) or each == old part or (old @parts).has(each)
+  }
+
   if part is :literal(more) and edit @parts.last() is some(:literal(text)) {
     text.add(more)
+    proof literals_join(old @parts, more, @parts)
   } else {
     @parts.push(part)
   }
@@ -57,13 +77,33 @@ pub fn Pattern.add(edit self, take part: Part) {
 
 // Puts in the values that are known. A value is plain text, even if it has a `*` in it.
 pub fn Pattern.fill(self, bindings: [Binding]) -> Pattern {
+  claim every values: List<Binding> {
+    if keeps(values, bindings) { is_alike(result.parts, @parts, values) }
+  }
+
+  claim every part in result.parts {
+    if part is :placeholder(name) { @parts.has(part) and value_in(bindings, name) is none }
+  }
+
   var filled = Pattern {}
-  for part in @parts {
-    if part is :placeholder(name) and value_of(bindings, name) is some(value) {
-      filled.add(:literal(value))
-    } else {
-      filled.add(part)
+  for index, part in @parts {
+    invariant every values: List<Binding> {
+      if keeps(values, bindings) { is_alike(filled.parts + @parts[index..], @parts, values) }
     }
+
+    invariant every each in filled.parts {
+      if each is :placeholder(name) { @parts.has(each) and value_in(bindings, name) is none }
+    }
+
+    spec before = filled.parts
+    next: Part = if part is :placeholder(name) and value_of(bindings, name) is some(value) {
+      :literal(value)
+    } else {
+      part
+    }
+
+    filled.add(next)
+    proof one_more_filled(@parts, index, bindings, before, next, filled.parts)
   }
 
   filled
@@ -93,18 +133,38 @@ pub fn Pattern.text(self) -> Text {
 // Returns the placeholders' values if `name` fits. Where it fits in several ways, the earlier parts
 // take as little as they can.
 pub fn Pattern.capture(self, name: Str) -> List<Binding>? {
+  claim (result is not none) == @fits(name)
+  claim if result is some(values) { none_empty(values) and spells(@parts, values, name.bytes, 0) }
+  claim if result is some(values) {
+    every each in values { @parts.has(:placeholder(each.name)) }
+  }
+
   cuts = try split(@parts, name)
   var bindings = List<Binding>()
   for index, part in @parts {
+    invariant none_empty(bindings)
+    invariant every each in bindings { @parts[..index].has(:placeholder(each.name)) }
+    invariant has_all_pieces(bindings, @parts, name.bytes, cuts, index)
+
+    prove is_good_piece(@parts, name.bytes, cuts, index, cuts[index + 1])
     if part is :placeholder(placeholder) and value_of(bindings, placeholder) is none {
-      bindings.push(Binding { name: placeholder, value: name[cuts[index]..cuts[index + 1]] })
+      binding = Binding { name: placeholder, value: name[cuts[index]..cuts[index + 1]] }
+      proof values_joined(bindings, [binding])
+      bindings.push(binding)
     }
   }
 
+  proof cuts_spell(@parts, name.bytes, cuts, bindings, 0)
   bindings
 }
 
-pub fn Pattern.fits(self, name: Str) -> Bool { split(@parts, name) is not none }
+pub fn Pattern.fits(self, name: Str) -> Bool {
+  claim every values: List<Binding> {
+    if none_empty(values) and spells(@parts, values, name.bytes, 0) { result }
+  }
+
+  split(@parts, name) is not none
+}
 
 // Cuts `name` into a piece for each part. Part i has the bytes from result[i] to result[i + 1].
 fn split(parts: [Part], name: Str) -> List<Size>? {

@@ -169,3 +169,139 @@ proof fn stuck_at_literal(parts: [Part], name: Str, cuts: [Size], text: Str) {
     stuck_if_no_cut_helps(parts, name, cuts)
   }
 }
+
+// Whether each placeholder among the first `count` parts has its piece as its value.
+spec fn has_all_pieces(
+  values: [Binding],
+  parts: [Part],
+  name: [u8],
+  cuts: [Size],
+  count: Int,
+) -> Bool {
+  every i in 0..count {
+    if parts[i] is :placeholder(placeholder) {
+      value_in(values, placeholder) is some(value) and value.bytes == piece(name, cuts, i)
+    }
+  }
+}
+
+proof fn cuts_spell(parts: [Part], name: [u8], cuts: [Size], values: [Binding], index: Int) {
+  require is_whole(parts, name, cuts), has_all_pieces(values, parts, name, cuts, parts.size)
+  require 0 <= index <= parts.size
+  claim spells(parts[index..], values, name, cuts[index])
+  decreases parts.size - index
+
+  if index < parts.size {
+    cuts_spell(parts, name, cuts, values, index + 1)
+    prove is_good_piece(parts, name, cuts, index, cuts[index + 1])
+    prove stands_for(parts[index], values, name, cuts[index], cuts[index + 1])
+    prove parts[index..][1..] == parts[index + 1..]
+  }
+}
+
+// Adding values never changes one that's there.
+pub proof fn values_joined(first: [Binding], more: [Binding]) {
+  claim every name: Text {
+    value_in(first + more, name)
+      == if value_in(first, name) is none { value_in(more, name) } else { value_in(first, name) }
+  }
+}
+
+proof fn same_front(front: [Part], a: [Part], b: [Part], values: [Binding]) {
+  require is_alike(a, b, values)
+  claim is_alike(front + a, front + b, values)
+
+  if front.size > 0 {
+    same_front(front[1..], a, b, values)
+    prove (front + a)[1..] == front[1..] + a and (front + b)[1..] == front[1..] + b
+  }
+}
+
+// Whether `after` fits the same names as `before` with `part` at its end, whatever follows.
+spec fn is_as_if_pushed(before: [Part], part: Part, after: [Part]) -> Bool {
+  every rest: List<Part> {
+    every values: List<Binding> { is_alike(after + rest, before + [part] + rest, values) }
+  }
+}
+
+proof fn two_literals(a: Text, b: Text, both: Text, rest: [Part], values: [Binding]) {
+  require both.bytes == a.bytes + b.bytes
+  claim is_alike([:literal(both)] + rest, [:literal(a)] + ([:literal(b)] + rest), values)
+
+  prove every name: Text {
+    every start in 0..=name.size {
+      spells([:literal(both)] + rest, values, name.bytes, start)
+        == spells([:literal(a)] + ([:literal(b)] + rest), values, name.bytes, start)
+    }
+  } by {
+    literal_first(both, rest, values, name.bytes, start)
+    literal_first(a, [:literal(b)] + rest, values, name.bytes, start)
+    literal_first(b, rest, values, name.bytes, start + a.size)
+  }
+}
+
+proof fn literal_first(text: Text, rest: [Part], values: [Binding], name: [u8], start: Int) {
+  claim spells([:literal(text)] + rest, values, name, start)
+    == (appears_at(name, text.bytes, start) and spells(rest, values, name, start + text.size))
+
+  prove ([Part.literal(text)] + rest)[1..] == rest
+  prove stands_for(:literal(text), values, name, start, start + text.size)
+    == appears_at(name, text.bytes, start)
+}
+
+proof fn literals_join(before: [Part], more: Text, after: [Part]) {
+  require before.size == after.size > 0, before[..before.size - 1] == after[..after.size - 1]
+  require before.last() is some(:literal(text))
+    and after.last() is some(:literal(both))
+    and both.bytes == text.bytes + more.bytes
+  claim is_as_if_pushed(before, :literal(more), after)
+
+  spec last = before.size - 1
+  if before[last] is :literal(text) and after[last] is :literal(both) {
+    prove every rest: List<Part> {
+      every values: List<Binding> {
+        is_alike(after + rest, before + [:literal(more)] + rest, values)
+      }
+    } by {
+      spec joined = [after[last]] + rest
+      spec apart = [before[last]] + ([:literal(more)] + rest)
+      prove after + rest == before[..last] + joined
+      prove before + [:literal(more)] + rest == before[..last] + apart
+      two_literals(text, more, both, rest, values)
+      same_front(before[..last], joined, apart, values)
+    }
+  }
+}
+
+// Replacing a placeholder with its value makes no difference.
+proof fn one_more_filled(
+  parts: [Part],
+  index: Int,
+  known: [Binding],
+  before: [Part],
+  next: Part,
+  after: [Part],
+) {
+  require 0 <= index < parts.size <= 1 << 48
+  require next == parts[index]
+    or (parts[index] is :placeholder(name)
+      and next is :literal(text)
+      and value_in(known, name) == text)
+  require is_as_if_pushed(before, next, after)
+  claim every values: List<Binding> {
+    if keeps(values, known) {
+      is_alike(after + parts[index + 1..], before + parts[index..], values)
+    }
+  }
+
+  spec rest = parts[index + 1..]
+  prove every values: List<Binding> {
+    if keeps(values, known) { is_alike(after + rest, before + parts[index..], values) }
+  } by {
+    prove ([next] + rest)[1..] == rest and parts[index..][1..] == rest
+    prove is_alike([next] + rest, parts[index..], values)
+    same_front(before, [next] + rest, parts[index..], values)
+    prove before + ([next] + rest) == before + [next] + rest
+    prove is_alike(after + rest, before + [next] + rest, values)
+  }
+}
