@@ -1,7 +1,7 @@
 // Walks a tree and holds it to a layout. It lists only the folders whose contents have rules.
 import ./alternatives
 import ./captures { Captures }
-import ./findings { Finding, Obligation }
+import ./findings { Finding, Obligation, is_violation }
 import ./folder { Folder }
 import ./layout { Borrow, Clause, Contents, Filter, Layout, Rule, any_covers }
 import ./near_misses
@@ -43,13 +43,30 @@ fn Checker.check_folder(
       outer_size = @ignored.size
       @ignored.extend(contents.ignored)
       folder = Folder.new(path, entries, @ignored)
-      var outcome = @check_clauses(folder, contents.clauses)
-      if not contents.is_open { outcome.report_leftovers(folder) }
-      outcome.findings.append(near_misses.find(folder, outcome, contents.is_open))
+      outcome = @check_clauses(folder, contents.clauses)
       @ignored.truncate(outer_size)
-      outcome.findings
+      conclude(folder, outcome, contents.is_open)
     }
   }
+}
+
+// Returns all of a folder's findings, once its rules have been checked.
+fn conclude(folder: Folder, take outcome: Outcome, is_open: Bool) -> List<Finding> {
+  spec own = old outcome.findings
+  spec strays = if is_open { [] } else { (old outcome).strays(folder) }
+
+  // The rules' findings are kept, each stray gets one, and all the rest are near misses.
+  claim own.is_prefix_of(result) and own.size + strays.size <= result.size
+  claim folder.is_one_each(result[own.size..own.size + strays.size], strays)
+  claim every each in result[own.size..own.size + strays.size] { is_violation(each) }
+  claim every each in result[own.size + strays.size..] { each.problem is :near_miss(_) }
+
+  leftovers = if is_open { [] } else { outcome.leftovers(folder) }
+  hints = near_misses.find(folder, outcome, is_open)
+  var found = take outcome.findings
+  found.append(leftovers)
+  found.append(hints)
+  found
 }
 
 fn Checker.check_clauses(edit self, folder: Folder, clauses: [Clause]) -> Outcome {

@@ -43,6 +43,18 @@ pub fn Finding.severity(self) -> Severity {
   }
 }
 
+pub spec fn is_hint(finding: Finding) -> Bool {
+  finding.problem is :near_miss(_) | :no_alternative(_, _)
+}
+
+pub spec fn is_doubt(finding: Finding) -> Bool {
+  finding.problem is :unreadable(_) | :unknown_values(_, _)
+}
+
+pub spec fn is_violation(finding: Finding) -> Bool {
+  not is_hint(finding) and not is_doubt(finding)
+}
+
 pub fn count(findings: [Finding], severity: Severity) -> Size {
   findings.count(finding => finding.severity() == severity)
 }
@@ -53,13 +65,9 @@ pub table Verdict | exit_code: u8 {
   incomplete      | 3
 }
 
-spec fn is_hint(problem: Problem) -> Bool { problem is :near_miss(_) | :no_alternative(_, _) }
-spec fn is_doubt(problem: Problem) -> Bool { problem is :unreadable(_) | :unknown_values(_, _) }
-
 pub fn verdict(findings: [Finding]) -> Verdict {
-  claim (result.exit_code == 0) == findings.all(each => is_hint(each.problem))
-  claim (result.exit_code == 1)
-    == findings.any(each => not is_hint(each.problem) and not is_doubt(each.problem))
+  claim (result.exit_code == 0) == findings.all(is_hint)
+  claim (result.exit_code == 1) == findings.any(is_violation)
 
   if count(findings, :violation) > 0 {
     :broken
@@ -68,4 +76,11 @@ pub fn verdict(findings: [Finding]) -> Verdict {
   } else {
     :fits
   }
+}
+
+// Near misses can be added or taken away, anywhere in a report, and the verdict stays the same.
+pub proof fn near_misses_change_no_verdict(a: [Finding], b: [Finding]) {
+  require every each in a { each.problem is :near_miss(_) or b.has(each) }
+  require every each in b { each.problem is :near_miss(_) or a.has(each) }
+  claim verdict(a) == verdict(b)
 }

@@ -1,4 +1,5 @@
 // One folder of the tree. An entry is known by its position.
+import ./findings { Finding }
 import ./layout { Filter, any_covers }
 import ./pattern { Pattern }
 import ./tree { Entry }
@@ -19,6 +20,17 @@ pub fn Folder.new(path: Str, entries: [Entry], ignored: [Filter]) -> Folder {
 pub fn Folder.path_of(self, index: Size) -> Text {
   entry = @entries[index]
   if entry.kind == :folder { "{@path}{entry.name}/" } else { "{@path}{entry.name}" }
+}
+
+// Whether there's one finding for each of these entries, with its path.
+pub spec fn Folder.is_one_each(self, found: [Finding], entries: [Int]) -> Bool {
+  found.size == entries.size and every i, index in entries {
+    0 <= index < @entries.size
+      and found[i].path.bytes
+        == @path.bytes
+          + @entries[index].name.bytes
+          + if @entries[index].kind == :folder { "/".bytes } else { "".bytes }
+  }
 }
 
 pub fn Folder.all(self) -> List<Size> { List.filled_by(@entries.size, index => index) }

@@ -5,6 +5,8 @@ import ./outcome { Outcome, Vacancy }
 import ./typos { Names }
 
 pub fn find(folder: Folder, outcome: Outcome, is_open: Bool) -> List<Finding> {
+  claim every each in result { each.problem is :near_miss(_) }
+
   var unwanted = List<Size>(), tolerated = List<Size>(), captured = List<Size>()
   for index in 0..folder.entries.size {
     match outcome.claimed.get(index) {
@@ -26,6 +28,8 @@ pub fn find(folder: Folder, outcome: Outcome, is_open: Bool) -> List<Finding> {
 
 // Gives each suspect its closest vacancy, if any is close. A tie goes to the first.
 fn pair(folder: Folder, suspects: [Size], vacancies: [Vacancy]) -> List<Finding> {
+  claim every each in result { each.problem is :near_miss(_) }
+
   var found = List<Finding>(), left = Set.of(suspects)
   for edits in 0..=typos.max_edits {
     if left.is_empty() or vacancies.is_empty() { break }

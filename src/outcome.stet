@@ -43,8 +43,27 @@ pub fn Outcome.merge(edit self, take other: Outcome) {
   for entry, obligation in other.wrong_kinds { _ = @wrong_kinds.get_or_insert(entry, obligation) }
 }
 
-pub fn Outcome.report_leftovers(edit self, folder: Folder) {
+// Whether no rule names the entry or might name it, and it isn't ignored.
+pub spec fn Outcome.is_stray(self, folder: Folder, entry: Int) -> Bool {
+  not (@claimed.has(entry) or @forbidden.has(entry) or @doubtful.has(entry))
+    and folder.ignored.get(entry) == false
+}
+
+pub spec fn Outcome.strays(self, folder: Folder) -> [Int] {
+  range_list(0, folder.entries.size).filter(entry => @is_stray(folder, entry))
+}
+
+pub fn Outcome.leftovers(self, folder: Folder) -> List<Finding> {
+  claim folder.is_one_each(result, @strays(folder))
+  claim every each in result { each.problem is :extra(_) | :wrong_type(_, _) }
+
+  var found = List<Finding>()
   for index, entry in folder.entries {
+    invariant folder.is_one_each(
+      found,
+      range_list(0, index).filter(each => @is_stray(folder, each)),
+    )
+
     if not @is_left_over(folder, index) { continue }
 
     problem: Problem = match @wrong_kinds.get(index) {
@@ -52,6 +71,8 @@ pub fn Outcome.report_leftovers(edit self, folder: Folder) {
       none => :extra(entry.kind)
     }
 
-    @report(folder.path_of(index), problem)
+    found.push(Finding { path: folder.path_of(index), problem })
   }
+
+  found
 }
