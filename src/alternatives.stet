@@ -1,30 +1,101 @@
 // Settles a `one of`, once each of its alternatives has been checked.
-import ./findings { Finding, Problem }
+import ./findings { Finding, Problem, is_doubt, is_violation }
 import ./folder { Folder }
 import ./layout { Choice }
 import ./outcome { Outcome }
 
+spec fn is_named(tried: [Outcome], entry: Int) -> Bool {
+  any each in tried { each.claimed.has(entry) }
+}
+
+spec fn is_foreign(tried: [Outcome], own: Outcome, entry: Int) -> Bool {
+  is_named(tried, entry)
+    and not (own.claimed.has(entry) or own.forbidden.has(entry) or own.doubtful.has(entry))
+}
+
+// The entries that only the other alternatives name.
+spec fn foreign(folder: Folder, tried: [Outcome], own: Outcome) -> [Int] {
+  range_list(0, folder.entries.size).filter(entry => is_foreign(tried, own, entry))
+}
+
+// An alternative's own violations, and one for each foreign entry.
+spec fn violations(folder: Folder, tried: [Outcome], own: Outcome) -> Int {
+  own.findings.count(is_violation) + foreign(folder, tried, own).size
+}
+
+// Whether `other` may name an entry that `own` doesn't, and that no alternative is known to.
+spec fn casts_doubt(tried: [Outcome], own: Outcome, other: Outcome) -> Bool {
+  any entry in other.doubtful { not own.doubtful.has(entry) and not is_named(tried, entry) }
+}
+
+spec fn is_known_to_fit(folder: Folder, tried: [Outcome], own: Outcome) -> Bool {
+  violations(folder, tried, own) == 0 and not own.findings.any(is_doubt) and every other in tried {
+    not (casts_doubt(tried, own, other) and other.findings.any(is_doubt))
+  }
+}
+
+// The first that's known to fit, or else the first with the fewest violations.
+spec fn is_closest(folder: Folder, tried: [Outcome], best: Int) -> Bool {
+  fewest = violations(folder, tried, tried[best])
+  (every each in tried { fewest <= violations(folder, tried, each) })
+    and if (any each in tried { is_known_to_fit(folder, tried, each) }) {
+      is_known_to_fit(folder, tried, tried[best])
+        and every earlier in 0..best { not is_known_to_fit(folder, tried, tried[earlier]) }
+    } else {
+      every earlier in 0..best { violations(folder, tried, tried[earlier]) > fewest }
+    }
+}
+
+// Whether `found` is a note if this alternative is broken, then its own findings, then one for each
+// foreign entry, and then only doubts that it shares.
+spec fn explains(
+  found: [Finding],
+  folder: Folder,
+  choice: Choice,
+  tried: [Outcome],
+  best: Int,
+) -> Bool {
+  own = tried[best]
+  if violations(folder, tried, own) == 0 { return lists(found, folder, tried, own) }
+  found.size > 0
+    and found[0].problem is :no_alternative(line, closest)
+    and line == choice.line
+    and choice.alternatives.get(best)?.line == closest
+    and lists(found[1..], folder, tried, own)
+}
+
+spec fn lists(found: [Finding], folder: Folder, tried: [Outcome], own: Outcome) -> Bool {
+  start = own.findings.size
+  end = start + foreign(folder, tried, own).size
+  end <= found.size
+    and own.findings.is_prefix_of(found)
+    and folder.is_one_each(found[start..end], foreign(folder, tried, own))
+    and (every each in found[start..end] { each.problem is :mixed(_, _) })
+    and every each in found[end..] { is_shared(each, tried, own) }
+}
+
+spec fn is_shared(finding: Finding, tried: [Outcome], own: Outcome) -> Bool {
+  is_doubt(finding) and any other in tried {
+    casts_doubt(tried, own, other) and other.findings.has(finding)
+  }
+}
+
 // `tried` has an outcome for each alternative. The result has the violations of just one of them.
 pub fn settle(folder: Folder, choice: Choice, take tried: List<Outcome>) -> Outcome {
-  // For each entry that an alternative names, the line of the first that does.
-  var owners = Map<Size, Int>()
-  for index, each in tried {
-    for entry, _ in each.claimed {
-      _ = owners.get_or_insert(entry, choice.alternatives[index].line)
-    }
+  require tried.size == choice.alternatives.size
+  claim any best in 0..(old tried).size {
+    is_closest(folder, old tried, best)
+      and explains(result.findings, folder, choice, old tried, best)
   }
 
-  doubts = tried.map(each => shared_doubts(tried, each))
-  for index, edit each in tried {
-    each.findings.extend(doubts[index])
-    for entry, owner in owners {
-      if each.accounts_for(entry) { continue }
-      each.report(folder.path_of(entry), :mixed(choice.alternatives[index].line, owner))
-    }
-  }
-
-  best = choose(tried.map(each => score(each.findings)))
+  spec all = tried
+  objections = List.filled_by(tried.size, index => objections_to(folder, choice, tried, index))
+  best =
+    choose(List.filled_by(tried.size, index => score(tried[index].findings, objections[index])))
+  prove is_closest(folder, all, best)
   var chosen = tried.remove(best)
+  chosen.findings.extend(objections[best])
+  prove lists(chosen.findings, folder, all, all[best])
   for other in tried {
     for entry, grip in other.claimed { chosen.add_claim(entry, grip) }
     chosen.doubtful.add_all(other.doubtful)
@@ -36,12 +107,57 @@ pub fn settle(folder: Folder, choice: Choice, take tried: List<Outcome>) -> Outc
     for other in tried { chosen.vacancies.extend(other.vacancies) }
   }
 
+  prove explains(chosen.findings, folder, choice, all, best)
   chosen
+}
+
+// What counts against an alternative because of the others.
+fn objections_to(folder: Folder, choice: Choice, tried: [Outcome], index: Size) -> List<Finding> {
+  require index < tried.size
+  spec own = tried[index]
+  claim lists(own.findings + result, folder, tried, own)
+  claim result.count(is_violation) == foreign(folder, tried, own).size
+  claim result.any(is_doubt) == any other in tried {
+    casts_doubt(tried, own, other) and other.findings.any(is_doubt)
+  }
+
+  mixed = mixed_entries(folder, choice, tried, index)
+  doubts = shared_doubts(tried, tried[index])
+
+  // Without this step, the count takes a long search.
+  prove mixed.count(is_violation) == mixed.size and doubts.count(is_violation) == 0
+  mixed + doubts
+}
+
+fn mixed_entries(folder: Folder, choice: Choice, tried: [Outcome], index: Size) -> List<Finding> {
+  require index < tried.size
+  claim folder.is_one_each(result, foreign(folder, tried, tried[index]))
+  claim every each in result { each.problem is :mixed(_, _) }
+
+  var found = List<Finding>()
+  for entry in 0..folder.entries.size {
+    invariant folder.is_one_each(
+      found,
+      range_list(0, entry).filter(each => is_foreign(tried, tried[index], each)),
+    )
+
+    if tried[index].accounts_for(entry) { continue }
+    owner = tried.find_where(each => each.claimed.has(entry)) else continue
+    problem: Problem = :mixed(choice.alternatives[index].line, choice.alternatives[owner].line)
+    found.push(Finding { path: folder.path_of(entry), problem })
+  }
+
+  found
 }
 
 // If another alternative may name an entry that this one doesn't, then this one may be broken. So
 // what's unchecked in that one is unchecked here too.
 fn shared_doubts(tried: [Outcome], own: Outcome) -> List<Finding> {
+  claim every each in result { is_shared(each, tried, own) }
+  claim every other in tried {
+    if casts_doubt(tried, own, other) and other.findings.any(is_doubt) { not result.is_empty() }
+  }
+
   var found = List<Finding>()
   for other in tried {
     if other.doubtful.any(entry => {
@@ -56,10 +172,13 @@ fn shared_doubts(tried: [Outcome], own: Outcome) -> List<Finding> {
 
 data Score { violations: Size, unchecked: Size }
 
-fn score(found: [Finding]) -> Score {
+fn score(own: [Finding], objections: [Finding]) -> Score {
+  claim result.violations == own.count(is_violation) + objections.count(is_violation)
+  claim (result.unchecked > 0) == (own.any(is_doubt) or objections.any(is_doubt))
+
   Score {
-    violations: findings.count(found, :violation),
-    unchecked: findings.count(found, :unchecked),
+    violations: findings.count(own, :violation) + findings.count(objections, :violation),
+    unchecked: findings.count(own, :unchecked) + findings.count(objections, :unchecked),
   }
 }
 

@@ -56,6 +56,9 @@ pub spec fn is_violation(finding: Finding) -> Bool {
 }
 
 pub fn count(findings: [Finding], severity: Severity) -> Size {
+  claim if severity == :violation { result == findings.count(is_violation) }
+  claim if severity == :unchecked { result == findings.count(is_doubt) }
+
   findings.count(finding => finding.severity() == severity)
 }
 
