@@ -6,7 +6,7 @@ import ./folder { Folder }
 import ./layout { Borrow, Clause, Contents, Filter, Layout, Rule, any_covers }
 import ./near_misses
 import ./outcome { Grip, Outcome, Vacancy }
-import ./pattern { Binding, Pattern }
+import ./pattern { Binding, Pattern, keeps, spells, still_spells, values_joined }
 import ./scope
 import ./tree { Listing }
 
@@ -18,6 +18,8 @@ pub fn check(layout: Layout) -> List<Finding> {
   found
 }
 
+// A value stays the same throughout a match. So each method that walks claims that the lines which
+// it checks start with its own bindings, and that it leaves those as they were.
 type Checker {
   captures: Captures,
   bindings: List<Binding> = [],  // the values within the current match, outermost first
@@ -30,6 +32,8 @@ fn Checker.check_folder(
   listing: Listing,
   contents: Contents,
 ) -> List<Finding> {
+  claim @bindings == old @bindings
+  claim before Checker.obligation(inner, _) { (old @bindings).is_prefix_of(inner.bindings) }
   claim if listing is :unreadable(_) {
     result.size == 1 and result[0].path == path and result[0].problem is :unreadable(_)
   }
@@ -70,6 +74,9 @@ fn conclude(folder: Folder, take outcome: Outcome, is_open: Bool) -> List<Findin
 }
 
 fn Checker.check_clauses(edit self, folder: Folder, clauses: [Clause]) -> Outcome {
+  claim @bindings == old @bindings
+  claim before Checker.obligation(inner, _) { (old @bindings).is_prefix_of(inner.bindings) }
+
   everything = folder.all()
   var outcome = Outcome {}
   for clause in clauses {
@@ -95,6 +102,9 @@ fn Checker.check_rule(
   among: [Size],  // the entries whose names contain the values so far
   edit outcome: Outcome,
 ) {
+  claim @bindings == old @bindings
+  claim before Checker.obligation(inner, _) { (old @bindings).is_prefix_of(inner.bindings) }
+
   [borrow, ..] = borrows else return @check_obligation(folder, rule, among, edit outcome)
   values = @captures.values(borrow, @bindings)
   for index, group in folder.group_by_value(among, values) {
@@ -117,18 +127,24 @@ fn Checker.check_rule(
 
 // Notes that this rule, and those inside it, may have matches that weren't seen.
 fn Checker.record_gaps(edit self, rule: Rule) {
+  claim @bindings == old @bindings
+
   @captures.record_gap(rule.line, @bindings)
   if rule.contents is some(contents) { @record_gaps_in(contents) }
 }
 
 // Choices are left out, since nothing outside one can use what it captures.
 fn Checker.record_gaps_in(edit self, contents: Contents) {
+  claim @bindings == old @bindings
+
   for clause in contents.clauses {
     if clause is :rule(rule) { @record_gaps(rule) }
   }
 }
 
 fn Checker.obligation(self, rule: Rule) -> Obligation {
+  claim result.pattern.is_filled_from(rule.pattern, @bindings)
+
   Obligation {
     line: rule.line,
     pattern: rule.pattern.fill(@bindings),
@@ -145,6 +161,9 @@ fn Checker.check_obligation(
   among: [Size],
   edit outcome: Outcome,
 ) {
+  claim @bindings == old @bindings
+  claim before Checker.obligation(inner, _) { (old @bindings).is_prefix_of(inner.bindings) }
+
   obligation = @obligation(rule)
   pattern = obligation.pattern
   if pattern.exact_name() is some(name) and any_covers(rule.exceptions, name, rule.kind) { return }
@@ -210,13 +229,17 @@ fn Checker.check_match(
   rule: Rule,
   pattern: Pattern,
 ) -> List<Finding> {
-  name = folder.entries[index].name
-  outer_size = @bindings.size
-  @bindings.append(pattern.capture(name) else panic("the name fits"))
-  if pattern.has_wildcard() {
-    @bindings.push(Binding { name: scope.wildcard_name(rule.line), value: name })
+  proved require pattern.is_filled_from(rule.pattern, @bindings)
+  claim @bindings == old @bindings
+  claim before Checker.obligation(inner, _) { (old @bindings).is_prefix_of(inner.bindings) }
+
+  // Every line inside the entry is checked with values that spell the entry's name.
+  claim before Checker.obligation(inner, _) {
+    spells(rule.pattern.parts, inner.bindings, folder.entries[index].name.bytes, 0)
   }
 
+  outer_size = @bindings.size
+  @bind(rule, pattern, folder.entries[index].name)
   @captures.record(rule.line, @bindings)
 
   var found = List<Finding>()
@@ -227,4 +250,32 @@ fn Checker.check_match(
 
   @bindings.truncate(outer_size)
   found
+}
+
+// Adds the values that a name gives. `pattern` is the rule's, with the earlier values filled in.
+fn Checker.bind(edit self, rule: Rule, pattern: Pattern, name: Str) {
+  proved require pattern.is_filled_from(rule.pattern, @bindings)
+  claim (old @bindings).is_prefix_of(@bindings)
+  claim every later: List<Binding> {
+    if @bindings.is_prefix_of(later) { spells(rule.pattern.parts, later, name.bytes, 0) }
+  }
+
+  captured = pattern.capture(name) else panic("the name fits")
+  spec outer = @bindings
+  spec own = captured
+  @bindings.append(captured)
+  if pattern.has_wildcard() {
+    @bindings.push(Binding { name: scope.wildcard_name(rule.line), value: name })
+  }
+
+  prove every later: List<Binding> {
+    if @bindings.is_prefix_of(later) { spells(rule.pattern.parts, later, name.bytes, 0) }
+  } by {
+    spec rest = later[outer.size + own.size..]
+    prove later == outer + (own + rest)
+    values_joined(outer, own + rest)
+    values_joined(own, rest)
+    still_spells(pattern.parts, own, later, name.bytes, 0)
+    prove keeps(later, outer)
+  }
 }

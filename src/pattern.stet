@@ -75,15 +75,19 @@ pub fn Pattern.add(edit self, take part: Part) {
   }
 }
 
+// Whether this is `pattern` with the known values put in, and just its other placeholders left.
+pub spec fn Pattern.is_filled_from(self, pattern: Pattern, known: [Binding]) -> Bool {
+  (every values: List<Binding> {
+    if keeps(values, known) { is_alike(@parts, pattern.parts, values) }
+  })
+    and every part in @parts {
+      if part is :placeholder(name) { pattern.parts.has(part) and value_in(known, name) is none }
+    }
+}
+
 // Puts in the values that are known. A value is plain text, even if it has a `*` in it.
 pub fn Pattern.fill(self, bindings: [Binding]) -> Pattern {
-  claim every values: List<Binding> {
-    if keeps(values, bindings) { is_alike(result.parts, @parts, values) }
-  }
-
-  claim every part in result.parts {
-    if part is :placeholder(name) { @parts.has(part) and value_in(bindings, name) is none }
-  }
+  claim result.is_filled_from(self, bindings)
 
   var filled = Pattern {}
   for index, part in @parts {

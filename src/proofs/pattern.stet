@@ -305,3 +305,22 @@ proof fn one_more_filled(
     prove is_alike(after + rest, before + [next] + rest, values)
   }
 }
+
+// A fit only depends on the values of the pattern's own placeholders.
+pub proof fn still_spells(parts: [Part], a: [Binding], b: [Binding], name: [u8], start: Int) {
+  require every part in parts {
+    if part is :placeholder(each) and value_in(a, each) is some(value) {
+      value_in(b, each) == value
+    }
+  }
+
+  claim if spells(parts, a, name, start) { spells(parts, b, name, start) }
+
+  if parts.size > 0 {
+    prove every end in 0..=name.size {
+      if spells(parts[1..], a, name, end) { spells(parts[1..], b, name, end) }
+    } by {
+      still_spells(parts[1..], a, b, name, end)
+    }
+  }
+}
