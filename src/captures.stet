@@ -1,11 +1,15 @@
 // Remembers the values that placeholders took, for the later lines that use them.
 import ./layout { Borrow, Lookup }
-import ./pattern { Binding, value_of }
+import ./pattern { Binding, value_in, value_of }
 
 pub type Captures {
   indexes: List<Index>,         // one for each of the layout's lookups
   feeds: Map<Int, List<Size>>,  // the indexes that each line's matches go into
 }
+  claim every id, index in @indexes { @feeds.get(index.lookup.line) is some(ids) and ids.has(id) }
+  claim every line, ids in @feeds {
+    every id in ids { @indexes.get(id)?.lookup.line == line }
+  }
 
 // What one Lookup has seen, by the values of its keys.
 data Index {
@@ -15,7 +19,68 @@ data Index {
   gaps: Set<List<Text>> = Set(),
 }
 
+// Whether `bindings` gives the lookup's first keys these values.
+spec fn begins(lookup: Lookup, key: [Text], bindings: [Binding]) -> Bool {
+  key.size <= lookup.keys.size
+    and every i, value in key { value_in(bindings, lookup.keys[i]) == value }
+}
+
+// The same, with no key left that has a value.
+spec fn is_key(lookup: Lookup, key: [Text], bindings: [Binding]) -> Bool {
+  begins(lookup, key, bindings)
+    and (key.size == lookup.keys.size or value_in(bindings, lookup.keys[key.size]) is none)
+}
+
+spec fn Index.holds(self, key: List<Text>, value: Text) -> Bool {
+  @values.get(key) is some(set) and set.has(value)
+}
+
+spec fn Index.offers(self, bindings: [Binding], value: Text) -> Bool {
+  any key: List<Text> { is_key(@lookup, key, bindings) and @holds(key, value) }
+}
+
+spec fn Index.may_hide(self, bindings: [Binding]) -> Bool {
+  any gap in @gaps { begins(@lookup, gap, bindings) }
+}
+
+// Whether the value was captured, together with those in `bindings`.
+pub spec fn Captures.offers(self, borrow: Borrow, bindings: [Binding], value: Text) -> Bool {
+  every id in borrow.lookups { id < @indexes.size and @indexes[id].offers(bindings, value) }
+}
+
+// Whether a value that goes with `bindings` might be in a part that couldn't be checked.
+pub spec fn Captures.may_hide(self, borrow: Borrow, bindings: [Binding]) -> Bool {
+  any id in borrow.lookups { id < @indexes.size and @indexes[id].may_hide(bindings) }
+}
+
+// Whether every lookup of the line has a gap that covers `bindings`.
+pub spec fn Captures.is_marked(self, line: Int, bindings: [Binding]) -> Bool {
+  every index in @indexes {
+    if index.lookup.line == line { index.may_hide(bindings) }
+  }
+}
+
+// Whether nothing that `earlier` had has been forgotten.
+pub spec fn Captures.has_all_of(self, earlier: Captures) -> Bool {
+  @indexes.size == earlier.indexes.size and every id, index in earlier.indexes {
+    @indexes[id].lookup == index.lookup
+      and (every gap in index.gaps { @indexes[id].gaps.has(gap) })
+      and every key: List<Text> {
+        every value: Text {
+          if index.holds(key, value) { @indexes[id].holds(key, value) }
+        }
+      }
+  }
+}
+
+pub spec fn Captures.has_same_values(self, other: Captures) -> Bool {
+  @indexes.size == other.indexes.size
+    and every id, index in other.indexes { identical(@indexes[id].values, index.values) }
+}
+
 pub fn Captures.new(lookups: [Lookup]) -> Captures {
+  claim every index in result.indexes { index.values.is_empty() and index.gaps.is_empty() }
+
   var feeds = Map<Int, List<Size>>()
   for id, lookup in lookups { feeds.get_or_insert(lookup.line, []).push(id) }
   Captures { indexes: lookups.map(lookup => Index { lookup }), feeds }
@@ -23,26 +88,62 @@ pub fn Captures.new(lookups: [Lookup]) -> Captures {
 
 // Returns the keys' values, as far as they have any.
 fn Index.key(self, bindings: [Binding]) -> List<Text> {
+  claim is_key(@lookup, result, bindings)
+
   var key = List<Text>()
   for name in @lookup.keys { key.push(value_of(bindings, name) else break) }
   key
 }
 
+spec fn is_seen(lookup: Lookup, line: Int, bindings: [Binding], key: [Text], value: Text) -> Bool {
+  lookup.line == line and is_key(lookup, key, bindings) and value_in(bindings, lookup.name) == value
+}
+
 // Records one match of a line.
 pub fn Captures.record(edit self, line: Int, bindings: [Binding]) {
+  claim @has_all_of(old self)
+
+  // The line's lookups gain just the value that the match has, under just the match's key.
+  claim every id, index in old @indexes {
+    every key: List<Text> {
+      every value: Text {
+        @indexes[id].holds(key, value)
+          == (index.holds(key, value) or is_seen(index.lookup, line, bindings, key, value))
+      }
+    }
+  }
+
   feeds = @feeds.get(line) else return
-  for id in feeds {
+  for at, id in feeds {
+    invariant @has_all_of(old self)
+    invariant every each, index in old @indexes {
+      every key: List<Text> {
+        every value: Text {
+          @indexes[each].holds(key, value)
+            == (index.holds(key, value)
+              or (feeds[..at].has(each) and is_seen(index.lookup, line, bindings, key, value)))
+        }
+      }
+    }
+
     edit index = @indexes[id]
     value = value_of(bindings, index.lookup.name) else panic("a line binds what it's asked for")
     key = index.key(bindings)
+    proof has_one_key(index.lookup, key, bindings)
     index.values.get_or_insert(key, Set()).add(value)
   }
 }
 
 // Records that a line may have matches that couldn't be seen, and which begin with `bindings`.
 pub fn Captures.record_gap(edit self, line: Int, bindings: [Binding]) {
+  claim @has_all_of(old self) and @has_same_values(old self)
+  claim @is_marked(line, bindings)
+
   feeds = @feeds.get(line) else return
-  for id in feeds {
+  for at, id in feeds {
+    invariant @has_all_of(old self) and @has_same_values(old self)
+    invariant every done in feeds[..at] { @indexes[done].may_hide(bindings) }
+
     key = @indexes[id].key(bindings)
     @indexes[id].gaps.add(key)
   }
@@ -50,9 +151,20 @@ pub fn Captures.record_gap(edit self, line: Int, bindings: [Binding]) {
 
 // Returns the values that were captured together with those in `bindings`.
 pub fn Captures.values(self, borrow: Borrow, bindings: [Binding]) -> List<Text> {
+  claim every value: Text { result.has(value) == @offers(borrow, bindings, value) }
+
   var sets = List<read Set<Text>>()
-  for id in borrow.lookups {
-    sets.push(@indexes[id].values.get(@indexes[id].key(bindings)) else return [])
+  for at, id in borrow.lookups {
+    invariant sets.size == at
+    invariant every i in 0..at {
+      borrow.lookups[i] < @indexes.size and every value: Text {
+        sets[i].has(value) == @indexes[borrow.lookups[i]].offers(bindings, value)
+      }
+    }
+
+    key = @indexes[id].key(bindings)
+    proof has_one_key(@indexes[id].lookup, key, bindings)
+    sets.push(@indexes[id].values.get(key) else return [])
   }
 
   smallest = sets.min_by(set => set.size) else panic("a borrowed placeholder was captured")
@@ -61,12 +173,54 @@ pub fn Captures.values(self, borrow: Borrow, bindings: [Binding]) -> List<Text> 
 
 // Whether `values` might have returned more, if all of the tree could be read.
 pub fn Captures.has_gap(self, borrow: Borrow, bindings: [Binding]) -> Bool {
-  for id in borrow.lookups {
+  claim result == @may_hide(borrow, bindings)
+
+  for at, id in borrow.lookups {
+    invariant every done in borrow.lookups[..at] {
+      not (done < @indexes.size and @indexes[done].may_hide(bindings))
+    }
+
     key = @indexes[id].key(bindings)
-    for size in 0..=key.size {
+    proof has_one_key(@indexes[id].lookup, key, bindings)
+    for size in 0..key.size + 1 {
+      invariant every gap in @indexes[id].gaps {
+        if begins(@indexes[id].lookup, gap, bindings) { gap.size >= size }
+      }
+
       if @indexes[id].gaps.has(key[..size]) { return true }
     }
   }
 
   false
+}
+
+// Once a line is marked, every later line that borrows from it is in doubt, unless it's in a match
+// that differs on one of the lookup's keys.
+pub proof fn a_mark_casts_doubt(
+  marked: Captures,
+  line: Int,
+  bindings: [Binding],
+  later: Captures,
+  borrow: Borrow,
+  later_bindings: [Binding],
+) {
+  require marked.is_marked(line, bindings), later.has_all_of(marked)
+  require any id in borrow.lookups {
+    marked.indexes.get(id) is some(index)
+      and index.lookup.line == line
+      and every key in index.lookup.keys {
+        if value_in(bindings, key) is some(value) { value_in(later_bindings, key) == value }
+      }
+  }
+
+  claim later.may_hide(borrow, later_bindings)
+}
+
+proof fn has_one_key(lookup: Lookup, key: [Text], bindings: [Binding]) {
+  require is_key(lookup, key, bindings)
+  claim every other: List<Text> {
+    begins(lookup, other, bindings) == (other.size <= key.size and other == key[..other.size])
+  }
+
+  claim every other: List<Text> { is_key(lookup, other, bindings) == (other == key) }
 }
