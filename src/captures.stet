@@ -216,6 +216,18 @@ pub proof fn a_mark_casts_doubt(
   claim later.may_hide(borrow, later_bindings)
 }
 
+pub proof fn still_offered(
+  earlier: Captures,
+  later: Captures,
+  borrow: Borrow,
+  bindings: [Binding],
+  value: Text,
+) {
+  require later.has_all_of(earlier)
+  claim if earlier.offers(borrow, bindings, value) { later.offers(borrow, bindings, value) }
+  claim if earlier.may_hide(borrow, bindings) { later.may_hide(borrow, bindings) }
+}
+
 proof fn has_one_key(lookup: Lookup, key: [Text], bindings: [Binding]) {
   require is_key(lookup, key, bindings)
   claim every other: List<Text> {

@@ -1,7 +1,9 @@
 // Walks a tree and holds it to a layout. It lists only the folders whose contents have rules.
+part proofs/checker
+
 import ./alternatives
 import ./captures { Captures }
-import ./findings { Finding, Obligation, is_violation }
+import ./findings { Finding, Obligation, is_doubt, is_violation }
 import ./folder { Folder }
 import ./layout { Borrow, Clause, Contents, Filter, Layout, Rule, any_covers }
 import ./near_misses
@@ -19,7 +21,8 @@ pub fn check(layout: Layout) -> List<Finding> {
 }
 
 // A value stays the same throughout a match. So each method that walks claims that the lines which
-// it checks start with its own bindings, and that it leaves those as they were.
+// it checks start with its own bindings, that it leaves those as they were, and that it forgets
+// nothing that was captured.
 type Checker {
   captures: Captures,
   bindings: List<Binding> = [],  // the values within the current match, outermost first
@@ -32,10 +35,14 @@ fn Checker.check_folder(
   listing: Listing,
   contents: Contents,
 ) -> List<Finding> {
-  claim @bindings == old @bindings
+  claim @bindings == old @bindings and @captures.has_all_of(old @captures)
   claim before Checker.obligation(inner, _) { (old @bindings).is_prefix_of(inner.bindings) }
   claim if listing is :unreadable(_) {
     result.size == 1 and result[0].path == path and result[0].problem is :unreadable(_)
+  }
+
+  claim if listing is :unreadable(_) {
+    @captures.has_same_values(old @captures) and @has_marked(lines_in(contents))
   }
 
   match listing {
@@ -74,7 +81,7 @@ fn conclude(folder: Folder, take outcome: Outcome, is_open: Bool) -> List<Findin
 }
 
 fn Checker.check_clauses(edit self, folder: Folder, clauses: [Clause]) -> Outcome {
-  claim @bindings == old @bindings
+  claim @bindings == old @bindings and @captures.has_all_of(old @captures)
   claim before Checker.obligation(inner, _) { (old @bindings).is_prefix_of(inner.bindings) }
 
   everything = folder.all()
@@ -102,32 +109,67 @@ fn Checker.check_rule(
   among: [Size],  // the entries whose names contain the values so far
   edit outcome: Outcome,
 ) {
-  claim @bindings == old @bindings
+  proved require borrows.size <= rule.borrows.size
+  proved require borrows == rule.borrows[rule.borrows.size - borrows.size..]
+  proved require @has_borrowed(rule.borrows[..rule.borrows.size - borrows.size])
+  claim @bindings == old @bindings and @captures.has_all_of(old @captures)
   claim before Checker.obligation(inner, _) { (old @bindings).is_prefix_of(inner.bindings) }
+
+  // The doubt passes on to whatever this rule would have captured.
+  claim if borrows.first() is some(first) and (old @captures).may_hide(first, @bindings) {
+    @has_marked(lines_of(rule)) and outcome.findings.any(is_doubt)
+  }
 
   [borrow, ..] = borrows else return @check_obligation(folder, rule, among, edit outcome)
   values = @captures.values(borrow, @bindings)
   for index, group in folder.group_by_value(among, values) {
+    invariant @bindings == old @bindings and @captures.has_all_of(old @captures)
+
     @bindings.push(Binding { name: borrow.name, value: values[index] })
+    proof one_more_borrowed(
+      old self,
+      self,
+      rule.borrows,
+      rule.borrows.size - borrows.size,
+      values[index],
+    )
     @check_rule(folder, rule, borrows[1..], group, edit outcome)
     _ = @bindings.pop()
   }
 
-  if @captures.has_gap(borrow, @bindings) {
-    // Any entry of the right shape may be for a value that couldn't be read.
-    obligation = @obligation(rule)
-    if not rule.count.is_forbidden() {
-      outcome.doubtful.extend(folder.find(obligation.pattern, among))
-    }
+  if @captures.has_gap(borrow, @bindings) { @report_gap(folder, rule, borrow, among, edit outcome) }
+}
 
-    outcome.report(folder.path + obligation.name(), :unknown_values(obligation, borrow.name))
-    @record_gaps(rule)
+// Deals with the values of `borrow` that couldn't be read.
+fn Checker.report_gap(
+  edit self,
+  folder: Folder,
+  rule: Rule,
+  borrow: Borrow,
+  among: [Size],
+  edit outcome: Outcome,
+) {
+  claim @bindings == old @bindings and @captures.has_all_of(old @captures)
+  claim before Checker.obligation(inner, _) { (old @bindings).is_prefix_of(inner.bindings) }
+  claim @captures.has_same_values(old @captures) and @has_marked(lines_of(rule))
+  claim outcome.findings.size == (old outcome.findings).size + 1
+  claim (old outcome.findings).is_prefix_of(outcome.findings)
+  claim outcome.findings.last()?.problem is some(:unknown_values(_, _))
+
+  // Any entry of the right shape may be for such a value.
+  obligation = @obligation(rule)
+  if not rule.count.is_forbidden() {
+    outcome.doubtful.extend(folder.find(obligation.pattern, among))
   }
+
+  outcome.report(folder.path + obligation.name(), :unknown_values(obligation, borrow.name))
+  @record_gaps(rule)
 }
 
 // Notes that this rule, and those inside it, may have matches that weren't seen.
 fn Checker.record_gaps(edit self, rule: Rule) {
-  claim @bindings == old @bindings
+  claim @bindings == old @bindings and @captures.has_all_of(old @captures)
+  claim @captures.has_same_values(old @captures) and @has_marked(lines_of(rule))
 
   @captures.record_gap(rule.line, @bindings)
   if rule.contents is some(contents) { @record_gaps_in(contents) }
@@ -135,9 +177,16 @@ fn Checker.record_gaps(edit self, rule: Rule) {
 
 // Choices are left out, since nothing outside one can use what it captures.
 fn Checker.record_gaps_in(edit self, contents: Contents) {
-  claim @bindings == old @bindings
+  claim @bindings == old @bindings and @captures.has_all_of(old @captures)
+  claim @captures.has_same_values(old @captures) and @has_marked(lines_in(contents))
 
-  for clause in contents.clauses {
+  for at, clause in contents.clauses {
+    invariant @bindings == old @bindings and @captures.has_all_of(old @captures)
+    invariant @captures.has_same_values(old @captures)
+    invariant every done in contents.clauses[..at] {
+      if done is :rule(rule) { @has_marked(lines_of(rule)) }
+    }
+
     if clause is :rule(rule) { @record_gaps(rule) }
   }
 }
@@ -161,7 +210,9 @@ fn Checker.check_obligation(
   among: [Size],
   edit outcome: Outcome,
 ) {
-  claim @bindings == old @bindings
+  // Only this calls anything missing, so nothing is missing for a value that couldn't be read.
+  proved require @has_borrowed(rule.borrows)
+  claim @bindings == old @bindings and @captures.has_all_of(old @captures)
   claim before Checker.obligation(inner, _) { (old @bindings).is_prefix_of(inner.bindings) }
 
   obligation = @obligation(rule)
@@ -230,7 +281,7 @@ fn Checker.check_match(
   pattern: Pattern,
 ) -> List<Finding> {
   proved require pattern.is_filled_from(rule.pattern, @bindings)
-  claim @bindings == old @bindings
+  claim @bindings == old @bindings and @captures.has_all_of(old @captures)
   claim before Checker.obligation(inner, _) { (old @bindings).is_prefix_of(inner.bindings) }
 
   // Every line inside the entry is checked with values that spell the entry's name.
