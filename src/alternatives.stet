@@ -88,6 +88,8 @@ pub fn settle(folder: Folder, choice: Choice, take tried: List<Outcome>) -> Outc
       and explains(result.findings, folder, choice, old tried, best)
   }
 
+  claim every each in old tried { result.keeps_doubts(each) }
+
   spec all = tried
   objections = List.filled_by(tried.size, index => objections_to(folder, choice, tried, index))
   best =

@@ -5,10 +5,10 @@ import ./alternatives
 import ./captures { Captures }
 import ./findings { Finding, Obligation, is_doubt, is_violation }
 import ./folder { Folder }
-import ./layout { Borrow, Clause, Contents, Filter, Layout, Rule, any_covers }
+import ./layout { Borrow, Choice, Clause, Contents, Filter, Layout, Rule, any_covers }
 import ./near_misses
 import ./outcome { Grip, Outcome, Vacancy }
-import ./pattern { Binding, Pattern, keeps, spells, still_spells, values_joined }
+import ./pattern as patterns { Binding, Pattern, keeps, none_empty, spells, value_in }
 import ./scope
 import ./tree { Listing }
 
@@ -83,21 +83,46 @@ fn conclude(folder: Folder, take outcome: Outcome, is_open: Bool) -> List<Findin
 fn Checker.check_clauses(edit self, folder: Folder, clauses: [Clause]) -> Outcome {
   claim @bindings == old @bindings and @captures.has_all_of(old @captures)
   claim before Checker.obligation(inner, _) { (old @bindings).is_prefix_of(inner.bindings) }
+  claim (old self).sets_aside(folder, rules_in(clauses), result)
 
   everything = folder.all()
   var outcome = Outcome {}
-  for clause in clauses {
+  for at, clause in clauses {
+    invariant @bindings == old @bindings and @captures.has_all_of(old @captures)
+    invariant every done in clauses[..at] { (old self).sets_aside(folder, rules_of(done), outcome) }
+
+    proof doubts_remain(old self, self)
     match clause {
       :rule(rule) => @check_rule(folder, rule, rule.borrows, everything, edit outcome)
-      :choice(choice) => {
-        var tried = List<Outcome>()
-        for each in choice.alternatives { tried.push(@check_clauses(folder, each.clauses)) }
-        outcome.merge(alternatives.settle(folder, choice, tried))
-      }
+      :choice(choice) => outcome.merge(@check_choice(folder, choice))
     }
+
+    prove (old self).sets_aside(folder, rules_of(clause), outcome)
   }
 
   outcome
+}
+
+fn Checker.check_choice(edit self, folder: Folder, choice: Choice) -> Outcome {
+  claim @bindings == old @bindings and @captures.has_all_of(old @captures)
+  claim before Checker.obligation(inner, _) { (old @bindings).is_prefix_of(inner.bindings) }
+  claim every each in choice.alternatives {
+    (old self).sets_aside(folder, rules_in(each.clauses), result)
+  }
+
+  var tried = List<Outcome>()
+  for at, each in choice.alternatives {
+    invariant @bindings == old @bindings and @captures.has_all_of(old @captures)
+    invariant tried.size == at
+    invariant every i in 0..at {
+      (old self).sets_aside(folder, rules_in(choice.alternatives[i].clauses), tried[i])
+    }
+
+    proof doubts_remain(old self, self)
+    tried.push(@check_clauses(folder, each.clauses))
+  }
+
+  alternatives.settle(folder, choice, tried)
 }
 
 // Checks the rule once for each combination of the values in `borrows`.
@@ -114,6 +139,15 @@ fn Checker.check_rule(
   proved require @has_borrowed(rule.borrows[..rule.borrows.size - borrows.size])
   claim @bindings == old @bindings and @captures.has_all_of(old @captures)
   claim before Checker.obligation(inner, _) { (old @bindings).is_prefix_of(inner.bindings) }
+  claim outcome.keeps_doubts(old outcome)
+
+  // An entry that might be for a value that couldn't be read is set aside, so it's never extra.
+  claim every entry in among {
+    if entry < folder.entries.size
+        and (old self).may_ask_for(rule, borrows, folder.entries[entry].name) {
+      outcome.doubtful.has(entry)
+    }
+  }
 
   // The doubt passes on to whatever this rule would have captured.
   claim if borrows.first() is some(first) and (old @captures).may_hide(first, @bindings) {
@@ -122,8 +156,18 @@ fn Checker.check_rule(
 
   [borrow, ..] = borrows else return @check_obligation(folder, rule, among, edit outcome)
   values = @captures.values(borrow, @bindings)
-  for index, group in folder.group_by_value(among, values) {
+  groups = folder.group_by_value(among, values)
+  for index, group in groups {
     invariant @bindings == old @bindings and @captures.has_all_of(old @captures)
+    invariant outcome.keeps_doubts(old outcome)
+    invariant every done in 0..index {
+      every entry in groups[done] {
+        if entry < folder.entries.size
+            and (old self).may_ask_with(rule, borrows, values[done], folder.entries[entry].name) {
+          outcome.doubtful.has(entry)
+        }
+      }
+    }
 
     @bindings.push(Binding { name: borrow.name, value: values[index] })
     proof one_more_borrowed(
@@ -133,10 +177,13 @@ fn Checker.check_rule(
       rule.borrows.size - borrows.size,
       values[index],
     )
+    proof doubt_moves_in(old self, self, rule, borrows, values[index])
     @check_rule(folder, rule, borrows[1..], group, edit outcome)
     _ = @bindings.pop()
   }
 
+  proof where_the_doubt_is(old self, rule, borrows)
+  proof captures.still_offered(old @captures, @captures, borrow, @bindings, "")
   if @captures.has_gap(borrow, @bindings) { @report_gap(folder, rule, borrow, among, edit outcome) }
 }
 
@@ -155,11 +202,19 @@ fn Checker.report_gap(
   claim outcome.findings.size == (old outcome.findings).size + 1
   claim (old outcome.findings).is_prefix_of(outcome.findings)
   claim outcome.findings.last()?.problem is some(:unknown_values(_, _))
+  claim outcome.keeps_doubts(old outcome)
+  claim every entry in among {
+    if entry < folder.entries.size and may_fit(rule, @bindings, folder.entries[entry].name) {
+      outcome.doubtful.has(entry)
+    }
+  }
 
   // Any entry of the right shape may be for such a value.
   obligation = @obligation(rule)
   if not rule.count.is_forbidden() {
-    outcome.doubtful.extend(folder.find(obligation.pattern, among))
+    outcome.doubtful.extend(
+      among.filter(index => obligation.pattern.fits(folder.entries[index].name))
+    )
   }
 
   outcome.report(folder.path + obligation.name(), :unknown_values(obligation, borrow.name))
@@ -214,6 +269,7 @@ fn Checker.check_obligation(
   proved require @has_borrowed(rule.borrows)
   claim @bindings == old @bindings and @captures.has_all_of(old @captures)
   claim before Checker.obligation(inner, _) { (old @bindings).is_prefix_of(inner.bindings) }
+  claim outcome.keeps_doubts(old outcome)
 
   obligation = @obligation(rule)
   pattern = obligation.pattern
@@ -324,9 +380,9 @@ fn Checker.bind(edit self, rule: Rule, pattern: Pattern, name: Str) {
   } by {
     spec rest = later[outer.size + own.size..]
     prove later == outer + (own + rest)
-    values_joined(outer, own + rest)
-    values_joined(own, rest)
-    still_spells(pattern.parts, own, later, name.bytes, 0)
+    patterns.values_joined(outer, own + rest)
+    patterns.values_joined(own, rest)
+    patterns.still_spells(pattern.parts, own, later, name.bytes, 0)
     prove keeps(later, outer)
   }
 }

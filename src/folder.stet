@@ -36,7 +36,7 @@ pub spec fn Folder.is_one_each(self, found: [Finding], entries: [Int]) -> Bool {
 pub fn Folder.all(self) -> List<Size> { List.filled_by(@entries.size, index => index) }
 
 // Returns the entries whose names fit, whatever their kinds. All of those have to be in `among`.
-pub fn Folder.find(self, pattern: Pattern, among: [Size]) -> List<Size> {
+fn Folder.find(self, pattern: Pattern, among: [Size]) -> List<Size> {
   name = pattern.exact_name() else return among.filter(index => pattern.fits(@entries[index].name))
   index = @entries.partition_point(entry => entry.name < name)
   if index < @entries.size and @entries[index].name == name { [index] } else { [] }
@@ -56,22 +56,94 @@ pub fn Folder.select(self, pattern: Pattern, among: [Size], exceptions: [Filter]
 // For each value, returns those of `among` whose names contain it. This takes one pass over the
 // names, where trying `*-{service}.yaml` on each of them would take a pass for each service.
 pub fn Folder.group_by_value(self, among: [Size], values: [Text]) -> List<List<Size>> {
+  claim result.size == values.size
+  claim every index in among {
+    every value in values {
+      if index < @entries.size and @entries[index].name.bytes.contains(value.bytes) {
+        any position in 0..values.size { values[position] == value and result[position].has(index) }
+      }
+    }
+  }
+
   var positions = Map<List<u8>, Size>(), sizes = Set<Size>()
   for position, value in values {
+    invariant every done in values[..position] {
+      positions.has(done.bytes) and sizes.has(done.size)
+    }
+
+    invariant every bytes, at in positions { at < values.size and values[at].bytes == bytes }
+
     positions[value.bytes] = position
     sizes.add(value.size)
   }
 
   var groups = List.filled(values.size, List<Size>())
-  for index in among {
-    name = @entries[index].name.bytes
-    for size in sizes {
-      for start in 0..=name.size - size {
-        position = positions.get(name[start..start + size]) else continue
-        if groups[position].last() != index { groups[position].push(index) }
+  for at, index in among {
+    invariant groups.size == values.size
+    invariant every done in among[..at] {
+      every bytes, position in positions {
+        if done < @entries.size
+            and sizes.has(bytes.size)
+            and @entries[done].name.bytes.contains(bytes) {
+          groups[position].has(done)
+        }
       }
     }
+
+    add_to_groups(@entries[index].name.bytes, index, positions, sizes, edit groups)
   }
 
   groups
+}
+
+// Adds `index` to the group of each value that `name` contains.
+fn add_to_groups(
+  name: [u8],
+  index: Size,
+  positions: Map<List<u8>, Size>,
+  sizes: Set<Size>,
+  edit groups: List<List<Size>>,
+) {
+  claim only_grew(old groups, groups)
+  claim every bytes, position in positions {
+    if sizes.has(bytes.size) and name.contains(bytes) {
+      position < groups.size and groups[position].has(index)
+    }
+  }
+
+  for size in sizes {
+    invariant only_grew(old groups, groups)
+    invariant every bytes, position in positions {
+      if sizes.has(bytes.size) and not _rest.has(bytes.size) and name.contains(bytes) {
+        position < groups.size and groups[position].has(index)
+      }
+    }
+
+    spec before = groups
+    for start in 0..name.size - size + 1 {
+      invariant only_grew(before, groups)
+      invariant every done in 0..start {
+        if positions.get(name[done..done + size]) is some(position) {
+          position < groups.size and groups[position].has(index)
+        }
+      }
+
+      position = positions.get(name[start..start + size]) else continue
+      if groups[position].last() != index { groups[position].push(index) }
+    }
+
+    prove every bytes, _ in positions {
+      every start in 0..=name.size {
+        if bytes.size == size and appears_at(name, bytes, start) {
+          name[start..start + size] == bytes
+        }
+      }
+    }
+  }
+}
+
+spec fn only_grew(before: [List<Size>], after: [List<Size>]) -> Bool {
+  before.size == after.size and every i, group in before {
+    every index in group { after[i].has(index) }
+  }
 }

@@ -35,7 +35,7 @@ pub data Rule {
   exceptions: List<Filter>,
   contents: Contents?,
   borrows: List<Borrow>,  // The rule applies once for each combination of their values.
-}
+} where borrows.all(borrow => pattern.parts.has(:placeholder(borrow.name)))
 
 // A placeholder that was captured elsewhere. Its values are those that all of these lookups give.
 pub data Borrow { name: Text, lookups: List<Size> }

@@ -17,6 +17,10 @@ pub type Grip = wildcard | placeholder | exact_name
 // An obligation that has room for another entry, and needs one if it's unmet.
 pub data Vacancy { obligation: Obligation, is_unmet: Bool, has_placeholder: Bool }
 
+pub spec fn Outcome.keeps_doubts(self, other: Outcome) -> Bool {
+  every entry in other.doubtful { @doubtful.has(entry) }
+}
+
 pub fn Outcome.add_claim(edit self, entry: Size, grip: Grip) {
   edit closest = @claimed.get_or_insert(entry, grip)
   if Int(grip) > Int(closest) { closest = grip }
@@ -35,6 +39,8 @@ pub fn Outcome.is_left_over(self, folder: Folder, entry: Size) -> Bool {
 }
 
 pub fn Outcome.merge(edit self, take other: Outcome) {
+  claim @keeps_doubts(old self) and @keeps_doubts(old other)
+
   @findings.append(take other.findings)
   @vacancies.append(take other.vacancies)
   for entry, grip in other.claimed { @add_claim(entry, grip) }

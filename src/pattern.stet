@@ -181,7 +181,7 @@ fn split(parts: [Part], name: Str) -> List<Size>? {
   for part in parts {
     if part is :literal(text) and not name.contains(text) {
       prove every values: List<Binding> { not spells(parts, values, name.bytes, 0) } by {
-        literals_appear(parts, values, name.bytes, 0)
+        pieces_appear(parts, values, name.bytes, 0)
       }
 
       return none

@@ -42,23 +42,31 @@ proof fn one_more_cut(parts: [Part], name: [u8], cuts: [Size], end: Size) {
 
 proof fn counts_chars(bytes: [u8]) { claim bytes.count(starts_char) == bytes.char_count() }
 
-proof fn literals_appear(parts: [Part], values: [Binding], name: [u8], start: Int) {
+spec fn appears(part: Part, values: [Binding], name: [u8]) -> Bool {
+  match part {
+    :literal(text) => name.contains(text.bytes)
+    :placeholder(each) => value_in(values, each) is some(value) and name.contains(value.bytes)
+    :any_char | :any_run => true
+  }
+}
+
+// A name that fits contains each literal, and each placeholder's value.
+pub proof fn pieces_appear(parts: [Part], values: [Binding], name: [u8], start: Int) {
   claim if spells(parts, values, name, start) {
-    every part in parts {
-      if part is :literal(text) { name.contains(text.bytes) }
-    }
+    every part in parts { appears(part, values, name) }
   }
 
   if parts.size > 0 {
     prove every end in 0..=name.size {
       if stands_for(parts[0], values, name, start, end) and spells(parts[1..], values, name, end) {
-        every part in parts {
-          if part is :literal(text) { name.contains(text.bytes) }
-        }
+        every part in parts { appears(part, values, name) }
       }
     } by {
-      literals_appear(parts[1..], values, name, end)
+      pieces_appear(parts[1..], values, name, end)
       prove if parts[0] is :literal(text) { appears_at(name, text.bytes, start) }
+      prove if parts[0] is :placeholder(each) and value_in(values, each) is some(value) {
+        appears_at(name, value.bytes, start)
+      }
     }
   }
 }
