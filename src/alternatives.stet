@@ -1,5 +1,5 @@
 // Settles a `one of`, once each of its alternatives has been checked.
-import ./findings { Finding, Problem, is_doubt, is_violation }
+import ./findings { Finding, Problem, is_doubt, is_hint, is_violation }
 import ./folder { Folder }
 import ./layout { Choice }
 import ./outcome { Outcome }
@@ -80,15 +80,29 @@ spec fn is_shared(finding: Finding, tried: [Outcome], own: Outcome) -> Bool {
   }
 }
 
+// Whether `own` passes, and names every entry that `settled` lets off.
+spec fn vouches_for(own: Outcome, settled: Outcome, folder: Folder) -> Bool {
+  own.findings.all(is_hint) and every entry in 0..folder.entries.size {
+    if settled.claimed.has(entry) or settled.doubtful.has(entry) { own.claimed.has(entry) }
+  }
+}
+
 // `tried` has an outcome for each alternative. The result has the violations of just one of them.
 pub fn settle(folder: Folder, choice: Choice, take tried: List<Outcome>) -> Outcome {
   require tried.size == choice.alternatives.size
+  proved require every each in tried { each.is_honest() }
   claim any best in 0..(old tried).size {
     is_closest(folder, old tried, best)
       and explains(result.findings, folder, choice, old tried, best)
   }
 
   claim every each in old tried { result.keeps_doubts(each) }
+  claim result.is_honest()
+
+  // A choice only passes if one alternative does, and names every entry that any of them might.
+  claim if result.findings.all(is_hint) {
+    any own in old tried { vouches_for(own, result, folder) }
+  }
 
   spec all = tried
   objections = List.filled_by(tried.size, index => objections_to(folder, choice, tried, index))
@@ -98,10 +112,13 @@ pub fn settle(folder: Folder, choice: Choice, take tried: List<Outcome>) -> Outc
   var chosen = tried.remove(best)
   chosen.findings.extend(objections[best])
   prove lists(chosen.findings, folder, all, all[best])
-  for other in tried {
-    for entry, grip in other.claimed { chosen.add_claim(entry, grip) }
-    chosen.doubtful.add_all(other.doubtful)
+  let_off(edit chosen, tried)
+  prove every entry: Size { chosen.claimed.has(entry) == is_named(all, entry) }
+  prove every entry: Size {
+    chosen.doubtful.has(entry) == any each in all { each.doubtful.has(entry) }
   }
+
+  proof no_doubt_is_lost(folder, all, all[best], objections[best], chosen)
 
   if findings.count(chosen.findings, :violation) > 0 {
     note: Problem = :no_alternative(choice.line, choice.alternatives[best].line)
@@ -109,8 +126,32 @@ pub fn settle(folder: Folder, choice: Choice, take tried: List<Outcome>) -> Outc
     for other in tried { chosen.vacancies.extend(other.vacancies) }
   }
 
+  prove if chosen.findings.all(is_hint) { vouches_for(all[best], chosen, folder) }
   prove explains(chosen.findings, folder, choice, all, best)
   chosen
+}
+
+// Keeps what the other alternatives name, or may name, from also being called extra.
+fn let_off(edit chosen: Outcome, others: [Outcome]) {
+  claim identical(chosen, Outcome {
+    ..old chosen,
+    claimed: chosen.claimed,
+    doubtful: chosen.doubtful,
+  })
+
+  claim every entry: Size {
+    chosen.claimed.has(entry) == ((old chosen).claimed.has(entry) or is_named(others, entry))
+  }
+
+  claim every entry: Size {
+    chosen.doubtful.has(entry)
+      == ((old chosen).doubtful.has(entry) or any other in others { other.doubtful.has(entry) })
+  }
+
+  for other in others {
+    for entry, grip in other.claimed { chosen.add_claim(entry, grip) }
+    chosen.doubtful.add_all(other.doubtful)
+  }
 }
 
 // What counts against an alternative because of the others.
@@ -201,4 +242,37 @@ fn choose(scores: [Score]) -> Size {
   scores.find(Score { violations: 0, unchecked: 0 })
     else scores.find_min_by(each => each.violations)
     else panic("there's at least one score")
+}
+
+proof fn no_doubt_is_lost(
+  folder: Folder,
+  tried: [Outcome],
+  own: Outcome,
+  objections: [Finding],
+  settled: Outcome,
+) {
+  require own.is_honest(), every each in tried { each.is_honest() }
+  require settled.findings == own.findings + objections, identical(settled.forbidden, own.forbidden)
+  require objections.count(is_violation) == foreign(folder, tried, own).size
+  require objections.any(is_doubt) == any other in tried {
+    casts_doubt(tried, own, other) and other.findings.any(is_doubt)
+  }
+
+  require every entry: Size { settled.claimed.has(entry) == is_named(tried, entry) }
+  require every entry: Size {
+    settled.doubtful.has(entry) == any each in tried { each.doubtful.has(entry) }
+  }
+
+  require every entry, _ in own.claimed { is_named(tried, entry) }
+  claim settled.is_honest()
+  claim if settled.findings.all(is_hint) { vouches_for(own, settled, folder) }
+
+  prove settled.findings.any(is_doubt) == (own.findings.any(is_doubt) or objections.any(is_doubt))
+  prove every entry in settled.doubtful { is_named(tried, entry) or settled.findings.any(is_doubt) }
+
+  if settled.findings.all(is_hint) {
+    prove own.findings.all(is_hint) and objections.all(is_hint)
+    prove foreign(folder, tried, own).size == 0
+    prove every entry in 0..folder.entries.size { not is_foreign(tried, own, entry) }
+  }
 }

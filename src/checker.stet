@@ -3,7 +3,7 @@ part proofs/checker
 
 import ./alternatives
 import ./captures { Captures }
-import ./findings { Finding, Obligation, is_doubt, is_violation }
+import ./findings { Finding, Obligation, is_doubt, is_hint, is_violation }
 import ./folder { Folder }
 import ./layout { Borrow, Choice, Clause, Contents, Filter, Layout, Rule, any_covers }
 import ./near_misses
@@ -63,6 +63,7 @@ fn Checker.check_folder(
 
 // Returns all of a folder's findings, once its rules have been checked.
 fn conclude(folder: Folder, take outcome: Outcome, is_open: Bool) -> List<Finding> {
+  proved require outcome.is_honest()
   spec own = old outcome.findings
   spec strays = if is_open { [] } else { (old outcome).strays(folder) }
 
@@ -71,6 +72,13 @@ fn conclude(folder: Folder, take outcome: Outcome, is_open: Bool) -> List<Findin
   claim folder.is_one_each(result[own.size..own.size + strays.size], strays)
   claim every each in result[own.size..own.size + strays.size] { is_violation(each) }
   claim every each in result[own.size + strays.size..] { each.problem is :near_miss(_) }
+
+  // A closed folder never passes with an entry that's neither ignored nor named by a rule.
+  claim if not is_open and result.all(is_hint) {
+    every entry in 0..folder.entries.size {
+      folder.ignored.get(entry) != false or (old outcome).claimed.has(entry)
+    }
+  }
 
   leftovers = if is_open { [] } else { outcome.leftovers(folder) }
   hints = near_misses.find(folder, outcome, is_open)
@@ -84,11 +92,13 @@ fn Checker.check_clauses(edit self, folder: Folder, clauses: [Clause]) -> Outcom
   claim @bindings == old @bindings and @captures.has_all_of(old @captures)
   claim before Checker.obligation(inner, _) { (old @bindings).is_prefix_of(inner.bindings) }
   claim (old self).sets_aside(folder, rules_in(clauses), result)
+  claim result.is_honest()
 
   everything = folder.all()
   var outcome = Outcome {}
   for at, clause in clauses {
     invariant @bindings == old @bindings and @captures.has_all_of(old @captures)
+    invariant outcome.is_honest()
     invariant every done in clauses[..at] { (old self).sets_aside(folder, rules_of(done), outcome) }
 
     proof doubts_remain(old self, self)
@@ -110,10 +120,12 @@ fn Checker.check_choice(edit self, folder: Folder, choice: Choice) -> Outcome {
     (old self).sets_aside(folder, rules_in(each.clauses), result)
   }
 
+  claim result.is_honest()
+
   var tried = List<Outcome>()
   for at, each in choice.alternatives {
     invariant @bindings == old @bindings and @captures.has_all_of(old @captures)
-    invariant tried.size == at
+    invariant tried.size == at and every done in tried { done.is_honest() }
     invariant every i in 0..at {
       (old self).sets_aside(folder, rules_in(choice.alternatives[i].clauses), tried[i])
     }
@@ -139,7 +151,7 @@ fn Checker.check_rule(
   proved require @has_borrowed(rule.borrows[..rule.borrows.size - borrows.size])
   claim @bindings == old @bindings and @captures.has_all_of(old @captures)
   claim before Checker.obligation(inner, _) { (old @bindings).is_prefix_of(inner.bindings) }
-  claim outcome.keeps_doubts(old outcome)
+  claim outcome.follows(old outcome)
 
   // An entry that might be for a value that couldn't be read is set aside, so it's never extra.
   claim every entry in among {
@@ -159,7 +171,7 @@ fn Checker.check_rule(
   groups = folder.group_by_value(among, values)
   for index, group in groups {
     invariant @bindings == old @bindings and @captures.has_all_of(old @captures)
-    invariant outcome.keeps_doubts(old outcome)
+    invariant outcome.follows(old outcome)
     invariant every done in 0..index {
       every entry in groups[done] {
         if entry < folder.entries.size
@@ -200,9 +212,8 @@ fn Checker.report_gap(
   claim before Checker.obligation(inner, _) { (old @bindings).is_prefix_of(inner.bindings) }
   claim @captures.has_same_values(old @captures) and @has_marked(lines_of(rule))
   claim outcome.findings.size == (old outcome.findings).size + 1
-  claim (old outcome.findings).is_prefix_of(outcome.findings)
   claim outcome.findings.last()?.problem is some(:unknown_values(_, _))
-  claim outcome.keeps_doubts(old outcome)
+  claim outcome.follows(old outcome)
   claim every entry in among {
     if entry < folder.entries.size and may_fit(rule, @bindings, folder.entries[entry].name) {
       outcome.doubtful.has(entry)
@@ -269,7 +280,7 @@ fn Checker.check_obligation(
   proved require @has_borrowed(rule.borrows)
   claim @bindings == old @bindings and @captures.has_all_of(old @captures)
   claim before Checker.obligation(inner, _) { (old @bindings).is_prefix_of(inner.bindings) }
-  claim outcome.keeps_doubts(old outcome)
+  claim outcome.follows(old outcome)
 
   obligation = @obligation(rule)
   pattern = obligation.pattern
@@ -279,6 +290,8 @@ fn Checker.check_obligation(
   matches = named.filter(index => rule.accepts(folder.entries[index].kind))
   if rule.count.is_forbidden() {
     for index in matches {
+      invariant outcome.follows(old outcome)
+
       outcome.report(folder.path_of(index), :forbidden(obligation))
       outcome.forbidden.add(index)
     }
@@ -287,6 +300,8 @@ fn Checker.check_obligation(
   }
 
   for index in named {
+    invariant outcome.follows(old outcome)
+
     kind = folder.entries[index].kind
     if rule.accepts(kind) {
       outcome.add_claim(index, grip(pattern))

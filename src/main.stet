@@ -4,7 +4,7 @@ import io
 import system
 import ./checker
 import ./disk
-import ./findings { Finding }
+import ./findings { Finding, is_hint, is_violation }
 import ./outline { Mistake }
 import ./parser
 import ./report
@@ -38,6 +38,14 @@ fn finish(exit_code: u8, message: Str) -> u8 {
 }
 
 fn main() -> u8 {
+  // A check only ends in 0 if it found nothing but hints, and in 1 if it found a violation.
+  claim every check(_) returned found {
+    (result != 0 or found.all(is_hint)) and (result != 1 or found.any(is_violation))
+  }
+
+  claim after cli.read(_, _, _, _, _) returned _ { check called }
+  claim if check failed { result == 2 }
+
   options = cli.read<Options>("layout-check") catch e { return cli.report(e) }
   found = check(options) catch e {
     return match e {

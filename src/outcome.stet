@@ -1,5 +1,5 @@
 // What some rules made of one folder.
-import ./findings { Finding, Obligation, Problem }
+import ./findings { Finding, Obligation, Problem, is_doubt, is_violation }
 import ./folder { Folder }
 
 pub data Outcome {
@@ -21,6 +21,20 @@ pub spec fn Outcome.keeps_doubts(self, other: Outcome) -> Bool {
   every entry in other.doubtful { @doubtful.has(entry) }
 }
 
+// Whether an entry that counts for no rule is only let off where a finding keeps the tree from
+// passing.
+pub spec fn Outcome.is_honest(self) -> Bool {
+  (every entry in @doubtful { @claimed.has(entry) or @findings.any(is_doubt) })
+    and every _entry in @forbidden { @findings.any(is_violation) }
+}
+
+// Whether this only adds to `earlier`, and is honest if that was.
+pub spec fn Outcome.follows(self, earlier: Outcome) -> Bool {
+  earlier.findings.is_prefix_of(@findings)
+    and @keeps_doubts(earlier)
+    and if earlier.is_honest() { @is_honest() } else { true }
+}
+
 pub fn Outcome.add_claim(edit self, entry: Size, grip: Grip) {
   edit closest = @claimed.get_or_insert(entry, grip)
   if Int(grip) > Int(closest) { closest = grip }
@@ -39,7 +53,9 @@ pub fn Outcome.is_left_over(self, folder: Folder, entry: Size) -> Bool {
 }
 
 pub fn Outcome.merge(edit self, take other: Outcome) {
+  claim @findings == old @findings + old other.findings
   claim @keeps_doubts(old self) and @keeps_doubts(old other)
+  claim if (old self).is_honest() and (old other).is_honest() { @is_honest() }
 
   @findings.append(take other.findings)
   @vacancies.append(take other.vacancies)
