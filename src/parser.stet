@@ -105,6 +105,8 @@ fn read_rule(line: Line, edit placeholders: Scope) -> Rule {
   }
 
   placeholders.leave(entered)
+
+  // allow(slow-guard): it runs once for each line of the layout, over that line's placeholders
   Rule { line: line.number, pattern, kind, count, exceptions, contents, borrows: entered.borrows }
 }
 

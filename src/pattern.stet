@@ -200,24 +200,25 @@ fn split(parts: [Part], name: Str) -> List<Size>? {
 
 // All that the rest of a search depends on. `repeats` has the pieces that later parts must repeat.
 data SearchState { index: Int, start: Int, repeats: List<Repeat> }
-data Repeat { placeholder: Text, piece: List<u8> }
+data Repeat { part: Size, piece: List<u8> }
 
 fn search_state(parts: [Part], name: [u8], cuts: [Size]) -> SearchState {
   proved require is_sound(parts, name, cuts)
   claim result.index == cuts.size - 1 and result.start == cuts[cuts.size - 1]
   claim every values: List<Binding> {
-    has_repeats(values, result.repeats) == has_pieces(values, parts, name, cuts, cuts.size - 1)
+    has_repeats(values, parts, result.repeats)
+      == has_pieces(values, parts, name, cuts, cuts.size - 1)
   }
 
   index = cuts.size - 1
   var repeats = List<Repeat>()
   for earlier in 0..index {
     invariant every values: List<Binding> {
-      has_repeats(values, repeats) == has_pieces(values, parts, name, cuts, earlier)
+      has_repeats(values, parts, repeats) == has_pieces(values, parts, name, cuts, earlier)
     }
 
-    if parts[earlier] is :placeholder(placeholder) and parts[index..].has(parts[earlier]) {
-      repeats.push(Repeat { placeholder, piece: name[cuts[earlier]..cuts[earlier + 1]] })
+    if parts[earlier] is :placeholder(_) and parts[index..].has(parts[earlier]) {
+      repeats.push(Repeat { part: earlier, piece: name[cuts[earlier]..cuts[earlier + 1]] })
     }
   }
 

@@ -81,9 +81,11 @@ spec fn has_pieces(values: [Binding], parts: [Part], name: [u8], cuts: [Size], c
   }
 }
 
-spec fn has_repeats(values: [Binding], repeats: [Repeat]) -> Bool {
+spec fn has_repeats(values: [Binding], parts: [Part], repeats: [Repeat]) -> Bool {
   every each in repeats {
-    value_in(values, each.placeholder) is some(value) and value.bytes == each.piece
+    parts.get(each.part) is some(:placeholder(placeholder))
+      and value_in(values, placeholder) is some(value)
+      and value.bytes == each.piece
   }
 }
 
@@ -101,7 +103,7 @@ spec fn is_stuck(parts: [Part], name: [u8], cuts: [Size]) -> Bool {
 spec fn is_dead(parts: [Part], name: [u8], state: SearchState) -> Bool {
   0 <= state.index <= parts.size and every values: List<Binding> {
     not (none_empty(values)
-      and has_repeats(values, state.repeats)
+      and has_repeats(values, parts, state.repeats)
       and spells(parts[state.index..], values, name, state.start))
   }
 }
