@@ -34,3 +34,14 @@ test "a link that's swapped in for a folder isn't followed" with Tree = open("to
   file_details.make_symlink("../elsewhere", "top/a")
   expect tree.list("a/") == :unreadable("it changed during the check")
 }
+
+test "an entry that's gone before its kind is looked up leaves the folder unreadable"
+    with Tree = open("top") {
+  FileInfo.read_folder.answer_next(:ok([unix.Entry { name: "gone".bytes, kind: :unknown }]))
+  expect tree.list("") == :unreadable("it changed during the check")
+}
+
+test "only a regular file is a file, and only a folder is a folder" {
+  kinds: List<FileKind> = [:file, :folder, :link, :pipe, :socket, :char_device, :block_device]
+  expect kinds.map(kind_of) == [:file, :folder, :link, :pipe, :socket, :device, :device]
+}

@@ -44,3 +44,9 @@ test "when no alternative fits, any of them may have been meant" {
   layout = "one of\n  Dockerfile\n  compose.yaml" + each("", "\n...")
   expect hints(layout, "compose.yml") == "compose.yml for compose.yaml"
 }
+
+test "a near miss doesn't count against an alternative" {
+  layout = "one of\n docs/\n  index.md\n  ...\n all of\n  docs/\n  NOTES"
+  expect summary(layout, "docs/indx.md")
+    == "closest_is_2 , missing docs/index.md, near_miss docs/indx.md"
+}

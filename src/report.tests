@@ -5,6 +5,7 @@ fn lines(layout: Str, paths: Str) -> Text { findings_of(layout, paths).map(line)
 expect lines("\{a}/\n  \{a}.c", "x/") == "x/x.c: missing: expected a file (line 2, a=x)"
 expect lines("a any", "") == "a: missing: expected an entry (line 1)"
 expect lines("*/ 2 to 3", "a/") == "*/: missing: expected 2 to 3 folders, found 1 (line 1)"
+expect lines("* any at least 2", "a") == "*: missing: expected at least 2 entries, found 1 (line 1)"
 expect lines("? optional", "a b") == "?: too many: expected at most 1 file, found 2: a, b (line 1)"
 expect lines("*.o forbidden", "a.o") == "a.o: extra: *.o is forbidden (line 1)"
 expect lines("a/", "a@") == "a: wrong type: expected a folder, found a link (line 1)"

@@ -1,7 +1,9 @@
-// Tries every small choice whose lines depend on the folder src/, which can't be read. The verdict
-// has to be right for all that src/ might hold.
-import ./findings
-import ./helpers { findings_of }
+// What a folder that can't be read does to the rest of a check.
+import ./checker
+import ./findings { Finding }
+import ./helpers { FakeTree, findings_of, summary }
+import ./parser
+import ./tree { Tree }
 
 const capture = "src/\n \{x}\n"
 
@@ -15,6 +17,7 @@ fn one_of(first: Str, second: Str) -> Text {
   "one of\n" + indented("all of\n{indented(first)}all of\n{indented(second)}")
 }
 
+// Every small choice whose lines depend on the folder src/.
 fn layouts() -> List<Text> {
   var all = List<Text>()
   for first in borrowers {
@@ -60,4 +63,17 @@ test "a verdict that's reached without a folder holds whatever is in it" {
       }
     }
   }
+}
+
+test "a listing that gets no answer is unchecked, and isn't taken for an empty folder"
+    with Tree = FakeTree.new("") {
+  Tree.list.answer_next(each(:timed_out, :canceled, :malformed))
+  found = checker.check(parser.parse("README.md"))
+  expect found == [Finding { path: "", problem: :unreadable("the system didn't answer") }]
+}
+
+test "a gap in the second of two borrowed values only lets off the names with the first" {
+  layout = "teams/\n \{team}/\n  \{service}\n\{team}-\{service}.md"
+  expect summary(layout, "teams/a/! teams/b/y a-x.md b-x.md b-y.md c-x.md")
+    == `unknown_values a-{service}.md, extra b-x.md, extra c-x.md, unreadable teams/a/`
 }
