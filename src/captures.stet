@@ -141,7 +141,6 @@ pub fn Captures.record_gap(edit self, line: Int, bindings: [Binding]) {
 
   feeds = @feeds.get(line) else return
   for at, id in feeds {
-    invariant @has_all_of(old self) and @has_same_values(old self)
     invariant every done in feeds[..at] { @indexes[done].may_hide(bindings) }
 
     key = @indexes[id].key(bindings)
@@ -175,11 +174,7 @@ pub fn Captures.values(self, borrow: Borrow, bindings: [Binding]) -> List<Text> 
 pub fn Captures.has_gap(self, borrow: Borrow, bindings: [Binding]) -> Bool {
   claim result == @may_hide(borrow, bindings)
 
-  for at, id in borrow.lookups {
-    invariant every done in borrow.lookups[..at] {
-      not (done < @indexes.size and @indexes[done].may_hide(bindings))
-    }
-
+  for id in borrow.lookups {
     key = @indexes[id].key(bindings)
     proof has_one_key(@indexes[id].lookup, key, bindings)
     for size in 0..key.size + 1 {

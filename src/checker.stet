@@ -170,7 +170,6 @@ fn Checker.check_rule(
   values = @captures.values(borrow, @bindings)
   groups = folder.group_by_value(among, values)
   for index, group in groups {
-    invariant @bindings == old @bindings and @captures.has_all_of(old @captures)
     invariant outcome.follows(old outcome)
     invariant every done in 0..index {
       every entry in groups[done] {
@@ -247,8 +246,6 @@ fn Checker.record_gaps_in(edit self, contents: Contents) {
   claim @captures.has_same_values(old @captures) and @has_marked(lines_in(contents))
 
   for at, clause in contents.clauses {
-    invariant @bindings == old @bindings and @captures.has_all_of(old @captures)
-    invariant @captures.has_same_values(old @captures)
     invariant every done in contents.clauses[..at] {
       if done is :rule(rule) { @has_marked(lines_of(rule)) }
     }
@@ -383,7 +380,6 @@ fn Checker.bind(edit self, rule: Rule, pattern: Pattern, name: Str) {
   }
 
   captured = pattern.capture(name) else panic("the name fits")
-  spec outer = @bindings
   spec own = captured
   @bindings.append(captured)
   if pattern.has_wildcard() {
@@ -393,11 +389,6 @@ fn Checker.bind(edit self, rule: Rule, pattern: Pattern, name: Str) {
   prove every later: List<Binding> {
     if @bindings.is_prefix_of(later) { spells(rule.pattern.parts, later, name.bytes, 0) }
   } by {
-    spec rest = later[outer.size + own.size..]
-    prove later == outer + (own + rest)
-    patterns.values_joined(outer, own + rest)
-    patterns.values_joined(own, rest)
     patterns.still_spells(pattern.parts, own, later, name.bytes, 0)
-    prove keeps(later, outer)
   }
 }

@@ -79,7 +79,6 @@ pub fn Folder.group_by_value(self, among: [Size], values: [Text]) -> List<List<S
 
   var groups = List.filled(values.size, List<Size>())
   for at, index in among {
-    invariant groups.size == values.size
     invariant every done in among[..at] {
       every bytes, position in positions {
         if done < @entries.size
@@ -112,16 +111,13 @@ fn add_to_groups(
   }
 
   for size in sizes {
-    invariant only_grew(old groups, groups)
     invariant every bytes, position in positions {
       if sizes.has(bytes.size) and not _rest.has(bytes.size) and name.contains(bytes) {
         position < groups.size and groups[position].has(index)
       }
     }
 
-    spec before = groups
     for start in 0..name.size - size + 1 {
-      invariant only_grew(before, groups)
       invariant every done in 0..start {
         if positions.get(name[done..done + size]) is some(position) {
           position < groups.size and groups[position].has(index)
@@ -130,14 +126,6 @@ fn add_to_groups(
 
       position = positions.get(name[start..start + size]) else continue
       if groups[position].last() != index { groups[position].push(index) }
-    }
-
-    prove every bytes, _ in positions {
-      every start in 0..=name.size {
-        if bytes.size == size and appears_at(name, bytes, start) {
-          name[start..start + size] == bytes
-        }
-      }
     }
   }
 }

@@ -95,10 +95,6 @@ pub fn Pattern.fill(self, bindings: [Binding]) -> Pattern {
       if keeps(values, bindings) { is_alike(filled.parts + @parts[index..], @parts, values) }
     }
 
-    invariant every each in filled.parts {
-      if each is :placeholder(name) { @parts.has(each) and value_in(bindings, name) is none }
-    }
-
     spec before = filled.parts
     next: Part = if part is :placeholder(name) and value_of(bindings, name) is some(value) {
       :literal(value)
@@ -146,15 +142,12 @@ pub fn Pattern.capture(self, name: Str) -> List<Binding>? {
   cuts = try split(@parts, name)
   var bindings = List<Binding>()
   for index, part in @parts {
-    invariant none_empty(bindings)
     invariant every each in bindings { @parts[..index].has(:placeholder(each.name)) }
     invariant has_all_pieces(bindings, @parts, name.bytes, cuts, index)
 
     prove is_good_piece(@parts, name.bytes, cuts, index, cuts[index + 1])
     if part is :placeholder(placeholder) and value_of(bindings, placeholder) is none {
-      binding = Binding { name: placeholder, value: name[cuts[index]..cuts[index + 1]] }
-      proof values_joined(bindings, [binding])
-      bindings.push(binding)
+      bindings.push(Binding { name: placeholder, value: name[cuts[index]..cuts[index + 1]] })
     }
   }
 
@@ -189,11 +182,6 @@ fn split(parts: [Part], name: Str) -> List<Size>? {
   }
 
   var cuts: List<Size> = [0], dead_ends = Set<SearchState>()
-  prove every values: List<Binding> {
-    if none_empty(values) and spells(parts, values, name.bytes, 0) {
-      finishes(parts, name.bytes, cuts, values)
-    }
-  }
 
   if split_rest(parts, name, edit cuts, edit dead_ends) { cuts } else { none }
 }
@@ -244,9 +232,7 @@ fn split_rest(
   if index == parts.size { return start == name.size }
 
   if parts[index] is :literal(text) {
-    proof stuck_at_literal(parts, name, cuts, text)
     if not name.bytes[start..].starts_with(text) { return false }
-    proof utf8_match(name.bytes, text.bytes, start)
     proof one_more_cut(parts, name.bytes, cuts, start + text.size)
     cuts.push(start + text.size)
     if split_rest(parts, name, edit cuts, edit dead_ends) { return true }
@@ -255,16 +241,16 @@ fn split_rest(
   }
 
   state = search_state(parts, name.bytes, cuts)
+
+  // This is why a dead end can be remembered by its state alone.
   prove is_dead(parts, name.bytes, state) == is_stuck(parts, name.bytes, cuts)
   if dead_ends.has(state) { return false }
 
   for end in start..name.size + 1 {
     invariant cuts == old cuts
-    invariant every each in dead_ends { is_dead(parts, name.bytes, each) }
     invariant every tried in start..end { leads_nowhere(parts, name.bytes, old cuts, tried) }
 
     if not can_take(parts, name.bytes, cuts, end) { continue }
-    proof one_more_cut(parts, name.bytes, cuts, end)
     cuts.push(end)
     if split_rest(parts, name, edit cuts, edit dead_ends) { return true }
     _ = cuts.pop()

@@ -152,7 +152,6 @@ proof fn doubt_moves_in(
     }
   }
 
-  patterns.values_joined(before.bindings, [Binding { name: borrows[0].name, value }])
   prove every values: List<Binding> {
     if keeps(values, before.bindings) and value_in(values, borrows[0].name) == value {
       keeps(values, after.bindings)
@@ -208,19 +207,4 @@ proof fn one_more_borrowed(
   require after.captures.has_all_of(before.captures)
   require after.bindings == before.bindings + [Binding { name: borrows[done].name, value }]
   claim after.has_borrowed(borrows[..done + 1])
-
-  spec first = before.bindings.size - done
-  prove every i in 0..done + 1 {
-    after.captures.offers(borrows[i], after.bindings[..first + i], after.bindings[first + i].value)
-  } by {
-    prove after.bindings[..first + i] == before.bindings[..first + i]
-    prove before.bindings[..first + done] == before.bindings
-    captures.still_offered(
-      before.captures,
-      after.captures,
-      borrows[i],
-      before.bindings[..first + i],
-      after.bindings[first + i].value,
-    )
-  }
 }

@@ -35,9 +35,6 @@ proof fn one_more_cut(parts: [Part], name: [u8], cuts: [Size], end: Size) {
 
   spec more = cuts + [end]
   prove every i in 0..cuts.size - 1 { piece(name, more, i) == piece(name, cuts, i) }
-  prove every i in 0..cuts.size { is_good_piece(parts, name, more, i, more[i + 1]) } by {
-    prove is_good_piece(parts, name, cuts, i, more[i + 1])
-  }
 }
 
 proof fn counts_chars(bytes: [u8]) { claim bytes.count(starts_char) == bytes.char_count() }
@@ -63,10 +60,6 @@ pub proof fn pieces_appear(parts: [Part], values: [Binding], name: [u8], start: 
       }
     } by {
       pieces_appear(parts[1..], values, name, end)
-      prove if parts[0] is :literal(text) { appears_at(name, text.bytes, start) }
-      prove if parts[0] is :placeholder(each) and value_in(values, each) is some(value) {
-        appears_at(name, value.bytes, start)
-      }
     }
   }
 }
@@ -120,21 +113,6 @@ proof fn next_cut(parts: [Part], name: Str, cuts: [Size], values: [Binding], end
   require spells(parts[cuts.size..], values, name.bytes, end)
   claim is_good_piece(parts, name.bytes, cuts, cuts.size - 1, end)
   claim finishes(parts, name.bytes, cuts + [end], values)
-
-  spec index = cuts.size - 1
-  if parts[index] is :literal(text) { utf8_match(name.bytes, text.bytes, cuts[index]) }
-  if parts[index] is :placeholder(placeholder) and value_in(values, placeholder) is some(value) {
-    utf8_match(name.bytes, value.bytes, cuts[index])
-    prove parts[index..].has(parts[index])
-  }
-
-  prove every i in 0..index {
-    piece(name.bytes, cuts + [end], i) == piece(name.bytes, cuts, i)
-  }
-
-  prove every i in 0..index {
-    if parts[index + 1..].has(parts[i]) { parts[index..].has(parts[i]) }
-  }
 }
 
 proof fn stuck_if_no_cut_helps(parts: [Part], name: Str, cuts: [Size]) {
@@ -146,7 +124,6 @@ proof fn stuck_if_no_cut_helps(parts: [Part], name: Str, cuts: [Size]) {
   claim is_stuck(parts, name.bytes, cuts)
 
   spec index = cuts.size - 1
-  prove parts[index..][1..] == parts[cuts.size..]
   prove every values: List<Binding> {
     if none_empty(values) and has_pieces(values, parts, name.bytes, cuts, index) {
       not spells(parts[index..], values, name.bytes, cuts[index])
@@ -159,24 +136,8 @@ proof fn stuck_if_no_cut_helps(parts: [Part], name: Str, cuts: [Size]) {
     } by {
       if spells(parts[cuts.size..], values, name.bytes, end) {
         next_cut(parts, name, cuts, values, end)
-        prove leads_nowhere(parts, name.bytes, cuts, end)
       }
     }
-  }
-}
-
-// A literal has just one cut to try.
-proof fn stuck_at_literal(parts: [Part], name: Str, cuts: [Size], text: Str) {
-  require is_sound(parts, name.bytes, cuts), cuts.size <= parts.size
-  require parts[cuts.size - 1] is :literal(own) and own == text
-
-  spec end = cuts[cuts.size - 1] + text.size
-  claim if end > name.size or leads_nowhere(parts, name.bytes, cuts, end) {
-    is_stuck(parts, name.bytes, cuts)
-  }
-
-  if end > name.size or leads_nowhere(parts, name.bytes, cuts, end) {
-    stuck_if_no_cut_helps(parts, name, cuts)
   }
 }
 
@@ -201,20 +162,7 @@ proof fn cuts_spell(parts: [Part], name: [u8], cuts: [Size], values: [Binding], 
   claim spells(parts[index..], values, name, cuts[index])
   decreases parts.size - index
 
-  if index < parts.size {
-    cuts_spell(parts, name, cuts, values, index + 1)
-    prove is_good_piece(parts, name, cuts, index, cuts[index + 1])
-    prove stands_for(parts[index], values, name, cuts[index], cuts[index + 1])
-    prove parts[index..][1..] == parts[index + 1..]
-  }
-}
-
-// Adding values never changes one that's there.
-pub proof fn values_joined(first: [Binding], more: [Binding]) {
-  claim every name: Text {
-    value_in(first + more, name)
-      == if value_in(first, name) is none { value_in(more, name) } else { value_in(first, name) }
-  }
+  if index < parts.size { cuts_spell(parts, name, cuts, values, index + 1) }
 }
 
 proof fn same_front(front: [Part], a: [Part], b: [Part], values: [Binding]) {
@@ -244,19 +192,13 @@ proof fn two_literals(a: Text, b: Text, both: Text, rest: [Part], values: [Bindi
         == spells([:literal(a)] + ([:literal(b)] + rest), values, name.bytes, start)
     }
   } by {
-    literal_first(both, rest, values, name.bytes, start)
     literal_first(a, [:literal(b)] + rest, values, name.bytes, start)
-    literal_first(b, rest, values, name.bytes, start + a.size)
   }
 }
 
 proof fn literal_first(text: Text, rest: [Part], values: [Binding], name: [u8], start: Int) {
   claim spells([:literal(text)] + rest, values, name, start)
     == (appears_at(name, text.bytes, start) and spells(rest, values, name, start + text.size))
-
-  prove ([Part.literal(text)] + rest)[1..] == rest
-  prove stands_for(:literal(text), values, name, start, start + text.size)
-    == appears_at(name, text.bytes, start)
 }
 
 proof fn literals_join(before: [Part], more: Text, after: [Part]) {
@@ -275,8 +217,6 @@ proof fn literals_join(before: [Part], more: Text, after: [Part]) {
     } by {
       spec joined = [after[last]] + rest
       spec apart = [before[last]] + ([:literal(more)] + rest)
-      prove after + rest == before[..last] + joined
-      prove before + [:literal(more)] + rest == before[..last] + apart
       two_literals(text, more, both, rest, values)
       same_front(before[..last], joined, apart, values)
     }
@@ -309,10 +249,7 @@ proof fn one_more_filled(
     if keeps(values, known) { is_alike(after + rest, before + parts[index..], values) }
   } by {
     prove ([next] + rest)[1..] == rest and parts[index..][1..] == rest
-    prove is_alike([next] + rest, parts[index..], values)
     same_front(before, [next] + rest, parts[index..], values)
-    prove before + ([next] + rest) == before + [next] + rest
-    prove is_alike(after + rest, before + [next] + rest, values)
   }
 }
 
