@@ -10,6 +10,9 @@ The spec is a short brief, so these were decided here.
 - **Is a link to a file a file?** No. Links in the tree are never followed.
 - **Does an unchecked folder fail the run?** It has an exit code of its own, so it neither passes
   nor counts as a violation.
+- **Which alternative is explained, if all are broken and one is partly unreadable?** The one with the
+  fewest known violations. That may not be the one that a readable tree would get, so other entries
+  may be called missing or extra, but the tree is broken either way.
 
 ## Rules that must always hold
 1. A tree passes only if all that the layout asks for was checked, and none of it is broken.
