@@ -10,9 +10,9 @@ The spec is a short brief, so these were decided here.
 - **Is a link to a file a file?** No. Links in the tree are never followed.
 - **Does an unchecked folder fail the run?** It has an exit code of its own, so it neither passes
   nor counts as a violation.
-- **Which alternative is explained, if all are broken and one is partly unreadable?** The one with the
-  fewest known violations. That may not be the one that a readable tree would get, so other entries
-  may be called missing or extra, but the tree is broken either way.
+- **Which alternative is explained, if all are broken and one is partly unreadable?** The one with
+  the fewest known violations. That may not be the one that a readable tree would get, so other
+  entries may be called missing or extra, but the tree is broken either way.
 
 ## Rules that must always hold
 1. A tree passes only if all that the layout asks for was checked, and none of it is broken.
@@ -42,8 +42,8 @@ The spec is a short brief, so these were decided here.
   in a pattern. An edit adds, drops, replaces or swaps characters.
 - An entry that breaks no rule is only a near miss for something that's missing.
 - Only folders with lines under them are listed, so no other is reported as unchecked. Nor is one
-  that matters only to an alternative that wasn't picked. Listing a folder takes both read and search
-  permission.
+  that matters only to an alternative that wasn't picked. Listing a folder takes both read and
+  search permission.
 - A folder that vanishes or is replaced by a link during the check is unchecked. So is a top folder
   that can't be opened for lack of permission. One that doesn't exist exits with 2.
 - The top folder may be a link. The layout's own file gets no special treatment if it's in the tree.

@@ -89,53 +89,57 @@ entries that could fit that line aren't called extra. If that line is in an alte
 that doesn't name those entries is unchecked too.
 
 ## What's proved and what's tested
-Each of these is proved for every input, in runs that don't panic. Each also says where it stops.
+Each of these is proved of the step that's responsible for it, for every input and in runs that
+don't panic. That the walk passes each step the right things is mostly only tested.
 
 **Names and placeholders.**
-- A name fits a pattern exactly when it's the pattern's parts in order, with `?` as one character and
-  each placeholder as one value that isn't empty. The values that are captured are such values. Which
-  ones, where a name fits in several ways, is only tested.
+- A name fits a pattern exactly when it's the pattern's parts in order, with `?` as one character
+  and each placeholder as one value that isn't empty. The values that are captured are such values.
+  Which ones, where a name fits in several ways, is only tested.
 - Putting known values into a pattern changes nothing about what fits it with those values.
 - Every line inside a matched folder is checked with values that spell that folder's name, and they
   stay the same until the match ends.
-- The values that a line borrows are exactly those that were recorded for its match. That the right
-  lines are recorded and asked, which decides what stays together, is only tested.
+- Looking up a placeholder gives exactly the values that were recorded for the current match. That
+  the right lines are recorded and asked, which decides what stays together, is only tested. So is
+  that the line is then checked for each value.
 
-**Alternatives.** Given what each alternative's lines found, the one picked is the first that's known
-to fit, or else the first with the fewest violations. Those are its own, and one for each entry that
-only the others name. All of them are reported, and no other alternative's. A choice only passes if one
-alternative does, and names every entry that any of them names or might. What the lines find is only
-tested.
+**Alternatives.** Given what each alternative's lines found, the one picked is the first that's
+known to fit, or else the first with the fewest violations. Those are its own, and one for each
+entry that only the others name. All of them are reported, and no other alternative's. A choice only
+passes if one alternative does, and names every entry that any of them names or might. What the
+lines find is only tested.
 
 **Unreadable folders.**
-- Checking a folder that couldn't be listed gives one finding, that it's unreadable. It adds no value,
-  and a line's entries are only counted for values that were captured, so it makes no new obligation.
+- Checking a folder that couldn't be listed gives one finding, that it's unreadable. It adds no
+  value, and a line's entries are only counted for values that were captured, so it makes no new
+  obligation.
 - The lines inside it, apart from those in a `one of`, are marked as having matches that weren't
-  seen, and a mark is never lost. A line that borrows from a marked one, in a match that agrees with
-  the mark, is unchecked and is marked in turn.
+  seen, and a mark is never lost. When a line asks a marked one for values, in a match that agrees
+  with the mark, it's unchecked and is marked in turn.
 - Unless that line forbids them, it sets aside every entry that could fit it for a value that wasn't
   seen. An entry that's set aside isn't reported as left over, or held against the alternative that
   set it aside.
 
-Those steps are proved one at a time. That together they make up no violation, compared with the same
-tree when it's all readable, is only tested. So is turning a failed system call into "unreadable".
+Those steps are proved one at a time. That together they make up no violation, compared with the
+same tree when it's all readable, is only tested. So is turning a failed system call into
+"unreadable".
 
-**Near misses.** The search adds nothing but near misses, after a folder's other findings. They don't
-count against an alternative, and adding or removing them changes no verdict. Which names are near is
-only tested.
+**Near misses.** The search adds nothing but near misses, after a folder's other findings. They
+don't count against an alternative, and adding or removing them changes no verdict. Which names are
+near is only tested.
 
-**The verdict.** It's 0 exactly when the findings are at most notes and near misses, and 1 exactly when
-one of them is a violation. After a check, the program only exits with 0 or 1 in those cases, and a
-check that can't be run exits with 2. A folder without `...` only passes if each entry is ignored or
-named by a line. Reading the layout, picking and counting a line's entries, handing a subfolder's
-findings up and printing them are only tested.
+**The verdict.** It's 0 exactly when the findings are at most notes and near misses, and 1 exactly
+when one of them is a violation. After a check, the program only exits with 0 or 1 in those cases,
+and it exits with 2 if the check itself fails. A folder without `...` only passes if each entry is
+ignored or named by a line. Reading the layout, picking and counting a line's entries, handing a
+subfolder's findings up and printing them are only tested.
 
 The compiler checks that the program only reads files, and the runtime keeps it to its arguments and
-the working folder. That it follows no link in the tree is only tested. That a line's pattern has each
-placeholder that it borrows is checked at run time, as the layout is read.
+the working folder. That it follows no link in the tree is only tested. That a line's pattern has
+each placeholder that it borrows is checked at run time, as the layout is read.
 
-**The tests** compare the checker with a slow model on 8,000 random layouts and trees, and make their
-folders unreadable in turn. For several hundred small choices, a verdict that's reached without a
-folder is compared with the one for each of a few things that it might hold. Name matching and near misses are
-compared with plain searches. Scripts run the built program on links, pipes, odd bytes, real
-permissions, long paths and 100,000 files.
+**The tests** compare the checker with a slow model on 8,000 random layouts and trees, and make
+their folders unreadable in turn. For several hundred small choices, a verdict that's reached
+without a folder is compared with the one for each of a few things that it might hold. Name matching
+and near misses are compared with plain searches. Scripts run the built program on links, pipes, odd
+bytes, real permissions, long paths and 100,000 files.
