@@ -84,3 +84,7 @@ test "a damaged layout is read or refused, and never panics" (position: u16, new
     return
   }
 }
+
+test "a count after except isn't taken for a name" {
+  expect parse("*.pem except public.pem forbidden") fails Mistake { line: 1, .. }
+}
