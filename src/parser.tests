@@ -88,3 +88,29 @@ test "a damaged layout is read or refused, and never panics" (position: u16, new
 test "a count after except isn't taken for a name" {
   expect parse("*.pem except public.pem forbidden") fails Mistake { line: 1, .. }
 }
+
+const kinds: List<Text> = ["", "link", "any"]
+
+const counts: List<Text> = [
+  "", "optional", "forbidden", "exactly 2", "at least 2", "at most 2", "2 to 3",
+]
+
+test "a line's phrases mean the same in any order, or else the line is refused" {
+  phrases: List<Text> = [each(kinds), each(counts), each("", "except a", "except a b/")]
+  order = each([0, 2, 1], [1, 0, 2], [1, 2, 0], [2, 0, 1], [2, 1, 0])
+  meant = first_rule("* {phrases.join(" ")}")
+  read = first_rule("* {order.map(at => copy phrases[at]).join(" ")}") catch _ { return }
+  expect read == meant
+}
+
+test "ignore doesn't take a phrase of the language for names" {
+  phrase = each(kinds[1..] + counts[1..] + ["except a"])
+  expect parse("ignore *.log {phrase}") fails Mistake { line: 1, .. }
+}
+
+test "a keyword is a name in quotes, or with a slash" {
+  word = each("link", "any", "optional", "forbidden", "exactly", "at", "to", "except")
+  names = "'{word}' {word}/"
+  filters = each(first_rule("* except {names}").exceptions, parse("ignore {names}").top.ignored)
+  expect filters.size == 2 and filters.all(filter => filter.pattern.fits(word))
+}
