@@ -50,3 +50,5 @@ The spec is a short brief, so these were decided here.
 - In the report, a control character or an invalid byte is written as `\xNN`, and a backslash as `\\`.
 - A layout is indented with spaces, has one level of folders on each line, and has no `**`. Only its
   first mistake is reported.
+- After `except` or `ignore`, the words `link`, `any`, `optional`, `forbidden`, `exactly`, `at`, `to`
+  and `except` are refused, unless quotes or a slash show that they're names.

@@ -29,10 +29,19 @@ fn read_contents(lines: [Line], edit placeholders: Scope) -> Contents {
 
 fn is_ignore(line: Line) -> Bool { line.words[0].text == "ignore" }
 
+// Each kind, count and exception has one of these in it.
+const keywords: List<Text> = [
+  "link", "any", "optional", "forbidden", "exactly", "at", "to", "except",
+]
+
 fn read_filters(line: Line, words: [Word]) -> List<Filter> {
   if words.is_empty() { fail line.mistake("expected the names to leave out") }
   if words.any(word => word.pattern.has_placeholder()) {
     fail line.mistake("a name to leave out can't have a placeholder")
+  }
+
+  if words.first_where(word => keywords.has(word.text)) is some(keyword) {
+    fail line.mistake("{keyword.text} can't be among the names to leave out, unless it's in quotes")
   }
 
   words.map(word => Filter { pattern: word.pattern, folders_only: word.ends_in_slash })
