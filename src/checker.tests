@@ -72,3 +72,9 @@ test "an exact name finds an ignored entry" {
   expect summary("ignore .*\n.gitignore", ".gitignore .git/") == ""
   expect summary("ignore .*\n.env forbidden", ".env") == "forbidden .env"
 }
+
+test "a folder that's excepted isn't forbidden by an exact name" {
+  layout = ".env any forbidden except .env/\n..."
+  expect summary(layout, ".env") == "forbidden .env"
+  expect summary(layout, ".env/") == ""
+}
