@@ -78,3 +78,12 @@ test "a folder that's excepted isn't forbidden by an exact name" {
   expect summary(layout, ".env") == "forbidden .env"
   expect summary(layout, ".env/") == ""
 }
+
+test "a line finds the same with an entry that it excepts as without it" {
+  name = each("x", "?", `{known}`, `{known}*`)
+  kind = each("", "/", " link", " any")
+  count = each("", "optional", "forbidden", "at least 1")
+  (exception, entry) = each(("x", "x"), ("x", "x/"), ("*", "x@"), ("x/", "x/"), ("*/", "x/"))
+  layout = "src/\n  \{known}\n{name}{kind} {count} except {exception}\n..."
+  expect summary(layout, "src/x {entry}") == summary(layout, "src/x")
+}
