@@ -32,6 +32,8 @@ The spec is a short brief, so these were decided here.
 - Names are compared byte for byte, so case and Unicode normalization matter.
 - An exact name of the wrong kind is one violation, and isn't also missing. An entry of the wrong
   kind for a wildcard or a new placeholder is reported only where it would otherwise be extra.
+- An exception that covers a line's exact name lifts that obligation. One with a slash only covers
+  folders, so `{a} any except old/` still asks for `old`, and a folder won't do.
 - Too few or too many entries for a line is one violation. Each forbidden entry is one.
 - An alternative's violations are those of its own lines, at any depth, and one for each entry that
   only the other alternatives name. One that's known to fit beats an earlier one that's unchecked.

@@ -42,14 +42,12 @@ fn Folder.find(self, pattern: Pattern, among: [Size]) -> List<Size> {
   if index < @entries.size and @entries[index].name == name { [index] } else { [] }
 }
 
-// Like `find`, less what's ignored or excepted. An exact name finds even those, so that an entry
-// that's there is never called missing.
+// Like `find`, less what's ignored or excepted. An exact name finds even an ignored entry.
 pub fn Folder.select(self, pattern: Pattern, among: [Size], exceptions: [Filter]) -> List<Size> {
-  found = @find(pattern, among)
-  if pattern.exact_name() is not none { return found }
-
-  found.filter(index => {
-    not @ignored[index] and not any_covers(exceptions, @entries[index].name, @entries[index].kind)
+  is_exact = pattern.exact_name() is not none
+  @find(pattern, among).filter(index => {
+    entry = @entries[index]
+    (is_exact or not @ignored[index]) and not any_covers(exceptions, entry.name, entry.kind)
   })
 }
 
