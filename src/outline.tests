@@ -28,3 +28,7 @@ test "a bad word is refused with its line" {
 expect read("a/\n\tb") fails Mistake { line: 2, .. }
 expect read("a/\n    b\n  c") fails Mistake { line: 3, .. }
 expect read("  a\nb") fails Mistake { line: 2, .. }
+
+test "a no-break space doesn't make a count part of the name" {
+  expect read("*.pem\u{a0}forbidden") fails Mistake { line: 1, .. }
+}
