@@ -32,3 +32,24 @@ expect read("  a\nb") fails Mistake { line: 2, .. }
 test "a no-break space doesn't make a count part of the name" {
   expect read("*.pem\u{a0}forbidden") fails Mistake { line: 1, .. }
 }
+
+// Every character that shows as a gap or as nothing, but doesn't separate words or lines.
+fn odd_blanks() -> List<Text> {
+  var found = List<Text>()
+  for code in 0..0x10000 {
+    c = Char.of(u32(code)) else continue
+    if "{c}".is_blank() and c is not ' ' | '\t' | '\n' { found.push("{c}") }
+  }
+
+  found
+}
+
+test "a blank is only ever part of a name in quotes" {
+  for blank in odd_blanks() {
+    for line in ["{blank}a", "a{blank}b", "*{blank} b", "a {blank} b", "'a'{blank}/"] {
+      expect read("first\n{line}") fails Mistake { line: 2, .. }
+    }
+
+    expect parts_of("'a{blank}b' # {blank}") == [:literal("a{blank}b")]
+  }
+}
