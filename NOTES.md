@@ -54,3 +54,5 @@ The spec is a short brief, so these were decided here.
   first mistake is reported.
 - After `except` or `ignore`, the words `link`, `any`, `optional`, `forbidden`, `exactly`, `at`, `to`
   and `except` are refused, unless quotes or a slash show that they're names.
+- Outside quotes and comments, a layout is refused for any blank but a space or a tab, such as a
+  no-break space, a zero-width one or a lone carriage return.

@@ -110,7 +110,13 @@ fn read_part(edit input: scan.Scanner, line: Int) -> Part {
     return :literal(quoted)
   }
 
-  :literal(input.eat_until_one_of(special))
+  text = input.eat_until_one_of(special)
+  if text.chars.first_where(c => "{c}".is_blank()) is some(blank) {
+    code = Int(blank).hex(4).upper_ascii()
+    fail Mistake { line, message: "U+{code} isn't a plain space, so a name with it needs quotes" }
+  }
+
+  :literal(text)
 }
 
 fn slash_in_name(line: Int) -> Mistake {
