@@ -28,6 +28,9 @@ with_tests '{unit}_test.py'
 expect 1 "layout-check: $((2 * count)) violations"
 [ "$(grep -c 'near miss' out)" = 0 ]
 
+with_tests '*_spec_{unit}.py exactly 1'
+expect 1 "layout-check: $((2 * count)) violations"
+
 # Every name is a near miss, and has to be paired with its own.
 with_tests 'tests_{unit}.py'
 expect 1 "layout-check: $((2 * count)) violations"
