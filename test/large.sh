@@ -1,5 +1,5 @@
 #!/bin/sh
-# Tries the built program, $PROGRAM, on wide and deep trees. Each run takes about a second at most,
+# Tries the built program, $PROGRAM, on wide and deep trees. Each run takes a few seconds at most,
 # so the time limit only catches work that has become quadratic.
 set -eu
 
@@ -23,18 +23,22 @@ expect 0 ""
 with_tests '*_{unit}.* exactly 1'
 expect 0 ""
 
-# Every name is wrong, and none is close.
-with_tests '{unit}_test.py'
-expect 1 "layout-check: $((2 * count)) violations"
-[ "$(grep -c 'near miss' out)" = 0 ]
-
-with_tests '*_spec_{unit}.py exactly 1'
-expect 1 "layout-check: $((2 * count)) violations"
+# Every name is wrong, and none is close. The open part of the pattern is in each position.
+for pattern in '{unit}_test.py' '*_spec_{unit}.py' 'test*spec_{unit}.py' 'spec_{unit}.*' \
+    '*spec_{unit}*' '{kind}_spec_{unit}.py'; do
+  with_tests "$pattern exactly 1"
+  expect 1 "layout-check: $((2 * count)) violations"
+  [ "$(grep -c 'near miss' out)" = 0 ]
+done
 
 # Every name is a near miss, and has to be paired with its own.
-with_tests 'tests_{unit}.py'
-expect 1 "layout-check: $((2 * count)) violations"
-[ "$(grep -c '/test_\(.*\): near miss: close to tests_\1 ' out)" = "$count" ]
+for pattern in 'tests_{unit}.py' '*-{unit}.py' 't*-{unit}.py' 'tests_{unit}.*' '*-{unit}*' \
+    '{kind}-{unit}.py'; do
+  with_tests "$pattern exactly 1"
+  expect 1 "layout-check: $((2 * count)) violations"
+  wanted=$(printf '%s' "$pattern" | sed 's/[*.]/[&]/g; s/{unit}/\\1/')
+  [ "$(grep -c "^tests/test_\([^.]*\)[.]py: near miss: close to $wanted " out)" = "$count" ]
+done
 
 # A path that's longer than the system's limit of 4,096 bytes.
 rm -r tree
