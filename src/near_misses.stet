@@ -1,8 +1,9 @@
 // Points out the entries of a folder that were probably meant to have a name that's asked for.
-import ./findings { Finding }
+import ./findings { Finding, Obligation }
 import ./folder { Folder }
 import ./outcome { Outcome, Vacancy }
-import ./typos { Names }
+import ./tree { Entry }
+import ./typos { Patterns }
 
 pub fn find(folder: Folder, outcome: Outcome, is_open: Bool) -> List<Finding> {
   claim every each in result { each.problem is :near_miss(_) }
@@ -34,21 +35,26 @@ fn pair(folder: Folder, suspects: [Size], vacancies: [Vacancy]) -> List<Finding>
   for edits in 0..=typos.max_edits {
     if left.is_empty() or vacancies.is_empty() { break }
 
-    names = Names.new(left.keys(), index => folder.entries[index].name)
-    for vacancy in vacancies {
-      wanted = vacancy.obligation
-      if edits > typos.allowed_edits(wanted.pattern) { continue }
+    var patterns = Patterns.new()
+    for id, vacancy in vacancies {
+      pattern = vacancy.obligation.pattern
+      if edits <= typos.allowed_edits(pattern) { patterns.add(pattern, id) }
+    }
 
-      for index in names.within(wanted.pattern, edits) {
-        entry = folder.entries[index]
-        could_fill = wanted.kind is none or wanted.kind == entry.kind
-        if left.has(index) and could_fill and not wanted.pattern.fits(entry.name) {
-          found.push(Finding { path: folder.path_of(index), problem: :near_miss(wanted) })
-          _ = left.swap_remove(index)
-        }
-      }
+    for index in left.keys() {
+      entry = folder.entries[index]
+      close = patterns.within(entry.name, edits).sorted()
+      id = close.first_where(each => could_fill(entry, vacancies[each].obligation)) else continue
+      wanted = vacancies[id].obligation
+      found.push(Finding { path: folder.path_of(index), problem: :near_miss(wanted) })
+      _ = left.swap_remove(index)
     }
   }
 
   found
+}
+
+// Whether another name is all that the entry lacks.
+fn could_fill(entry: Entry, wanted: Obligation) -> Bool {
+  (wanted.kind is none or wanted.kind == entry.kind) and not wanted.pattern.fits(entry.name)
 }

@@ -1,4 +1,4 @@
-// Finds the names that nearly fit a pattern. An edit adds, drops or replaces a character, or swaps
+// Finds the patterns that a name nearly fits. An edit adds, drops or replaces a character, or swaps
 // two neighbors, and case is ignored.
 import unicode
 import ./pattern { Pattern }
@@ -29,76 +29,88 @@ pub fn allowed_edits(pattern: Pattern) -> Size {
   if letters < shortest { 0 } else if letters < 10 { 1 } else { max_edits }
 }
 
-// `names` is sorted, so that a search can deal with all those that share a prefix at once.
-pub type Names { names: List<Name> }
+// A trie, so that a search can deal with all the patterns that share a prefix at once. A trie of
+// names wouldn't do, since no prefix of a name rules out a pattern such as `*a`.
+pub type Patterns { nodes: List<Node> }
 
-data Name { chars: List<Char>, id: Size }
+// One prefix. `ids` has the patterns that end with it.
+data Node { ids: List<Size> = [], edges: List<Edge> = [] }
+data Edge { token: Token, node: Size }
 
-pub fn Names.new(ids: [Size], name_of: fn(Size) -> Text) -> Names {
-  var names = ids.map(id => Name { chars: unicode.lower(name_of(id)).char_list(), id })
-  names.sort_with((a, b) => a.chars < b.chars)
-  Names { names }
+const root = 0
+
+pub fn Patterns.new() -> Patterns { Patterns { nodes: [Node {}] } }
+
+pub fn Patterns.add(edit self, pattern: Pattern, id: Size) {
+  var node: Size = root
+  for token in tokens_of(pattern) { node = @child(node, token) }
+  @nodes[node].ids.push(id)
 }
 
-// Returns the ids of the names that would fit after that many edits or fewer.
-pub fn Names.within(self, pattern: Pattern, edits: Size) -> List<Size> {
-  tokens = tokens_of(pattern)
-  var rows: List<Row> = [first_row(tokens)], prefix = List<Char>(), found = List<Size>(), at = 0
-  while at < @names.size {
-    chars = @names[at].chars
-    while not starts_with(chars, prefix) { _ = prefix.pop() }
-    rows.truncate(prefix.size + 1)
-
-    while prefix.size < chars.size and is_alive(rows[prefix.size], edits) {
-      prefix.push(chars[prefix.size])
-      rows.push(next_row(tokens, rows, prefix))
-    }
-
-    if is_alive(rows[prefix.size], edits) {
-      if rows[prefix.size][tokens.size] <= edits { found.push(@names[at].id) }
-      at += 1
-    } else {
-      at += @names[at..].partition_point(name => starts_with(name.chars, prefix))
-    }
+// Adds the child if it's new.
+fn Patterns.child(edit self, parent: Size, token: Token) -> Size {
+  if @nodes[parent].edges.first_where(each => each.token == token) is some(edge) {
+    return edge.node
   }
 
-  found
+  node = @nodes.size
+  @nodes.push(Node {})
+  @nodes[parent].edges.push(Edge { token, node })
+  node
 }
 
-fn starts_with(chars: [Char], prefix: [Char]) -> Bool { chars.first_items(prefix.size) == prefix }
+// Returns the ids of the patterns that the name would fit after that many edits or fewer.
+pub fn Patterns.within(self, name: Str, edits: Size) -> List<Size> {
+  chars = unicode.lower(name).char_list()
+  var search = Search { chars, edits, rows: [List.filled_by(chars.size + 1, size => size)] }
+  search.visit(@nodes, root)
+  take search.found
+}
 
-// For one prefix of a name, item i is the fewest edits that make it fit the first i tokens.
+// `rows` has a row for `prefix`, and one for each shorter prefix before that.
+data Search {
+  chars: List<Char>,
+  edits: Size,
+  rows: List<Row>,
+  prefix: List<Token> = [],
+  found: List<Size> = [],
+}
+
+fn Search.visit(edit self, nodes: [Node], node: Size) {
+  row = @rows[@prefix.size]
+  if not is_alive(row, @edits) { return }
+  if row[@chars.size] <= @edits { @found.extend(nodes[node].ids) }
+
+  for edge in nodes[node].edges {
+    @prefix.push(edge.token)
+    @rows.push(next_row(@chars, @rows, @prefix))
+    @visit(nodes, edge.node)
+    _ = @rows.pop()
+    _ = @prefix.pop()
+  }
+}
+
+// For one prefix of a pattern, item i is the fewest edits that make the first i characters fit it.
 type Row = List<Int>
 
-// Whether a name with this prefix could still be close enough.
+// Whether a pattern with this prefix could still be close enough.
 fn is_alive(row: Row, edits: Size) -> Bool { row.any(cost => cost <= edits) }
 
-fn first_row(tokens: [Token]) -> Row {
-  var row: Row = [0]
-  for i, token in tokens {
-    row.push(row[i] + if token is :any_run { 0 } else { 1 })
-  }
-
-  row
-}
-
 // `rows` has a row for each shorter prefix.
-fn next_row(tokens: [Token], rows: [Row], prefix: [Char]) -> Row {
+fn next_row(chars: [Char], rows: [Row], prefix: [Token]) -> Row {
   last = prefix.size - 1
+  token = prefix[last]
   above = rows[last]
-  var row = List.filled(tokens.size + 1, prefix.size)
-  for i, token in tokens {
+  var row = List.filled(chars.size + 1, above[0] + if token is :any_run { 0 } else { 1 })
+  for i, c in chars {
     if token is :any_run {
       row[i + 1] = min(row[i], above[i + 1])
       continue
     }
 
-    fits = token is :any_char or token == :char(prefix[last])
+    fits = token is :any_char or token == :char(c)
     row[i + 1] = min(min(row[i], above[i + 1]) + 1, above[i] + if fits { 0 } else { 1 })
-    if i > 0
-        and last > 0
-        and token == :char(prefix[last - 1])
-        and tokens[i - 1] == :char(prefix[last]) {
+    if i > 0 and last > 0 and token == :char(chars[i - 1]) and prefix[last - 1] == :char(c) {
       row[i + 1] = min(row[i + 1], rows[last - 1][i - 1] + 1)
     }
   }

@@ -2,9 +2,14 @@ import ./outline
 
 fn pattern_of(text: Str) -> Pattern { outline.read(text)[0].words[0].pattern }
 
-fn close_names(pattern: Str, names: [Text], edits: Size) -> List<Text> {
-  index = Names.new(List.filled_by(names.size, id => id), id => names[id])
-  index.within(pattern_of(pattern), edits).sorted().map(id => copy names[id])
+fn index_of(patterns: [Text]) -> Patterns {
+  var index = Patterns.new()
+  for id, pattern in patterns { index.add(pattern_of(pattern), id) }
+  index
+}
+
+fn close_names(pattern: Text, names: [Text], edits: Size) -> List<Text> {
+  names.filter(name => not index_of([pattern]).within(name, edits).is_empty())
 }
 
 expect close_names("Été.md", ["éTÉ.MD", "Ete.md"], 0) == ["éTÉ.MD"]
@@ -47,11 +52,12 @@ fn all_words(letters: [Str], longest: Int) -> List<Text> {
 }
 
 test "the search agrees with trying each edit on each name" {
-  names = all_words(["a", "b", "c"], 4)
-  for pattern in all_words(["a", "b", "*", "?"], 4) {
+  patterns = all_words(["a", "b", "*", "?"], 4)
+  index = index_of(patterns)
+  for name in all_words(["a", "b", "c"], 4) {
     for edits in 0..=2 {
-      expected = names.filter(name => is_within(pattern, name, edits))
-      expect close_names(pattern, names, edits) == expected
+      expected = patterns.filter(pattern => is_within(pattern, name, edits))
+      expect index.within(name, edits).sorted().map(id => copy patterns[id]) == expected
     }
   }
 }
