@@ -50,3 +50,8 @@ test "a near miss doesn't count against an alternative" {
   expect summary(layout, "docs/indx.md")
     == "closest_is_2 , missing docs/index.md, near_miss docs/indx.md"
 }
+
+test "a slip is pointed out even if a placeholder captures it" {
+  layout = "\{unit}.py except test_*\ntest_\{unit}.py"
+  expect hints(layout, "billing.py tset_billing.py") == "tset_billing.py for test_billing.py"
+}
