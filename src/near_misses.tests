@@ -55,3 +55,29 @@ test "a slip is pointed out even if a placeholder captures it" {
   layout = "\{unit}.py except test_*\ntest_\{unit}.py"
   expect hints(layout, "billing.py tset_billing.py") == "tset_billing.py for test_billing.py"
 }
+
+// Each name that's one edit away, in the part before the dot.
+fn slips(name: Str) -> List<Text> {
+  var all = List<Text>()
+  for at in 0..name.find_or_end('.') - 1 {
+    swapped = name[at + 1..at + 2] + name[at..at + 1] + name[at + 2..]
+    endings: List<Text> = [name[at + 1..], "z{name[at..]}", "z{name[at + 1..]}", swapped]
+    all.append(endings.map(ending => name[..at] + ending))
+  }
+
+  all
+}
+
+test "each slip for a missing name is pointed out, whichever line allows it" {
+  wanted = each("on_duty.md", `on_{topic}.md`)
+  other = each("", "...", "*.md", `{page}.md`, `{first}{rest}`, "ignore *.md")
+  for slip in slips("on_duty.md") {
+    expect hints("\{topic}.txt\n{wanted}\n{other}", "duty.txt {slip}") == "{slip} for on_duty.md"
+  }
+}
+
+test "an entry isn't a slip for what it asks for, or for what its neighbor does" {
+  layout = each("", "*.c\n", "\{any}\n") + "\{a}.c\n\{a}.h"
+  expect hints(layout, "module_01.c module_02.c " + each("", "module_01.h")) == ""
+  expect hints("one of\n main.c forbidden\n all of\n  \{a}.c\n  \{a}.h", "main.c") == ""
+}
