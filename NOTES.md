@@ -42,7 +42,9 @@ The spec is a short brief, so these were decided here.
 - A near miss is an entry of the right kind whose name, ignoring case, is within one edit of a name
   that has room for it. That's two edits from 10 literal characters up, and none below 3, or below 4
   in a pattern. An edit adds, drops, replaces or swaps characters.
-- An entry that breaks no rule is only a near miss for something that's missing.
+- An entry that breaks no rule is only a near miss for something that's missing. One that a
+  placeholder captured isn't a near miss for a name that its own value asks for, and has to be
+  within one edit of any other name that's written with a placeholder.
 - Only folders with lines under them are listed, so no other is reported as unchecked. Nor is one
   that matters only to an alternative that wasn't picked. Listing a folder takes both read and
   search permission.

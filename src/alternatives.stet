@@ -123,7 +123,10 @@ pub fn settle(folder: Folder, choice: Choice, take tried: List<Outcome>) -> Outc
   if findings.count(chosen.findings, :violation) > 0 {
     note: Problem = :no_alternative(choice.line, choice.alternatives[best].line)
     chosen.findings.insert(0, Finding { path: folder.path, problem: note })
-    for other in tried { chosen.vacancies.extend(other.vacancies) }
+    for other in tried {
+      chosen.vacancies.extend(other.vacancies)
+      chosen.sources.extend(other.sources)
+    }
   }
 
   prove if chosen.findings.all(is_hint) { vouches_for(all[best], chosen, folder) }

@@ -7,7 +7,7 @@ import ./findings { Finding, Obligation, is_doubt, is_hint, is_violation }
 import ./folder { Folder }
 import ./layout { Borrow, Choice, Clause, Contents, Filter, Layout, Rule, any_covers }
 import ./near_misses
-import ./outcome { Grip, Outcome, Vacancy }
+import ./outcome { Grip, Outcome, Source, Vacancy }
 import ./pattern as patterns { Binding, Pattern, keeps, none_empty, spells, value_in }
 import ./scope
 import ./tree { Listing }
@@ -312,6 +312,8 @@ fn Checker.check_obligation(
       _ = outcome.wrong_kinds.get_or_insert(index, obligation)
     }
   }
+
+  if pattern.has_placeholder() { outcome.sources.push(Source { pattern, entries: matches }) }
 
   amount = rule.count.compare(matches.size)
   if rule.count.has_room(matches.size) {

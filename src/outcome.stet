@@ -1,6 +1,7 @@
 // What some rules made of one folder.
 import ./findings { Finding, Obligation, Problem, is_doubt, is_violation }
 import ./folder { Folder }
+import ./pattern { Pattern }
 
 pub data Outcome {
   findings: List<Finding> = [],
@@ -9,6 +10,7 @@ pub data Outcome {
   doubtful: Set<Size> = Set(),  // those that may count, for a value that couldn't be read
   wrong_kinds: Map<Size, Obligation> = Map(),  // those that only their kind kept from counting
   vacancies: List<Vacancy> = [],
+  sources: List<Source> = [],
 }
 
 // How closely a rule names an entry, from loosest to closest.
@@ -16,6 +18,9 @@ pub type Grip = wildcard | placeholder | exact_name
 
 // An obligation that has room for another entry, and needs one if it's unmet.
 pub data Vacancy { obligation: Obligation, is_unmet: Bool, has_placeholder: Bool }
+
+// A pattern with a new placeholder, and the entries that gave it values.
+pub data Source { pattern: Pattern, entries: List<Size> }
 
 pub spec fn Outcome.keeps_doubts(self, other: Outcome) -> Bool {
   every entry in other.doubtful { @doubtful.has(entry) }
@@ -59,6 +64,7 @@ pub fn Outcome.merge(edit self, take other: Outcome) {
 
   @findings.append(take other.findings)
   @vacancies.append(take other.vacancies)
+  @sources.append(take other.sources)
   for entry, grip in other.claimed { @add_claim(entry, grip) }
   @forbidden.add_all(other.forbidden)
   @doubtful.add_all(other.doubtful)
