@@ -70,3 +70,7 @@ test "alternatives can each capture the same placeholder" {
   expect summary(layout, "x.ml x.mli") == ""
   expect summary(layout, "x.ml y.ml x.mli") == "closest_is_5 , missing y.mli"
 }
+
+test "an entry of the wrong kind for the alternative's wildcard is called that" {
+  expect summary("one of\n  *.md\n  a", "b.md/") == "wrong_type b.md/"
+}

@@ -72,3 +72,20 @@ test "an ignored entry that might have been asked for isn't held against an alte
   layout = "ignore *.md\nsrc/\n  \{a}\none of\n  \{a}.md\n  all of\n    x.md\n    y"
   expect summary(layout, "src/! x.md") == `unreadable src/, unknown_values {a}.md`
 }
+
+test "a link's name makes an obligation too" {
+  expect summary("\{a} {each("link", "any")}\n\{a}.md", "x@") == "missing x.md"
+}
+
+test "a value has to go with each of the others in its match" {
+  layout = `
+    teams/
+      {team}/
+        {service}/
+        {member}.key
+    {service}-{member}/ optional
+      {team}
+    `
+  paths = "teams/a/x/ teams/a/m.key teams/b/x/ teams/c/m.key x-m/"
+  expect summary(layout, paths) == "missing x-m/a"
+}

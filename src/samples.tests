@@ -2,7 +2,7 @@
 import random { Rng }
 
 pub const names: List<Text> = ["a", "b", "a.c", "b.c", "a-b", "b-a"]
-pub const placeholders: List<Text> = [`{x}`, `{y}`]
+pub const placeholders: List<Text> = [`{x}`, `{y}`, `{z}`]
 
 const patterns: List<Text> = [
   "a",
@@ -19,6 +19,9 @@ const patterns: List<Text> = [
   `{y}*.c`,
   `{x}-{y}`,
   `{y}-{x}`,
+  `{z}`,
+  `{y}-{z}`,
+  `{z}-{x}`,
 ]
 
 const filters: List<Text> = ["a", "*.c", "b*"]

@@ -77,3 +77,26 @@ test "a gap in the second of two borrowed values only lets off the names with th
   expect summary(layout, "teams/a/! teams/b/y a-x.md b-x.md b-y.md c-x.md")
     == `unknown_values a-{service}.md, extra b-x.md, extra c-x.md, unreadable teams/a/`
 }
+
+test "a gap under one of two keys only puts the matches with that value in doubt" {
+  layout = `
+    teams/
+      {team}/
+        {service}/
+          {job}
+    {team}/
+      {service}/
+        {job}
+    `
+  expect summary(layout, "teams/a/x/! teams/a/y/ a/x/j a/y/j")
+    == `unknown_values a/x/{job}, extra a/y/j, unreadable teams/a/x/`
+
+  shared = "\{service}.md\n{layout}"
+  expect summary(shared, "x.md teams/a/! teams/b/x/ a/x/j b/x/j")
+    == `unknown_values a/x/{job}, extra b/x/j, unreadable teams/a/`
+}
+
+test "a line that forbids lets nothing off, whatever its values might be" {
+  expect summary(capture + `{x}.c forbidden`, "src/! a.c")
+    == `extra a.c, unreadable src/, unknown_values {x}.c`
+}
