@@ -128,11 +128,11 @@ same tree when it's all readable, is only tested. So is turning a failed system 
 don't count against an alternative, and adding or removing them changes no verdict. Which names are
 near is only tested.
 
-**The verdict.** It's 0 exactly when the findings are at most notes and near misses, and 1 exactly
-when one of them is a violation. After a check, the program only exits with 0 or 1 in those cases,
-and it exits with 2 if the check itself fails. A folder without `...` only passes if each entry is
-ignored or named by a line. Reading the layout, picking and counting a line's entries, handing a
-subfolder's findings up and printing them are only tested.
+**The verdict.** It's 0 exactly when the findings are at most notes and near misses, 1 exactly when
+one of them is a violation, and otherwise 3. The findings go to the report, and once that's written,
+the program exits with their verdict. It exits with 2 if the check or the writing fails. A folder
+without `...` only passes if each entry is ignored or named by a line. Reading the layout, picking
+and counting a line's entries, handing a subfolder's findings up and printing them are only tested.
 
 The compiler checks that the program only reads files, and the runtime keeps it to its arguments and
 the working folder. That it follows no link in the tree is only tested. That a line's pattern has

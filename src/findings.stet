@@ -71,6 +71,7 @@ pub table Verdict | exit_code: u8 {
 pub fn verdict(findings: [Finding]) -> Verdict {
   claim (result.exit_code == 0) == findings.all(is_hint)
   claim (result.exit_code == 1) == findings.any(is_violation)
+  claim (result.exit_code == 3) == (findings.any(is_doubt) and not findings.any(is_violation))
 
   if count(findings, :violation) > 0 {
     :broken

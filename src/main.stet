@@ -44,7 +44,13 @@ fn main() -> u8 {
   }
 
   claim after cli.read(_, _, _, _, _) returned _ { check called }
-  claim if check failed { result == 2 }
+  claim if check failed or print failed { result == 2 }
+
+  // What was found goes to the report, and once that's written, the exit code is the verdict's.
+  claim after check(_) returned found { print(found) called }
+  claim if print returned _ {
+    every check(_) returned found { result == findings.verdict(found).exit_code }
+  }
 
   options = cli.read<Options>("layout-check") catch e { return cli.report(e) }
   found = check(options) catch e {
