@@ -7,7 +7,23 @@ The spec is a short brief, so these were decided here.
   with that placeholder is an obligation, once for each value.
 - **Does `one of` mean exactly one?** Yes. An entry that only another alternative names is a
   violation of this one, even where other entries are allowed.
-- **Is a link to a file a file?** No. Links in the tree are never followed.
+  - That holds even if a line outside the choice requires the entry. Beside `README.md`, a choice of
+    `index.html` or `*.md at least 2` can never use `index.html`. Such entries could be let off.
+  - It only holds in the choice's own folder. If one alternative asks for `k/a` and another for
+    `k/b`, and both have `...` in `k/`, a tree with both passes. It could hold at every depth.
+- **Is a link to a file a file?** No. Links in the tree are never followed. So where other entries are
+  allowed, `*.pem forbidden` lets a link named `x.pem` pass, and it takes `*.pem any forbidden` to
+  stop it. A line that forbids could cover every kind by default.
+- **Can one entry count for two values?** Yes. With the services `api` and `api-v2`, the file
+  `api-v2-a.yaml` counts for both in `{service}-*.yaml exactly 1`. So `api` passes with no file of
+  its own, and fails with one. A separator that no value contains avoids that. The entry could go to
+  the longest value alone.
+- **Is a fault that two lines find reported once?** No. If `*/` and `x/` both list what x/ holds, a
+  stray file there is printed twice and counts twice, even against an alternative. Identical
+  findings could be merged.
+- **Is every unreadable folder reported?** Only if it matters. A folder with no lines under it isn't
+  listed, and one that matters only to an alternative that wasn't picked is left out. Reporting
+  those too would turn some passes into exit code 3.
 - **Does an unchecked folder fail the run?** It has an exit code of its own, so it neither passes
   nor counts as a violation.
 - **Which alternative is explained, if all are broken and one is partly unreadable?** The one with
@@ -27,8 +43,8 @@ The spec is a short brief, so these were decided here.
 ## Other rules
 - Where a name fits in several ways, earlier parts take as little as they can, so `{a}-{b}` reads
   `x-y-z` as `x` and `y-z`.
-- With the services `api` and `api-v2`, the file `api-v2-a.yaml` counts for both in
-  `{service}-*.yaml`. A separator that no value contains avoids that.
+- `optional` means at most 1, even for a name with a wildcard.
+- Square brackets and backslashes are plain text, so `*.[ch]` doesn't fit `a.c`.
 - Names are compared byte for byte, so case and Unicode normalization matter.
 - An exact name of the wrong kind is one violation, and isn't also missing. An entry of the wrong
   kind for a wildcard or a new placeholder is reported only where it would otherwise be extra.
@@ -45,9 +61,7 @@ The spec is a short brief, so these were decided here.
 - An entry that breaks no rule is only a near miss for something that's missing. One that a
   placeholder captured isn't a near miss for a name that its own value asks for, and has to be
   within one edit of any other name that's written with a placeholder.
-- Only folders with lines under them are listed, so no other is reported as unchecked. Nor is one
-  that matters only to an alternative that wasn't picked. Listing a folder takes both read and
-  search permission.
+- Listing a folder takes both read and search permission.
 - A folder that vanishes or is replaced by a link during the check is unchecked. So is a top folder
   that can't be opened for lack of permission. One that doesn't exist exits with 2.
 - The top folder may be a link. The layout's own file gets no special treatment if it's in the tree.

@@ -11,6 +11,7 @@ another. It reports missing, extra and wrongly typed entries, and points out lik
 | 1 | It has violations. |
 | 2 | The check couldn't be run, or its report couldn't be written. |
 | 3 | No violation was found, but a part of the tree is unchecked. |
+| 141 | The report's reader went away, as with `head`. |
 
 ## An example
 examples/services.layout says that every service needs a readme, exactly one deployment file and a
@@ -80,9 +81,9 @@ is for each value. Values that were captured together, such as a team and its se
 together, and others come in every combination. What's captured inside one match of a folder line
 makes no obligation inside another match of that line.
 
-**Alternatives.** Exactly one is used, so an entry that only another one names is a violation. When
-none fits, the one with the fewest violations is explained, and a tie goes to the first. What an
-alternative captures can only be used inside it.
+**Alternatives.** Exactly one is used, so an entry of that folder which only another one names is a
+violation. When none fits, the one with the fewest violations is explained, and a tie goes to the
+first. What an alternative captures can only be used inside it.
 
 **Unreadable folders** are reported as unchecked. So is a line whose values might be in one, and the
 entries that could fit that line aren't called extra. If that line is in an alternative, another one
@@ -106,8 +107,8 @@ don't panic. That the walk passes each step the right things is mostly only test
 **Alternatives.** Given what each alternative's lines found, the one picked is the first that's
 known to fit, or else the first with the fewest violations. Those are its own, and one for each
 entry that only the others name. All of them are reported, and no other alternative's. A choice only
-passes if one alternative does, and names every entry that any of them names or might. What the
-lines find is only tested.
+passes if one alternative does, and names every entry of the choice's own folder that any of them
+names or might. What the lines find is only tested.
 
 **Unreadable folders.**
 - Checking a folder that couldn't be listed gives one finding, that it's unreadable. It adds no
