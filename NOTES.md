@@ -11,9 +11,9 @@ The spec is a short brief, so these were decided here.
     `index.html` or `*.md at least 2` can never use `index.html`. Such entries could be let off.
   - It only holds in the choice's own folder. If one alternative asks for `k/a` and another for
     `k/b`, and both have `...` in `k/`, a tree with both passes. It could hold at every depth.
-- **Is a link to a file a file?** No. Links in the tree are never followed. So where other entries are
-  allowed, `*.pem forbidden` lets a link named `x.pem` pass, and it takes `*.pem any forbidden` to
-  stop it. A line that forbids could cover every kind by default.
+- **Is a link to a file a file?** No. Links in the tree are never followed. So where other entries
+  are allowed, `*.pem forbidden` lets a link named `x.pem` pass, and it takes `*.pem any forbidden`
+  to stop it. A line that forbids could cover every kind by default.
 - **Can one entry count for two values?** Yes. With the services `api` and `api-v2`, the file
   `api-v2-a.yaml` counts for both in `{service}-*.yaml exactly 1`. So `api` passes with no file of
   its own, and fails with one. A separator that no value contains avoids that. The entry could go to
@@ -68,7 +68,7 @@ The spec is a short brief, so these were decided here.
 - In the report, a control character or an invalid byte is written as `\xNN`, and a backslash as `\\`.
 - A layout is indented with spaces, has one level of folders on each line, and has no `**`. Only its
   first mistake is reported.
-- After `except` or `ignore`, the words `link`, `any`, `optional`, `forbidden`, `exactly`, `at`, `to`
-  and `except` are refused, unless quotes or a slash show that they're names.
+- After `except` or `ignore`, the words `link`, `any`, `optional`, `forbidden`, `exactly`, `at`,
+  `to` and `except` are refused, unless quotes or a slash show that they're names.
 - Outside quotes and comments, a layout is refused for any blank but a space or a tab, such as a
   no-break space, a zero-width one or a lone carriage return.
