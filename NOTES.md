@@ -1,34 +1,7 @@
 # Notes
 
 ## Open questions about the spec
-The spec is a short brief, so these were decided here.
-
-- **Which line captures a placeholder?** The first one that's written with it. Every later line
-  with that placeholder is an obligation, once for each value.
-- **Does `one of` mean exactly one?** Yes. An entry that only another alternative names is a
-  violation of this one, even where other entries are allowed.
-  - That holds even if a line outside the choice requires the entry. Beside `README.md`, a choice of
-    `index.html` or `*.md at least 2` can never use `index.html`. Such entries could be let off.
-  - It only holds in the choice's own folder. If one alternative asks for `k/a` and another for
-    `k/b`, and both have `...` in `k/`, a tree with both passes. It could hold at every depth.
-- **Is a link to a file a file?** No. Links in the tree are never followed. So where other entries
-  are allowed, `*.pem forbidden` lets a link named `x.pem` pass, and it takes `*.pem any forbidden`
-  to stop it. A line that forbids could cover every kind by default.
-- **Can one entry count for two values?** Yes. With the services `api` and `api-v2`, the file
-  `api-v2-a.yaml` counts for both in `{service}-*.yaml exactly 1`. So `api` passes with no file of
-  its own, and fails with one. A separator that no value contains avoids that. The entry could go to
-  the longest value alone.
-- **Is a fault that two lines find reported once?** No. If `*/` and `x/` both list what x/ holds, a
-  stray file there is printed twice and counts twice, even against an alternative. Identical
-  findings could be merged.
-- **Is every unreadable folder reported?** Only if it matters. A folder with no lines under it isn't
-  listed, and one that matters only to an alternative that wasn't picked is left out. Reporting
-  those too would turn some passes into exit code 3.
-- **Does an unchecked folder fail the run?** It has an exit code of its own, so it neither passes
-  nor counts as a violation.
-- **Which alternative is explained, if all are broken and one is partly unreadable?** The one with
-  the fewest known violations. That may not be the one that a readable tree would get, so other
-  entries may be called missing or extra, but the tree is broken either way.
+None.
 
 ## Rules that must always hold
 1. A tree passes only if all that the layout asks for was checked, and none of it is broken.
@@ -39,6 +12,22 @@ The spec is a short brief, so these were decided here.
    nothing elsewhere is called extra for want of the names in it.
 5. A near miss is only a hint. It never changes the verdict.
 6. Checking changes nothing, and never leaves the tree.
+
+## Rules that the owner has settled
+- The first line that's written with a placeholder captures it. Every later line with that
+  placeholder is an obligation, once for each value.
+- `one of` means exactly one. An entry that only another alternative names is a violation of this
+  one, even where other entries are allowed, and even if a line outside the choice requires it.
+- That only holds in the choice's own folder. If one alternative asks for `k/a` and another for
+  `k/b`, and both have `...` in `k/`, a tree with both passes.
+- Links in the tree are never followed, so a link to a file isn't a file. `forbidden` covers only
+  the kind that's written.
+- An unreadable folder is only reported if it matters. A folder with no lines under it isn't listed,
+  and one that matters only to an alternative that wasn't picked is left out.
+- An unchecked folder has an exit code of its own, so it neither passes nor counts as a violation.
+- If all alternatives are broken and one is partly unreadable, the one with the fewest known
+  violations is explained. That may not be the one that a readable tree would get, so other entries
+  may be called missing or extra, but the tree is broken either way.
 
 ## Other rules
 - Where a name fits in several ways, earlier parts take as little as they can, so `{a}-{b}` reads

@@ -75,6 +75,11 @@ may fit any number of entries, even none. An entry counts for every line that it
     {unit}.py except test_*
     test_{unit}.py
 
+`forbidden` covers only the kind that's written, so where other entries are allowed, a link named
+x.pem gets past `*.pem forbidden`. To stop links too, write:
+
+    *.pem any forbidden
+
 **Placeholders.** The first line that has a placeholder captures it from real names. Inside that
 folder it keeps its value. Any later line with it applies once for each captured value, and its count
 is for each value. Values that were captured together, such as a team and its services, stay
@@ -84,6 +89,14 @@ makes no obligation inside another match of that line.
 **Alternatives.** Exactly one is used, so an entry of that folder which only another one names is a
 violation. When none fits, the one with the fewest violations is explained, and a tie goes to the
 first. What an alternative captures can only be used inside it.
+
+An entry counts against the other alternatives even if a line outside the choice requires it. Use
+`except` to keep it out of the choice, or here README.md would always rule out index.html:
+
+    README.md
+    one of
+      index.html
+      *.md at least 1 except README.md
 
 **Unreadable folders** are reported as unchecked. So is a line whose values might be in one, and the
 entries that could fit that line aren't called extra. If that line is in an alternative, another one

@@ -74,3 +74,9 @@ test "alternatives can each capture the same placeholder" {
 test "an entry of the wrong kind for the alternative's wildcard is called that" {
   expect summary("one of\n  *.md\n  a", "b.md/") == "wrong_type b.md/"
 }
+
+test "an entry that's required outside a choice is in it too, unless it's excepted" {
+  layout = "README.md\none of\n  index.html\n  *.md at least 1"
+  expect summary(layout, "README.md index.html") == "closest_is_3 , mixed README.md"
+  expect summary("{layout} except README.md", "README.md {each("index.html", "a.md")}") == ""
+}

@@ -32,6 +32,11 @@ test "a forbidden entry is reported once, whatever else allows it" {
   expect summary("build forbidden\n...", "build/") == ""
 }
 
+test "a link is only forbidden by a line for its kind, or for any" {
+  expect summary("*.pem forbidden\n...", "x.pem@") == ""
+  expect summary("*.pem {each("link", "any")} forbidden\n...", "x.pem@") == "forbidden x.pem"
+}
+
 test "an entry counts for every line that it fits" {
   expect summary("*.md exactly 1\nREADME.md", "README.md") == ""
   expect summary("*/\n  a\n  ...\nx/\n  b\n  ...", "x/") == "missing x/a, missing x/b"
