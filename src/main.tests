@@ -82,3 +82,56 @@ test "a reader that goes away ends the tool with 141" with scenarios {
     expect process.wait_for_exit(1m) == 141
   })
 }
+
+// `files` has spaces between its paths.
+fn expect_run(layout: Str, files: Str, expected: CommandResult) {
+  scenarios.run(main, autostart: false, () => {
+    write_file("layout", layout)
+    for path in files.words() { write_file("tree/{path}", "") }
+    expect run_command("layout tree") == expected
+  })
+}
+
+fn broken(totals: Str, lines: Str) -> CommandResult {
+  CommandResult { exit_code: 1, stdout: "{lines}\n", stderr: "layout-check: {totals}\n" }
+}
+
+test "a stray file that two lines find is one violation" with scenarios {
+  lines = `
+    api/README.md: missing: expected a file (line 2)
+    api/README.md: missing: expected a file (line 4)
+    api/junk: extra: no line allows this file
+    `
+  expect_run("*/\n  README.md\napi/\n  README.md\n", "api/junk", broken("3 violations", lines))
+}
+
+test "a stray file that two lines find counts once against an alternative" with scenarios {
+  layout = `
+    one of
+      all of
+        */
+          README.md
+        api/
+          README.md
+      all of
+        api/
+        Makefile
+    `
+  lines = `
+    ./: note: no alternative fits (line 1), and the one on line 2 is closest
+    api/junk: extra: no line allows this file
+    `
+  expect_run(layout, "api/README.md api/junk", broken("1 violation", lines))
+}
+
+test "an unreadable folder that two lines find is unchecked once" with scenarios {
+  with_tool(() => {
+    write_file("layout", "*/\n  README.md\na/\n  README.md\n")
+    main_host().edit_disk(disk => disk.denied = ["tree/a"])
+    expect run_command("layout tree") == CommandResult {
+      exit_code: 3,
+      stdout: "a/: unchecked: can't read this folder: access is denied\n",
+      stderr: "layout-check: 0 violations, 1 unchecked\n",
+    }
+  })
+}
