@@ -2,13 +2,24 @@
 import glob
 import ./findings
 import ./helpers { findings_of, label }
+import ./report
 import ./samples { Block, Item, Named, Sample }
 
 // The placeholders' values, and for each enclosing line's id, the path that it matched.
 type Match = Map<Text, Text>
 
 data Model { sample: Sample, matches: List<(Int, Match)> = [], ignored: List<Text> = [] }
-data Result { violations: List<Text> = [], named: Set<Text> = Set(), banned: Set<Text> = Set() }
+
+// `source` is the line and the values that the report gives, if it gives any. So two violations are
+// equal just when they'd be printed alike.
+data Violation { summary: Text, source: Text = "" }
+
+data Result {
+  violations: Set<Violation> = Set(),
+  named: Set<Text> = Set(),
+  banned: Set<Text> = Set(),
+  mistyped: List<Violation> = [],  // what to call an entry of the wrong kind, if it's left over
+}
 
 fn agree(a: Match, b: Match) -> Bool { a.all((key, value) => (b.get(key) else value) == value) }
 
@@ -59,12 +70,15 @@ fn Model.was_captured(self, values: Match) -> Bool {
   })
 }
 
-fn Model.block(edit self, block: Block, folder: Str, values: Match) -> List<Text> {
+fn Model.block(edit self, block: Block, folder: Str, values: Match) -> Set<Violation> {
   if block.ignored is some(filter) { @ignored.push(filter) }
   var result = @items(block.items, folder, values)
   for path in @children(folder) {
     is_known = result.named.has(path) or result.banned.has(path) or @is_ignored(path)
-    if not block.is_open and not is_known { result.violations.push("unwanted {path}") }
+    if block.is_open or is_known { continue }
+    summary = "unwanted {path}"
+    source = result.mistyped.first_where(each => each.summary == summary)?.source else ""
+    result.violations.add(Violation { summary, source })
   }
 
   if block.ignored is not none { _ = @ignored.pop() }
@@ -87,15 +101,18 @@ fn Model.items(edit self, items: [Item], folder: Str, values: Match) -> Result {
         var tried = List<Result>(), named = Set<Text>()
         for option in options { tried.push(@items(option, folder, values)) }
         for each in tried { named.add_all(each.named) }
-        for edit each in tried {
-          for path in named.difference(each.named).difference(each.banned) {
-            each.violations.push("mixed {path}")
+        for at, option in options {
+          for path in named.difference(tried[at].named).difference(tried[at].banned) {
+            owner = tried.find_where(each => each.named.has(path)) else panic("one names it")
+            source = "{option} {options[owner]}"
+            tried[at].violations.add(Violation { summary: "mixed {path}", source })
           }
         }
 
         fewest = tried.map(each => each.violations.size).min()
         best = tried.filter(each => each.violations.size == fewest)[0]
-        result.violations.extend(best.violations)
+        result.violations.add_all(best.violations)
+        result.mistyped.extend(best.mistyped)
         result.banned.add_all(best.banned)
         result.named.add_all(named)
       }
@@ -116,6 +133,7 @@ fn Model.obligation(
   is_exact = own.is_empty() and not line.pattern.has('*') and not line.pattern.has('?')
   if is_exact and is_excepted(line, fill(line.pattern, values)) { return }
 
+  source = "{line.id} {values}"
   var count = 0
   for path in @children(folder) {
     name = name_of(path)
@@ -126,14 +144,20 @@ fn Model.obligation(
     var inner =
       copy (fitting.min_by(each => own.sum(key => each.get(key)?.size else 0)) else continue)
     if path.ends_with("/") != line.is_folder {
-      if not is_exact or line.quantity == :forbidden { continue }
-      result.violations.push("unwanted {path}")
+      if line.quantity == :forbidden { continue }
+      violation = Violation { summary: "unwanted {path}", source }
+      if not is_exact {
+        result.mistyped.push(violation)
+        continue
+      }
+
+      result.violations.add(violation)
       result.named.add(path)
       return
     }
 
     if line.quantity == :forbidden {
-      result.violations.push("forbidden {path}")
+      result.violations.add(Violation { summary: "forbidden {path}", source })
       result.banned.add(path)
       continue
     }
@@ -142,12 +166,17 @@ fn Model.obligation(
     result.named.add(path)
     inner["line {line.id}"] = path
     @matches.push((line.id, inner))
-    if line.inside is some(inside) { result.violations.append(@block(inside, path, inner)) }
+    if line.inside is some(inside) { result.violations.add_all(@block(inside, path, inner)) }
   }
 
   wanted = folder + fill(line.pattern, values) + if line.is_folder { "/" } else { "" }
-  if count < line.quantity.least { result.violations.push("missing {wanted}") }
-  if count > line.quantity.most { result.violations.push("too_many {wanted}") }
+  if count < line.quantity.least {
+    result.violations.add(Violation { summary: "missing {wanted}", source })
+  }
+
+  if count > line.quantity.most {
+    result.violations.add(Violation { summary: "too_many {wanted}", source })
+  }
 }
 
 // The model doesn't tell an extra entry from a wrongly typed one.
@@ -164,7 +193,7 @@ test "the checker finds what the model finds" {
     sample = samples.make(u64(seed))
     layout = sample.top.text()
     var model = Model { sample }
-    expected = model.block(sample.top, "", Map())
+    expected = model.block(sample.top, "", Map()).map(each => copy each.summary)
     found = findings_of(layout, sample.paths.join(" "))
     expect (layout, violations(found).sorted()) == (layout, expected.sorted())
     expect (findings.verdict(found) == :fits) == expected.is_empty()
@@ -195,6 +224,25 @@ test "an unreadable folder never makes up a violation, or turns a failure into a
 
       // With a choice, knowing less can make another alternative the closest.
       if not sample.has_choice { expect (layout, folder, made_up) == (layout, folder, []) }
+    }
+  }
+}
+
+test "no report has the same line twice, and the totals count what's printed" {
+  set_time_limit(120s)
+  for seed in 0..8000 {
+    sample = samples.make(u64(seed))
+    layout = sample.top.text()
+    closed = sample.paths.filter(path => path.ends_with("a/")).map(path => "{path}!")
+    for paths in [sample.paths, sample.paths + closed] {
+      found = findings_of(layout, paths.join(" "))
+      lines = found.map(report.line)
+      expect (layout, lines) == (layout, Set.of(lines).keys())
+
+      unchecked = lines.count(line => line.contains(": unchecked: "))
+      hints = lines.count(line => line.contains(": note: ") or line.contains(": near miss: "))
+      numbers = report.totals(found).replace(",", "").words().filter_map(word => word.to_int())
+      expect (numbers[0], numbers[1..].sum()) == (lines.size - unchecked - hints, unchecked)
     }
   }
 }
