@@ -12,6 +12,7 @@ None.
    nothing elsewhere is called extra for want of the names in it.
 5. A near miss is only a hint. It never changes the verdict.
 6. Checking changes nothing, and never leaves the tree.
+7. No report has the same line twice, and the totals count what's printed.
 
 ## Rules that the owner has settled
 - The first line that's written with a placeholder captures it. Every later line with that

@@ -51,6 +51,9 @@ The findings are sorted by path, and the total goes to standard error:
     tests/billing/: missing: expected a folder (line 13, service=billing)
     layout-check: 6 violations
 
+Findings that would print the very same line are one finding: in the report, where the first keeps
+its place, in the totals, and among an alternative's violations.
+
 ## Writing a layout
 Each line names entries of one folder, as `NAME [KIND] [COUNT] [except NAME...]`. The lines that are
 indented under a folder say what it holds, and anything else in it is extra. A folder with no lines

@@ -3,6 +3,7 @@ import ./findings { Finding, Problem, is_doubt, is_hint, is_violation }
 import ./folder { Folder }
 import ./layout { Choice }
 import ./outcome { Outcome }
+import ./report
 
 spec fn is_named(tried: [Outcome], entry: Int) -> Bool {
   any each in tried { each.claimed.has(entry) }
@@ -20,7 +21,7 @@ spec fn foreign(folder: Folder, tried: [Outcome], own: Outcome) -> [Int] {
 
 // An alternative's own violations, and one for each foreign entry.
 spec fn violations(folder: Folder, tried: [Outcome], own: Outcome) -> Int {
-  own.findings.count(is_violation) + foreign(folder, tried, own).size
+  report.violation_count(own.findings) + foreign(folder, tried, own).size
 }
 
 // Whether `other` may name an entry that `own` doesn't, and that no alternative is known to.
@@ -219,11 +220,11 @@ fn shared_doubts(tried: [Outcome], own: Outcome) -> List<Finding> {
 data Score { violations: Size, unchecked: Size }
 
 fn score(own: [Finding], objections: [Finding]) -> Score {
-  claim result.violations == own.count(is_violation) + objections.count(is_violation)
+  claim result.violations == report.violation_count(own) + objections.count(is_violation)
   claim (result.unchecked > 0) == (own.any(is_doubt) or objections.any(is_doubt))
 
   Score {
-    violations: findings.count(own, :violation) + findings.count(objections, :violation),
+    violations: report.violation_count(own) + findings.count(objections, :violation),
     unchecked: findings.count(own, :unchecked) + findings.count(objections, :unchecked),
   }
 }

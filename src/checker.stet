@@ -9,15 +9,16 @@ import ./layout { Borrow, Choice, Clause, Contents, Filter, Layout, Rule, any_co
 import ./near_misses
 import ./outcome { Grip, Outcome, Source, Vacancy }
 import ./pattern as patterns { Binding, Pattern, keeps, none_empty, spells, value_in }
+import ./report
 import ./scope
 import ./tree { Listing }
 
-// Returns the findings, sorted by path.
+// Returns the findings, sorted by path, with each one once.
 pub fn check(layout: Layout) -> List<Finding> {
   var checker = Checker { captures: Captures.new(layout.lookups) }
   var found = checker.check_folder("", tree.list(""), layout.top)
   found.sort_by(finding => finding.path[..])
-  found
+  report.distinct(found)
 }
 
 // A value stays the same throughout a match. So each method that walks claims that the lines which

@@ -32,7 +32,10 @@ pub type Problem =
   | unreadable(reason: Text)
   | unknown_values(Obligation, placeholder: Text)  // Some may be in an unreadable folder.
 
+// From the worst to the mildest.
 pub type Severity = violation | unchecked | note
+
+pub fn Severity.is_worse_than(self, other: Severity) -> Bool { Int(self) < Int(other) }
 
 pub fn Finding.severity(self) -> Severity {
   match @problem {

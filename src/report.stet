@@ -1,12 +1,40 @@
 // Puts findings into words.
 import system
-import ./findings { Finding, Obligation, Problem }
+import ./findings { Finding, Obligation, Problem, is_hint, is_violation }
 import ./scope
 
 // One line, without its ending, in the form `PATH: CATEGORY: details`.
 pub fn line(finding: Finding) -> Text {
   path = if finding.path.is_empty() { "./" } else { finding.path[..] }
   escape("{path}: {describe(finding.problem)}")
+}
+
+// Findings that would print the same line are one finding, in the place of the first.
+pub fn distinct(take found: List<Finding>) -> List<Finding> {
+  var kept = List<Finding>(), places = Map<Text, Size>()
+  for finding in take found {
+    place = copy places.get_or_insert(line(finding), kept.size)
+    if place == kept.size {
+      kept.push(finding)
+    } else if finding.severity().is_worse_than(kept[place].severity()) {
+      // A crafted name can make a violation read like a milder finding, which mustn't hide it.
+      kept[place] = finding
+    }
+  }
+
+  kept
+}
+
+// How many violations these would come to in a report.
+pub fn violation_count(found: [Finding]) -> Size {
+  claim (result > 0) == found.any(is_violation)
+
+  var lines = Set<Text>()
+  for finding in found {
+    if finding.severity() == :violation { lines.add(line(finding)) }
+  }
+
+  lines.size
 }
 
 pub fn totals(found: [Finding]) -> Text {

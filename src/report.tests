@@ -30,3 +30,18 @@ expect escape(system.decode_file_name([0xff, '\n', 0x1b, '\\']) + "é") == `\xff
 test "nothing unsafe is printed" (name: List<u8>) {
   expect not escape(system.decode_file_name(name)).char_list().any(c => c.is_unsafe_to_print())
 }
+
+test "a finding that's repeated keeps its first place" {
+  expect lines("*/\n  README optional\na/\n  README optional", "a/REDME") == `
+    a/REDME: extra: no line allows this file
+    a/REDME: near miss: close to README (line 2)
+    a/REDME: near miss: close to README (line 4)
+    `
+}
+
+test "a violation that's printed just like an earlier doubt still breaks the tree" {
+  doubt = Finding { path: "a", problem: :unreadable("b: extra: no line allows this file") }
+  extra = Finding { path: "a: unchecked: can't read this folder: b", problem: :extra(:file) }
+  expect distinct([doubt, extra]) == [extra]
+  expect distinct([extra, doubt]) == [extra]
+}
