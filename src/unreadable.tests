@@ -100,3 +100,11 @@ test "a line that forbids lets nothing off, whatever its values might be" {
   expect summary(capture + `{x}.c forbidden`, "src/! a.c")
     == `extra a.c, unreadable src/, unknown_values {x}.c`
 }
+
+test "a file that may be an unread service's isn't one too many for a known one" {
+  layout = "teams/\n */\n  \{service}/\n\{service}-*.yaml exactly 1"
+  tree = "teams/a/api/ teams/b/! api-prod.yaml"
+  unchecked = `unreadable teams/b/, unknown_values {service}-*.yaml`
+  expect summary(layout, "{tree} api-v2-prod.yaml") == unchecked
+  expect summary(layout, "{tree} api-dev.yaml") == "too_many api-*.yaml, {unchecked}"
+}
