@@ -29,12 +29,12 @@ fn fill(pattern: Str, values: Match) -> Text {
   filled
 }
 
-fn with_every_value(start: Match, placeholders: [Text]) -> List<Match> {
+fn Model.with_every_value(self, start: Match, placeholders: [Text]) -> List<Match> {
   var all: List<Match> = [start]
   for placeholder in placeholders {
     var longer = List<Match>()
     for each in all {
-      for value in samples.names {
+      for value in @sample.names {
         longer.push(
           Map.of_pairs(each.map((k, v) => (copy k, copy v)) + [(copy placeholder, copy value)])
         )
@@ -93,9 +93,9 @@ fn Model.items(edit self, items: [Item], folder: Str, values: Match) -> Result {
         unbound =
           samples.placeholders.filter(each => line.pattern.contains(each) and not values.has(each))
         own = unbound.filter(each => @sample.homes.get(each) == line.id)
-        for each in with_every_value(values, unbound.filter(each => not own.has(each))) {
-          if @was_captured(each) { @obligation(line, folder, each, own, edit result) }
-        }
+        borrowed = unbound.filter(each => not own.has(each))
+        rivals = @with_every_value(values, borrowed).filter(each => @was_captured(each))
+        for each in rivals { @obligation(line, folder, each, rivals, own, edit result) }
       }
       :one_of(options) => {
         var tried = List<Result>(), named = Set<Text>()
@@ -122,11 +122,22 @@ fn Model.items(edit self, items: [Item], folder: Str, values: Match) -> Result {
   result
 }
 
+// The ways to give the line's own placeholders values that spell the name.
+fn Model.readings(self, line: Named, values: Match, own: [Text], name: Str) -> List<Match> {
+  @with_every_value(values, own)
+    .filter(each => glob.matches_wildcard(fill(line.pattern, each), name))
+}
+
+fn length(values: Match) -> Int {
+  samples.placeholders.sum(each => values.get(each)?.size else 0)
+}
+
 fn Model.obligation(
   edit self,
   line: Named,
   folder: Str,
   values: Match,
+  rivals: [Match],
   own: [Text],
   edit result: Result,
 ) {
@@ -139,10 +150,18 @@ fn Model.obligation(
     name = name_of(path)
     if not is_exact and (@is_ignored(path) or is_excepted(line, name)) { continue }
 
-    fitting = with_every_value(values, own)
-      .filter(each => glob.matches_wildcard(fill(line.pattern, each), name))
-    var inner =
-      copy (fitting.min_by(each => own.sum(key => each.get(key)?.size else 0)) else continue)
+    // Earlier parts take as little as they can, so the values are short and the first comes early.
+    reading = @readings(line, values, own, name).min_by(each => {
+      first_value = fill(own.first() else "", each)
+      (length(each), name.bytes.find_bytes(first_value) else panic("the name has its values"))
+    })
+
+    var inner = copy (reading else continue)
+    is_lost = rivals.any(rival => {
+      length(rival) > length(values) and not @readings(line, rival, own, name).is_empty()
+    })
+
+    if is_lost and not is_exact { continue }
     if path.ends_with("/") != line.is_folder {
       if line.quantity == :forbidden { continue }
       violation = Violation { summary: "unwanted {path}", source }
@@ -187,10 +206,13 @@ fn violations(found: [findings.Finding]) -> List<Text> {
   })
 }
 
+const batches = [(samples.varied, 8000), (samples.ambiguous, 3000)]
+
 test "the checker finds what the model finds" {
   set_time_limit(120s)
-  for seed in 0..8000 {
-    sample = samples.make(u64(seed))
+  (vocabulary, count) = each(batches)
+  for seed in 0..count {
+    sample = samples.make(u64(seed), vocabulary)
     layout = sample.top.text()
     var model = Model { sample }
     expected = model.block(sample.top, "", Map()).map(each => copy each.summary)
@@ -202,8 +224,9 @@ test "the checker finds what the model finds" {
 
 test "an unreadable folder never makes up a violation, or turns a failure into a pass" {
   set_time_limit(120s)
-  for seed in 0..8000 {
-    sample = samples.make(u64(seed))
+  (vocabulary, count) = each(batches)
+  for seed in 0..count {
+    sample = samples.make(u64(seed), vocabulary)
     layout = sample.top.text()
     paths = sample.paths.join(" ")
     truth = violations(findings_of(layout, paths))
@@ -230,8 +253,9 @@ test "an unreadable folder never makes up a violation, or turns a failure into a
 
 test "no report has the same line twice, and the totals count what's printed" {
   set_time_limit(120s)
-  for seed in 0..8000 {
-    sample = samples.make(u64(seed))
+  (vocabulary, count) = each(batches)
+  for seed in 0..count {
+    sample = samples.make(u64(seed), vocabulary)
     layout = sample.top.text()
     closed = sample.paths.filter(path => path.ends_with("a/")).map(path => "{path}!")
     for paths in [sample.paths, sample.paths + closed] {

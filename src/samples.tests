@@ -1,28 +1,39 @@
 // Random small layouts and trees, with so few names that they often overlap.
 import random { Rng }
 
-pub const names: List<Text> = ["a", "b", "a.c", "b.c", "a-b", "b-a"]
 pub const placeholders: List<Text> = [`{x}`, `{y}`, `{z}`]
 
-const patterns: List<Text> = [
-  "a",
-  "b",
-  "a.c",
-  "*",
-  "*.c",
-  "?",
-  `{x}`,
-  `{x}`,
-  `{y}`,
-  `{y}`,
-  `{x}.c`,
-  `{y}*.c`,
-  `{x}-{y}`,
-  `{y}-{x}`,
-  `{z}`,
-  `{y}-{z}`,
-  `{z}-{x}`,
-]
+// Whatever one of the patterns captures from one of the names is one of the names too.
+pub data Vocabulary { names: List<Text>, patterns: List<Text> }
+
+pub const varied = Vocabulary {
+  names: ["a", "b", "a.c", "b.c", "a-b", "b-a"],
+  patterns: [
+    "a",
+    "b",
+    "a.c",
+    "*",
+    "*.c",
+    "?",
+    `{x}`,
+    `{x}`,
+    `{y}`,
+    `{y}`,
+    `{x}.c`,
+    `{y}*.c`,
+    `{x}-{y}`,
+    `{y}-{x}`,
+    `{z}`,
+    `{y}-{z}`,
+    `{z}-{x}`,
+  ],
+}
+
+// Here a name often fits a line for several values.
+pub const ambiguous = Vocabulary {
+  names: ["a", "b", "a-b", "b-a", "a-b-a", "b-a-b", "a-b-a-b"],
+  patterns: ["a", "*", `{x}`, `{y}`, `{x}-*`, `*{x}*`, `{y}*`, `{x}-{y}`, `{x}-{y}*`, `{y}-{z}`],
+}
 
 const filters: List<Text> = ["a", "*.c", "b*"]
 
@@ -47,21 +58,28 @@ pub type Item = named(Named) | one_of(List<List<Item>>)
 pub data Block { items: List<Item>, is_open: Bool, ignored: Text? }
 
 // `homes` has the id of the first line with each placeholder.
-pub data Sample { top: Block, homes: Map<Text, Int>, has_choice: Bool, paths: List<Text> }
+pub data Sample {
+  top: Block,
+  homes: Map<Text, Int>,
+  has_choice: Bool,
+  names: List<Text>,
+  paths: List<Text>,
+}
 
 data Maker {
   rng: Rng,
+  vocabulary: Vocabulary,
   next_id: Int = 0,
   homes: Map<Text, Int> = Map(),
   retired: Set<Text> = Set(),  // the placeholders of alternatives that have ended
   has_choice: Bool = false,
 }
 
-pub fn make(seed: u64) -> Sample {
-  var maker = Maker { rng: random.new(seed) }
+pub fn make(seed: u64, vocabulary: Vocabulary) -> Sample {
+  var maker = Maker { rng: random.new(seed), vocabulary }
   top = maker.block(depth: 0, in_choice: false)
   paths = maker.paths("", depth: 0)
-  Sample { top, homes: maker.homes, has_choice: maker.has_choice, paths }
+  Sample { top, homes: maker.homes, has_choice: maker.has_choice, names: vocabulary.names, paths }
 }
 
 fn Maker.block(edit self, depth: Int, in_choice: Bool) -> Block {
@@ -96,7 +114,7 @@ fn Maker.alternative(edit self, depth: Int) -> List<Item> {
 }
 
 fn Maker.named(edit self, depth: Int, in_choice: Bool) -> Named {
-  pattern = patterns[@rng.below(patterns.size)]
+  pattern = @vocabulary.patterns[@rng.below(@vocabulary.patterns.size)]
   quantity = Quantity.all[@rng.below(Quantity.all.size)]
   fresh = placeholders.filter(each => pattern.contains(each) and not @homes.has(each))
 
@@ -118,7 +136,7 @@ fn Maker.named(edit self, depth: Int, in_choice: Bool) -> Named {
 
 fn Maker.paths(edit self, folder: Str, depth: Int) -> List<Text> {
   var paths = List<Text>()
-  for name in names {
+  for name in copy @vocabulary.names {
     if @rng.below(2) == 0 { continue }
     if depth < 3 and @rng.below(6) < if name.ends_with(".c") { 1 } else { 5 } {
       paths.push("{folder}{name}/")

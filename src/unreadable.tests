@@ -1,7 +1,7 @@
 // What a folder that can't be read does to the rest of a check.
 import ./checker
 import ./findings { Finding }
-import ./helpers { FakeTree, findings_of, summary }
+import ./helpers { FakeTree, findings_of, label, summary }
 import ./parser
 import ./tree { Tree }
 
@@ -107,4 +107,29 @@ test "a file that may be an unread service's isn't one too many for a known one"
   unchecked = `unreadable teams/b/, unknown_values {service}-*.yaml`
   expect summary(layout, "{tree} api-v2-prod.yaml") == unchecked
   expect summary(layout, "{tree} api-dev.yaml") == "too_many api-*.yaml, {unchecked}"
+}
+
+fn miscounts(layout: Str, paths: Str) -> List<Text> {
+  found = findings_of(layout, paths)
+    .filter(finding => finding.problem is :missing(_, _) | :too_many(_, _))
+  found.map(finding => "{label(finding)} {finding.path}")
+}
+
+test "a count is called wrong exactly if it's wrong whatever the unread values are" {
+  set_time_limit(120s)
+  x = "x/\n */\n  \{x}\n"
+  y = "y/\n \{y}\n"
+  sources = each(x + y, y + x)
+  layout = sources + each(`{x}-*`, `{x}-{new}`, `{x}-{y}*`) + each(" exactly 1", " exactly 2")
+  for known in trees(["x/open/a", "x/open/a-b"]) {
+    for entries in trees(["a-1", "a-2", "a-b-1", "a-b-2", "a-b-c-1"]) {
+      rest = "y/1 y/b x/open/ {known} {entries}"
+
+      // These are all the values that an entry could fit for.
+      truths = trees(["x/shut/a", "x/shut/a-b", "x/shut/a-b-c"])
+        .map(hidden => miscounts(layout, "{rest} {hidden}"))
+      certain = truths[0].filter(each => truths.all(truth => truth.has(each)))
+      expect (rest, miscounts(layout, "{rest} x/shut/!")) == (rest, certain)
+    }
+  }
 }
