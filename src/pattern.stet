@@ -1,6 +1,8 @@
 // Patterns for one name, such as `test_{module}.py`, and the values that their placeholders take.
 part proofs/pattern
 
+import system
+
 pub type Part =
   | literal(Text)
   | any_char           // ?
@@ -59,6 +61,9 @@ pub fn value_of(bindings: [Binding], name: Str) -> Str? {
   binding = try bindings.first_where(each => each.name == name)
   binding.value
 }
+
+// A value's length in bytes on disk. Its `size` would count 4 for each byte that isn't UTF-8.
+pub fn length_of(value: Str) -> Size { system.raw_name_bytes(value).size }
 
 // Joins neighboring literals, so that a pattern for a single name has a single part.
 pub fn Pattern.add(edit self, take part: Part) {
@@ -163,6 +168,12 @@ pub fn Pattern.fits(self, name: Str) -> Bool {
   split(@parts, name) is not none
 }
 
+// Returns the greatest total length that these placeholders' values can have, if `name` fits.
+pub fn Pattern.longest_values(self, placeholders: [Text], name: Str) -> Int? {
+  var cuts: List<Size> = [0], answers = Map<SearchState, Int?>()
+  longest_in_rest(@parts, placeholders, name, edit cuts, edit answers)
+}
+
 // Cuts `name` into a piece for each part. Part i has the bytes from result[i] to result[i + 1].
 fn split(parts: [Part], name: Str) -> List<Size>? {
   claim if result is some(cuts) { is_whole(parts, name.bytes, cuts) }
@@ -259,6 +270,49 @@ fn split_rest(
   proof stuck_if_no_cut_helps(parts, name, cuts)
   dead_ends.add(state)
   false
+}
+
+// Like `split_rest`, but tries every way for the remaining parts to fit.
+fn longest_in_rest(
+  parts: [Part],
+  placeholders: [Text],
+  name: Str,
+  edit cuts: List<Size>,
+  edit answers: Map<SearchState, Int?>,
+) -> Int? {
+  proved require is_sound(parts, name.bytes, cuts)
+  claim cuts == old cuts
+
+  index = cuts.size - 1
+  start = cuts[index]
+  if index == parts.size {
+    return if start == name.size { 0 } else { none }
+  }
+
+  state = search_state(parts, name.bytes, cuts)
+  if answers.get(state) is some(answer) { return answer }
+
+  // A placeholder that's written twice still has one value.
+  is_counted = parts[index] is :placeholder(placeholder)
+    and placeholders.has(placeholder)
+    and not parts[..index].has(parts[index])
+
+  var lengths = List<Int>()
+  for end in start..name.size + 1 {
+    invariant cuts == old cuts
+
+    if not can_take(parts, name.bytes, cuts, end) { continue }
+    cuts.push(end)
+    if longest_in_rest(parts, placeholders, name, edit cuts, edit answers) is some(rest) {
+      lengths.push(rest + if is_counted { length_of(name[start..end]) } else { 0 })
+    }
+
+    _ = cuts.pop()
+  }
+
+  longest = lengths.max()
+  answers[state] = longest
+  longest
 }
 
 fn starts_char(byte: u8) -> Bool { not (0x80 <= byte < 0xc0) }

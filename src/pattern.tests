@@ -27,6 +27,8 @@ expect captured([:x, :y], "éé") == "x=é y=é"
 expect captured([:question], "é") == ""
 expect captured([:star, :a], ".a") == ""
 
+expect length_of("é" + system.decode_file_name([0xff])) == 3
+
 test "a value is never read as a pattern" {
   filled = pattern_of([:a, :x]).fill([Binding { name: "x", value: "*" }])
   expect filled.exact_name() == "a*"
@@ -37,12 +39,15 @@ test "many stars don't take exponential time" {
   var tokens: List<Token> = [:x, :dash]
   for _ in 0..12 { tokens.extend([:star, :a]) }
   tokens.extend([:x, :dash])
-  expect not pattern_of(tokens).fits("b-" + "a".repeat(250) + "-")
+  name = "b-" + "a".repeat(250) + "-"
+  expect not pattern_of(tokens).fits(name)
+  expect pattern_of(tokens).longest_values(["x"], name) == none
 }
 
 // Tries every way to share out the characters, shortest first.
-fn plain_capture(parts: [Part], name: [Char], known: [Binding]) -> List<Binding>? {
-  [part, ..] = parts else return if name.is_empty() { copy known } else { none }
+fn plain_captures(parts: [Part], name: [Char], known: [Binding]) -> List<List<Binding>> {
+  [part, ..] = parts else return if name.is_empty() { [copy known] } else { [] }
+  var all = List<List<Binding>>()
   for size in 0..=name.size {
     piece = name[..size].map(c => "{c}").join("")
     var next = copy known
@@ -59,10 +64,22 @@ fn plain_capture(parts: [Part], name: [Char], known: [Binding]) -> List<Binding>
       }
     }
 
-    if is_allowed and plain_capture(parts[1..], name[size..], next) is some(all) { return all }
+    if is_allowed { all.append(plain_captures(parts[1..], name[size..], next)) }
   }
 
-  none
+  all
+}
+
+fn expect_plain_answers(pattern: Pattern, name: Str) {
+  all = plain_captures(pattern.parts, name.char_list(), [])
+  expect pattern.capture(name) == all.first()
+
+  selections: List<List<Text>> = [["x"], ["x", "y"]]
+  for counted in selections {
+    lengths =
+      all.map(values => values.filter(each => counted.has(each.name)).sum(each => each.value.size))
+    expect pattern.longest_values(counted, name) == lengths.max()
+  }
 }
 
 test "every short pattern agrees with a plain search on every short name" {
@@ -74,9 +91,7 @@ test "every short pattern agrees with a plain search on every short name" {
 
   for tokens in patterns {
     pattern = pattern_of(tokens)
-    for name in names {
-      expect pattern.capture(name) == plain_capture(pattern.parts, name.char_list(), [])
-    }
+    for name in names { expect_plain_answers(pattern, name) }
   }
 }
 
@@ -85,6 +100,5 @@ type Letters = List<Bool> where it.size <= 10
 
 test "longer ones agree too" (tokens: Tokens, letters: Letters) {
   name = letters.map(is_dash => if is_dash { "-" } else { "a" }).join("")
-  pattern = pattern_of(tokens)
-  expect pattern.capture(name) == plain_capture(pattern.parts, name.char_list(), [])
+  expect_plain_answers(pattern_of(tokens), name)
 }
