@@ -13,6 +13,9 @@ None.
 5. A near miss is only a hint. It never changes the verdict.
 6. Checking changes nothing, and never leaves the tree.
 7. No report has the same line twice, and the totals count what's printed.
+8. An entry never meets or breaks a line for one value when it belongs to a longer one.
+9. A tree that passes when it's all readable is never given a violation because a folder is
+   unreadable.
 
 ## Rules that the owner has settled
 - The first line that's written with a placeholder captures it. Every later line with that
@@ -33,6 +36,12 @@ None.
 ## Other rules
 - Where a name fits in several ways, earlier parts take as little as they can, so `{a}-{b}` reads
   `x-y-z` as `x` and `y-z`.
+- A value's length is in bytes on disk, and counts once even if its placeholder is written twice.
+- An entry in doubt isn't among those that a missing or too many line says were found. It can only
+  make up the count of the longest known values that it fits.
+- An unread value could be any text. A placeholder whose values were all read still has only those,
+  so with `prod` as the only env, `api-prod-a-b` isn't in doubt for `{service}-{env}-*`.
+- If odd names make two kinds of finding print the same line, it counts as the worse of them.
 - `optional` means at most 1, even for a name with a wildcard.
 - Square brackets and backslashes are plain text, so `*.[ch]` doesn't fit `a.c`.
 - Names are compared byte for byte, so case and Unicode normalization matter.

@@ -89,6 +89,21 @@ is for each value. Values that were captured together, such as a team and its se
 together, and others come in every combination. What's captured inside one match of a folder line
 makes no obligation inside another match of that line.
 
+**The longest value.** Where a line applies once for each value, and an entry fits it for several,
+the entry belongs to the longest alone, in bytes. With several such placeholders, their values'
+lengths are added up, and if the longest tie, it belongs to each. It's counted, forbidden, called
+the wrong type, looked inside and captured from only for the values that it belongs to.
+
+    services/
+      {service}/
+    deploy/
+      {service}-*.yaml exactly 1
+
+With the services `api` and `api-v2`, api-v2-prod.yaml is api-v2's, and api needs a file of its own.
+That's also the rule's limit: while `api-v2` exists, api-v2-prod.yaml can't be api's. Only the
+values that the line applies to in that match compete. Different lines don't, and the rule doesn't
+affect an exact name, or a placeholder that an enclosing folder has fixed.
+
 **Alternatives.** Exactly one is used, so an entry of that folder which only another one names is a
 violation. When none fits, the one with the fewest violations is explained, and a tie goes to the
 first. What an alternative captures can only be used inside it.
@@ -104,6 +119,11 @@ An entry counts against the other alternatives even if a line outside the choice
 **Unreadable folders** are reported as unchecked. So is a line whose values might be in one, and the
 entries that could fit that line aren't called extra. If that line is in an alternative, another one
 that doesn't name those entries is unchecked too.
+
+An entry that could fit such a line for longer, unread values is in doubt. It gives no known value
+too many, and a value isn't called missing if such entries could make up its count. It isn't looked
+inside, and what it would capture counts as unread. A line that forbids it for a known value still
+does.
 
 ## What's proved and what's tested
 Each of these is proved of the step that's responsible for it, for every input and in runs that

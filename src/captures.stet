@@ -189,6 +189,11 @@ pub fn Captures.has_gap(self, borrow: Borrow, bindings: [Binding]) -> Bool {
   false
 }
 
+// Whether the values depend on those of one of these placeholders, as services do on their team.
+pub fn Captures.depends_on(self, borrow: Borrow, placeholders: [Text]) -> Bool {
+  borrow.lookups.any(id => @indexes[id].lookup.keys.any(key => placeholders.has(key)))
+}
+
 // Once a line is marked, every later line that borrows from it is in doubt, unless it's in a match
 // that differs on one of the lookup's keys.
 pub proof fn a_mark_casts_doubt(

@@ -3,6 +3,7 @@ part proofs/checker
 
 import ./alternatives
 import ./captures { Captures }
+import ./contest { Contest }
 import ./findings { Finding, Obligation, is_doubt, is_hint, is_violation }
 import ./folder { Folder }
 import ./layout { Borrow, Choice, Clause, Contents, Filter, Layout, Rule, any_covers }
@@ -104,7 +105,10 @@ fn Checker.check_clauses(edit self, folder: Folder, clauses: [Clause]) -> Outcom
 
     proof doubts_remain(old self, self)
     match clause {
-      :rule(rule) => @check_rule(folder, rule, rule.borrows, everything, edit outcome)
+      :rule(rule) => {
+        contest = Contest.new(folder, rule, @captures, @bindings)
+        @check_rule(folder, rule, contest, rule.borrows, everything, edit outcome)
+      }
       :choice(choice) => outcome.merge(@check_choice(folder, choice))
     }
 
@@ -143,6 +147,7 @@ fn Checker.check_rule(
   edit self,
   folder: Folder,
   rule: Rule,
+  contest: Contest,
   borrows: [Borrow],
   among: [Size],  // the entries whose names contain the values so far
   edit outcome: Outcome,
@@ -167,7 +172,7 @@ fn Checker.check_rule(
     @has_marked(lines_of(rule)) and outcome.findings.any(is_doubt)
   }
 
-  [borrow, ..] = borrows else return @check_obligation(folder, rule, among, edit outcome)
+  [borrow, ..] = borrows else return @check_obligation(folder, rule, contest, among, edit outcome)
   values = @captures.values(borrow, @bindings)
   groups = folder.group_by_value(among, values)
   for index, group in groups {
@@ -190,7 +195,7 @@ fn Checker.check_rule(
       values[index],
     )
     proof doubt_moves_in(old self, self, rule, borrows, values[index])
-    @check_rule(folder, rule, borrows[1..], group, edit outcome)
+    @check_rule(folder, rule, contest, borrows[1..], group, edit outcome)
     _ = @bindings.pop()
   }
 
@@ -271,6 +276,7 @@ fn Checker.check_obligation(
   edit self,
   folder: Folder,
   rule: Rule,
+  contest: Contest,
   among: [Size],
   edit outcome: Outcome,
 ) {
@@ -285,6 +291,7 @@ fn Checker.check_obligation(
   if pattern.exact_name() is some(name) and any_covers(rule.exceptions, name, rule.kind) { return }
 
   named = folder.select(pattern, among, rule.exceptions)
+    .filter(index => contest.standing(index, @bindings) != :lost)
   matches = named.filter(index => rule.accepts(folder.entries[index].kind))
   if rule.count.is_forbidden() {
     for index in matches {
@@ -303,7 +310,11 @@ fn Checker.check_obligation(
     kind = folder.entries[index].kind
     if rule.accepts(kind) {
       outcome.add_claim(index, grip(pattern))
-      outcome.findings.append(@check_match(folder, index, rule, pattern))
+      if contest.standing(index, @bindings) == :owned {
+        outcome.findings.append(@check_match(folder, index, rule, pattern))
+      } else {
+        @record_doubt(rule, pattern, folder.entries[index].name)
+      }
     } else if pattern.exact_name() is not none {
       // The name is taken, so the entry isn't also missing.
       outcome.add_claim(index, :exact_name)
@@ -316,8 +327,9 @@ fn Checker.check_obligation(
 
   if pattern.has_placeholder() { outcome.sources.push(Source { pattern, entries: matches }) }
 
-  amount = rule.count.compare(matches.size)
-  if rule.count.has_room(matches.size) {
+  owned = matches.filter(index => contest.standing(index, @bindings) == :owned)
+  amount = rule.count.compare(certain: owned.size, possible: matches.size)
+  if rule.count.has_room(owned.size) {
     has_placeholder = rule.pattern.has_placeholder()
     outcome.vacancies.push(Vacancy { obligation, is_unmet: amount == :too_few, has_placeholder })
   }
@@ -325,9 +337,9 @@ fn Checker.check_obligation(
   path = folder.path + obligation.name()
   match amount {
     :enough => {}
-    :too_few => outcome.report(path, :missing(obligation, matches.size))
+    :too_few => outcome.report(path, :missing(obligation, owned.size))
     :too_many => {
-      names = matches.map(index => copy folder.entries[index].name)
+      names = owned.map(index => copy folder.entries[index].name)
       outcome.report(path, :too_many(obligation, names))
     }
   }
@@ -372,6 +384,18 @@ fn Checker.check_match(
 
   @bindings.truncate(outer_size)
   found
+}
+
+// Notes that what an entry would capture is unread, since it may belong to other values.
+fn Checker.record_doubt(edit self, rule: Rule, pattern: Pattern, name: Str) {
+  proved require pattern.is_filled_from(rule.pattern, @bindings)
+  claim @bindings == old @bindings and @captures.has_all_of(old @captures)
+  claim @captures.has_same_values(old @captures)
+
+  outer_size = @bindings.size
+  @bind(rule, pattern, name)
+  @record_gaps(rule)
+  @bindings.truncate(outer_size)
 }
 
 // Adds the values that a name gives. `pattern` is the rule's, with the earlier values filled in.

@@ -30,7 +30,8 @@ pub data Alternative { line: Int, clauses: List<Clause> }
 pub data Rule {
   line: Int,
   pattern: Pattern,
-  kind: Kind?,  // none for any kind
+  is_exact: Bool,  // It has no wildcard and no new placeholder.
+  kind: Kind?,     // none for any kind
   count: Count,
   exceptions: List<Filter>,
   contents: Contents?,
@@ -54,10 +55,11 @@ pub fn Count.is_forbidden(self) -> Bool { @most == 0 }
 
 pub fn Count.has_room(self, found: Size) -> Bool { @most is not some(most) or found < most }
 
-pub fn Count.compare(self, found: Size) -> Amount {
-  if found < @least {
+// `possible` includes the entries that are in doubt, and `certain` doesn't.
+pub fn Count.compare(self, certain: Size, possible: Size) -> Amount {
+  if possible < @least {
     :too_few
-  } else if @most is some(most) and found > most {
+  } else if @most is some(most) and certain > most {
     :too_many
   } else {
     :enough

@@ -19,7 +19,7 @@ pub type Grip = wildcard | placeholder | exact_name
 // An obligation that has room for another entry, and needs one if it's unmet.
 pub data Vacancy { obligation: Obligation, is_unmet: Bool, has_placeholder: Bool }
 
-// A pattern with a new placeholder, and the entries that gave it values.
+// A pattern with a new placeholder, and the entries that gave it values, or may have.
 pub data Source { pattern: Pattern, entries: List<Size> }
 
 pub spec fn Outcome.keeps_doubts(self, other: Outcome) -> Bool {

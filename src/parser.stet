@@ -116,7 +116,16 @@ fn read_rule(line: Line, edit placeholders: Scope) -> Rule {
   placeholders.leave(entered)
 
   // allow(slow-guard): it runs once for each line of the layout, over that line's placeholders
-  Rule { line: line.number, pattern, kind, count, exceptions, contents, borrows: entered.borrows }
+  Rule {
+    line: line.number,
+    pattern,
+    is_exact,
+    kind,
+    count,
+    exceptions,
+    contents,
+    borrows: entered.borrows,
+  }
 }
 
 // Returns the kind, which is none for any kind, and the words that follow it.

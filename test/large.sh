@@ -40,6 +40,15 @@ for pattern in 'tests_{unit}.py' '*-{unit}.py' 't*-{unit}.py' 'tests_{unit}.*' '
   [ "$(grep -c "^tests/test_\([^.]*\)[.]py: near miss: close to $wanted " out)" = "$count" ]
 done
 
+# Every name also fits for two shorter values, which are left with nothing.
+touch tree/src/module.py tree/src/module0.py
+with_tests 'test_{unit}* exactly 1'
+expect 1 "layout-check: 2 violations"
+
+# Two lines find every stray, in an alternative.
+printf '...\none of\n all of\n  tests/\n   a optional\n  test?/\n   a optional\n' > layout
+expect 1 "layout-check: $count violations"
+
 # A path that's longer than the system's limit of 4,096 bytes.
 rm -r tree
 name=$(printf '%0100d' 0)
