@@ -141,10 +141,11 @@ don't panic. That the walk passes each step the right things is mostly only test
   that the line is then checked for each value.
 
 **Alternatives.** Given what each alternative's lines found, the one picked is the first that's
-known to fit, or else the first with the fewest violations. Those are its own, and one for each
-entry that only the others name. All of them are reported, and no other alternative's. A choice only
-passes if one alternative does, and names every entry of the choice's own folder that any of them
-names or might. What the lines find is only tested.
+known to fit, or else the first with the fewest violations. Those are one for each different line
+that its own would print, and one for each entry that only the others name. All of them are
+reported, and no other alternative's. A choice only passes if one alternative does, and names every
+entry of the choice's own folder that any of them names or might. What the lines find is only
+tested.
 
 **Unreadable folders.**
 - Checking a folder that couldn't be listed gives one finding, that it's unreadable. It adds no
@@ -164,6 +165,10 @@ same tree when it's all readable, is only tested. So is turning a failed system 
 **Near misses.** The search adds nothing but near misses, after a folder's other findings. They
 don't count against an alternative, and adding or removing them changes no verdict. Which names are
 near is only tested.
+
+**Repeats.** No two of a check's findings have the same line. Merging them adds no finding, loses no
+line and changes no verdict. That the first keeps its place, and that the totals count what's
+printed, is only tested.
 
 **The verdict.** It's 0 exactly when the findings are at most notes and near misses, 1 exactly when
 one of them is a violation, and otherwise 3. The findings go to the report, and once that's written,

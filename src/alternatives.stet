@@ -121,9 +121,12 @@ pub fn settle(folder: Folder, choice: Choice, take tried: List<Outcome>) -> Outc
 
   proof no_doubt_is_lost(folder, all, all[best], objections[best], chosen)
 
+  prove (violations(folder, all, all[best]) > 0) == (chosen.findings.count(is_violation) > 0)
+  spec listed = chosen.findings
   if findings.count(chosen.findings, :violation) > 0 {
     note: Problem = :no_alternative(choice.line, choice.alternatives[best].line)
     chosen.findings.insert(0, Finding { path: folder.path, problem: note })
+    prove chosen.findings[1..] == listed
     for other in tried {
       chosen.vacancies.extend(other.vacancies)
       chosen.sources.extend(other.sources)

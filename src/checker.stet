@@ -16,6 +16,8 @@ import ./tree { Listing }
 
 // Returns the findings, sorted by path, with each one once.
 pub fn check(layout: Layout) -> List<Finding> {
+  claim report.has_no_repeats(result)
+
   var checker = Checker { captures: Captures.new(layout.lookups) }
   var found = checker.check_folder("", tree.list(""), layout.top)
   found.sort_by(finding => finding.path[..])

@@ -1,6 +1,6 @@
 // Puts findings into words.
 import system
-import ./findings { Finding, Obligation, Problem, is_hint, is_violation }
+import ./findings { Finding, Obligation, Problem, is_violation }
 import ./scope
 
 // One line, without its ending, in the form `PATH: CATEGORY: details`.
@@ -9,10 +9,35 @@ pub fn line(finding: Finding) -> Text {
   escape("{path}: {describe(finding.problem)}")
 }
 
+pub spec fn has_no_repeats(found: [Finding]) -> Bool {
+  every i in 0..found.size {
+    every j in 0..i { line(found[i]) != line(found[j]) }
+  }
+}
+
+spec fn stands_for(kept: Finding, other: Finding) -> Bool {
+  line(kept) == line(other) and not other.severity().is_worse_than(kept.severity())
+}
+
 // Findings that would print the same line are one finding, in the place of the first.
 pub fn distinct(take found: List<Finding>) -> List<Finding> {
+  claim has_no_repeats(result)
+  claim every each in result { (old found).has(each) }
+  claim every each in old found {
+    any kept in result { stands_for(kept, each) }
+  }
+
+  claim findings.verdict(result) == findings.verdict(old found)
+
   var kept = List<Finding>(), places = Map<Text, Size>()
-  for finding in take found {
+  for at, finding in take found {
+    invariant every text, place in places { place < kept.size and line(kept[place]) == text }
+    invariant every place, each in kept { places.get(line(each)) == place }
+    invariant every each in kept { (old found).has(each) }
+    invariant every done in (old found)[..at] {
+      any each in kept { stands_for(each, done) }
+    }
+
     place = copy places.get_or_insert(line(finding), kept.size)
     if place == kept.size {
       kept.push(finding)
@@ -25,12 +50,21 @@ pub fn distinct(take found: List<Finding>) -> List<Finding> {
   kept
 }
 
+spec fn is_violation_line(text: Text, found: [Finding]) -> Bool {
+  any each in found { is_violation(each) and line(each) == text }
+}
+
 // How many violations these would come to in a report.
 pub fn violation_count(found: [Finding]) -> Size {
   claim (result > 0) == found.any(is_violation)
+  claim any lines: Set<Text> {
+    result == lines.size and every text: Text { lines.has(text) == is_violation_line(text, found) }
+  }
 
   var lines = Set<Text>()
-  for finding in found {
+  for at, finding in found {
+    invariant every text: Text { lines.has(text) == is_violation_line(text, found[..at]) }
+
     if finding.severity() == :violation { lines.add(line(finding)) }
   }
 
