@@ -140,6 +140,10 @@ don't panic. That the walk passes each step the right things is mostly only test
   the right lines are recorded and asked, which decides what stays together, is only tested. So is
   that the line is then checked for each value.
 
+**The longest value.** Where an entry fits a line for some captured values, it's judged not to belong
+to any shorter ones. That it does belong to the longest, which entries are in doubt, and that the
+walk acts on those answers are only tested. So is measuring a value.
+
 **Alternatives.** Given what each alternative's lines found, the one picked is the first that's
 known to fit, or else the first with the fewest violations. Those are one for each different line
 that its own would print, and one for each entry that only the others name. All of them are
@@ -180,8 +184,9 @@ The compiler checks that the program only reads files, and the runtime keeps it 
 the working folder. That it follows no link in the tree is only tested. That a line's pattern has
 each placeholder that it borrows is checked at run time, as the layout is read.
 
-**The tests** compare the checker with a slow model on 8,000 random layouts and trees, and make
+**The tests** compare the checker with a slow model on 11,000 random layouts and trees, and make
 their folders unreadable in turn. For several hundred small choices, a verdict that's reached
-without a folder is compared with the one for each of a few things that it might hold. Name matching
-and near misses are compared with plain searches. Scripts run the built program on links, pipes, odd
-bytes, real permissions, long paths and 100,000 files.
+without a folder is compared with the one for each of a few things that it might hold. So are the
+counts of a line whose entries may be in doubt. Name matching and near misses are compared with
+plain searches. Scripts run the built program on links, pipes, odd bytes, real permissions, long
+paths and 100,000 files.

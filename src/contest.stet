@@ -1,8 +1,10 @@
 // Decides which values an entry belongs to, where it fits a line for several: the longest ones.
+part proofs/contest
+
 import ./captures { Captures }
 import ./folder { Folder }
 import ./layout { Borrow, Rule }
-import ./pattern { Binding, Pattern, length_of }
+import ./pattern { Binding, Pattern, keeps, length_of, none_empty, spells }
 
 // For one line in one match, the length of the longest values that each entry fits for.
 pub type Contest {
@@ -17,6 +19,26 @@ pub type Standing = owned | in_doubt | lost
 fn length(bindings: [Binding]) -> Int { bindings.sum(each => length_of(each.value)) }
 
 pub fn Contest.new(folder: Folder, rule: Rule, captured: Captures, bindings: [Binding]) -> Contest {
+  // An entry is lost to any values that are shorter than some others that it fits the line for.
+  claim if not rule.is_exact and not rule.borrows.is_empty() {
+    every entry in 0..folder.entries.size {
+      every rival: List<Binding> {
+        if is_rival(
+          rule.pattern,
+          captured,
+          rule.borrows,
+          bindings,
+          rival,
+          folder.entries[entry].name,
+        ) {
+          every own: List<Binding> {
+            if length(own) < length(rival) { result.standing(entry, own) == :lost }
+          }
+        }
+      }
+    }
+  }
+
   var contest = Contest {}
   if not rule.is_exact and not rule.borrows.is_empty() {
     contest.enter(folder, rule.pattern, captured, rule.borrows, bindings, [], folder.all())
@@ -48,13 +70,37 @@ fn Contest.enter(
   unread: [Text],  // the placeholders so far that stand for any value
   among: [Size],   // the entries whose names contain the values so far
 ) {
+  claim @keeps_lengths(old self)
+  claim if unread.is_empty() {
+    @has_rivals(folder, pattern, captured, borrows, bindings, among)
+  }
+
   if among.is_empty() { return }
 
   [borrow, ..] = borrows else return @measure(folder, pattern, bindings, unread, among)
   values = captured.values(borrow, bindings)
-  for index, group in folder.group_by_value(among, values) {
+  groups = folder.group_by_value(among, values)
+  for index, group in groups {
+    invariant @keeps_lengths(old self)
+    invariant if unread.is_empty() {
+      every done in 0..index {
+        @has_rivals(
+          folder,
+          pattern,
+          captured,
+          borrows[1..],
+          bindings + [Binding { name: borrow.name, value: values[done] }],
+          groups[done],
+        )
+      }
+    }
+
     binding = Binding { name: borrow.name, value: values[index] }
     @enter(folder, pattern, captured, borrows[1..], bindings + [binding], unread, group)
+  }
+
+  prove if unread.is_empty() {
+    @has_rivals(folder, pattern, captured, borrows, bindings, among)
   }
 
   if captured.has_gap(borrow, bindings) or captured.depends_on(borrow, unread) {
@@ -70,9 +116,27 @@ fn Contest.measure(
   unread: [Text],
   among: [Size],
 ) {
+  claim @keeps_lengths(old self)
+  claim every entry in among {
+    if unread.is_empty()
+        and entry < folder.entries.size
+        and fits_with(pattern, bindings, folder.entries[entry].name) {
+      @reaches(entry, length(bindings))
+    }
+  }
+
   filled = pattern.fill(bindings)
   known_length = length(bindings)
-  for entry in among {
+  for at, entry in among {
+    invariant @keeps_lengths(old self)
+    invariant every done in among[..at] {
+      if unread.is_empty()
+          and done < folder.entries.size
+          and fits_with(pattern, bindings, folder.entries[done].name) {
+        @reaches(done, known_length)
+      }
+    }
+
     name = folder.entries[entry].name
     if not filled.fits(name) { continue }
     if unread.is_empty() {
