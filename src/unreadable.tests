@@ -133,3 +133,25 @@ test "a count is called wrong exactly if it's wrong whatever the unread values a
     }
   }
 }
+
+// With `a` as a known value, a-b-1 is in doubt for each of these.
+const contested: List<Text> = [
+  "\{x}-* any exactly 1\n",
+  "\{x}-* any forbidden\n",
+  "\{x}-*/\n \{x}\n",
+  "\{x}-\{y} any\n\{y}\n",
+]
+
+test "an entry in doubt never gives a choice a verdict that the unread values could overturn" {
+  set_time_limit(120s)
+  choice = one_of(each(contested), each(contested + ["a-1\n", "a-b-1/\n"]))
+  layout = "x/\n */\n  \{x}\n" + choice + each("", "...")
+  for rest in trees(["a-1", "a-b-1/a", "a-b-1/a-b", "a-b-2", "1", "b-1"]) {
+    verdict = findings.verdict(findings_of(layout, "x/open/a x/shut/! {rest}"))
+    if verdict == :incomplete { continue }
+    for hidden in ["", "x/shut/a-b"] {
+      truth = findings.verdict(findings_of(layout, "x/open/a {hidden} {rest}"))
+      expect (rest, hidden, verdict) == (rest, hidden, truth)
+    }
+  }
+}
