@@ -178,7 +178,6 @@ fn Checker.check_rule(
   values = @captures.values(borrow, @bindings)
   groups = folder.group_by_value(among, values)
   for index, group in groups {
-    invariant outcome.follows(old outcome)
     invariant every done in 0..index {
       every entry in groups[done] {
         if entry < folder.entries.size

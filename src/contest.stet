@@ -81,7 +81,6 @@ fn Contest.enter(
   values = captured.values(borrow, bindings)
   groups = folder.group_by_value(among, values)
   for index, group in groups {
-    invariant @keeps_lengths(old self)
     invariant if unread.is_empty() {
       every done in 0..index {
         @has_rivals(

@@ -33,7 +33,6 @@ pub fn distinct(take found: List<Finding>) -> List<Finding> {
   for at, finding in take found {
     invariant every text, place in places { place < kept.size and line(kept[place]) == text }
     invariant every place, each in kept { places.get(line(each)) == place }
-    invariant every each in kept { (old found).has(each) }
     invariant every done in (old found)[..at] {
       any each in kept { stands_for(each, done) }
     }
