@@ -1,7 +1,10 @@
 # Notes
 
 ## Open questions about the spec
-None.
+- **Should a near miss go to the longest value too?** It doesn't, since the ticket only rules out a
+  hint where the entry fits a line and a value loses it there. So if `api` and `api-v2` both lack a
+  `{service}-*.yaml`, `api-v2-prod.yml` is called close to `api-*.yaml`, the first. The hint could
+  name the value that the renamed entry would belong to.
 
 ## Rules that must always hold
 1. A tree passes only if all that the layout asks for was checked, and none of it is broken.

@@ -140,9 +140,10 @@ don't panic. That the walk passes each step the right things is mostly only test
   the right lines are recorded and asked, which decides what stays together, is only tested. So is
   that the line is then checked for each value.
 
-**The longest value.** Where an entry fits a line for some captured values, it's judged not to belong
-to any shorter ones. That it does belong to the longest, which entries are in doubt, and that the
-walk acts on those answers are only tested. So is measuring a value.
+**The longest value.** Where an entry fits a line for some captured values, and the line isn't an
+exact name, it's judged not to belong to any shorter ones. That it does belong to the longest, which
+entries are in doubt, and that the walk acts on those answers are only tested. So is measuring a
+value.
 
 **Alternatives.** Given what each alternative's lines found, the one picked is the first that's
 known to fit, or else the first with the fewest violations. Those are one for each different line
