@@ -175,3 +175,61 @@ test "a fixed value has no rivals, and a file is only forbidden for its own" wit
   line = "keys/api-v2-prod.pem: extra: api-v2-*.pem is forbidden (line 5, service=api-v2)"
   expect_run(layout, files, broken("1 violation", line))
 }
+
+// `names` has spaces between them, as the result does.
+fn readmes(names: Str) -> Text {
+  names.words().map(name => "services/{name}/README.md").join(" ")
+}
+
+test "other services' tests aren't slips for a missing one" with scenarios {
+  layout = services + "tests/\n  test_\{service}*.py at least 1\n"
+  files = readmes("api billing db search")
+    + " tests/test_api.py tests/test_billing.py tests/test_billing_tax.py tests/test_search.py"
+  line = "tests/test_db*.py: missing: expected at least 1 file, found 0 (line 4, service=db)"
+  expect_run(layout, files, broken("1 violation", line))
+}
+
+test "a real slip is pointed out, and the correct files beside it aren't" with scenarios {
+  files = readmes("api app worker1 worker2")
+    + " deploy/app-prod.yaml deploy/worker1-prod.yaml deploy/wroker2-prod.yaml"
+  lines = `
+    deploy/api-*.yaml: missing: expected exactly 1 file, found 0 (line 4, service=api)
+    deploy/worker2-*.yaml: missing: expected exactly 1 file, found 0 (line 4, service=worker2)
+    deploy/wroker2-prod.yaml: extra: no line allows this file
+    deploy/wroker2-prod.yaml: near miss: close to worker2-*.yaml (line 4, service=worker2)
+    `
+  expect_run(deployments, files, broken("3 violations", lines))
+}
+
+test "the files of a service that has too many are still suspects" with scenarios {
+  files = readmes("api app") + " deploy/api-dev.yaml deploy/api-prod.yaml"
+  found = "found 2: api-dev.yaml, api-prod.yaml (line 4, service=api)"
+  rest = `
+    deploy/api-dev.yaml: near miss: close to app-*.yaml (line 4, service=app)
+    deploy/api-prod.yaml: near miss: close to app-*.yaml (line 4, service=app)
+    deploy/app-*.yaml: missing: expected exactly 1 file, found 0 (line 4, service=app)
+    `
+  lines = "deploy/api-*.yaml: too many: expected exactly 1 file, {found}\n{rest}"
+  expect_run(deployments, files, broken("2 violations", lines))
+}
+
+test "a file in place may be a slip for its own service's name, or a plain one" with scenarios {
+  layout = services + "docs/\n  \{service}*.md\n  \{service}-runbook.md\n  api-guide.md\n"
+  files = readmes("api app billing")
+    + " docs/api-runbook.md docs/api-runbooks.md docs/api-giude.md docs/billing-runbok.md"
+  lines = `
+    docs/api-giude.md: near miss: close to api-guide.md (line 6)
+    docs/api-guide.md: missing: expected a file (line 6)
+    docs/app-runbook.md: missing: expected a file (line 5, service=app)
+    docs/billing-runbok.md: near miss: close to billing-runbook.md (line 5, service=billing)
+    docs/billing-runbook.md: missing: expected a file (line 5, service=billing)
+    `
+  expect_run(layout, files, broken("3 violations", lines))
+}
+
+test "with several placeholders, one other value rules out a hint" with scenarios {
+  layout = services + "envs/\n  \{env}.tfvars\ndeploy/\n  \{service}-\{env}-*.yaml exactly 1\n"
+  files = readmes("billing") + " envs/eu.tfvars envs/us.tfvars deploy/billing-eu-main.yaml"
+  line = "deploy/billing-us-*.yaml: missing: expected exactly 1 file, found 0"
+  expect_run(layout, files, broken("1 violation", "{line} (line 6, service=billing, env=us)"))
+}

@@ -81,3 +81,11 @@ test "an entry isn't a slip for what it asks for, or for what its neighbor does"
   expect hints(layout, "module_01.c module_02.c " + each("", "module_01.h")) == ""
   expect hints("one of\n main.c forbidden\n all of\n  \{a}.c\n  \{a}.h", "main.c") == ""
 }
+
+// The values of {x} are the files in the folders of x/.
+const source = "x/\n */\n  \{x}\n"
+
+test "a file that may be an unread service's isn't a slip for a known one's" {
+  paths = "x/a/db x/b/! test_api.py test_billing.py test_search.py"
+  expect hints(source + `test_{x}*.py at least 1`, paths) == ""
+}
