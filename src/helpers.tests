@@ -1,4 +1,4 @@
-// A tree in memory, for tests.
+// A tree in memory, and what else the tests share.
 import ./checker
 import ./findings { Finding }
 import ./parser
@@ -62,4 +62,23 @@ pub fn label(finding: Finding) -> Text {
 // Such as "missing a/b, extra c".
 pub fn summary(layout: Str, paths: Str) -> Text {
   findings_of(layout, paths).map(finding => "{label(finding)} {finding.path}").join(", ")
+}
+
+// Whether that many edits can make the name fit. It tries each edit at the front of the name.
+pub fn is_within(pattern: Str, name: Str, edits: Int) -> Bool {
+  if edits < 0 { return false }
+  if pattern.is_empty() { return name.size <= edits }
+  if pattern[0] == '*' {
+    return is_within(pattern[1..], name, edits)
+      or (name != "" and is_within(pattern, name[1..], edits))
+  }
+
+  if is_within(pattern[1..], name, edits - 1) { return true }
+  if name.is_empty() { return false }
+
+  is_same = pattern[0] == '?' or pattern[0] == name[0]
+  is_swap = pattern.size > 1 and name.size > 1 and pattern[0] == name[1] and pattern[1] == name[0]
+  is_within(pattern, name[1..], edits - 1)
+    or is_within(pattern[1..], name[1..], if is_same { edits } else { edits - 1 })
+    or (is_swap and is_within(pattern[2..], name[2..], edits - 1))
 }

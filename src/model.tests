@@ -1,14 +1,20 @@
 // Compares the checker with a slow model, which tries every value for every placeholder.
 import glob
 import ./findings
-import ./helpers { findings_of, label }
+import ./helpers { findings_of, is_within, label }
 import ./report
 import ./samples { Block, Item, Named, Sample }
 
 // The placeholders' values, and for each enclosing line's id, the path that it matched.
 type Match = Map<Text, Text>
 
-data Model { sample: Sample, matches: List<(Int, Match)> = [], ignored: List<Text> = [] }
+data Model {
+  sample: Sample,
+  matches: List<(Int, Match)> = [],
+  ignored: List<Text> = [],
+  // by path and placeholder, the values it's in place for
+  placed: Map<(Text, Text), Set<Text>> = Map(),
+}
 
 // `source` is the line and the values that the report gives, if it gives any. So two violations are
 // equal just when they'd be printed alike.
@@ -19,7 +25,18 @@ data Result {
   named: Set<Text> = Set(),
   banned: Set<Text> = Set(),
   mistyped: List<Violation> = [],  // what to call an entry of the wrong kind, if it's left over
+  spelled: Set<Text> = Set(),      // the paths that an exact name asks for
+  captured: Set<Text> = Set(),
+  gave: Set<(Text, Text, Text)> = Set(),  // a path, a placeholder and the value that it captured
+  openings: List<Opening> = [],
+  suspects: List<Suspect> = [],  // from the folders that are finished
 }
+
+// A name that has room for another entry.
+data Opening { line: Named, values: Match, is_missing: Bool }
+
+// An entry, and the edits to each opening that it's close to.
+data Suspect { path: Text, close: List<(Int, Opening)> }
 
 fn agree(a: Match, b: Match) -> Bool { a.all((key, value) => (b.get(key) else value) == value) }
 
@@ -70,19 +87,52 @@ fn Model.was_captured(self, values: Match) -> Bool {
   })
 }
 
-fn Model.block(edit self, block: Block, folder: Str, values: Match) -> Set<Violation> {
+fn Model.block(edit self, block: Block, folder: Str, values: Match) -> Result {
   if block.ignored is some(filter) { @ignored.push(filter) }
   var result = @items(block.items, folder, values)
   for path in @children(folder) {
     is_known = result.named.has(path) or result.banned.has(path) or @is_ignored(path)
-    if block.is_open or is_known { continue }
+    is_allowed = block.is_open or is_known
+    if not result.spelled.has(path) { result.suspects.push(result.suspect(path, is_allowed)) }
+    if is_allowed { continue }
     summary = "unwanted {path}"
     source = result.mistyped.first_where(each => each.summary == summary)?.source else ""
     result.violations.add(Violation { summary, source })
   }
 
   if block.ignored is not none { _ = @ignored.pop() }
-  result.violations
+  result
+}
+
+fn Result.suspect(self, path: Text, is_allowed: Bool) -> Suspect {
+  close = @openings.filter_map(opening => {
+    if is_allowed and not opening.is_missing { return none }
+    if path.ends_with("/") != opening.line.is_folder { return none }
+    if opening.values.any((key, value) => @gave.has((path, key, value))) { return none }
+
+    var pattern = fill(opening.line.pattern, opening.values)
+    for each in samples.placeholders { pattern = pattern.replace(each, "?*") }
+    letters = pattern.replace("*", "").replace("?", "").size
+    if letters < 3 or (letters == 3 and pattern.size > 3) { return none }
+
+    is_strict = letters < 10 or (@captured.has(path) and opening.line.pattern.has('{'))
+    edits = try [0, 1, 2].find_where(each => is_within(pattern, name_of(path), each))
+    if edits == 0 or (edits == 2 and is_strict) { return none }
+    (edits, copy opening)
+  })
+
+  Suspect { path, close }
+}
+
+// Once the whole tree is walked, returns the hints that tie for the suspect.
+fn Model.hints(self, suspect: Suspect) -> List<Text> {
+  close = suspect.close.filter(((_, opening)) => {
+    opening.values.all((key, value) => @placed.get((suspect.path, key))?.has(value) else true)
+  })
+
+  (fewest, first) = close.min_by(each => each.0) else return []
+  tied = close.filter(((edits, opening)) => edits == fewest and opening.line.id == first.line.id)
+  tied.map(((_, opening)) => "{suspect.path} for {fill(opening.line.pattern, opening.values)}")
 }
 
 fn Model.items(edit self, items: [Item], folder: Str, values: Match) -> Result {
@@ -95,7 +145,9 @@ fn Model.items(edit self, items: [Item], folder: Str, values: Match) -> Result {
         own = unbound.filter(each => @sample.homes.get(each) == line.id)
         borrowed = unbound.filter(each => not own.has(each))
         rivals = @with_every_value(values, borrowed).filter(each => @was_captured(each))
-        for each in rivals { @obligation(line, folder, each, rivals, own, edit result) }
+        for each in rivals {
+          @obligation(line, folder, each, rivals, borrowed, own, edit result)
+        }
       }
       :one_of(options) => {
         var tried = List<Result>(), named = Set<Text>()
@@ -110,11 +162,23 @@ fn Model.items(edit self, items: [Item], folder: Str, values: Match) -> Result {
         }
 
         fewest = tried.map(each => each.violations.size).min()
-        best = tried.filter(each => each.violations.size == fewest)[0]
+        closest =
+          tried.find_where(each => each.violations.size == fewest) else panic("one has the fewest")
+        best = tried[closest]
         result.violations.add_all(best.violations)
         result.mistyped.extend(best.mistyped)
         result.banned.add_all(best.banned)
         result.named.add_all(named)
+        result.suspects.extend(best.suspects)
+        result.openings.extend(best.openings)
+        result.gave.add_all(best.gave)
+        for at, each in tried {
+          result.spelled.add_all(each.spelled)
+          result.captured.add_all(each.captured)
+          if at == closest or fewest == 0 { continue }
+          result.openings.extend(each.openings)
+          result.gave.add_all(each.gave)
+        }
       }
     }
   }
@@ -138,6 +202,7 @@ fn Model.obligation(
   folder: Str,
   values: Match,
   rivals: [Match],
+  borrowed: [Text],
   own: [Text],
   edit result: Result,
 ) {
@@ -145,7 +210,7 @@ fn Model.obligation(
   if is_exact and is_excepted(line, fill(line.pattern, values)) { return }
 
   source = "{line.id} {values}"
-  var count = 0
+  var counted = List<Text>()
   for path in @children(folder) {
     name = name_of(path)
     if not is_exact and (@is_ignored(path) or is_excepted(line, name)) { continue }
@@ -172,6 +237,7 @@ fn Model.obligation(
 
       result.violations.add(violation)
       result.named.add(path)
+      result.spelled.add(path)
       return
     }
 
@@ -181,11 +247,26 @@ fn Model.obligation(
       continue
     }
 
-    count += 1
+    counted.push(path)
     result.named.add(path)
+    if is_exact { result.spelled.add(path) }
+    for each in own {
+      result.captured.add(path)
+      result.gave.add((path, each, fill(each, inner)))
+    }
+
     inner["line {line.id}"] = path
     @matches.push((line.id, inner))
-    if line.inside is some(inside) { result.violations.add_all(@block(inside, path, inner)) }
+    if line.inside is some(inside) {
+      below = @block(inside, path, inner)
+      result.violations.add_all(below.violations)
+      result.suspects.extend(below.suspects)
+    }
+  }
+
+  count = counted.size
+  if count < line.quantity.most {
+    result.openings.push(Opening { line, values, is_missing: count < line.quantity.least })
   }
 
   wanted = folder + fill(line.pattern, values) + if line.is_folder { "/" } else { "" }
@@ -195,6 +276,13 @@ fn Model.obligation(
 
   if count > line.quantity.most {
     result.violations.add(Violation { summary: "too_many {wanted}", source })
+    return
+  }
+
+  for path in counted {
+    for each in borrowed {
+      @placed.get_or_insert((path, each), Set()).add(fill(each, values))
+    }
   }
 }
 
@@ -215,11 +303,40 @@ test "the checker finds what the model finds" {
     sample = samples.make(u64(seed), vocabulary)
     layout = sample.top.text()
     var model = Model { sample }
-    expected = model.block(sample.top, "", Map()).map(each => copy each.summary)
+    expected = model.block(sample.top, "", Map()).violations.map(each => copy each.summary)
     found = findings_of(layout, sample.paths.join(" "))
     expect (layout, violations(found).sorted()) == (layout, expected.sorted())
     expect (findings.verdict(found) == :fits) == expected.is_empty()
   }
+}
+
+// The model doesn't know the order of a line's values, so it leaves a tie between them open.
+fn expect_model_hints(sample: Sample) {
+  layout = sample.top.text()
+  paths = sample.paths.join(" ")
+  var model = Model { sample }
+  suspects = model.block(sample.top, "", Map()).suspects
+  ties = suspects.map(each => model.hints(each)).filter(tied => not tied.is_empty())
+  found = findings_of(layout, paths).filter_map(finding => {
+    :near_miss(wanted) = finding.problem else return none
+    "{finding.path} for {wanted.pattern.text()}"
+  })
+
+  made_up = found.filter(hint => not ties.any(tied => tied.has(hint)))
+  left_out = ties.filter(tied => not tied.any(hint => found.has(hint)))
+  expect (layout, paths, made_up, left_out) == (layout, paths, [], [])
+  expect found.size <= ties.size
+}
+
+test "the checker gives the model's hints" {
+  set_time_limit(120s)
+  vocabulary = each(samples.varied, samples.ambiguous)
+  for seed in 0..2000 { expect_model_hints(samples.make(u64(seed), vocabulary)) }
+}
+
+test "the checker gives the model's hints, where the values look alike" {
+  set_time_limit(120s)
+  for seed in 0..2000 { expect_model_hints(samples.make_lookalikes(u64(seed))) }
 }
 
 test "an unreadable folder never makes up a violation, or turns a failure into a pass" {

@@ -35,6 +35,26 @@ pub const ambiguous = Vocabulary {
   patterns: ["a", "*", `{x}`, `{y}`, `{x}-*`, `*{x}*`, `{y}*`, `{x}-{y}`, `{x}-{y}*`, `{y}-{z}`],
 }
 
+// Here one value's file is often close to another's name. These names are only the values.
+const lookalike = Vocabulary {
+  names: [
+    "api", "app", "api-v2", "worker1", "worker2", "eu", "us", "ue", "v2-eu", "v2-us", "v2-ue",
+    "v2_eu",
+  ],
+  patterns: [
+    "*.c",
+    "api-us.c",
+    `{x}-*.c`,
+    `{x}_*.c`,
+    `{x}*.c`,
+    `{x}-eu.c`,
+    `*-{y}.c`,
+    `{x}-{y}.c`,
+    `{x}-{y}*.c`,
+    `{x}-{z}.c`,
+  ],
+}
+
 const filters: List<Text> = ["a", "*.c", "b*"]
 
 pub table Quantity | words: Str   | least: Int | most: Int {
@@ -73,6 +93,7 @@ data Maker {
   homes: Map<Text, Int> = Map(),
   retired: Set<Text> = Set(),  // the placeholders of alternatives that have ended
   has_choice: Bool = false,
+  choice_odds: Int = 10,  // One item in this many is a choice.
 }
 
 pub fn make(seed: u64, vocabulary: Vocabulary) -> Sample {
@@ -80,6 +101,41 @@ pub fn make(seed: u64, vocabulary: Vocabulary) -> Sample {
   top = maker.block(depth: 0, in_choice: false)
   paths = maker.paths("", depth: 0)
   Sample { top, homes: maker.homes, has_choice: maker.has_choice, names: vocabulary.names, paths }
+}
+
+// The folders x/ and y/ give the values, and one or two lines say which files d/ holds.
+pub fn make_lookalikes(seed: u64) -> Sample {
+  var maker = Maker { rng: random.new(seed), vocabulary: lookalike, choice_odds: 3 }
+  var items: List<Item> = [maker.source("x"), maker.source("y")]
+  for _ in 0..=maker.rng.below(2) {
+    inside = maker.block(depth: 1, in_choice: false)
+    items.push(maker.plain("d", inside))
+  }
+
+  var paths: List<Text> = ["d/", "x/", "y/", "y/eu", "y/us"]
+  for value in lookalike.names[..5] {
+    if maker.rng.below(4) > 0 { paths.push("x/{value}") }
+    for ending in ["-eu", "-us", "-ue", "_eu"] {
+      if maker.rng.below(3) == 0 { paths.push("d/{value}{ending}.c") }
+    }
+  }
+
+  top = Block { items, is_open: false, ignored: none }
+  Sample { top, homes: maker.homes, has_choice: maker.has_choice, names: lookalike.names, paths }
+}
+
+// A folder whose files are the values of the placeholder with its name.
+fn Maker.source(edit self, name: Str) -> Item {
+  line = @plain("\{{name}}", none)
+  @homes["\{{name}}"] = @next_id
+  @plain(name, Block { items: [line], is_open: false, ignored: none })
+}
+
+// A line for any number of entries, which are folders if they have an inside.
+fn Maker.plain(edit self, pattern: Str, take inside: Block?) -> Item {
+  @next_id += 1
+  is_folder = inside is not none
+  :named(Named { id: @next_id, pattern, is_folder, quantity: :whatever, exception: none, inside })
 }
 
 fn Maker.block(edit self, depth: Int, in_choice: Bool) -> Block {
@@ -93,7 +149,7 @@ fn Maker.filter(edit self) -> Text? {
 fn Maker.items(edit self, depth: Int, in_choice: Bool) -> List<Item> {
   var items = List<Item>()
   for _ in 0..=@rng.below(if in_choice { 2 } else { 3 }) {
-    if @rng.below(10) == 0 {
+    if @rng.below(if in_choice { 10 } else { @choice_odds }) == 0 {
       @has_choice = true
       var options: List<List<Item>> = [@alternative(depth), @alternative(depth)]
       if not in_choice and @rng.below(3) == 0 { options.push(@alternative(depth)) }

@@ -1,3 +1,4 @@
+import ./helpers { is_within }
 import ./outline
 
 fn pattern_of(text: Str) -> Pattern { outline.read(text)[0].words[0].pattern }
@@ -22,25 +23,6 @@ expect allowed_edits(pattern_of("src")) == 1
 expect allowed_edits(pattern_of("*.py")) == 0
 expect allowed_edits(pattern_of("README.md")) == 1
 expect allowed_edits(pattern_of("Dockerfile")) == 2
-
-// Tries each edit at the front of the name.
-fn is_within(pattern: Str, name: Str, edits: Int) -> Bool {
-  if edits < 0 { return false }
-  if pattern.is_empty() { return name.size <= edits }
-  if pattern[0] == '*' {
-    return is_within(pattern[1..], name, edits)
-      or (name != "" and is_within(pattern, name[1..], edits))
-  }
-
-  if is_within(pattern[1..], name, edits - 1) { return true }
-  if name.is_empty() { return false }
-
-  is_same = pattern[0] == '?' or pattern[0] == name[0]
-  is_swap = pattern.size > 1 and name.size > 1 and pattern[0] == name[1] and pattern[1] == name[0]
-  is_within(pattern, name[1..], edits - 1)
-    or is_within(pattern[1..], name[1..], if is_same { edits } else { edits - 1 })
-    or (is_swap and is_within(pattern[2..], name[2..], edits - 1))
-}
 
 fn all_words(letters: [Str], longest: Int) -> List<Text> {
   var words: List<Text> = [""]

@@ -155,3 +155,29 @@ test "an entry in doubt never gives a choice a verdict that the unread values co
     }
   }
 }
+
+fn has_hint_for(name: Str, layout: Str, paths: Str) -> Bool {
+  findings_of(layout, paths)
+    .any(each => each.problem is :near_miss(wanted) and wanted.name() == name)
+}
+
+test "a known value gets a hint exactly if it would whatever the unread values are" {
+  set_time_limit(120s)
+  x = "x/\n */\n  \{x}\n"
+  y = "y/\n \{y}\n"
+  line = each(`{x}-*`, `{x}-eu.c`, `{x}-{new}`, `{x}-{y}.c`, `{x}-{y}*`, `{x}-*/`)
+    + each(" optional", " forbidden", " optional except app*", " optional\nignore app-*")
+
+  // The exceptions lift this line for the unread values, so it asks for api-eu.c alone.
+  asks = each(`{x}-eu.c`, `{x}-{y}.c`) + " except app* api-*-*"
+  layout = each(x + y, y + x) + "{asks}\n{line}"
+  for entry in ["app-eu.c", "api-ue.c", "api--eu.c", "api-eu.h", "api_eu.c"] {
+    rest = "x/open/api y/eu {entry}"
+
+    // These are all the values that an entry could fit for.
+    is_certain = trees(["x/shut/app", "x/shut/api-"])
+      .all(hidden => has_hint_for("api-eu.c", layout, "{rest} {hidden}"))
+    expect (layout, entry, has_hint_for("api-eu.c", layout, "{rest} x/shut/!"))
+      == (layout, entry, is_certain)
+  }
+}
