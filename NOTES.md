@@ -19,6 +19,8 @@
 8. An entry never meets or breaks a line for one value when it belongs to a longer one.
 9. A tree that passes when it's all readable is never given a violation because a folder is
    unreadable.
+10. An entry that's in place only for one value is never called a near miss for another value's
+    name.
 
 ## Rules that the owner has settled
 - The first line that's written with a placeholder captures it. Every later line with that
@@ -63,6 +65,10 @@
 - An entry that breaks no rule is only a near miss for something that's missing. One that a
   placeholder captured isn't a near miss for a name that its own value asks for, and has to be
   within one edit of any other name that's written with a placeholder.
+- Any line that lists an entry's folder can put it in place, even in an alternative that isn't
+  picked. Placeholders are told apart by name, and with several, "too many" is for their combination.
+- An entry may be for an unread value if it would count for one, and is in doubt or fits that line
+  for no known value. It then gets no hint even for a value that another line has it in place for.
 - Listing a folder takes both read and search permission.
 - A folder that vanishes or is replaced by a link during the check is unchecked. So is a top folder
   that can't be opened for lack of permission. One that doesn't exist exits with 2.

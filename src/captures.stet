@@ -189,6 +189,11 @@ pub fn Captures.has_gap(self, borrow: Borrow, bindings: [Binding]) -> Bool {
   false
 }
 
+// Whether it has a gap in any match at all.
+pub fn Captures.has_any_gap(self, borrow: Borrow) -> Bool {
+  borrow.lookups.any(id => not @indexes[id].gaps.is_empty())
+}
+
 // Whether the values depend on those of one of these placeholders, as services do on their team.
 pub fn Captures.depends_on(self, borrow: Borrow, placeholders: [Text]) -> Bool {
   borrow.lookups.any(id => @indexes[id].lookup.keys.any(key => placeholders.has(key)))

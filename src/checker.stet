@@ -10,6 +10,7 @@ import ./layout { Borrow, Choice, Clause, Contents, Filter, Layout, Rule, any_co
 import ./near_misses
 import ./outcome { Grip, Outcome, Source, Vacancy }
 import ./pattern as patterns { Binding, Pattern, keeps, none_empty, spells, value_in }
+import ./places { Places }
 import ./report
 import ./scope
 import ./tree { Listing }
@@ -20,6 +21,14 @@ pub fn check(layout: Layout) -> List<Finding> {
 
   var checker = Checker { captures: Captures.new(layout.lookups) }
   var found = checker.check_folder("", tree.list(""), layout.top)
+
+  // Where two lines list one folder, what the second puts in place can change the first one's
+  // hints. So if there's anything to report, walk again, knowing every place from the start.
+  if checker.places.came_late and not found.is_empty() {
+    checker.captures = Captures.new(layout.lookups)
+    found = checker.check_folder("", tree.list(""), layout.top)
+  }
+
   found.sort_by(finding => finding.path[..])
   report.distinct(found)
 }
@@ -29,6 +38,7 @@ pub fn check(layout: Layout) -> List<Finding> {
 // nothing that was captured.
 type Checker {
   captures: Captures,
+  places: Places = Places.new(),
   bindings: List<Binding> = [],  // the values within the current match, outermost first
   ignored: List<Filter> = [],    // those of the current folder and the ones above it
 }
@@ -60,13 +70,14 @@ fn Checker.check_folder(
       folder = Folder.new(path, entries, @ignored)
       outcome = @check_clauses(folder, contents.clauses)
       @ignored.truncate(outer_size)
-      conclude(folder, outcome, contents.is_open)
+      @places.finish(folder)
+      conclude(folder, outcome, contents.is_open, @places)
     }
   }
 }
 
 // Returns all of a folder's findings, once its rules have been checked.
-fn conclude(folder: Folder, take outcome: Outcome, is_open: Bool) -> List<Finding> {
+fn conclude(folder: Folder, take outcome: Outcome, is_open: Bool, placed: Places) -> List<Finding> {
   proved require outcome.is_honest()
   spec own = old outcome.findings
   spec strays = if is_open { [] } else { (old outcome).strays(folder) }
@@ -85,7 +96,7 @@ fn conclude(folder: Folder, take outcome: Outcome, is_open: Bool) -> List<Findin
   }
 
   leftovers = if is_open { [] } else { outcome.leftovers(folder) }
-  hints = near_misses.find(folder, outcome, is_open)
+  hints = near_misses.find(folder, outcome, is_open, placed)
   var found = take outcome.findings
   found.append(leftovers)
   found.append(hints)
@@ -109,6 +120,7 @@ fn Checker.check_clauses(edit self, folder: Folder, clauses: [Clause]) -> Outcom
     match clause {
       :rule(rule) => {
         contest = Contest.new(folder, rule, @captures, @bindings)
+        place_unread(folder, rule, contest, edit @places)
         @check_rule(folder, rule, contest, rule.borrows, everything, edit outcome)
       }
       :choice(choice) => outcome.merge(@check_choice(folder, choice))
@@ -118,6 +130,18 @@ fn Checker.check_clauses(edit self, folder: Folder, clauses: [Clause]) -> Outcom
   }
 
   outcome
+}
+
+// Notes the entries that would count for the rule, given the right values in an unreadable folder.
+fn place_unread(folder: Folder, rule: Rule, contest: Contest, edit placed: Places) {
+  if rule.count.is_forbidden() { return }
+
+  for (index, placeholder) in contest.open_to_unread() {
+    if rule.accepts(folder.entries[index].kind)
+        and folder.is_eligible(index, rule.is_exact, rule.exceptions) {
+      placed.add_unread(folder, index, placeholder)
+    }
+  }
 }
 
 fn Checker.check_choice(edit self, folder: Folder, choice: Choice) -> Outcome {
@@ -330,6 +354,12 @@ fn Checker.check_obligation(
 
   owned = matches.filter(index => contest.standing(index, @bindings) == :owned)
   amount = rule.count.compare(certain: owned.size, possible: matches.size)
+  if amount != :too_many {
+    for borrowed in @bindings.last_items(rule.borrows.size) {
+      for index in owned { @places.add(folder, index, borrowed) }
+    }
+  }
+
   if rule.count.has_room(owned.size) {
     has_placeholder = rule.pattern.has_placeholder()
     outcome.vacancies.push(Vacancy { obligation, is_unmet: amount == :too_few, has_placeholder })

@@ -8,8 +8,10 @@ import ./pattern { Binding, Pattern, keeps, length_of, none_empty, spells }
 
 // For one line in one match, the length of the longest values that each entry fits for.
 pub type Contest {
+  is_exact: Bool,  // An exact name belongs to all the values that spell it.
   known: Map<Size, Int> = Map(),
-  unread: Map<Size, Int> = Map(),  // the same, for values that may be in an unreadable folder
+  // the same, by each placeholder whose value may be in an unreadable folder
+  unread: Map<Text, Map<Size, Int>> = Map(),
 }
 
 // Whether an entry belongs to some values. It's in doubt if only unread ones could be longer.
@@ -39,8 +41,9 @@ pub fn Contest.new(folder: Folder, rule: Rule, captured: Captures, bindings: [Bi
     }
   }
 
-  var contest = Contest {}
-  if not rule.is_exact and not rule.borrows.is_empty() {
+  // An exact name has no rivals, and is only entered to find what unread values could have.
+  var contest = Contest { is_exact: rule.is_exact }
+  if rule.borrows.any(borrow => not rule.is_exact or captured.has_any_gap(borrow)) {
     contest.enter(folder, rule.pattern, captured, rule.borrows, bindings, [], folder.all())
   }
 
@@ -49,14 +52,30 @@ pub fn Contest.new(folder: Folder, rule: Rule, captured: Captures, bindings: [Bi
 
 // The entry has to fit the line with these bindings.
 pub fn Contest.standing(self, entry: Size, bindings: [Binding]) -> Standing {
+  if @is_exact { return :owned }
+
   longest = @known.get(entry) else return :owned
   if length(bindings) < longest {
     :lost
-  } else if @unread.get(entry) is some(rival) and rival > longest {
+  } else if @unread.any((_, lengths) => lengths.get(entry) is some(rival) and rival > longest) {
     :in_doubt
   } else {
     :owned
   }
+}
+
+// Returns each entry that an unread value could win, with that value's placeholder.
+pub fn Contest.open_to_unread(self) -> List<(Size, Text)> {
+  var open = List<(Size, Text)>()
+  for placeholder, lengths in @unread {
+    for entry, rival in lengths {
+      if @known.get(entry) is not some(longest) or rival > longest {
+        open.push((entry, placeholder))
+      }
+    }
+  }
+
+  open
 }
 
 // Enters each combination of the values in `borrows`, whether they were read or not.
@@ -142,7 +161,9 @@ fn Contest.measure(
       raise(edit @known, entry, known_length)
     } else {
       unread_length = filled.longest_values(unread, name) else panic("the name fits")
-      raise(edit @unread, entry, known_length + unread_length)
+      for placeholder in unread {
+        raise(edit @unread.get_or_insert(placeholder, Map()), entry, known_length + unread_length)
+      }
     }
   }
 }

@@ -42,13 +42,16 @@ fn Folder.find(self, pattern: Pattern, among: [Size]) -> List<Size> {
   if index < @entries.size and @entries[index].name == name { [index] } else { [] }
 }
 
-// Like `find`, less what's ignored or excepted. An exact name finds even an ignored entry.
+// Like `find`, less what's ignored or excepted.
 pub fn Folder.select(self, pattern: Pattern, among: [Size], exceptions: [Filter]) -> List<Size> {
   is_exact = pattern.exact_name() is not none
-  @find(pattern, among).filter(index => {
-    entry = @entries[index]
-    (is_exact or not @ignored[index]) and not any_covers(exceptions, entry.name, entry.kind)
-  })
+  @find(pattern, among).filter(index => @is_eligible(index, is_exact, exceptions))
+}
+
+// An exact name finds even an ignored entry.
+pub fn Folder.is_eligible(self, index: Size, is_exact: Bool, exceptions: [Filter]) -> Bool {
+  entry = @entries[index]
+  (is_exact or not @ignored[index]) and not any_covers(exceptions, entry.name, entry.kind)
 }
 
 // For each value, returns those of `among` whose names contain it. This takes one pass over the

@@ -2,11 +2,12 @@
 import ./findings { Finding, Obligation }
 import ./folder { Folder }
 import ./outcome { Outcome, Source, Vacancy }
-import ./pattern { Binding }
+import ./pattern { Binding, Pattern }
+import ./places { Places }
 import ./tree { Entry }
 import ./typos { Patterns }
 
-pub fn find(folder: Folder, outcome: Outcome, is_open: Bool) -> List<Finding> {
+pub fn find(folder: Folder, outcome: Outcome, is_open: Bool, placed: Places) -> List<Finding> {
   claim every each in result { each.problem is :near_miss(_) }
 
   var unwanted = List<Size>(), tolerated = List<Size>(), captured = List<Size>()
@@ -22,9 +23,9 @@ pub fn find(folder: Folder, outcome: Outcome, is_open: Bool) -> List<Finding> {
 
   // An entry that breaks no rule is only suspected if something is missing.
   unmet = outcome.vacancies.filter(vacancy => vacancy.is_unmet)
-  pair(folder, unwanted, outcome.vacancies)
-    + pair(folder, tolerated, unmet)
-    + pair_captured(folder, captured, unmet, outcome.sources)
+  pair(folder, placed, unwanted, outcome.vacancies)
+    + pair(folder, placed, tolerated, unmet)
+    + pair_captured(folder, placed, captured, unmet, outcome.sources)
 }
 
 // The values that were captured from each entry.
@@ -34,6 +35,7 @@ type Values = Map<Size, List<Binding>>
 // its neighbor's part2.h, so a name with a placeholder has to be within one edit.
 fn pair_captured(
   folder: Folder,
+  placed: Places,
   suspects: [Size],
   unmet: [Vacancy],
   sources: [Source],
@@ -50,13 +52,14 @@ fn pair_captured(
     }
   }
 
-  pair(folder, suspects, unmet, values, placeholder_edits: 1)
+  pair(folder, placed, suspects, unmet, values, placeholder_edits: 1)
 }
 
-// Gives each suspect its closest vacancy, if any is close and isn't for one of the suspect's own
-// values. A tie goes to the first.
+// Gives each suspect its closest vacancy, if any is close, is allowed by its place and isn't for a
+// value that was captured from it. A tie goes to the first.
 fn pair(
   folder: Folder,
+  placed: Places,
   suspects: [Size],
   vacancies: [Vacancy],
   values: Values = Map(),
@@ -64,26 +67,28 @@ fn pair(
 ) -> List<Finding> {
   claim every each in result { each.problem is :near_miss(_) }
 
-  var found = List<Finding>(), left = Set.of(suspects)
-  for edits in 0..=typos.max_edits {
-    if left.is_empty() or vacancies.is_empty() { break }
+  if vacancies.is_empty() { return [] }
 
-    var patterns = Patterns.new()
-    for id, vacancy in vacancies {
-      if vacancy.has_placeholder and edits > placeholder_edits { continue }
-      pattern = vacancy.obligation.pattern
-      if edits <= typos.allowed_edits(pattern) { patterns.add(pattern, id) }
-    }
+  var found = List<Finding>()
+  for placeholders, group in suspects.group_by(
+    index => placed.at(folder.path_of(index)).placeholders
+  ) {
+    var left = Set.of(group)
+    for edits in 0..=typos.max_edits {
+      if left.is_empty() { break }
 
-    for index in left.keys() {
-      entry = folder.entries[index]
-      close = patterns.within(entry.name, edits).sorted()
-      own = values.get(index) else []
-      id = close.first_where(each => could_fill(entry, own, vacancies[each].obligation))
-        else continue
-      wanted = vacancies[id].obligation
-      found.push(Finding { path: folder.path_of(index), problem: :near_miss(wanted) })
-      _ = left.swap_remove(index)
+      names = Names.of(vacancies, placeholders, edits, placeholder_edits)
+      for index in left.keys() {
+        entry = folder.entries[index]
+        path = folder.path_of(index)
+        place = placed.at(path)
+        close = names.within(place.values, entry.name, edits).sorted()
+        own = values.get(index) else []
+        id = close.first_where(each => could_fill(entry, own, vacancies[each].obligation))
+          else continue
+        found.push(Finding { path, problem: :near_miss(vacancies[id].obligation) })
+        _ = left.swap_remove(index)
+      }
     }
   }
 
@@ -95,4 +100,41 @@ fn could_fill(entry: Entry, own: [Binding], wanted: Obligation) -> Bool {
   (wanted.kind is none or wanted.kind == entry.kind)
     and not wanted.pattern.fits(entry.name)
     and not own.any(binding => wanted.bindings.has(binding))
+}
+
+// Vacancies, filed under their values for some placeholders. A search only opens an entry's own
+// values, so a correct file spends no time on its neighbors' names, however alike they are.
+data Names { here: Patterns = Patterns.new(), by_value: Map<Binding, Names> = Map() }
+
+// Files the vacancies that can be this many edits from a slip.
+fn Names.of(
+  vacancies: [Vacancy],
+  placeholders: [Text],
+  edits: Size,
+  placeholder_edits: Size,
+) -> Names {
+  var names = Names {}
+  for id, vacancy in vacancies {
+    wanted = vacancy.obligation
+    if vacancy.has_placeholder and edits > placeholder_edits { continue }
+    if edits > typos.allowed_edits(wanted.pattern) { continue }
+    names.add(wanted.bindings.filter(each => placeholders.has(each.name)), wanted.pattern, id)
+  }
+
+  names
+}
+
+fn Names.add(edit self, values: [Binding], pattern: Pattern, id: Size) {
+  [first, ..] = values else return @here.add(pattern, id)
+  @by_value.get_or_insert(first, Names {}).add(values[1..], pattern, id)
+}
+
+// Returns the ids that are close to the name, and are filed under none but these values.
+fn Names.within(self, values: [Binding], name: Str, edits: Size) -> List<Size> {
+  var ids = @here.within(name, edits)
+  for value in values {
+    if @by_value.get(value) is some(inner) { ids.append(inner.within(values, name, edits)) }
+  }
+
+  ids
 }

@@ -167,6 +167,7 @@ test "a known value gets a hint exactly if it would whatever the unread values a
   y = "y/\n \{y}\n"
   line = each(`{x}-*`, `{x}-eu.c`, `{x}-{new}`, `{x}-{y}.c`, `{x}-{y}*`, `{x}-*/`)
     + each(" optional", " forbidden", " optional except app*", " optional\nignore app-*")
+  if line == `{x}-{new} forbidden` { return }  // The parser refuses it.
 
   // The exceptions lift this line for the unread values, so it asks for api-eu.c alone.
   asks = each(`{x}-eu.c`, `{x}-{y}.c`) + " except app* api-*-*"

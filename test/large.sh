@@ -40,6 +40,14 @@ for pattern in 'tests_{unit}.py' '*-{unit}.py' 't*-{unit}.py' 'tests_{unit}.*' '
   [ "$(grep -c "^tests/test_\([^.]*\)[.]py: near miss: close to $wanted " out)" = "$count" ]
 done
 
+# A third of the units have no test, and each is an edit away from some that do.
+mkdir tree/src2
+(cd tree/src2 && seq -f 'nodule%06g.py' 2 2 "$count" | xargs touch)
+printf 'src*/\n  {unit}.py\ntests/\n  test_{unit}*.py at least 1\n' > layout
+expect 1 "layout-check: $((count / 2)) violations"
+[ "$(grep -c 'near miss' out)" = 0 ]
+rm -r tree/src2
+
 # Every name also fits for two shorter values, which are left with nothing.
 touch tree/src/module.py tree/src/module0.py
 with_tests 'test_{unit}* exactly 1'
