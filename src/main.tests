@@ -233,3 +233,26 @@ test "with several placeholders, one other value rules out a hint" with scenario
   line = "deploy/billing-us-*.yaml: missing: expected exactly 1 file, found 0"
   expect_run(layout, files, broken("1 violation", "{line} (line 6, service=billing, env=us)"))
 }
+
+const either_ending =
+  services + "deploy/\n  one of\n    \{service}-*.yaml exactly 1\n    \{service}-*.yml exactly 1\n"
+
+const two_deployments = " deploy/billing-prod.yaml deploy/orders-prod.yaml"
+const search_is_missing = `
+  deploy/: note: no alternative fits (line 4), and the one on line 5 is closest
+  deploy/search-*.yaml: missing: expected exactly 1 file, found 0 (line 5, service=search)
+  `
+
+test "files that fit the closest alternative aren't slips for another" with scenarios {
+  files = readmes("billing orders search") + two_deployments
+  expect_run(either_ending, files, broken("1 violation", search_is_missing))
+}
+
+test "a stray file may still be a slip for another alternative" with scenarios {
+  files = readmes("billing orders search") + two_deployments + " deploy/serach-prod.yml"
+  lines = `
+    deploy/serach-prod.yml: extra: no line allows this file
+    deploy/serach-prod.yml: near miss: close to search-*.yml (line 6, service=search)
+    `
+  expect_run(either_ending, files, broken("2 violations", "{search_is_missing}\n{lines}"))
+}
