@@ -27,13 +27,14 @@ data Result {
   mistyped: List<Violation> = [],  // what to call an entry of the wrong kind, if it's left over
   spelled: Set<Text> = Set(),      // the paths that an exact name asks for
   captured: Set<Text> = Set(),
+  placed: Set<Text> = Set(),
   gave: Set<(Text, Text, Text)> = Set(),  // a path, a placeholder and the value that it captured
   openings: List<Opening> = [],
   suspects: List<Suspect> = [],  // from the folders that are finished
 }
 
-// A name that has room for another entry.
-data Opening { line: Named, values: Match, is_missing: Bool }
+// A name that has room for another entry, though not for one of the paths in `barred`.
+data Opening { line: Named, values: Match, is_missing: Bool, barred: Set<Text> = Set() }
 
 // An entry, and the edits to each opening that it's close to.
 data Suspect { path: Text, close: List<(Int, Opening)> }
@@ -106,7 +107,7 @@ fn Model.block(edit self, block: Block, folder: Str, values: Match) -> Result {
 
 fn Result.suspect(self, path: Text, is_allowed: Bool) -> Suspect {
   close = @openings.filter_map(opening => {
-    if is_allowed and not opening.is_missing { return none }
+    if opening.barred.has(path) or (is_allowed and not opening.is_missing) { return none }
     if path.ends_with("/") != opening.line.is_folder { return none }
     if opening.values.any((key, value) => @gave.has((path, key, value))) { return none }
 
@@ -172,12 +173,15 @@ fn Model.items(edit self, items: [Item], folder: Str, values: Match) -> Result {
         result.suspects.extend(best.suspects)
         result.openings.extend(best.openings)
         result.gave.add_all(best.gave)
+        result.placed.add_all(best.placed)
         for at, each in tried {
           result.spelled.add_all(each.spelled)
           result.captured.add_all(each.captured)
           if at == closest or fewest == 0 { continue }
-          result.openings.extend(each.openings)
           result.gave.add_all(each.gave)
+          for opening in each.openings {
+            result.openings.push(Opening { ..opening, barred: opening.barred.union(best.placed) })
+          }
         }
       }
     }
@@ -282,6 +286,7 @@ fn Model.obligation(
   for path in counted {
     for each in borrowed {
       @placed.get_or_insert((path, each), Set()).add(fill(each, values))
+      result.placed.add(path)
     }
   }
 }
