@@ -67,6 +67,8 @@
   within one edit of any other name that's written with a placeholder.
 - Any line that lists an entry's folder can put it in place, even in an alternative that isn't
   picked. Placeholders are told apart by name, and with several, "too many" is for their combination.
+- With nested choices, a line is only in "the alternative that's explained" if every choice around
+  it picked it.
 - An entry may be for an unread value if it would count for one, and is in doubt or fits that line
   for no known value. It then gets no hint even for a value that another line has it in place for.
 - Listing a folder takes both read and search permission.

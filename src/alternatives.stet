@@ -2,7 +2,7 @@
 import ./findings { Finding, Problem, is_doubt, is_hint, is_violation }
 import ./folder { Folder }
 import ./layout { Choice }
-import ./outcome { Outcome }
+import ./outcome { Outcome, Vacancy }
 import ./report
 
 spec fn is_named(tried: [Outcome], entry: Int) -> Bool {
@@ -111,6 +111,7 @@ pub fn settle(folder: Folder, choice: Choice, take tried: List<Outcome>) -> Outc
     choose(List.filled_by(tried.size, index => score(tried[index].findings, objections[index])))
   prove is_closest(folder, all, best)
   var chosen = tried.remove(best)
+  for _, edit choices in chosen.in_place { choices.push(choice.line) }
   chosen.findings.extend(objections[best])
   prove lists(chosen.findings, folder, all, all[best])
   let_off(edit chosen, tried)
@@ -128,7 +129,10 @@ pub fn settle(folder: Folder, choice: Choice, take tried: List<Outcome>) -> Outc
     chosen.findings.insert(0, Finding { path: folder.path, problem: note })
     prove chosen.findings[1..] == listed
     for other in tried {
-      chosen.vacancies.extend(other.vacancies)
+      chosen.vacancies.append(other.vacancies.map(each => {
+        Vacancy { ..each, lost_choices: each.lost_choices + [choice.line] }
+      }))
+
       chosen.sources.extend(other.sources)
     }
   }

@@ -356,7 +356,10 @@ fn Checker.check_obligation(
   amount = rule.count.compare(certain: owned.size, possible: matches.size)
   if amount != :too_many {
     for borrowed in @bindings.last_items(rule.borrows.size) {
-      for index in owned { @places.add(folder, index, borrowed) }
+      for index in owned {
+        @places.add(folder, index, borrowed)
+        _ = outcome.in_place.get_or_insert(index, [])
+      }
     }
   }
 

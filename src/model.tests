@@ -180,7 +180,7 @@ fn Model.items(edit self, items: [Item], folder: Str, values: Match) -> Result {
           if at == closest or fewest == 0 { continue }
           result.gave.add_all(each.gave)
           for opening in each.openings {
-            result.openings.push(Opening { ..opening, barred: opening.barred.union(best.placed) })
+            result.openings.push(Opening { ..opening, barred: best.placed })
           }
         }
       }

@@ -7,18 +7,31 @@ import ./places { Places }
 import ./tree { Entry }
 import ./typos { Patterns }
 
+// What narrows an entry's search: the placeholders for which it has to keep its own values, and the
+// lines of the choices that picked an alternative where it's in place.
+data Limits { placeholders: List<Text>, choices: List<Int> }
+
+// Entries with the same limits share a search.
+type Suspects = Map<Limits, List<Size>>
+
 pub fn find(folder: Folder, outcome: Outcome, is_open: Bool, placed: Places) -> List<Finding> {
   claim every each in result { each.problem is :near_miss(_) }
 
-  var unwanted = List<Size>(), tolerated = List<Size>(), captured = List<Size>()
+  if outcome.vacancies.is_empty() { return [] }
+
+  var unwanted: Suspects = Map(), tolerated: Suspects = Map(), captured: Suspects = Map()
   for index in 0..folder.entries.size {
-    match outcome.claimed.get(index) {
-      some(:exact_name) => {}
-      some(:placeholder) => captured.push(index)
-      some(:wildcard) => tolerated.push(index)
-      none if is_open or not outcome.is_left_over(folder, index) => tolerated.push(index)
-      none => unwanted.push(index)
+    edit suspects = match outcome.claimed.get(index) {
+      some(:exact_name) => continue
+      some(:placeholder) => captured
+      some(:wildcard) => tolerated
+      none if is_open or not outcome.is_left_over(folder, index) => tolerated
+      none => unwanted
     }
+
+    placeholders = placed.at(folder.path_of(index)).placeholders
+    choices = outcome.in_place.get(index) else []
+    suspects.get_or_insert(Limits { placeholders, choices }, []).push(index)
   }
 
   // An entry that breaks no rule is only suspected if something is missing.
@@ -36,7 +49,7 @@ type Values = Map<Size, List<Binding>>
 fn pair_captured(
   folder: Folder,
   placed: Places,
-  suspects: [Size],
+  suspects: Suspects,
   unmet: [Vacancy],
   sources: [Source],
 ) -> List<Finding> {
@@ -60,29 +73,24 @@ fn pair_captured(
 fn pair(
   folder: Folder,
   placed: Places,
-  suspects: [Size],
+  suspects: Suspects,
   vacancies: [Vacancy],
   values: Values = Map(),
   placeholder_edits: Size = typos.max_edits,
 ) -> List<Finding> {
   claim every each in result { each.problem is :near_miss(_) }
 
-  if vacancies.is_empty() { return [] }
-
   var found = List<Finding>()
-  for placeholders, group in suspects.group_by(
-    index => placed.at(folder.path_of(index)).placeholders
-  ) {
+  for limits, group in suspects {
     var left = Set.of(group)
     for edits in 0..=typos.max_edits {
-      if left.is_empty() { break }
+      if left.is_empty() or vacancies.is_empty() { break }
 
-      names = Names.of(vacancies, placeholders, edits, placeholder_edits)
+      names = Names.of(vacancies, limits, edits, placeholder_edits)
       for index in left.keys() {
         entry = folder.entries[index]
         path = folder.path_of(index)
-        place = placed.at(path)
-        close = names.within(place.values, entry.name, edits).sorted()
+        close = names.within(placed.at(path).values, entry.name, edits).sorted()
         own = values.get(index) else []
         id = close.first_where(each => could_fill(entry, own, vacancies[each].obligation))
           else continue
@@ -106,19 +114,19 @@ fn could_fill(entry: Entry, own: [Binding], wanted: Obligation) -> Bool {
 // values, so a correct file spends no time on its neighbors' names, however alike they are.
 data Names { here: Patterns = Patterns.new(), by_value: Map<Binding, Names> = Map() }
 
-// Files the vacancies that can be this many edits from a slip.
-fn Names.of(
-  vacancies: [Vacancy],
-  placeholders: [Text],
-  edits: Size,
-  placeholder_edits: Size,
-) -> Names {
+// Files the vacancies that can be this many edits from a slip with these limits.
+fn Names.of(vacancies: [Vacancy], limits: Limits, edits: Size, placeholder_edits: Size) -> Names {
   var names = Names {}
   for id, vacancy in vacancies {
     wanted = vacancy.obligation
+    if vacancy.lost_choices.any(line => limits.choices.has(line)) { continue }
     if vacancy.has_placeholder and edits > placeholder_edits { continue }
     if edits > typos.allowed_edits(wanted.pattern) { continue }
-    names.add(wanted.bindings.filter(each => placeholders.has(each.name)), wanted.pattern, id)
+    names.add(
+      wanted.bindings.filter(each => limits.placeholders.has(each.name)),
+      wanted.pattern,
+      id,
+    )
   }
 
   names

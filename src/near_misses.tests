@@ -140,3 +140,23 @@ test "an entry in place gets its own value's hint, unless it may also be for an 
   expect hints(layout, paths) == "billing-runbok.md for billing-runbook.md"
   expect hints(layout + `{x}.md optional`, paths) == ""
 }
+
+const either_ending = source + "one of\n \{x}-*.yaml exactly 1\n \{x}-*.yml exactly 1\n"
+
+test "a file that fits another alternative may be a slip for the closest" {
+  paths = "x/a/billing x/a/orders x/a/search billing-a.yaml orders-a.yaml search-a.yml"
+  expect hints(either_ending, paths) == "search-a.yml for search-*.yaml"
+}
+
+test "a file that fits one choice may be a slip for any alternative of another" {
+  layout = either_ending + "one of\n Makefile\n billing-b.yaml"
+  expect hints(layout, "x/a/billing x/a/orders billing-a.yaml")
+    == "billing-a.yaml for billing-b.yaml"
+}
+
+test "a choice inside an alternative that isn't explained rules out no hint" {
+  inner = " one of\n  \{x}-*.yaml exactly 1\n  \{x}-*.yml exactly 1\n"
+  layout = source + "one of\n *.yaml exactly 2\n{inner}"
+  expect hints(layout, "x/a/billing x/a/orders billing-a.yaml")
+    == "billing-a.yaml for billing-*.yml"
+}

@@ -9,6 +9,8 @@ pub data Outcome {
   forbidden: Set<Size> = Set(),  // those that were reported as forbidden
   doubtful: Set<Size> = Set(),  // those that may count, for a value that couldn't be read
   wrong_kinds: Map<Size, Obligation> = Map(),  // those that only their kind kept from counting
+  // those that are in place, each with the lines of the choices whose pick has it in place
+  in_place: Map<Size, List<Int>> = Map(),
   vacancies: List<Vacancy> = [],
   sources: List<Source> = [],
 }
@@ -17,7 +19,13 @@ pub data Outcome {
 pub type Grip = wildcard | placeholder | exact_name
 
 // An obligation that has room for another entry, and needs one if it's unmet.
-pub data Vacancy { obligation: Obligation, is_unmet: Bool, has_placeholder: Bool }
+pub data Vacancy {
+  obligation: Obligation,
+  is_unmet: Bool,
+  has_placeholder: Bool,
+  // the lines of the choices around it that picked another alternative
+  lost_choices: List<Int> = [],
+}
 
 // A pattern with a new placeholder, and the entries that gave it values, or may have.
 pub data Source { pattern: Pattern, entries: List<Size> }
@@ -66,6 +74,7 @@ pub fn Outcome.merge(edit self, take other: Outcome) {
   @vacancies.append(take other.vacancies)
   @sources.append(take other.sources)
   for entry, grip in other.claimed { @add_claim(entry, grip) }
+  for entry, choices in other.in_place { @in_place.get_or_insert(entry, []).extend(choices) }
   @forbidden.add_all(other.forbidden)
   @doubtful.add_all(other.doubtful)
   for entry, obligation in other.wrong_kinds { _ = @wrong_kinds.get_or_insert(entry, obligation) }

@@ -46,6 +46,12 @@ mkdir tree/src2
 printf 'src*/\n  {unit}.py\ntests/\n  test_{unit}*.py at least 1\n' > layout
 expect 1 "layout-check: $((count / 2)) violations"
 [ "$(grep -c 'near miss' out)" = 0 ]
+
+# The same in a choice, where each test is also an edit away from the other alternative.
+printf 'src*/\n  {unit}.py\ntests/\n  one of\n' > layout
+printf '    %s_{unit}*.py at least 1\n' test tests >> layout
+expect 1 "layout-check: $((count / 2)) violations"
+[ "$(grep -c 'near miss' out)" = 0 ]
 rm -r tree/src2
 
 # Every name also fits for two shorter values, which are left with nothing.
