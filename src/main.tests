@@ -256,3 +256,16 @@ test "a stray file may still be a slip for another alternative" with scenarios {
     `
   expect_run(either_ending, files, broken("2 violations", "{search_is_missing}\n{lines}"))
 }
+
+test "of a line's equally close names, the one with the longest value wins" with scenarios {
+  files = "{two_services} deploy/api-v2-prod.yml deploy/api-v3-prod.yml"
+  lines = `
+    deploy/api-*.yaml: missing: expected exactly 1 file, found 0 (line 4, service=api)
+    deploy/api-v2-*.yaml: missing: expected exactly 1 file, found 0 (line 4, service=api-v2)
+    deploy/api-v2-prod.yml: extra: no line allows this file
+    deploy/api-v2-prod.yml: near miss: close to api-v2-*.yaml (line 4, service=api-v2)
+    deploy/api-v3-prod.yml: extra: no line allows this file
+    deploy/api-v3-prod.yml: near miss: close to api-*.yaml (line 4, service=api)
+    `
+  expect_run(deployments, files, broken("4 violations", lines))
+}
