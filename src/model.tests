@@ -132,8 +132,11 @@ fn Model.hints(self, suspect: Suspect) -> List<Text> {
   })
 
   (fewest, first) = close.min_by(each => each.0) else return []
-  tied = close.filter(((edits, opening)) => edits == fewest and opening.line.id == first.line.id)
-  tied.map(((_, opening)) => "{suspect.path} for {fill(opening.line.pattern, opening.values)}")
+  tied = close
+    .filter(((edits, opening)) => edits == fewest and opening.line.id == first.line.id)
+    .map(((_, opening)) => copy opening.values)
+  longest = tied.filter(values => tied.all(other => length(other) <= length(values)))
+  longest.map(values => "{suspect.path} for {fill(first.line.pattern, values)}")
 }
 
 fn Model.items(edit self, items: [Item], folder: Str, values: Match) -> Result {
@@ -315,7 +318,7 @@ test "the checker finds what the model finds" {
   }
 }
 
-// The model doesn't know the order of a line's values, so it leaves a tie between them open.
+// The model doesn't know the order of a line's values, so any of the longest will do.
 fn expect_model_hints(sample: Sample) {
   layout = sample.top.text()
   paths = sample.paths.join(" ")
