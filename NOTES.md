@@ -1,10 +1,7 @@
 # Notes
 
 ## Open questions about the spec
-- **Should a near miss go to the longest value too?** It doesn't, since the ticket only rules out a
-  hint where the entry fits a line and a value loses it there. So if `api` and `api-v2` both lack a
-  `{service}-*.yaml`, `api-v2-prod.yml` is called close to `api-*.yaml`, the first. The hint could
-  name the value that the renamed entry would belong to.
+None.
 
 ## Rules that must always hold
 1. A tree passes only if all that the layout asks for was checked, and none of it is broken.
@@ -71,6 +68,8 @@
   it picked it.
 - An entry may be for an unread value if it would count for one, and is in doubt or fits that line
   for no known value. It then gets no hint even for a value that another line has it in place for.
+- Where lines are equally close, those of the alternative that's explained come before the other
+  alternatives', wherever it's written.
 - Listing a folder takes both read and search permission.
 - A folder that vanishes or is replaced by a link during the check is unchecked. So is a top folder
   that can't be opened for lack of permission. One that doesn't exist exits with 2.

@@ -18,7 +18,7 @@ pub type Contest {
 pub type Standing = owned | in_doubt | lost
 
 // This includes the values that enclosing folders have fixed, which add the same to every rival.
-fn length(bindings: [Binding]) -> Int { bindings.sum(each => length_of(each.value)) }
+pub fn length(bindings: [Binding]) -> Int { bindings.sum(each => length_of(each.value)) }
 
 pub fn Contest.new(folder: Folder, rule: Rule, captured: Captures, bindings: [Binding]) -> Contest {
   // An entry is lost to any values that are shorter than some others that it fits the line for.

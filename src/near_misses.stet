@@ -1,4 +1,5 @@
 // Points out the entries of a folder that were probably meant to have a name that's asked for.
+import ./contest { length }
 import ./findings { Finding, Obligation }
 import ./folder { Folder }
 import ./outcome { Outcome, Source, Vacancy }
@@ -69,7 +70,7 @@ fn pair_captured(
 }
 
 // Gives each suspect its closest vacancy, if any is close, is allowed by its place and isn't for a
-// value that was captured from it. A tie goes to the first.
+// value that was captured from it.
 fn pair(
   folder: Folder,
   placed: Places,
@@ -90,10 +91,10 @@ fn pair(
       for index in left.keys() {
         entry = folder.entries[index]
         path = folder.path_of(index)
-        close = names.within(placed.at(path).values, entry.name, edits).sorted()
         own = values.get(index) else []
-        id = close.first_where(each => could_fill(entry, own, vacancies[each].obligation))
-          else continue
+        close = names.within(placed.at(path).values, entry.name, edits)
+          .filter(each => could_fill(entry, own, vacancies[each].obligation))
+        id = break_tie(close, vacancies) else continue
         found.push(Finding { path, problem: :near_miss(vacancies[id].obligation) })
         _ = left.swap_remove(index)
       }
@@ -101,6 +102,14 @@ fn pair(
   }
 
   found
+}
+
+// Of equally close vacancies, the first line's win, then the longest values, and then the first.
+fn break_tie(ids: [Size], vacancies: [Vacancy]) -> Size? {
+  line = vacancies[try ids.min()].obligation.line
+  ids
+    .filter(id => vacancies[id].obligation.line == line)
+    .min_by(id => (-length(vacancies[id].obligation.bindings), id))
 }
 
 // Whether renaming the entry could meet the obligation, and wouldn't take away its reason.

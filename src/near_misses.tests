@@ -160,3 +160,22 @@ test "a choice inside an alternative that isn't explained rules out no hint" {
   expect hints(layout, "x/a/billing x/a/orders billing-a.yaml")
     == "billing-a.yaml for billing-*.yml"
 }
+
+test "the longest value only breaks a tie within the first line" {
+  both = "x/a/api x/a/api-v2"
+  expect hints(source + `{x}-*.yaml exactly 1`, "{both} api-v2-a.yml")
+    == "api-v2-a.yml for api-v2-*.yaml"
+  expect hints(source + "\{x}-*.yaml\n\{x}.yaml", "{both} api-v2.yml")
+    == "api-v2.yml for api-*.yaml"
+}
+
+test "between values that are as long in bytes, the first one captured wins" {
+  layout = source + `{x}.yaml`
+  expect hints(layout, "x/a/api x/b/app apt.yaml") == "apt.yaml for api.yaml"
+  expect hints(layout, "x/a/app x/b/api apt.yaml") == "apt.yaml for app.yaml"
+  expect hints(layout, "x/a/app x/b/apé apt.yaml") == "apt.yaml for apé.yaml"
+}
+
+test "the lines of the alternative that's explained come before the others'" {
+  expect hints("one of\n all of\n  test1\n  other\n test2", "test3") == "test3 for test2"
+}
