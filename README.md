@@ -168,8 +168,10 @@ same tree when it's all readable, is only tested. So is turning a failed system 
 "unreadable".
 
 **Near misses.** The search adds nothing but near misses, after a folder's other findings. They
-don't count against an alternative, and adding or removing them changes no verdict. Which names are
-near is only tested.
+don't count against an alternative, and adding or removing them changes no verdict. Where an entry
+has been recorded as in place for some values of a placeholder, the search never offers it for
+another, nor for any if it may be for an unread one. Recording that is only tested. So are which
+names are near, which one wins, that no hint is left out, and the rule on alternatives.
 
 **Repeats.** No two of a check's findings have the same line. Merging them adds no finding, loses no
 line and changes no verdict. That the first keeps its place, and that the totals count what's

@@ -4,7 +4,7 @@ import ./findings { Finding, Obligation }
 import ./folder { Folder }
 import ./outcome { Outcome, Source, Vacancy }
 import ./pattern { Binding, Pattern }
-import ./places { Places }
+import ./places { Place, Places }
 import ./tree { Entry }
 import ./typos { Patterns }
 
@@ -15,8 +15,15 @@ data Limits { placeholders: List<Text>, choices: List<Int> }
 // Entries with the same limits share a search.
 type Suspects = Map<Limits, List<Size>>
 
+// Whether following this hint wouldn't take the entry from its own values and give it to another.
+spec fn keeps_its_place(hint: Finding, placed: Places) -> Bool {
+  hint.problem is :near_miss(wanted)
+    and every value in wanted.bindings { not placed.rules_out(hint.path, value) }
+}
+
 pub fn find(folder: Folder, outcome: Outcome, is_open: Bool, placed: Places) -> List<Finding> {
   claim every each in result { each.problem is :near_miss(_) }
+  claim every each in result { keeps_its_place(each, placed) }
 
   if outcome.vacancies.is_empty() { return [] }
 
@@ -55,6 +62,7 @@ fn pair_captured(
   sources: [Source],
 ) -> List<Finding> {
   claim every each in result { each.problem is :near_miss(_) }
+  claim every each in result { keeps_its_place(each, placed) }
 
   if unmet.is_empty() { return [] }
 
@@ -80,6 +88,7 @@ fn pair(
   placeholder_edits: Size = typos.max_edits,
 ) -> List<Finding> {
   claim every each in result { each.problem is :near_miss(_) }
+  claim every each in result { keeps_its_place(each, placed) }
 
   var found = List<Finding>()
   for limits, group in suspects {
@@ -92,9 +101,11 @@ fn pair(
         entry = folder.entries[index]
         path = folder.path_of(index)
         own = values.get(index) else []
-        close = names.within(placed.at(path).values, entry.name, edits)
-          .filter(each => could_fill(entry, own, vacancies[each].obligation))
+        place = placed.at(path)
+        close = names.within(place.values, entry.name, edits)
+          .filter(each => could_fill(entry, place, own, vacancies[each].obligation))
         id = break_tie(close, vacancies) else continue
+        prove every value in vacancies[id].obligation.bindings { place.allows(value) }
         found.push(Finding { path, problem: :near_miss(vacancies[id].obligation) })
         _ = left.swap_remove(index)
       }
@@ -106,16 +117,20 @@ fn pair(
 
 // Of equally close vacancies, the first line's win, then the longest values, and then the first.
 fn break_tie(ids: [Size], vacancies: [Vacancy]) -> Size? {
+  claim if result is some(id) { ids.has(id) }
+
   line = vacancies[try ids.min()].obligation.line
   ids
     .filter(id => vacancies[id].obligation.line == line)
     .min_by(id => (-length(vacancies[id].obligation.bindings), id))
 }
 
-// Whether renaming the entry could meet the obligation, and wouldn't take away its reason.
-fn could_fill(entry: Entry, own: [Binding], wanted: Obligation) -> Bool {
+// Whether renaming the entry could meet the obligation, without robbing another value or taking
+// away the obligation's reason.
+fn could_fill(entry: Entry, place: Place, own: [Binding], wanted: Obligation) -> Bool {
   (wanted.kind is none or wanted.kind == entry.kind)
     and not wanted.pattern.fits(entry.name)
+    and wanted.bindings.all(binding => place.allows(binding))
     and not own.any(binding => wanted.bindings.has(binding))
 }
 

@@ -70,11 +70,11 @@ pub fn Outcome.merge(edit self, take other: Outcome) {
   claim @keeps_doubts(old self) and @keeps_doubts(old other)
   claim if (old self).is_honest() and (old other).is_honest() { @is_honest() }
 
+  for entry, choices in other.in_place { @in_place.get_or_insert(entry, []).extend(choices) }
   @findings.append(take other.findings)
   @vacancies.append(take other.vacancies)
   @sources.append(take other.sources)
   for entry, grip in other.claimed { @add_claim(entry, grip) }
-  for entry, choices in other.in_place { @in_place.get_or_insert(entry, []).extend(choices) }
   @forbidden.add_all(other.forbidden)
   @doubtful.add_all(other.doubtful)
   for entry, obligation in other.wrong_kinds { _ = @wrong_kinds.get_or_insert(entry, obligation) }

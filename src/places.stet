@@ -13,6 +13,15 @@ pub type Places {
 // For each of `placeholders`, the entry can only be a slip for a value in `values`.
 pub data Place { placeholders: List<Text>, values: List<Binding> }
 
+// Whether a name that's asked for with `wanted` is another value's than the entry's: the entry may
+// be for an unread value of that placeholder, or is in place for some, and not for this one.
+pub spec fn Places.rules_out(self, path: Str, wanted: Binding) -> Bool {
+  (@unread.get(path) is some(unread) and unread.has(wanted.name))
+    or (@values.get(path) is some(own)
+      and not own.has(wanted)
+      and any each in own { each.name == wanted.name })
+}
+
 pub fn Places.new() -> Places { Places {} }
 
 // Records that the entry counts for this value, which doesn't have too many.
@@ -30,12 +39,28 @@ pub fn Places.add_unread(edit self, folder: Folder, entry: Size, placeholder: St
 pub fn Places.finish(edit self, folder: Folder) { @finished.add(folder.path) }
 
 pub fn Places.at(self, path: Str) -> Place {
+  claim every wanted: Binding { result.allows(wanted) == not @rules_out(path, wanted) }
+
   unread = @unread.get(path) else []
+  own = @values.get(path) else []
   var place = Place { placeholders: unread, values: [] }
-  for value in @values.get(path) else [] {
+  for at, value in own {
+    invariant every name: Text {
+      place.placeholders.has(name)
+        == (unread.has(name) or any each in own[..at] { each.name == name })
+    }
+
+    invariant every each: Binding {
+      place.values.has(each) == (own[..at].has(each) and not unread.has(each.name))
+    }
+
     place.placeholders.push_unique(value.name)
     if not unread.has(value.name) { place.values.push(value) }
   }
 
   place
+}
+
+pub fn Place.allows(self, wanted: Binding) -> Bool {
+  not @placeholders.has(wanted.name) or @values.has(wanted)
 }
