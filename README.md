@@ -125,6 +125,27 @@ too many, and a value isn't called missing if such entries could make up its cou
 inside, and what it would capture counts as unread. A line that forbids it for a known value still
 does.
 
+## Near misses
+An entry of the right kind is a near miss if, ignoring case, it's within an edit or two of a name
+that has room for it. One that breaks no rule is only a near miss for something that's missing, and
+one that has a line's exact name isn't suspected. The fewest edits win, then the first line, then
+that line's longest values, and then the first of those.
+
+An entry is *in place* for a value if it counts for that value on a line that applies once for each
+value, and that value doesn't have too many there. These names are ruled out, and the entry gets the
+closest one that's left, if that's close enough:
+- For an entry that's in place, a name that any line asks for with another value of that
+  placeholder. With several placeholders, one other value is enough.
+- For an entry that may be for a value that couldn't be read, a name with a known value of that
+  placeholder.
+- For an entry that's in place in the alternative that's explained, a name in another alternative of
+  that choice.
+
+So test_api.py isn't a slip for a missing `test_db*.py`, but billing-runbok.md is one for
+billing-runbook.md, even if `{service}*.md` has it in place. The limit is that a slip which puts a
+file in place for another value gets no hint. With the services `api` and `app`, api's test that's
+misnamed test_app_login.py just counts for app.
+
 ## What's proved and what's tested
 Each of these is proved of the step that's responsible for it, for every input and in runs that
 don't panic. That the walk passes each step the right things is mostly only tested.
@@ -190,6 +211,7 @@ each placeholder that it borrows is checked at run time, as the layout is read.
 **The tests** compare the checker with a slow model on 11,000 random layouts and trees, and make
 their folders unreadable in turn. For several hundred small choices, a verdict that's reached
 without a folder is compared with the one for each of a few things that it might hold. So are the
-counts of a line whose entries may be in doubt. Name matching and near misses are compared with
-plain searches. Scripts run the built program on links, pipes, odd bytes, real permissions, long
-paths and 100,000 files.
+counts of a line whose entries may be in doubt. Name matching and edits are compared with plain
+searches. The hints are compared with the model's on 6,000 samples, and in small cases with those
+for each thing that an unreadable folder might hold. Scripts run the built program on links, pipes,
+odd bytes, real permissions, long paths and 100,000 files.
