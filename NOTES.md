@@ -63,7 +63,8 @@ None.
   placeholder captured isn't a near miss for a name that its own value asks for, and has to be
   within one edit of any other name that's written with a placeholder.
 - Any line that lists an entry's folder can put it in place, even in an alternative that isn't
-  picked. Placeholders are told apart by name, and with several, "too many" is for their combination.
+  picked. Placeholders are told apart by name, and with several, "too many" is for their
+  combination.
 - With nested choices, a line is only in "the alternative that's explained" if every choice around
   it picked it.
 - An entry may be for an unread value if it would count for one, and is in doubt or fits that line
