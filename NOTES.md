@@ -1,7 +1,10 @@
 # Notes
 
 ## Open questions about the spec
-None.
+- Should a ban be able to have `ignore` under it? The ticket says "nothing but `forbidden` lines",
+  so today `ignore`, `...` or `one of` makes it an ordinary `**/`. A ban can use `except`.
+- Should a folder with only a ban under it be free to hold anything? A ban "allows nothing", so
+  today that folder needs `...` beside the ban, as it does beside a plain `forbidden` line.
 
 ## Rules that must always hold
 1. A tree passes only if all that the layout asks for was checked, and none of it is broken.
@@ -18,6 +21,9 @@ None.
    unreadable.
 10. An entry that's in place only for one value is never called a near miss for another value's
     name.
+11. A tree passes only if every folder that a `**/` reaches was checked, however deep.
+12. Under a mirror, a name captured at one path is only asked for, and only met, at that same path.
+13. Adding a ban at the top of a layout never makes a failing tree pass.
 
 ## Rules that the owner has settled
 - The first line that's written with a placeholder captures it. Every later line with that
@@ -76,9 +82,30 @@ None.
   that can't be opened for lack of permission. One that doesn't exist exits with 2.
 - The top folder may be a link. The layout's own file gets no special treatment if it's in the tree.
 - In the report, a control character or an invalid byte is written as `\xNN`, and a backslash as `\\`.
-- A layout is indented with spaces, has one level of folders on each line, and has no `**`. Only its
-  first mistake is reported.
+- A layout is indented with spaces, and has one level of folders on each line. Only its first
+  mistake is reported.
 - After `except` or `ignore`, the words `link`, `any`, `optional`, `forbidden`, `exactly`, `at`,
   `to` and `except` are refused, unless quotes or a slash show that they're names.
 - Outside quotes and comments, a layout is refused for any blank but a space or a tab, such as a
   no-break space, a zero-width one or a lone carriage return.
+- A placeholder can't be written both with and without stars even in different alternatives. The
+  later line is the one that's refused.
+- A `**/` heeds the `ignore` lines under it, beside it and above it, and not those under another
+  line. An `ignore` under it keeps an entry of its own folder from being extra, but doesn't hide it
+  from the lines beside it.
+- `...` under a `**/` or a mirror opens its own folder and each that it enters. `...` beside it
+  opens only its own.
+- In an alternative, a `**/` or a mirror names the folders that it enters, so they count against the
+  other alternatives. A ban names none.
+- The first `{dir**}/` can be a ban, and still captures each path. A later one is never a ban.
+- An entry that a ban forbids isn't also the wrong type for a wildcard or a new placeholder. A ban
+  outside a choice doesn't change which alternative is explained.
+- A mirror's folders are exact names, so it finds one that's ignored.
+- In a folder that's only on the way to a mirror's paths, its lines don't apply, so they allow
+  nothing there.
+- For near misses, a mirror's absent folder counts as missing if something in or below it is.
+- A folder that can't be listed still gives its own path to `{dir**}`. In its mirror, no folder is
+  extra unless it's excepted, but a file is if no line could allow it. In the mirror's own folder,
+  or at a path that's not known to be captured, nothing is then extra.
+- Where a mirror is under a placeholder that was captured along with its paths, one unreadable
+  folder puts all of that mirror in doubt.
