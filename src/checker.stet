@@ -1,12 +1,12 @@
 // Walks a tree and holds it to a layout. It lists only the folders whose contents have rules.
-part proofs/checker
+part depths, proofs/checker
 
 import ./alternatives
 import ./captures { Captures }
 import ./contest { Contest }
 import ./findings { Finding, Obligation, is_doubt, is_hint, is_violation }
 import ./folder { Folder }
-import ./layout { Borrow, Choice, Clause, Contents, Filter, Layout, Rule, any_covers }
+import ./layout { Borrow, Choice, Clause, Contents, Deep, Filter, Layout, Rule, any_covers }
 import ./near_misses
 import ./outcome { Grip, Outcome, Source, Vacancy }
 import ./pattern as patterns { Binding, Pattern, keeps, none_empty, spells, value_in }
@@ -88,10 +88,13 @@ fn conclude(folder: Folder, take outcome: Outcome, is_open: Bool, placed: Places
   claim every each in result[own.size..own.size + strays.size] { is_violation(each) }
   claim every each in result[own.size + strays.size..] { each.problem is :near_miss(_) }
 
-  // A closed folder never passes with an entry that's neither ignored nor named by a rule.
+  // A closed folder never passes with an entry that's neither ignored nor named by a rule. A `**/`
+  // can ignore entries of its own folder, or open it, and those are then overlooked.
   claim if not is_open and result.all(is_hint) {
     every entry in 0..folder.entries.size {
-      folder.ignored.get(entry) != false or (old outcome).claimed.has(entry)
+      folder.ignored.get(entry) != false
+        or (old outcome).claimed.has(entry)
+        or (old outcome).overlooked.has(entry)
     }
   }
 
@@ -124,6 +127,7 @@ fn Checker.check_clauses(edit self, folder: Folder, clauses: [Clause]) -> Outcom
         @check_rule(folder, rule, contest, rule.borrows, everything, edit outcome)
       }
       :choice(choice) => outcome.merge(@check_choice(folder, choice))
+      :deep(deep) => outcome.merge(@check_deep(folder, deep))
     }
 
     prove (old self).sets_aside(folder, rules_of(clause), outcome)
@@ -277,11 +281,13 @@ fn Checker.record_gaps_in(edit self, contents: Contents) {
   claim @captures.has_same_values(old @captures) and @has_marked(lines_in(contents))
 
   for at, clause in contents.clauses {
-    invariant every done in contents.clauses[..at] {
-      if done is :rule(rule) { @has_marked(lines_of(rule)) }
-    }
+    invariant every done in contents.clauses[..at] { @has_marked(lines_under(done)) }
 
-    if clause is :rule(rule) { @record_gaps(rule) }
+    match clause {
+      :rule(rule) => @record_gaps(rule)
+      :deep(deep) => @record_deep_gaps(deep)
+      :choice(_) => {}
+    }
   }
 }
 

@@ -20,7 +20,15 @@ pub fn any_covers(filters: [Filter], name: Str, kind: Kind?) -> Bool {
   )
 }
 
-pub type Clause = rule(Rule) | choice(Choice)
+pub type Clause = rule(Rule) | choice(Choice) | deep(Deep)
+
+// A `**/`, whose contents apply in its own folder and in those below.
+pub data Deep {
+  line: Int,
+  placeholder: Text,  // takes each folder's path, so that each is a match of its own
+  exceptions: List<Filter>,
+  contents: Contents,
+}
 
 // A `one of`.
 pub data Choice { line: Int, alternatives: List<Alternative> } where not alternatives.is_empty()

@@ -269,3 +269,36 @@ test "of a line's equally close names, the one with the longest value wins" with
     `
   expect_run(deployments, files, broken("4 violations", lines))
 }
+
+test "each folder under ** is a match of its own" with scenarios {
+  layout = `
+    README.md
+    **/
+      {unit}.c
+      {unit}.h
+      one of
+        Makefile
+        BUILD
+    `
+  files = "README.md Makefile main.c main.h lib/BUILD lib/README.md lib/queue.c lib/sys/queue.h"
+  lines = `
+    lib/README.md: extra: no line allows this file
+    lib/queue.h: missing: expected a file (line 4, unit=queue)
+    lib/sys/: note: no alternative fits (line 5), and the one on line 6 is closest
+    lib/sys/Makefile: missing: expected a file (line 6)
+    lib/sys/queue.h: extra: no line allows this file
+    `
+  expect_run(layout, files, broken("4 violations", lines))
+}
+
+test "** under another is refused" with scenarios {
+  layout = `
+    **/
+      docs/ optional
+        **/
+          *.md
+    `
+  files = "src/app.py"
+  message = `line 3 of the layout: a line with ** can't be under another`
+  expect_run(layout, files, refusal(message))
+}

@@ -8,6 +8,7 @@ pub data Outcome {
   claimed: Map<Size, Grip> = Map(),  // the entries that count for a rule
   forbidden: Set<Size> = Set(),  // those that were reported as forbidden
   doubtful: Set<Size> = Set(),  // those that may count, for a value that couldn't be read
+  overlooked: Set<Size> = Set(),  // those that `...` or `ignore` under a `**/` lets off
   wrong_kinds: Map<Size, Obligation> = Map(),  // those that only their kind kept from counting
   // those that are in place, each with the lines of the choices whose pick has it in place
   in_place: Map<Size, List<Int>> = Map(),
@@ -62,7 +63,7 @@ pub fn Outcome.accounts_for(self, entry: Size) -> Bool {
 }
 
 pub fn Outcome.is_left_over(self, folder: Folder, entry: Size) -> Bool {
-  not @accounts_for(entry) and not folder.ignored[entry]
+  not @accounts_for(entry) and not folder.ignored[entry] and not @overlooked.has(entry)
 }
 
 pub fn Outcome.merge(edit self, take other: Outcome) {
@@ -77,13 +78,15 @@ pub fn Outcome.merge(edit self, take other: Outcome) {
   for entry, grip in other.claimed { @add_claim(entry, grip) }
   @forbidden.add_all(other.forbidden)
   @doubtful.add_all(other.doubtful)
+  @overlooked.add_all(other.overlooked)
   for entry, obligation in other.wrong_kinds { _ = @wrong_kinds.get_or_insert(entry, obligation) }
 }
 
-// Whether no rule names the entry or might name it, and it isn't ignored.
+// Whether no rule names the entry or might name it, and it isn't ignored or overlooked.
 pub spec fn Outcome.is_stray(self, folder: Folder, entry: Int) -> Bool {
   not (@claimed.has(entry) or @forbidden.has(entry) or @doubtful.has(entry))
     and folder.ignored.get(entry) == false
+    and not @overlooked.has(entry)
 }
 
 pub spec fn Outcome.strays(self, folder: Folder) -> [Int] {

@@ -6,7 +6,8 @@ import ./pattern { Part, Pattern }
 pub data Mistake { line: Int, message: Text }
 
 // `text` is the word as it's written, with any quotes, so a quoted word never equals a keyword.
-pub data Word { text: Text, pattern: Pattern, ends_in_slash: Bool }
+// `**/` is deep, and has the pattern `*`.
+pub data Word { text: Text, pattern: Pattern, ends_in_slash: Bool, is_deep: Bool = false }
 
 pub data Line { number: Int, words: List<Word>, children: List<Line> = [] }
   where not words.is_empty()
@@ -64,8 +65,19 @@ fn read_words(source: Str, line: Int) -> List<Word> {
   loop {
     input.skip_while(blanks)
     if input.is_at_end() or input.eat("#") { return words }
-    words.push(read_word(edit input, line))
+    deep = if words.is_empty() { read_deep_word(edit input) } else { none }
+    words.push(deep else read_word(edit input, line))
   }
+}
+
+// Reads nothing unless the whole word is deep.
+fn read_deep_word(edit input: scan.Scanner) -> Word? {
+  var ahead = copy input
+  text = ahead.eat_until_one_of(blanks)
+  if text != "**/" { return none }
+
+  _ = input.eat(text)
+  Word { text, pattern: Pattern { parts: [:any_run] }, ends_in_slash: true, is_deep: true }
 }
 
 fn read_word(edit input: scan.Scanner, line: Int) -> Word {
@@ -86,7 +98,7 @@ fn read_word(edit input: scan.Scanner, line: Int) -> Word {
 
 fn read_part(edit input: scan.Scanner, line: Int) -> Part {
   if input.eat("**") {
-    fail Mistake { line, message: "there's no **, so write out each level" }
+    fail Mistake { line, message: "** has to be the whole name of a folder line, as in **/" }
   }
 
   if input.eat("*") { return :any_run }

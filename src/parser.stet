@@ -1,5 +1,5 @@
 // Turns a layout's lines into rules.
-import ./layout { Alternative, Choice, Clause, Contents, Count, Filter, Layout, Rule }
+import ./layout { Alternative, Choice, Clause, Contents, Count, Deep, Filter, Layout, Rule }
 import ./outline { Line, Word }
 import ./scope { Scope }
 import ./tree { Kind }
@@ -56,6 +56,7 @@ fn read_clause(line: Line, edit placeholders: Scope) -> Clause {
     fail line.mistake("\"all of\" goes directly under \"one of\"")
   }
 
+  if line.words[0].is_deep { return :deep(read_deep(line, edit placeholders)) }
   if not line.says("one of") { return :rule(read_rule(line, edit placeholders)) }
 
   require_children(line)
@@ -89,11 +90,31 @@ fn refuse_children(line: Line) {
   }
 }
 
+// Returns how many words come before any `except`, and the names after it.
+fn read_exceptions(line: Line) -> (Size, List<Filter>) {
+  at = line.words[1..].find_where(word => word.text == "except") else return (line.words.size, [])
+  (at + 1, read_filters(line, line.words[at + 2..]))
+}
+
+fn read_deep(line: Line, edit placeholders: Scope) -> Deep {
+  name = line.words[0]
+  entered = placeholders.enter_deep(line.number, name.pattern)
+  (except_at, exceptions) = read_exceptions(line)
+  if except_at > 1 {
+    fail line.mistake("{name.text} has no count, so only except can follow it")
+  }
+
+  require_children(line)
+
+  contents = read_contents(line.children, edit placeholders)
+  placeholder = placeholders.leave_deep(entered)
+  Deep { line: line.number, placeholder, exceptions, contents }
+}
+
 fn read_rule(line: Line, edit placeholders: Scope) -> Rule {
   pattern = line.words[0].pattern
-  except_at = line.words[1..].find_where(word => word.text == "except").map(at => at + 1)
-  exceptions = if except_at is some(at) { read_filters(line, line.words[at + 1..]) } else { [] }
-  (kind, count_words) = read_kind(line.words[..except_at else line.words.size])
+  (except_at, exceptions) = read_exceptions(line)
+  (kind, count_words) = read_kind(line.words[..except_at])
   if kind != Kind.folder { refuse_children(line) }
 
   entered = placeholders.enter(line.number, pattern)

@@ -114,3 +114,35 @@ test "a keyword is a name in quotes, or with a slash" {
   filters = each(first_rule("* except {names}").exceptions, parse("ignore {names}").top.ignored)
   expect filters.size == 2 and filters.all(filter => filter.pattern.fits(word))
 }
+
+test "** is only the whole name of a folder line" {
+  line = each(
+    "**",
+    "** any",
+    "a**/",
+    "**a/",
+    "***/",
+    "**/a",
+    "**//",
+    `""**/`,
+    "*/ except **/",
+    "**/ except **/",
+    "ignore **/",
+  )
+
+  expect parse("first\n{line}\n a") fails Mistake { line: 2, .. }
+}
+
+test "a deep line has no count, has lines under it, and isn't under another" {
+  name = "**/"
+  for count in counts[1..] {
+    expect parse("first\n{name} {count}\n a") fails Mistake { line: 2, .. }
+  }
+
+  expect parse("first\n{name}\nlast") fails Mistake { line: 2, .. }
+  expect parse("{name}\n {name}\n  a") fails Mistake { line: 2, .. }
+  expect parse("**/\n one of\n  a/\n   {name}\n    a") fails Mistake { line: 4, .. }
+  expect parse("{name}\t# note\n a\n{name} except b\n a").top.clauses.size == 2
+}
+
+expect first_rule(`"**"/`).pattern.exact_name() == "**"

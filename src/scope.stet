@@ -9,6 +9,7 @@ pub type Scope {
   bound: List<Text> = [],
   sources: List<Source> = [],
   retired: List<Source> = [],  // captured in an alternative of a choice that has ended
+  path: Text? = none,          // the placeholder of the `**/` that the current line is under
 }
 
 // The line that captures a placeholder, and all that's bound in a match of that line.
@@ -49,6 +50,22 @@ pub fn Scope.enter(edit self, line: Int, pattern: Pattern) -> Entered {
 }
 
 pub fn Scope.leave(edit self, entered: Entered) { @bound.truncate(entered.outer_size) }
+
+// Like `enter`, for a `**/`.
+pub fn Scope.enter_deep(edit self, line: Int, pattern: Pattern) -> Entered {
+  if @path is not none {
+    fail Mistake { line, message: "a line with ** can't be under another" }
+  }
+
+  @path = wildcard_name(line)
+  @enter(line, pattern)
+}
+
+// Returns the placeholder that the line bound.
+pub fn Scope.leave_deep(edit self, entered: Entered) -> Text {
+  @leave(entered)
+  @path.take() else panic("a deep line was entered")
+}
 
 // Calls `read` with the position of each alternative. None of them sees what the others capture.
 pub fn Scope.read_alternatives(edit self, count: Size, read: fn(Size, edit Scope) fails Mistake) {

@@ -7,7 +7,15 @@ spec fn lines_of(rule: Rule) -> [Int] {
 }
 
 spec fn lines_in(contents: Contents) -> [Int] {
-  contents.clauses.flat_map(clause => if clause is :rule(rule) { lines_of(rule) } else { [] })
+  contents.clauses.flat_map(clause => lines_under(clause))
+}
+
+spec fn lines_under(clause: Clause) -> [Int] {
+  match clause {
+    :rule(rule) => lines_of(rule)
+    :deep(deep) => [deep.line] + lines_in(deep.contents)
+    :choice(_) => []
+  }
 }
 
 // Whether these lines are known to have matches that weren't seen.
@@ -31,6 +39,7 @@ spec fn rules_of(clause: Clause) -> [Rule] {
   match clause {
     :rule(rule) => [rule]
     :choice(choice) => choice.alternatives.flat_map(each => rules_in(each.clauses))
+    :deep(_) => []  // Its rules are in a match of their own, which has its own `check_clauses`.
   }
 }
 

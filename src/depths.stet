@@ -1,0 +1,83 @@
+// Applies the lines under a `**/` in each folder that it reaches.
+part of checker
+
+// One deep line's way through the tree. It's a list and not a recursion, so no tree is too deep.
+data Descent {
+  top: Text,                 // the path of the line's own folder
+  pending: List<Text> = [],  // the folders that are still to be listed, with the next one last
+}
+
+// A folder's path from the line's own, as in `net/http` or `.`.
+fn path_value(top: Str, path: Str) -> Text {
+  if path == top { "." } else { path[top.size..path.size - 1] }
+}
+
+fn Descent.binding(self, deep: Deep, path: Str) -> Binding {
+  Binding { name: deep.placeholder, value: path_value(@top, path) }
+}
+
+// The outcome is for the line's own folder, where other lines have a say too. It also has the
+// findings of all the folders below.
+fn Checker.check_deep(edit self, folder: Folder, deep: Deep) -> Outcome {
+  outer_size = @ignored.size
+  @ignored.extend(deep.contents.ignored)
+  own = Folder.new(folder.path, folder.entries, @ignored)
+  var descent = Descent { top: folder.path }
+  var outcome = @visit(own, deep, edit descent)
+  outcome.overlooked.extend(own.all().filter(index => deep.contents.is_open or own.ignored[index]))
+  while descent.pending.pop() is some(path) {
+    outcome.findings.append(@check_below(path, tree.list(path), deep, edit descent))
+  }
+
+  @ignored.truncate(outer_size)
+  outcome
+}
+
+fn Checker.check_below(
+  edit self,
+  path: Str,
+  listing: Listing,
+  deep: Deep,
+  edit descent: Descent,
+) -> List<Finding> {
+  match listing {
+    :unreadable(reason) => {
+      @bindings.push(descent.binding(deep, path))
+      @record_deep_gaps(deep)
+      _ = @bindings.pop()
+      [Finding { path, problem: :unreadable(reason) }]
+    }
+    :entries(entries) => {
+      folder = Folder.new(path, entries, @ignored)
+      outcome = @visit(folder, deep, edit descent)
+      @places.finish(folder)
+      conclude(folder, outcome, deep.contents.is_open, @places)
+    }
+  }
+}
+
+// Checks one folder, and adds the ones to enter from there to the descent.
+fn Checker.visit(edit self, folder: Folder, deep: Deep, edit descent: Descent) -> Outcome {
+  var outcome = @check_at_path(folder, deep, descent)
+  for index, entry in reverse folder.entries {
+    if entry.kind == :folder and folder.is_eligible(index, is_exact: false, deep.exceptions) {
+      descent.pending.push(folder.path_of(index))
+      outcome.add_claim(index, :wildcard)
+    }
+  }
+
+  outcome
+}
+
+// Checks the lines under a deep one, in the match for this folder.
+fn Checker.check_at_path(edit self, folder: Folder, deep: Deep, descent: Descent) -> Outcome {
+  @bindings.push(descent.binding(deep, folder.path))
+  outcome = @check_clauses(folder, deep.contents.clauses)
+  _ = @bindings.pop()
+  outcome
+}
+
+fn Checker.record_deep_gaps(edit self, deep: Deep) {
+  @captures.record_gap(deep.line, @bindings)
+  @record_gaps_in(deep.contents)
+}
