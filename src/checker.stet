@@ -2,6 +2,7 @@
 part depths, proofs/checker
 
 import ./alternatives
+import ./bans
 import ./captures { Captures }
 import ./contest { Contest }
 import ./findings { Finding, Obligation, is_doubt, is_hint, is_violation }
@@ -29,6 +30,7 @@ pub fn check(layout: Layout) -> List<Finding> {
     found = checker.check_folder("", tree.list(""), layout.top)
   }
 
+  bans.drop_leftovers(edit found)
   found.sort_by(finding => finding.path[..])
   report.distinct(found)
 }
@@ -166,7 +168,9 @@ fn Checker.check_choice(edit self, folder: Folder, choice: Choice) -> Outcome {
     }
 
     proof doubts_remain(old self, self)
-    tried.push(@check_clauses(folder, each.clauses))
+    var outcome = @check_clauses(folder, each.clauses)
+    bans.drop_leftovers(edit outcome.findings)
+    tried.push(outcome)
   }
 
   alternatives.settle(folder, choice, tried)

@@ -50,6 +50,8 @@ fn Checker.check_below(
     :entries(entries) => {
       folder = Folder.new(path, entries, @ignored)
       outcome = @visit(folder, deep, edit descent)
+      if deep.role is :ban { return take outcome.findings }
+
       @places.finish(folder)
       conclude(folder, outcome, deep.contents.is_open, @places)
     }
@@ -66,7 +68,7 @@ fn Checker.visit(edit self, folder: Folder, deep: Deep, edit descent: Descent) -
     }
   }
 
-  outcome
+  if deep.role is :ban { bans.outcome_of(outcome) } else { outcome }
 }
 
 // Checks the lines under a deep one, in the match for this folder.

@@ -24,6 +24,7 @@ pub type Problem =
   | missing(Obligation, found: Size)
   | too_many(Obligation, names: List<Text>)
   | forbidden(Obligation)
+  | banned(Obligation)  // forbidden by a line of a ban
   | wrong_type(Obligation, found: Kind)
   | extra(Kind)
   | mixed(chosen_line: Int, other_line: Int)  // The entry belongs to another alternative.
@@ -40,7 +41,7 @@ pub fn Severity.is_worse_than(self, other: Severity) -> Bool { Int(self) < Int(o
 pub fn Finding.severity(self) -> Severity {
   match @problem {
     :missing(_, _) | :too_many(_, _) | :forbidden(_) | :wrong_type(_, _) | :extra(_) => :violation
-    :mixed(_, _) => :violation
+    :banned(_) | :mixed(_, _) => :violation
     :no_alternative(_, _) | :near_miss(_) => :note
     :unreadable(_) | :unknown_values(_, _) => :unchecked
   }

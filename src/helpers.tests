@@ -48,7 +48,7 @@ pub fn label(finding: Finding) -> Text {
   match finding.problem {
     :missing(_, _) => "missing"
     :too_many(_, _) => "too_many"
-    :forbidden(_) => "forbidden"
+    :forbidden(_) | :banned(_) => "forbidden"
     :wrong_type(_, _) => "wrong_type"
     :extra(_) => "extra"
     :mixed(_, _) => "mixed"

@@ -26,8 +26,18 @@ pub type Clause = rule(Rule) | choice(Choice) | deep(Deep)
 pub data Deep {
   line: Int,
   placeholder: Text,  // takes each folder's path, so that each is a match of its own
+  role: Role,
   exceptions: List<Filter>,
   contents: Contents,
+}
+
+// A search holds each folder to its lines. A ban only looks for what they forbid.
+pub type Role = search | ban
+
+pub fn Contents.only_forbids(self) -> Bool {
+  not @is_open
+    and @ignored.is_empty()
+    and @clauses.all(clause => clause is :rule(rule) and rule.count.is_forbidden())
 }
 
 // A `one of`.

@@ -302,3 +302,24 @@ test "** under another is refused" with scenarios {
   message = `line 3 of the layout: a line with ** can't be under another`
   expect_run(layout, files, refusal(message))
 }
+
+test "a ban searches free and extra folders, and reports an entry once" with scenarios {
+  layout = `
+    ignore .git/
+    README.md
+    docs/
+    **/ except fixtures/
+      *.pem any forbidden
+    `
+  files = `
+    README.md top.pem .git/a.pem docs/a/b/key.pem docs/a/b/page.md docs/a/fixtures/x/fake.pem
+    stray/old.pem stray/notes.txt
+    `
+  lines = `
+    docs/a/b/key.pem: extra: *.pem is forbidden (line 5)
+    stray/: extra: no line allows this folder
+    stray/old.pem: extra: *.pem is forbidden (line 5)
+    top.pem: extra: *.pem is forbidden (line 5)
+    `
+  expect_run(layout, files, broken("4 violations", lines))
+}

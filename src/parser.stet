@@ -1,5 +1,5 @@
 // Turns a layout's lines into rules.
-import ./layout { Alternative, Choice, Clause, Contents, Count, Deep, Filter, Layout, Rule }
+import ./layout { Alternative, Choice, Clause, Contents, Count, Deep, Filter, Layout, Role, Rule }
 import ./outline { Line, Word }
 import ./scope { Scope }
 import ./tree { Kind }
@@ -108,7 +108,8 @@ fn read_deep(line: Line, edit placeholders: Scope) -> Deep {
 
   contents = read_contents(line.children, edit placeholders)
   placeholder = placeholders.leave_deep(entered)
-  Deep { line: line.number, placeholder, exceptions, contents }
+  role: Role = if contents.only_forbids() { :ban } else { :search }
+  Deep { line: line.number, placeholder, role, exceptions, contents }
 }
 
 fn read_rule(line: Line, edit placeholders: Scope) -> Rule {

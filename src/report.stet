@@ -86,7 +86,8 @@ fn describe(problem: Problem) -> Text {
       found = "found {names.size}: {names.join(", ")}"
       "too many: expected {amount(obligation)}, {found} {source(obligation)}"
     }
-    :forbidden(obligation) => "extra: {obligation.name()} is forbidden {source(obligation)}"
+    :forbidden(obligation) | :banned(obligation) =>
+      "extra: {obligation.name()} is forbidden {source(obligation)}"
     :wrong_type(obligation, found) =>
       "wrong type: expected {one(obligation)}, found a {found.noun} {source(obligation)}"
     :extra(kind) => "extra: no line allows this {kind.noun}"

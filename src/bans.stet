@@ -1,0 +1,29 @@
+// A ban searches folders that other lines list too, so their findings have to be reconciled.
+import ./findings { Finding }
+import ./outcome { Outcome }
+
+// Returns what a ban keeps of its lines' outcome in one folder.
+pub fn outcome_of(lines: Outcome) -> Outcome {
+  Outcome { findings: lines.findings.map(as_banned), forbidden: lines.forbidden }
+}
+
+fn as_banned(finding: Finding) -> Finding {
+  :forbidden(obligation) = finding.problem else return finding
+  Finding { path: finding.path, problem: :banned(obligation) }
+}
+
+// An entry that a ban forbids isn't also reported as left over, whichever line listed its folder.
+pub fn drop_leftovers(edit found: List<Finding>) {
+  var banned = Set<Text>()
+  for finding in found {
+    if finding.problem is :banned(_) { banned.add(finding.path) }
+  }
+
+  found.retain(finding => not (is_leftover(finding) and banned.has(finding.path)))
+}
+
+// Whether it's only reported because no line allows the entry.
+fn is_leftover(finding: Finding) -> Bool {
+  finding.problem is :extra(_)
+    or (finding.problem is :wrong_type(wanted, _) and wanted.pattern.exact_name() is none)
+}

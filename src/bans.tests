@@ -1,0 +1,53 @@
+import ./helpers { summary }
+
+const ban = "**/\n *.pem any forbidden\n"
+
+fn with_ban(layout: Str) -> Text { each("{ban}{layout}", "{layout}\n{ban}") }
+
+test "a ban allows nothing" {
+  expect summary(ban, "a d/a") == "extra a, extra d/"
+  expect summary("d/\n **/\n  x forbidden", "d/a d/e/a") == "extra d/a, extra d/e/"
+}
+
+test "a ban searches folders that are extra, forbidden or free" {
+  layout = with_ban("free/\nold/ forbidden")
+  expect summary(layout, "free/d/a.pem free/x old/a.pem@")
+    == "forbidden free/d/a.pem, forbidden old/, forbidden old/a.pem"
+  expect summary(ban, "a.pem/b.pem d/c.pem")
+    == "forbidden a.pem/, forbidden a.pem/b.pem, extra d/, forbidden d/c.pem"
+}
+
+test "what a ban forbids isn't also left over, whichever line lists its folder" {
+  layout = with_ban(each("d/\n *.c", "*/\n *.c", "d/\n *.pem/", "**/\n *.c"))
+  expect summary(layout, "d/a.pem d/x") == "forbidden d/a.pem, extra d/x"
+}
+
+test "what a ban forbids still breaks the other lines that name it" {
+  expect summary("d/\n a.pem/\n{ban}", "d/a.pem") == "wrong_type d/a.pem, forbidden d/a.pem"
+  expect summary(with_ban("d/\n a.* forbidden"), "d/a.pem")
+    == "forbidden d/a.pem, forbidden d/a.pem"
+}
+
+test "any other line makes it an ordinary **" {
+  expect summary("...\n{ban} {each("ignore y", "y optional", "one of\n  y forbidden")}", "d/x")
+    == "extra d/x"
+}
+
+test "a banned entry counts once against its own alternative" {
+  layout = "one of\n all of\n  d/\n   *.c\n  **/\n   *.pem forbidden\n all of\n  d/\n  x"
+  expect summary(layout, "d/a.pem") == "closest_is_2 , forbidden d/a.pem"
+}
+
+test "a ban in an alternative that isn't picked hides nothing" {
+  layout = "d/\n *.c\none of\n **/\n  *.pem forbidden\n x optional"
+  expect summary(layout, "d/a.pem") == "extra d/a.pem"
+}
+
+test "a ban can use captured values" {
+  layout = "\{x}/\n**/\n \{x}.key forbidden"
+  expect summary(layout, "a/d/b.key b/c.key") == "forbidden a/d/b.key"
+}
+
+test "a folder that a ban can't list is unchecked, even if it's free" {
+  expect summary(with_ban("d/"), "d/e/!") == "unreadable d/e/"
+}
