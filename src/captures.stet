@@ -1,6 +1,7 @@
 // Remembers the values that placeholders took, for the later lines that use them.
 import ./layout { Borrow, Lookup }
 import ./pattern { Binding, value_in, value_of }
+import ./subtrees { Subtrees, is_within }
 
 pub type Captures {
   indexes: List<Index>,         // one for each of the layout's lookups
@@ -15,8 +16,8 @@ pub type Captures {
 data Index {
   lookup: Lookup,
   values: Map<List<Text>, Set<Text>> = Map(),
-  // More values may exist for any key that starts with one of these.
-  gaps: Set<List<Text>> = Set(),
+  // More values may exist for any key that starts with one of these, at the paths that it has.
+  gaps: Map<List<Text>, Subtrees> = Map(),
 }
 
 // Whether `bindings` gives the lookup's first keys these values.
@@ -39,8 +40,33 @@ spec fn Index.offers(self, bindings: [Binding], value: Text) -> Bool {
   any key: List<Text> { is_key(@lookup, key, bindings) and @holds(key, value) }
 }
 
+spec fn Index.has_mark(self, key: List<Text>, root: List<u8>) -> Bool {
+  @gaps.get(key) is some(paths) and paths.has_root(root)
+}
+
+// Whether the lookup asks for what was captured in or below this folder.
+spec fn asks_within(lookup: Lookup, bindings: [Binding], root: [u8]) -> Bool {
+  name = lookup.path else return true
+  path = value_in(bindings, name) else return true
+  is_within(path.bytes, root)
+}
+
 spec fn Index.may_hide(self, bindings: [Binding]) -> Bool {
-  any gap in @gaps { begins(@lookup, gap, bindings) }
+  any key: List<Text> {
+    begins(@lookup, key, bindings) and @may_hide_under(key, bindings)
+  }
+}
+
+spec fn Index.may_hide_under(self, key: List<Text>, bindings: [Binding]) -> Bool {
+  any root: List<u8> {
+    @has_mark(key, root) and asks_within(@lookup, bindings, root)
+  }
+}
+
+spec fn Index.is_marked(self, bindings: [Binding], root: Str) -> Bool {
+  any key: List<Text> {
+    begins(@lookup, key, bindings) and @has_mark(key, root.bytes)
+  }
 }
 
 // Whether the value was captured, together with those in `bindings`.
@@ -53,10 +79,10 @@ pub spec fn Captures.may_hide(self, borrow: Borrow, bindings: [Binding]) -> Bool
   any id in borrow.lookups { id < @indexes.size and @indexes[id].may_hide(bindings) }
 }
 
-// Whether every lookup of the line has a gap that covers `bindings`.
-pub spec fn Captures.is_marked(self, line: Int, bindings: [Binding]) -> Bool {
+// Whether every lookup of the line has a gap that covers `bindings`, in and below the path `root`.
+pub spec fn Captures.is_marked(self, line: Int, bindings: [Binding], root: Str) -> Bool {
   every index in @indexes {
-    if index.lookup.line == line { index.may_hide(bindings) }
+    if index.lookup.line == line { index.is_marked(bindings, root) }
   }
 }
 
@@ -64,7 +90,11 @@ pub spec fn Captures.is_marked(self, line: Int, bindings: [Binding]) -> Bool {
 pub spec fn Captures.has_all_of(self, earlier: Captures) -> Bool {
   @indexes.size == earlier.indexes.size and every id, index in earlier.indexes {
     @indexes[id].lookup == index.lookup
-      and (every gap in index.gaps { @indexes[id].gaps.has(gap) })
+      and (every key: List<Text> {
+        every root: List<u8> {
+          if index.has_mark(key, root) { @indexes[id].has_mark(key, root) }
+        }
+      })
       and every key: List<Text> {
         every value: Text {
           if index.holds(key, value) { @indexes[id].holds(key, value) }
@@ -135,16 +165,17 @@ pub fn Captures.record(edit self, line: Int, bindings: [Binding]) {
 }
 
 // Records that a line may have matches that couldn't be seen, and which begin with `bindings`.
-pub fn Captures.record_gap(edit self, line: Int, bindings: [Binding]) {
+// Under a deep line, they're in or below the path `root`.
+pub fn Captures.record_gap(edit self, line: Int, bindings: [Binding], root: Str) {
   claim @has_all_of(old self) and @has_same_values(old self)
-  claim @is_marked(line, bindings)
+  claim @is_marked(line, bindings, root)
 
   feeds = @feeds.get(line) else return
   for at, id in feeds {
-    invariant every done in feeds[..at] { @indexes[done].may_hide(bindings) }
+    invariant every done in feeds[..at] { @indexes[done].is_marked(bindings, root) }
 
     key = @indexes[id].key(bindings)
-    @indexes[id].gaps.add(key)
+    @indexes[id].gaps.get_or_insert(key, Subtrees.new()).add(root)
   }
 }
 
@@ -178,15 +209,28 @@ pub fn Captures.has_gap(self, borrow: Borrow, bindings: [Binding]) -> Bool {
     key = @indexes[id].key(bindings)
     proof has_one_key(@indexes[id].lookup, key, bindings)
     for size in 0..key.size + 1 {
-      invariant every gap in @indexes[id].gaps {
-        if begins(@indexes[id].lookup, gap, bindings) { gap.size >= size }
+      invariant every gap: List<Text> {
+        if begins(@indexes[id].lookup, gap, bindings) and gap.size < size {
+          not @indexes[id].may_hide_under(gap, bindings)
+        }
       }
 
-      if @indexes[id].gaps.has(key[..size]) { return true }
+      if @indexes[id].has_gap_under(key[..size], bindings) { return true }
     }
   }
 
   false
+}
+
+fn Index.has_gap_under(self, key: [Text], bindings: [Binding]) -> Bool {
+  claim result == @may_hide_under(key, bindings)
+
+  paths = @gaps.get(key) else return false
+  if @lookup.path is some(name) and value_of(bindings, name) is some(path) {
+    paths.covers(path)
+  } else {
+    not paths.is_empty()
+  }
 }
 
 // Whether it has a gap in any match at all.
@@ -200,19 +244,21 @@ pub fn Captures.depends_on(self, borrow: Borrow, placeholders: [Text]) -> Bool {
 }
 
 // Once a line is marked, every later line that borrows from it is in doubt, unless it's in a match
-// that differs on one of the lookup's keys.
+// that differs on one of the lookup's keys, or at a path that's outside the mark's.
 pub proof fn a_mark_casts_doubt(
   marked: Captures,
   line: Int,
   bindings: [Binding],
+  root: Str,
   later: Captures,
   borrow: Borrow,
   later_bindings: [Binding],
 ) {
-  require marked.is_marked(line, bindings), later.has_all_of(marked)
+  require marked.is_marked(line, bindings, root), later.has_all_of(marked)
   require any id in borrow.lookups {
     marked.indexes.get(id) is some(index)
       and index.lookup.line == line
+      and asks_within(index.lookup, later_bindings, root.bytes)
       and every key in index.lookup.keys {
         if value_in(bindings, key) is some(value) { value_in(later_bindings, key) == value }
       }

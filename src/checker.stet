@@ -58,7 +58,7 @@ fn Checker.check_folder(
   }
 
   claim if listing is :unreadable(_) {
-    @captures.has_same_values(old @captures) and @has_marked(lines_in(contents))
+    @captures.has_same_values(old @captures) and @has_marked(lines_in(contents), ".")
   }
 
   match listing {
@@ -203,7 +203,7 @@ fn Checker.check_rule(
 
   // The doubt passes on to whatever this rule would have captured.
   claim if borrows.first() is some(first) and (old @captures).may_hide(first, @bindings) {
-    @has_marked(lines_of(rule)) and outcome.findings.any(is_doubt)
+    @has_marked(lines_of(rule), ".") and outcome.findings.any(is_doubt)
   }
 
   [borrow, ..] = borrows else return @check_obligation(folder, rule, contest, among, edit outcome)
@@ -248,7 +248,7 @@ fn Checker.report_gap(
 ) {
   claim @bindings == old @bindings and @captures.has_all_of(old @captures)
   claim before Checker.obligation(inner, _) { (old @bindings).is_prefix_of(inner.bindings) }
-  claim @captures.has_same_values(old @captures) and @has_marked(lines_of(rule))
+  claim @captures.has_same_values(old @captures) and @has_marked(lines_of(rule), ".")
   claim outcome.findings.size == (old outcome.findings).size + 1
   claim outcome.findings.last()?.problem is some(:unknown_values(_, _))
   claim outcome.follows(old outcome)
@@ -270,26 +270,27 @@ fn Checker.report_gap(
   @record_gaps(rule)
 }
 
-// Notes that this rule, and those inside it, may have matches that weren't seen.
-fn Checker.record_gaps(edit self, rule: Rule) {
+// Notes that this rule, and those inside it, may have matches that weren't seen. Under a deep
+// line, those are in or below the path `root`.
+fn Checker.record_gaps(edit self, rule: Rule, root: Str = ".") {
   claim @bindings == old @bindings and @captures.has_all_of(old @captures)
-  claim @captures.has_same_values(old @captures) and @has_marked(lines_of(rule))
+  claim @captures.has_same_values(old @captures) and @has_marked(lines_of(rule), root)
 
-  @captures.record_gap(rule.line, @bindings)
-  if rule.contents is some(contents) { @record_gaps_in(contents) }
+  @captures.record_gap(rule.line, @bindings, root)
+  if rule.contents is some(contents) { @record_gaps_in(contents, root) }
 }
 
 // Choices are left out, since nothing outside one can use what it captures.
-fn Checker.record_gaps_in(edit self, contents: Contents) {
+fn Checker.record_gaps_in(edit self, contents: Contents, root: Str = ".") {
   claim @bindings == old @bindings and @captures.has_all_of(old @captures)
-  claim @captures.has_same_values(old @captures) and @has_marked(lines_in(contents))
+  claim @captures.has_same_values(old @captures) and @has_marked(lines_in(contents), root)
 
   for at, clause in contents.clauses {
-    invariant every done in contents.clauses[..at] { @has_marked(lines_under(done)) }
+    invariant every done in contents.clauses[..at] { @has_marked(lines_under(done), root) }
 
     match clause {
-      :rule(rule) => @record_gaps(rule)
-      :deep(deep) => @record_deep_gaps(deep)
+      :rule(rule) => @record_gaps(rule, root)
+      :deep(deep) => @record_deep_gaps(deep, root)
       :choice(_) => {}
     }
   }

@@ -42,9 +42,7 @@ fn Checker.check_below(
 ) -> List<Finding> {
   match listing {
     :unreadable(reason) => {
-      @bindings.push(descent.binding(deep, path))
-      @record_deep_gaps(deep)
-      _ = @bindings.pop()
+      @record_deep_gaps(deep, path_value(descent.top, path))
       [Finding { path, problem: :unreadable(reason) }]
     }
     :entries(entries) => {
@@ -79,7 +77,7 @@ fn Checker.check_at_path(edit self, folder: Folder, deep: Deep, descent: Descent
   outcome
 }
 
-fn Checker.record_deep_gaps(edit self, deep: Deep) {
-  @captures.record_gap(deep.line, @bindings)
-  @record_gaps_in(deep.contents)
+fn Checker.record_deep_gaps(edit self, deep: Deep, root: Str) {
+  @captures.record_gap(deep.line, @bindings, root)
+  @record_gaps_in(deep.contents, root)
 }

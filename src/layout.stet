@@ -61,7 +61,8 @@ pub data Borrow { name: Text, lookups: List<Size> }
 
 // Asks for the values of `name` in the matches of `line` that agree with the current match on
 // `keys`. The keys are in the order in which a walk to that line binds them.
-pub data Lookup { line: Int, name: Text, keys: List<Text> }
+// `path` is the placeholder of a deep line, if the lookup is for one of its paths at a time.
+pub data Lookup { line: Int, name: Text, keys: List<Text>, path: Text? }
 
 pub fn Rule.accepts(self, kind: Kind) -> Bool { @kind is none or @kind == kind }
 

@@ -13,7 +13,7 @@ pub type Scope {
 }
 
 // The line that captures a placeholder, and all that's bound in a match of that line.
-data Source { name: Text, line: Int, bound: List<Text> }
+data Source { name: Text, line: Int, bound: List<Text>, path: Text? }
 
 pub data Entered { borrows: List<Borrow>, captures: Bool, outer_size: Size }
 
@@ -44,7 +44,9 @@ pub fn Scope.enter(edit self, line: Int, pattern: Pattern) -> Entered {
 
   new_names = copy @bound[first_new..]
   if pattern.has_wildcard() { @bound.push(wildcard_name(line)) }
-  for name in new_names { @sources.push(Source { name, line, bound: @bound }) }
+  for name in new_names {
+    @sources.push(Source { name, line, bound: @bound, path: @path })
+  }
 
   Entered { borrows, captures: not new_names.is_empty(), outer_size }
 }
@@ -92,7 +94,9 @@ fn Scope.borrow(edit self, name: Str) -> Borrow {
   var ids = List<Size>()
   for source in @sources {
     if source.name == name or (@bound.has(source.name) and source.bound.has(name)) {
-      lookup = Lookup { line: source.line, name, keys: source.bound.filter(key => @bound.has(key)) }
+      keys = source.bound.filter(key => @bound.has(key))
+      path = if source.path is some(own) and keys.has(own) { source.path } else { none }
+      lookup = Lookup { line: source.line, name, keys, path }
       @lookups.push_unique(lookup)
       ids.push_unique(@lookups.find(lookup) else panic("it was just added"))
     }

@@ -19,8 +19,8 @@ spec fn lines_under(clause: Clause) -> [Int] {
 }
 
 // Whether these lines are known to have matches that weren't seen.
-spec fn Checker.has_marked(self, lines: [Int]) -> Bool {
-  every line in lines { @captures.is_marked(line, @bindings) }
+spec fn Checker.has_marked(self, lines: [Int], root: Str) -> Bool {
+  every line in lines { @captures.is_marked(line, @bindings, root) }
 }
 
 // Whether the last bindings give each of `borrows` a value that was really captured.
