@@ -1,5 +1,5 @@
 // Walks a tree and holds it to a layout. It lists only the folders whose contents have rules.
-part depths, proofs/checker
+part depths, mirrors, proofs/checker
 
 import ./alternatives
 import ./bans
@@ -7,12 +7,13 @@ import ./captures { Captures }
 import ./contest { Contest }
 import ./findings { Finding, Obligation, is_doubt, is_hint, is_violation }
 import ./folder { Folder }
-import ./layout { Borrow, Choice, Clause, Contents, Deep, Filter, Layout, Rule, any_covers }
+import ./layout { Borrow, Choice, Clause, Contents, Count, Deep, Filter, Layout, Rule, any_covers }
 import ./near_misses
 import ./outcome { Grip, Outcome, Source, Vacancy }
 import ./pattern as patterns { Binding, Pattern, keeps, none_empty, spells, value_in }
 import ./places { Places }
 import ./report
+import ./routes { Routes }
 import ./scope
 import ./tree { Listing }
 

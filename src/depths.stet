@@ -5,6 +5,7 @@ part of checker
 data Descent {
   top: Text,                 // the path of the line's own folder
   pending: List<Text> = [],  // the folders that are still to be listed, with the next one last
+  routes: Routes,            // empty unless the line is a mirror
 }
 
 // A folder's path from the line's own, as in `net/http` or `.`.
@@ -22,7 +23,8 @@ fn Checker.check_deep(edit self, folder: Folder, deep: Deep) -> Outcome {
   outer_size = @ignored.size
   @ignored.extend(deep.contents.ignored)
   own = Folder.new(folder.path, folder.entries, @ignored)
-  var descent = Descent { top: folder.path }
+  paths = if deep.role is :mirror(borrow) { @captures.values(borrow, @bindings) } else { [] }
+  var descent = Descent { top: folder.path, routes: Routes.new(paths, deep.exceptions) }
   var outcome = @visit(own, deep, edit descent)
   outcome.overlooked.extend(own.all().filter(index => deep.contents.is_open or own.ignored[index]))
   while descent.pending.pop() is some(path) {
@@ -42,6 +44,7 @@ fn Checker.check_below(
 ) -> List<Finding> {
   match listing {
     :unreadable(reason) => {
+      @record_path(path, deep, descent)
       @record_deep_gaps(deep, path_value(descent.top, path))
       [Finding { path, problem: :unreadable(reason) }]
     }
@@ -58,11 +61,17 @@ fn Checker.check_below(
 
 // Checks one folder, and adds the ones to enter from there to the descent.
 fn Checker.visit(edit self, folder: Folder, deep: Deep, edit descent: Descent) -> Outcome {
+  if deep.role is :mirror(_) { return @visit_mirror(folder, deep, edit descent) }
+
+  @record_path(folder.path, deep, descent)
   var outcome = @check_at_path(folder, deep, descent)
   for index, entry in reverse folder.entries {
     if entry.kind == :folder and folder.is_eligible(index, is_exact: false, deep.exceptions) {
       descent.pending.push(folder.path_of(index))
-      outcome.add_claim(index, :wildcard)
+      outcome.add_claim(
+        index,
+        if scope.is_hidden(deep.placeholder) { :wildcard } else { :placeholder },
+      )
     }
   }
 
@@ -75,6 +84,10 @@ fn Checker.check_at_path(edit self, folder: Folder, deep: Deep, descent: Descent
   outcome = @check_clauses(folder, deep.contents.clauses)
   _ = @bindings.pop()
   outcome
+}
+
+fn Checker.record_path(edit self, path: Str, deep: Deep, descent: Descent) {
+  @captures.record(deep.line, @bindings + [descent.binding(deep, path)])
 }
 
 fn Checker.record_deep_gaps(edit self, deep: Deep, root: Str) {

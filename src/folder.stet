@@ -38,8 +38,12 @@ pub fn Folder.all(self) -> List<Size> { List.filled_by(@entries.size, index => i
 // Returns the entries whose names fit, whatever their kinds. All of those have to be in `among`.
 fn Folder.find(self, pattern: Pattern, among: [Size]) -> List<Size> {
   name = pattern.exact_name() else return among.filter(index => pattern.fits(@entries[index].name))
+  if @position_of(name) is some(index) { [index] } else { [] }
+}
+
+pub fn Folder.position_of(self, name: Str) -> Size? {
   index = @entries.partition_point(entry => entry.name < name)
-  if index < @entries.size and @entries[index].name == name { [index] } else { [] }
+  if index < @entries.size and @entries[index].name == name { index } else { none }
 }
 
 // Like `find`, less what's ignored or excepted.

@@ -22,7 +22,7 @@ pub fn any_covers(filters: [Filter], name: Str, kind: Kind?) -> Bool {
 
 pub type Clause = rule(Rule) | choice(Choice) | deep(Deep)
 
-// A `**/`, whose contents apply in its own folder and in those below.
+// A `**/` or a `{dir**}/`, whose contents apply in its own folder and in those below.
 pub data Deep {
   line: Int,
   placeholder: Text,  // takes each folder's path, so that each is a match of its own
@@ -31,8 +31,9 @@ pub data Deep {
   contents: Contents,
 }
 
-// A search holds each folder to its lines. A ban only looks for what they forbid.
-pub type Role = search | ban
+// A search holds each folder to its lines. A ban only looks for what they forbid. A mirror only
+// goes to the paths that an earlier line captured.
+pub type Role = search | ban | mirror(Borrow)
 
 pub fn Contents.only_forbids(self) -> Bool {
   not @is_open

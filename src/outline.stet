@@ -6,7 +6,7 @@ import ./pattern { Part, Pattern }
 pub data Mistake { line: Int, message: Text }
 
 // `text` is the word as it's written, with any quotes, so a quoted word never equals a keyword.
-// `**/` is deep, and has the pattern `*`.
+// `**/` and `{dir**}/` are deep, and have the patterns `*` and `{dir}`.
 pub data Word { text: Text, pattern: Pattern, ends_in_slash: Bool, is_deep: Bool = false }
 
 pub data Line { number: Int, words: List<Word>, children: List<Line> = [] }
@@ -74,10 +74,15 @@ fn read_words(source: Str, line: Int) -> List<Word> {
 fn read_deep_word(edit input: scan.Scanner) -> Word? {
   var ahead = copy input
   text = ahead.eat_until_one_of(blanks)
-  if text != "**/" { return none }
-
+  part: Part = if text == "**/" { :any_run } else { :placeholder(try path_placeholder(text)) }
   _ = input.eat(text)
-  Word { text, pattern: Pattern { parts: [:any_run] }, ends_in_slash: true, is_deep: true }
+  Word { text, pattern: Pattern { parts: [part] }, ends_in_slash: true, is_deep: true }
+}
+
+// Returns the `dir` of `{dir**}/`.
+fn path_placeholder(word: Str) -> Str? {
+  name = try word.strip_prefix("\{")?.strip_suffix("**}/")
+  if name != "" and name.skip(0, placeholder_chars) == name.size { name } else { none }
 }
 
 fn read_word(edit input: scan.Scanner, line: Int) -> Word {
@@ -97,16 +102,14 @@ fn read_word(edit input: scan.Scanner, line: Int) -> Word {
 }
 
 fn read_part(edit input: scan.Scanner, line: Int) -> Part {
-  if input.eat("**") {
-    fail Mistake { line, message: "** has to be the whole name of a folder line, as in **/" }
-  }
-
+  if input.eat("**") { fail stray_stars(line) }
   if input.eat("*") { return :any_run }
   if input.eat("?") { return :any_char }
   if input.eat("}") { fail Mistake { line, message: "this } closes nothing" } }
 
   if input.eat("\{") {
     name = input.eat_while(placeholder_chars)
+    if input.eat("**") { fail stray_stars(line) }
     if name.is_empty() or not input.eat("}") {
       fail Mistake { line, message: "a placeholder is letters, digits, _ or -, between braces" }
     }
@@ -133,4 +136,8 @@ fn read_part(edit input: scan.Scanner, line: Int) -> Part {
 
 fn slash_in_name(line: Int) -> Mistake {
   Mistake { line, message: "a name can't have a / in it, so indent each level on its own line" }
+}
+
+fn stray_stars(line: Int) -> Mistake {
+  Mistake { line, message: `** is only for the whole name of a folder line, as in **/ or {dir**}/` }
 }

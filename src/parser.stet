@@ -108,7 +108,11 @@ fn read_deep(line: Line, edit placeholders: Scope) -> Deep {
 
   contents = read_contents(line.children, edit placeholders)
   placeholder = placeholders.leave_deep(entered)
-  role: Role = if contents.only_forbids() { :ban } else { :search }
+  role: Role = match entered.borrows.first() {
+    some(borrow) => :mirror(borrow)
+    none => if contents.only_forbids() { :ban } else { :search }
+  }
+
   Deep { line: line.number, placeholder, role, exceptions, contents }
 }
 

@@ -128,13 +128,13 @@ test "** is only the whole name of a folder line" {
     "*/ except **/",
     "**/ except **/",
     "ignore **/",
-  )
+  ).replace("**", each("**", `{dir**}`))
 
   expect parse("first\n{line}\n a") fails Mistake { line: 2, .. }
 }
 
 test "a deep line has no count, has lines under it, and isn't under another" {
-  name = "**/"
+  name = each("**/", `{dir**}/`)
   for count in counts[1..] {
     expect parse("first\n{name} {count}\n a") fails Mistake { line: 2, .. }
   }
@@ -146,3 +146,16 @@ test "a deep line has no count, has lines under it, and isn't under another" {
 }
 
 expect first_rule(`"**"/`).pattern.exact_name() == "**"
+expect first_rule(`"{dir**}"/`).pattern.exact_name() == `{dir**}`
+
+test "a placeholder for paths has a name and two stars" {
+  name = each(`{**}/`, `{dir*}/`, `{dir***}/`, `{**dir}/`, `{a.b**}/`, `{a}{b**}/`, `{dir}**/`)
+  expect parse("first\n{name}\n a") fails Mistake { line: 2, .. }
+}
+
+test "a placeholder isn't written both with and without stars" {
+  (first, second) = each((`{dir}/`, `{dir**}/`), (`{dir**}/`, `{dir}/`))
+  expect parse("{first}\n a\n{second}\n a") fails Mistake { line: 3, .. }
+  expect parse("{first}\n {second}\n  a") fails Mistake { line: 2, .. }
+  expect parse("one of\n {first}\n  a\n {second}\n  a") fails Mistake { line: 4, .. }
+}

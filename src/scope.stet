@@ -10,7 +10,11 @@ pub type Scope {
   sources: List<Source> = [],
   retired: List<Source> = [],  // captured in an alternative of a choice that has ended
   path: Text? = none,          // the placeholder of the `**/` that the current line is under
+  spellings: Map<Text, Spelling> = Map(),
 }
+
+// How a placeholder was first written.
+data Spelling { line: Int, has_stars: Bool }
 
 // The line that captures a placeholder, and all that's bound in a match of that line.
 data Source { name: Text, line: Int, bound: List<Text>, path: Text? }
@@ -20,7 +24,11 @@ pub data Entered { borrows: List<Borrow>, captures: Bool, outer_size: Size }
 pub fn Scope.new() -> Scope { Scope {} }
 
 // Binds a line's placeholders until `leave`.
-pub fn Scope.enter(edit self, line: Int, pattern: Pattern) -> Entered {
+pub fn Scope.enter(edit self, line: Int, pattern: Pattern, has_stars: Bool = false) -> Entered {
+  for part in pattern.parts {
+    if part is :placeholder(name) { @keep_spelling(name, Spelling { line, has_stars }) }
+  }
+
   outer_size = @bound.size
   var borrows = List<Borrow>()
   for name in @sources.map(source => copy source.name) {
@@ -51,16 +59,25 @@ pub fn Scope.enter(edit self, line: Int, pattern: Pattern) -> Entered {
   Entered { borrows, captures: not new_names.is_empty(), outer_size }
 }
 
+fn Scope.keep_spelling(edit self, name: Str, spelling: Spelling) {
+  first = @spellings.get_or_insert(name, spelling)
+  if first.has_stars == spelling.has_stars { return }
+
+  how = if first.has_stars { "with" } else { "without" }
+  message = "\{{name}} is written {how} ** on line {first.line}, and can't be written both ways"
+  fail Mistake { line: spelling.line, message }
+}
+
 pub fn Scope.leave(edit self, entered: Entered) { @bound.truncate(entered.outer_size) }
 
-// Like `enter`, for a `**/`.
+// Like `enter`, for a `**/` or a `{dir**}/`.
 pub fn Scope.enter_deep(edit self, line: Int, pattern: Pattern) -> Entered {
   if @path is not none {
     fail Mistake { line, message: "a line with ** can't be under another" }
   }
 
-  @path = wildcard_name(line)
-  @enter(line, pattern)
+  @path = if pattern.parts is [:placeholder(name)] { copy name } else { wildcard_name(line) }
+  @enter(line, pattern, has_stars: true)
 }
 
 // Returns the placeholder that the line bound.

@@ -1,0 +1,76 @@
+// What `{dir**}/` does.
+import ./helpers { findings_of, summary }
+import ./report
+
+const sources = "s/\n \{dir**}/\n  \{x}.c\n"
+const mirror = sources + "t/\n \{dir**}/\n  \{x}.t\n"
+
+fn lines(layout: Str, paths: Str) -> List<Text> { findings_of(layout, paths).map(report.line) }
+
+test "a path is captured from the line's own folder" {
+  expect lines("s/\n \{dir**}/\n  a", "s/d/a s/d/e/") == [
+    "s/a: missing: expected a file (line 3, dir=.)",
+    "s/d/e/a: missing: expected a file (line 3, dir=d/e)",
+  ]
+}
+
+test "an absent folder is checked as an empty one, and is never missing itself" {
+  expect summary(mirror, "s/d/e/ t/") == ""
+  expect summary(mirror, "s/d/e/a.c {each("t/", "t/d/", "t/d/e/")}") == "missing t/d/e/a.t"
+}
+
+test "a mirror enters no other folder, and no link" {
+  expect summary(mirror, "s/d/ t/d/e/! t/f/x") == "extra t/d/e/, extra t/f/"
+  expect summary("{mirror}  ...", "s/d/ t/d/e/! t/x") == ""
+  expect summary(mirror, "s/d/e/a.c t/d@") == "wrong_type t/d"
+}
+
+test "a path is plain text" {
+  expect summary(mirror, "s/*/a.c t/d/a.t") == "missing t/*/a.t, extra t/d/"
+}
+
+test "a mirror finds an ignored folder" {
+  expect summary("{mirror} ignore d/ e/", "s/d/a.c t/d/x t/e/") == "missing t/d/a.t, extra t/d/x"
+}
+
+test "a mirror's except lifts every path through such a folder, and never its own" {
+  layout = sources + "t/\n \{dir**}/ except v/ .*\n  \{x}.t"
+  expect summary(layout, "s/a.c s/v/a.c s/d/v/e/a.c t/d/v/") == "missing t/a.t, extra t/d/v/"
+}
+
+test "under a name, a mirror goes to that name's paths, and allows only the way there" {
+  layout = sources + "t/\n \{x}/\n  \{dir**}/ except v\n   ok"
+  expect summary(layout, "s/d/e/a.c s/f/b.c t/a/d/e/ok t/b/f/ok") == ""
+  expect summary(layout, "s/d/e/a.c s/f/v/a.c t/a/ok t/a/d/ok t/a/f/")
+    == "missing t/a/d/e/ok, extra t/a/d/ok, extra t/a/f/, extra t/a/ok"
+}
+
+test "what a mirror captures stays with its path too" {
+  layout = "{sources}t/\n \{dir**}/\n  \{y}.t\nu/\n \{dir**}/\n  \{y}.u"
+  expect summary(layout, "s/d/ t/d/a.t u/a.u") == "extra u/a.u, missing u/d/a.u"
+}
+
+test "the first line with a path can be a ban, and a later one can't" {
+  layout = "s/\n \{dir**}/\n  k forbidden\nt/\n \{dir**}/\n  k forbidden"
+  expect summary(layout, "s/d/x t/d/k t/d/x t/e/k")
+    == "extra s/d/, forbidden t/d/k, extra t/d/x, extra t/e/"
+}
+
+test "a folder that breaks no rule is only a near miss if the absent one lacks something" {
+  expect summary(mirror, "s/utils/ t/utlis/") == "extra t/utlis/, near_miss t/utlis/"
+  expect summary("{mirror}  ...", "s/utils/ t/utlis/") == ""
+  expect summary("{mirror}  ...", "s/utils/d/a.c t/utlis/")
+    == "missing t/utils/d/a.t, near_miss t/utlis/"
+}
+
+test "a folder at its own path isn't a near miss for another, whichever line lists it" {
+  tree = "s/util/ s/utils/a.c t/util/"
+  expect summary(mirror, tree) == "missing t/utils/a.t"
+  expect summary("{mirror}t/\n \{dir**}/ except util\n  *.t", tree)
+    == "extra t/util/, missing t/utils/a.t"
+}
+
+test "a mirror reaches the bottom of 2,000 levels" {
+  bottom = "d/".repeat(2000)
+  expect summary(mirror, "s/{bottom}a.c t/{each("", bottom)}") == "missing t/{bottom}a.t"
+}
