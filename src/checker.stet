@@ -10,7 +10,7 @@ import ./folder { Folder }
 import ./layout { Borrow, Choice, Clause, Contents, Count, Deep, Filter, Layout, Rule, any_covers }
 import ./near_misses
 import ./outcome { Grip, Outcome, Source, Vacancy }
-import ./pattern as patterns { Binding, Pattern, keeps, none_empty, spells, value_in }
+import ./pattern as patterns { Binding, Part, Pattern, keeps, none_empty, spells, value_in }
 import ./places { Places }
 import ./report
 import ./routes { Routes }

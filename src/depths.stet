@@ -6,6 +6,7 @@ data Descent {
   top: Text,                 // the path of the line's own folder
   pending: List<Text> = [],  // the folders that are still to be listed, with the next one last
   routes: Routes,            // empty unless the line is a mirror
+  unsure: List<Text> = [],   // a mirror's path values that may have unread ones below them
 }
 
 // A folder's path from the line's own, as in `net/http` or `.`.
@@ -31,6 +32,8 @@ fn Checker.check_deep(edit self, folder: Folder, deep: Deep) -> Outcome {
     outcome.findings.append(@check_below(path, tree.list(path), deep, edit descent))
   }
 
+  // These come last, or the mirror's lines would doubt what they captured at the known paths below.
+  for root in descent.unsure { @record_deep_gaps(deep, root) }
   @ignored.truncate(outer_size)
   outcome
 }

@@ -74,3 +74,39 @@ test "a mirror reaches the bottom of 2,000 levels" {
   bottom = "d/".repeat(2000)
   expect summary(mirror, "s/{bottom}a.c t/{each("", bottom)}") == "missing t/{bottom}a.t"
 }
+
+test "an unreadable folder only casts doubt in and below its own mirror" {
+  expect summary(mirror, "s/d/! s/e/ t/d/a.t t/d/f/x t/d/junk t/dd/ t/e/a.t t/e/f/")
+    == `unreadable s/d/, extra t/d/junk, unknown_values t/d/{dir**}/, unknown_values t/d/{x}.t, `
+      + "extra t/dd/, extra t/e/a.t, extra t/e/f/"
+}
+
+test "nothing in a mirror is extra if the first line's own folder is unreadable" {
+  expect lines(mirror, "s/! t/a.t t/d/a.t") == [
+    "s/: unchecked: can't read this folder: access is denied",
+    `t/{dir**}/: unchecked: not every {dir} could be read (line 5)`,
+  ]
+}
+
+test "the doubt reaches the paths below that another match captured" {
+  layout = mirror.replace("s/", "s*/")
+  found = findings_of(layout, "s1/d/! s2/d/e/b.c t/d/e/unread.t t/d/e/f/")
+  violations = found.filter(each => each.severity() == :violation)
+  expect violations.map(each => copy each.path) == ["t/d/e/b.t"]
+}
+
+test "an unreadable folder of a mirror is unchecked, and nothing in it is missing" {
+  expect summary(mirror, "s/d/e/a.c s/f/a.c t/d/!") == "unreadable t/d/, missing t/f/a.t"
+}
+
+test "the doubt passes on to what a mirror would have captured" {
+  layout = "{sources}t/\n \{dir**}/\n  \{y}.t\n\{y}.u"
+  expect summary(layout, "s/d/! t/d/e/a.t a.u")
+    == `unreadable s/d/, unknown_values t/d/{dir**}/, unknown_values {y}.u`
+}
+
+test "a file that may be in a mirrored folder's place leaves a choice unchecked" {
+  layout = sources + "t/\n ...\n one of\n  \{dir**}/\n   a\n  b optional"
+  expect summary(layout.replace("s/", "s*/"), "s1/! s2/ t/d")
+    == `unreadable s1/, unknown_values t/{dir**}/`
+}

@@ -112,7 +112,11 @@ fn Scope.borrow(edit self, name: Str) -> Borrow {
   for source in @sources {
     if source.name == name or (@bound.has(source.name) and source.bound.has(name)) {
       keys = source.bound.filter(key => @bound.has(key))
-      path = if source.path is some(own) and keys.has(own) { source.path } else { none }
+
+      // A mirror asks the first line about each folder that it comes to. It may never come to the
+      // folder of another line's gap, so that one has to cover all of the mirror.
+      is_by_path = source.path is some(own) and (keys.has(own) or source.name == own)
+      path = if is_by_path { source.path } else { none }
       lookup = Lookup { line: source.line, name, keys, path }
       @lookups.push_unique(lookup)
       ids.push_unique(@lookups.find(lookup) else panic("it was just added"))
