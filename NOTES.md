@@ -80,6 +80,8 @@
 - Listing a folder takes both read and search permission.
 - A folder that vanishes or is replaced by a link during the check is unchecked. So is a top folder
   that can't be opened for lack of permission. One that doesn't exist exits with 2.
+- Every 32nd level is held open while the walk is below it, so if one of those is moved meanwhile,
+  it's still checked under its old path.
 - The top folder may be a link. The layout's own file gets no special treatment if it's in the tree.
 - In the report, a control character or an invalid byte is written as `\xNN`, and a backslash as `\\`.
 - A layout is indented with spaces, and has one level of folders on each line. Only its first

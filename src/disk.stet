@@ -6,17 +6,25 @@ import unix { FileInfo }
 import ./tree { Entry, Kind, Listing, Tree }
 
 // `denied` stands for a top that exists, but that this user can't open.
-pub type DiskTree = opened(io.Folder) | denied
+pub type DiskTree = opened(Trail) | denied
+
+// The top, and some of the folders on the way to the last one that was listed. Without those, each
+// folder of a deep tree would take a step for every level above it.
+type Trail { stops: List<Stop> }
+data Stop { path: Text, folder: io.Folder }
+
+// To keep every level open would run out of file descriptors.
+const levels_between_stops = 32
 
 pub fn open(top: Path) -> DiskTree {
   folder = io.Folder.open_to_read(top) catch io.Error { reason: :denied, .. } { return :denied }
-  :opened(folder)
+  :opened(Trail { stops: [Stop { path: "", folder }] })
 }
 
 pub DiskTree is Tree {
-  fn list(self, path: Str) -> Tree.list {
-    :opened(top) = self else return :ok(unreadable(:denied))
-    entries = read_below(top, path) catch e { return :ok(unreadable(e.reason)) }
+  fn list(edit self, path: Str) -> Tree.list {
+    :opened(trail) = edit self else return :ok(unreadable(:denied))
+    entries = trail.read(path) catch e { return :ok(unreadable(e.reason)) }
     :ok(:entries(entries))
   }
 }
@@ -30,12 +38,16 @@ fn unreadable(reason: system.FsError) -> Listing {
   })
 }
 
-fn read_below(top: io.Folder, path: Str) -> List<Entry> {
-  if path.is_empty() {
-    read_entries(top)
-  } else {
-    read_entries(top.subfolder(path.trim_suffix("/")))
-  }
+fn Trail.read(edit self, path: Str) -> List<Entry> {
+  @stops.retain(stop => path.starts_with(stop.path))
+  nearest = @stops.last() else panic("the top is on the way to every folder")
+  rest = path[nearest.path.size..]
+  if rest.is_empty() { return read_entries(nearest.folder) }
+
+  folder = nearest.folder.subfolder(rest.trim_suffix("/"))
+  entries = read_entries(folder)
+  if rest.count("/") >= levels_between_stops { @stops.push(Stop { path, folder }) }
+  entries
 }
 
 // The kinds come with the listing, so this needs no call for each entry.

@@ -41,6 +41,23 @@ test "an entry that's gone before its kind is looked up leaves the folder unread
   expect tree.list("") == :unreadable("it changed during the check")
 }
 
+test "deep branches whose names start alike keep their own entries" with Tree = open("top") {
+  trunk = "d/".repeat(each(0, 20, levels_between_stops - 1, levels_between_stops))
+  below = "d/".repeat(2 * levels_between_stops)
+  top = io.Folder.open_to_edit("top")
+  for name in ["x", "xx"] { top.make_folders("{trunk}{name}/{below}{name}") }
+
+  for name in ["x", "xx", "x"] {
+    var path = ""
+    for level in "{trunk}{name}/{below}".trim_suffix("/").split('/') {
+      path.add("{level}/")
+      expect tree.list(path) is :entries(_)
+    }
+
+    expect tree.list(path) == :entries([Entry { name, kind: :folder }])
+  }
+}
+
 test "only a regular file is a file, and only a folder is a folder" {
   kinds: List<FileKind> = [:file, :folder, :link, :pipe, :socket, :char_device, :block_device]
   expect kinds.map(kind_of) == [:file, :folder, :link, :pipe, :socket, :device, :device]

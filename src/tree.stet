@@ -16,7 +16,7 @@ pub type Listing = entries(List<Entry>) | unreadable(reason: Text)
 
 // `path` is "" for the top, and otherwise names with a slash after each, as in "a/b/".
 pub port Tree {
-  list(path: Str) readonly within forever -> Listing
+  list(path: Str) within forever -> Listing
 }
 
 pub fn list(path: Str) -> Listing {
