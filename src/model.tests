@@ -3,7 +3,7 @@ import glob
 import ./findings
 import ./helpers { findings_of, is_within, label }
 import ./report
-import ./samples { Block, Item, Named, Sample }
+import ./samples { Block, Deep, Item, Named, Sample }
 
 // The placeholders' values, and for each enclosing line's id, the path that it matched.
 type Match = Map<Text, Text>
@@ -14,16 +14,23 @@ data Model {
   ignored: List<Text> = [],
   // by path and placeholder, the values it's in place for
   placed: Map<(Text, Text), Set<Text>> = Map(),
+  reached: Set<Text> = Set(),  // the folders that a deep line went to
 }
 
 // `source` is the line and the values that the report gives, if it gives any. So two violations are
 // equal just when they'd be printed alike.
-data Violation { summary: Text, source: Text = "" }
+data Violation {
+  summary: Text,
+  source: Text = "",
+  stray: Text? = none,  // the entry, if its only fault is that no line allows it
+}
 
 data Result {
   violations: Set<Violation> = Set(),
   named: Set<Text> = Set(),
   banned: Set<Text> = Set(),
+  outlawed: Set<Text> = Set(),     // what a ban forbids, here or below
+  let_off: Set<Text> = Set(),      // by `...` or `ignore` under a deep line
   mistyped: List<Violation> = [],  // what to call an entry of the wrong kind, if it's left over
   spelled: Set<Text> = Set(),      // the paths that an exact name asks for
   captured: Set<Text> = Set(),
@@ -77,8 +84,8 @@ fn Model.is_ignored(self, path: Str) -> Bool {
   @ignored.any(filter => glob.matches_wildcard(filter, name_of(path)))
 }
 
-fn is_excepted(line: Named, name: Str) -> Bool {
-  line.exception is some(filter) and glob.matches_wildcard(filter, name)
+fn is_excepted(exception: Text?, name: Str) -> Bool {
+  exception is some(filter) and glob.matches_wildcard(filter, name)
 }
 
 // Whether each value was captured, in a match that agrees with this one.
@@ -88,21 +95,41 @@ fn Model.was_captured(self, values: Match) -> Bool {
   })
 }
 
+fn Model.check(edit self) -> Result {
+  var result = @block(copy @sample.top, "", Map())
+  result.drop_outlawed_strays()
+  result
+}
+
+fn Result.drop_outlawed_strays(edit self) {
+  @violations.retain(each => not (each.stray is some(path) and @outlawed.has(path)))
+}
+
+fn Result.add_below(edit self, below: Result) {
+  @violations.add_all(below.violations)
+  @outlawed.add_all(below.outlawed)
+  @suspects.extend(below.suspects)
+}
+
 fn Model.block(edit self, block: Block, folder: Str, values: Match) -> Result {
   if block.ignored is some(filter) { @ignored.push(filter) }
-  var result = @items(block.items, folder, values)
+  var result = Result {}
+  @items(block.items, folder, values, edit result)
+  @add_strays(block, folder, edit result)
+  if block.ignored is not none { _ = @ignored.pop() }
+  result
+}
+
+fn Model.add_strays(self, block: Block, folder: Str, edit result: Result) {
   for path in @children(folder) {
     is_known = result.named.has(path) or result.banned.has(path) or @is_ignored(path)
-    is_allowed = block.is_open or is_known
+    is_allowed = block.is_open or is_known or result.let_off.has(path)
     if not result.spelled.has(path) { result.suspects.push(result.suspect(path, is_allowed)) }
     if is_allowed { continue }
     summary = "unwanted {path}"
     source = result.mistyped.first_where(each => each.summary == summary)?.source else ""
-    result.violations.add(Violation { summary, source })
+    result.violations.add(Violation { summary, source, stray: path })
   }
-
-  if block.ignored is not none { _ = @ignored.pop() }
-  result
 }
 
 fn Result.suspect(self, path: Text, is_allowed: Bool) -> Suspect {
@@ -139,8 +166,7 @@ fn Model.hints(self, suspect: Suspect) -> List<Text> {
   longest.map(values => "{suspect.path} for {fill(first.line.pattern, values)}")
 }
 
-fn Model.items(edit self, items: [Item], folder: Str, values: Match) -> Result {
-  var result = Result {}
+fn Model.items(edit self, items: [Item], folder: Str, values: Match, edit result: Result) {
   for item in items {
     match item {
       :named(line) => {
@@ -153,9 +179,16 @@ fn Model.items(edit self, items: [Item], folder: Str, values: Match) -> Result {
           @obligation(line, folder, each, rivals, borrowed, own, edit result)
         }
       }
+      :deep(line) => @deep(line, folder, values, edit result)
       :one_of(options) => {
         var tried = List<Result>(), named = Set<Text>()
-        for option in options { tried.push(@items(option, folder, values)) }
+        for option in options {
+          var own = Result {}
+          @items(option, folder, values, edit own)
+          own.drop_outlawed_strays()
+          tried.push(own)
+        }
+
         for each in tried { named.add_all(each.named) }
         for at, option in options {
           for path in named.difference(tried[at].named).difference(tried[at].banned) {
@@ -169,11 +202,11 @@ fn Model.items(edit self, items: [Item], folder: Str, values: Match) -> Result {
         closest =
           tried.find_where(each => each.violations.size == fewest) else panic("one has the fewest")
         best = tried[closest]
-        result.violations.add_all(best.violations)
+        result.add_below(best)
+        result.let_off.add_all(best.let_off)
         result.mistyped.extend(best.mistyped)
         result.banned.add_all(best.banned)
         result.named.add_all(named)
-        result.suspects.extend(best.suspects)
         result.openings.extend(best.openings)
         result.gave.add_all(best.gave)
         result.placed.add_all(best.placed)
@@ -189,8 +222,151 @@ fn Model.items(edit self, items: [Item], folder: Str, values: Match) -> Result {
       }
     }
   }
+}
 
-  result
+fn Model.deep(edit self, line: Deep, folder: Str, values: Match, edit result: Result) {
+  inside = line.inside
+  if inside.ignored is some(filter) { @ignored.push(filter) }
+  result.let_off.extend(@children(folder).filter(path => inside.is_open or @is_ignored(path)))
+
+  is_ban = not inside.is_open
+    and inside.ignored is none
+    and inside.items.all(item => item is :named(each) and each.quantity == :forbidden)
+
+  if line.placeholder is some(key) and @sample.homes.get(key) != line.id {
+    paths = @matches
+      .filter_map(((_, seen)) => seen.get(key).map(path => copy path))
+      .filter(path => {
+        @was_captured(with_path(line, values, path))
+          and not levels(path).any(name => is_excepted(line.exception, name))
+      })
+
+    @mirror(line, folder, [], values, paths.map(levels), edit result)
+  } else if is_ban {
+    @ban(line, folder, [], values, edit result)
+  } else {
+    @search(line, folder, [], values, edit result)
+  }
+
+  if inside.ignored is not none { _ = @ignored.pop() }
+}
+
+fn levels(path: Str) -> List<Text> {
+  if path == "." { [] } else { path.split('/').map(name => "{name}") }
+}
+
+fn path_of(way: [Text]) -> Text {
+  if way.is_empty() { "." } else { way.join("/") }
+}
+
+fn with_path(line: Deep, values: Match, path: Str) -> Match {
+  var inner = copy values
+  inner[line.placeholder else "line {line.id}"] = path
+  inner
+}
+
+// Applies a first deep line in the folder that `way` leads to, and returns the ones that it enters.
+fn Model.apply(
+  edit self,
+  line: Deep,
+  folder: Str,
+  way: [Text],
+  values: Match,
+  edit result: Result,
+) -> List<Text> {
+  inner = with_path(line, values, path_of(way))
+  @reached.add(folder)
+  @matches.push((line.id, inner))
+  @items(line.inside.items, folder, inner, edit result)
+  @children(folder).filter(path => {
+    path.ends_with("/") and not @is_ignored(path) and not is_excepted(line.exception, name_of(path))
+  })
+}
+
+fn Model.search(
+  edit self,
+  line: Deep,
+  folder: Str,
+  way: [Text],
+  values: Match,
+  edit result: Result,
+) {
+  for path in @apply(line, folder, way, values, edit result) {
+    result.named.add(path)
+    if line.placeholder is not none { result.captured.add(path) }
+
+    var below = Result {}
+    @search(line, path, way + ["{name_of(path)}"], values, edit below)
+    @add_strays(line.inside, path, edit below)
+    result.add_below(below)
+  }
+}
+
+fn Model.ban(edit self, line: Deep, folder: Str, way: [Text], values: Match, edit result: Result) {
+  var own = Result {}
+  for path in @apply(line, folder, way, values, edit own) {
+    var below = Result {}
+    @ban(line, path, way + ["{name_of(path)}"], values, edit below)
+    own.add_below(below)
+  }
+
+  result.add_below(own)
+  result.banned.add_all(own.banned)
+  result.outlawed.add_all(own.banned)
+}
+
+// A folder that's absent has no children, so it's checked like any other.
+fn Model.mirror(
+  edit self,
+  line: Deep,
+  folder: Str,
+  way: [Text],
+  values: Match,
+  ways: [List<Text>],
+  edit result: Result,
+) {
+  @reached.add(folder)
+  if ways.any(each => each == way) {
+    @items(line.inside.items, folder, with_path(line, values, path_of(way)), edit result)
+  }
+
+  onward = ways.filter(each => each.size > way.size and each[..way.size] == way)
+  for name in Set.of(onward.map(each => copy each[way.size])) {
+    next = way + [copy name]
+    inner = with_path(line, values, path_of(next))
+    file = "{folder}{name}"
+    if @sample.paths.has(file) {
+      result.violations.add(Violation { summary: "unwanted {file}", source: "{line.id} {inner}" })
+      result.named.add(file)
+      result.spelled.add(file)
+      continue
+    }
+
+    path = "{file}/"
+    var below = Result {}
+    @mirror(line, path, next, values, ways, edit below)
+    @add_strays(line.inside, path, edit below)
+    result.add_below(below)
+    if @sample.paths.has(path) {
+      result.named.add(path)
+      result.spelled.add(path)
+      key = line.placeholder else panic("a mirror has one")
+      @placed.get_or_insert((path, key), Set()).add(path_of(next))
+    } else {
+      result.openings.push(Opening {
+        line: Named {
+          id: line.id,
+          pattern: name,
+          is_folder: true,
+          quantity: :optional,
+          exception: none,
+          inside: none,
+        },
+        values: inner,
+        is_missing: below.violations.any(each => each.summary.starts_with("missing")),
+      })
+    }
+  }
 }
 
 // The ways to give the line's own placeholders values that spell the name.
@@ -214,13 +390,13 @@ fn Model.obligation(
   edit result: Result,
 ) {
   is_exact = own.is_empty() and not line.pattern.has('*') and not line.pattern.has('?')
-  if is_exact and is_excepted(line, fill(line.pattern, values)) { return }
+  if is_exact and is_excepted(line.exception, fill(line.pattern, values)) { return }
 
   source = "{line.id} {values}"
   var counted = List<Text>()
   for path in @children(folder) {
     name = name_of(path)
-    if not is_exact and (@is_ignored(path) or is_excepted(line, name)) { continue }
+    if not is_exact and (@is_ignored(path) or is_excepted(line.exception, name)) { continue }
 
     // Earlier parts take as little as they can, so the values are short and the first comes early.
     reading = @readings(line, values, own, name).min_by(each => {
@@ -264,11 +440,7 @@ fn Model.obligation(
 
     inner["line {line.id}"] = path
     @matches.push((line.id, inner))
-    if line.inside is some(inside) {
-      below = @block(inside, path, inner)
-      result.violations.add_all(below.violations)
-      result.suspects.extend(below.suspects)
-    }
+    if line.inside is some(inside) { result.add_below(@block(inside, path, inner)) }
   }
 
   count = counted.size
@@ -302,16 +474,30 @@ fn violations(found: [findings.Finding]) -> List<Text> {
   })
 }
 
-const batches = [(samples.varied, 8000), (samples.ambiguous, 3000)]
+table Batch | size: Int {
+  varied    | 8000
+  ambiguous | 3000
+  nested    | 3000
+  mirrors   | 1000
+}
+
+fn Batch.sample(self, seed: Int) -> Sample {
+  match self {
+    :varied => samples.make(u64(seed), samples.varied)
+    :ambiguous => samples.make(u64(seed), samples.ambiguous)
+    :nested => samples.make(u64(seed), samples.nested)
+    :mirrors => samples.make_mirrors(u64(seed))
+  }
+}
 
 test "the checker finds what the model finds" {
   set_time_limit(120s)
-  (vocabulary, count) = each(batches)
-  for seed in 0..count {
-    sample = samples.make(u64(seed), vocabulary)
+  batch = each(Batch.all)
+  for seed in 0..batch.size {
+    sample = batch.sample(seed)
     layout = sample.top.text()
     var model = Model { sample }
-    expected = model.block(sample.top, "", Map()).violations.map(each => copy each.summary)
+    expected = model.check().violations.map(each => copy each.summary)
     found = findings_of(layout, sample.paths.join(" "))
     expect (layout, violations(found).sorted()) == (layout, expected.sorted())
     expect (findings.verdict(found) == :fits) == expected.is_empty()
@@ -323,7 +509,7 @@ fn expect_model_hints(sample: Sample) {
   layout = sample.top.text()
   paths = sample.paths.join(" ")
   var model = Model { sample }
-  suspects = model.block(sample.top, "", Map()).suspects
+  suspects = model.check().suspects
   ties = suspects.map(each => model.hints(each)).filter(tied => not tied.is_empty())
   found = findings_of(layout, paths).filter_map(finding => {
     :near_miss(wanted) = finding.problem else return none
@@ -338,8 +524,8 @@ fn expect_model_hints(sample: Sample) {
 
 test "the checker gives the model's hints" {
   set_time_limit(120s)
-  vocabulary = each(samples.varied, samples.ambiguous)
-  for seed in 0..2000 { expect_model_hints(samples.make(u64(seed), vocabulary)) }
+  batch = each(Batch.all)
+  for seed in 0..min(batch.size, 2000) { expect_model_hints(batch.sample(seed)) }
 }
 
 test "the checker gives the model's hints, where the values look alike" {
@@ -347,15 +533,18 @@ test "the checker gives the model's hints, where the values look alike" {
   for seed in 0..2000 { expect_model_hints(samples.make_lookalikes(u64(seed))) }
 }
 
+fn folders_of(sample: Sample) -> List<Text> { sample.paths.filter(path => path.ends_with("/")) }
+
 test "an unreadable folder never makes up a violation, or turns a failure into a pass" {
   set_time_limit(120s)
-  (vocabulary, count) = each(batches)
-  for seed in 0..count {
-    sample = samples.make(u64(seed), vocabulary)
+  batch = each(Batch.all)
+  for seed in 0..batch.size {
+    sample = batch.sample(seed)
     layout = sample.top.text()
     paths = sample.paths.join(" ")
     truth = violations(findings_of(layout, paths))
-    for folder in sample.paths.filter(path => path.ends_with("/") and path.count("/") <= 2) {
+    is_deep = batch is :nested | :mirrors
+    for folder in folders_of(sample).filter(path => is_deep or path.count("/") <= 2) {
       found = findings_of(layout, "{paths} {folder}!")
       expect found.all(finding => finding.path == folder or not finding.path.starts_with(folder))
       match findings.verdict(found) {
@@ -378,9 +567,9 @@ test "an unreadable folder never makes up a violation, or turns a failure into a
 
 test "no report has the same line twice, and the totals count what's printed" {
   set_time_limit(120s)
-  (vocabulary, count) = each(batches)
-  for seed in 0..count {
-    sample = samples.make(u64(seed), vocabulary)
+  batch = each(Batch.all)
+  for seed in 0..batch.size {
+    sample = batch.sample(seed)
     layout = sample.top.text()
     closed = sample.paths.filter(path => path.ends_with("a/")).map(path => "{path}!")
     for paths in [sample.paths, sample.paths + closed] {
@@ -392,6 +581,47 @@ test "no report has the same line twice, and the totals count what's printed" {
       hints = lines.count(line => line.contains(": note: ") or line.contains(": near miss: "))
       numbers = report.totals(found).replace(",", "").words().filter_map(word => word.to_int())
       expect (numbers[0], numbers[1..].sum()) == (lines.size - unchecked - hints, unchecked)
+    }
+  }
+}
+
+// A choice may pass by an alternative that doesn't need the folder.
+test "a tree doesn't pass if a folder that a deep line reaches is unreadable" {
+  set_time_limit(120s)
+  batch = each(Batch.nested, Batch.mirrors)
+  for seed in 0..batch.size {
+    sample = batch.sample(seed)
+    if sample.has_choice { continue }
+
+    layout = sample.top.text()
+    paths = sample.paths.join(" ")
+    var model = Model { sample }
+    _ = model.check()
+    for folder in folders_of(sample).filter(path => model.reached.has(path)) {
+      found = findings_of(layout, "{paths} {folder}!")
+      is_reported = found.any(each => each.path == folder and each.problem is :unreadable(_))
+      expect (layout, folder, is_reported) == (layout, folder, true)
+    }
+  }
+}
+
+test "a ban at the top of a layout clears no path that was at fault or unchecked" {
+  set_time_limit(120s)
+  batch = each(Batch.all)
+  for seed in 0..1000 {
+    sample = batch.sample(seed)
+    layout = sample.top.text()
+    ban = "**/\n {["a any", "*.c", "b*/", "* any"][seed % 4]} forbidden\n"
+    closed = sample.paths.filter(path => path.ends_with("a/b/")).map(path => "{path}!")
+    paths = (sample.paths + closed).join(" ")
+    before = findings_of(layout, paths).filter(each => each.severity() != :note)
+    for with_ban in [ban + layout, layout + ban] {
+      after = findings_of(with_ban, paths)
+      cleared = before.filter(each => {
+        not after.any(other => other.path == each.path and other.severity() == each.severity())
+      })
+
+      expect (with_ban, paths, cleared.map(report.line)) == (with_ban, paths, [])
     }
   }
 }

@@ -4,7 +4,8 @@ import random { Rng }
 pub const placeholders: List<Text> = [`{x}`, `{y}`, `{z}`]
 
 // Whatever one of the patterns captures from one of the names is one of the names too.
-pub data Vocabulary { names: List<Text>, patterns: List<Text> }
+// `paths` has the placeholders that a deep line can have, with none for `**/`.
+pub data Vocabulary { names: List<Text>, patterns: List<Text>, paths: List<Text?> = [] }
 
 pub const varied = Vocabulary {
   names: ["a", "b", "a.c", "b.c", "a-b", "b-a"],
@@ -33,6 +34,13 @@ pub const varied = Vocabulary {
 pub const ambiguous = Vocabulary {
   names: ["a", "b", "a-b", "b-a", "a-b-a", "b-a-b", "a-b-a-b"],
   patterns: ["a", "*", `{x}`, `{y}`, `{x}-*`, `*{x}*`, `{y}*`, `{x}-{y}`, `{x}-{y}*`, `{y}-{z}`],
+}
+
+// Here a third of the lines are deep. With fewer names, two subtrees often have the same paths.
+pub const nested = Vocabulary {
+  names: ["a", "b", "a.c", "b.c"],
+  patterns: ["a", "b", "a.c", "*", "*.c", `{x}`, `{x}`, `{y}`, `{x}.c`, `{x}.c`, `{y}.c`, `{x}*`],
+  paths: [none, none, `{d}`, `{d}`, `{d}`, `{d}`, `{e}`],
 }
 
 // Here one value's file is often close to another's name. These names are only the values.
@@ -74,7 +82,9 @@ pub data Named {
   inside: Block?,
 }
 
-pub type Item = named(Named) | one_of(List<List<Item>>)
+pub data Deep { id: Int, placeholder: Text?, exception: Text?, inside: Block }
+
+pub type Item = named(Named) | one_of(List<List<Item>>) | deep(Deep)
 pub data Block { items: List<Item>, is_open: Bool, ignored: Text? }
 
 // `homes` has the id of the first line with each placeholder.
@@ -94,6 +104,7 @@ data Maker {
   retired: Set<Text> = Set(),  // the placeholders of alternatives that have ended
   has_choice: Bool = false,
   choice_odds: Int = 10,  // One item in this many is a choice.
+  in_deep: Bool = false,
 }
 
 pub fn make(seed: u64, vocabulary: Vocabulary) -> Sample {
@@ -122,6 +133,43 @@ pub fn make_lookalikes(seed: u64) -> Sample {
 
   top = Block { items, is_open: false, ignored: none }
   Sample { top, homes: maker.homes, has_choice: maker.has_choice, names: lookalike.names, paths }
+}
+
+// The paths in s/ and s2/ are mirrored in t/ and u/, which have most of the same entries.
+pub fn make_mirrors(seed: u64) -> Sample {
+  var maker = Maker { rng: random.new(seed), vocabulary: nested }
+  var items = List<Item>()
+  for name in ["s*", "t", "u"] {
+    // Sometimes each folder that a line matches has its own paths, or its own mirror.
+    outer = if maker.rng.below(4) == 0 { some(maker.folder_line()) } else { none }
+    var inner: Item = :deep(maker.deep_with(`{d}`, depth: 1, in_choice: false))
+    if outer is some(line) {
+      inner = :named(Named { ..line, inside: maker.holding(inner) })
+    }
+
+    items.push(maker.plain(name, maker.holding(inner)))
+  }
+
+  shared = maker.paths("", depth: 1)
+  var paths = List<Text>()
+  for top in ["s/", "s2/", "t/", "u/"] {
+    dropped = shared.filter(_ => maker.rng.below(8) == 0)
+    kept = shared.filter(path => not dropped.any(each => path.starts_with(each)))
+    paths.push(top)
+    paths.append(kept.map(path => top + path))
+  }
+
+  top = Block { items, is_open: false, ignored: none }
+  Sample { top, homes: maker.homes, has_choice: maker.has_choice, names: nested.names, paths }
+}
+
+fn Maker.holding(edit self, take item: Item) -> Block {
+  Block { items: [item], is_open: @rng.below(2) == 0, ignored: none }
+}
+
+fn Maker.folder_line(edit self) -> Named {
+  line = @named(depth: 2, in_choice: false)
+  Named { ..line, is_folder: true, quantity: :whatever }
 }
 
 // A folder whose files are the values of the placeholder with its name.
@@ -154,6 +202,8 @@ fn Maker.items(edit self, depth: Int, in_choice: Bool) -> List<Item> {
       var options: List<List<Item>> = [@alternative(depth), @alternative(depth)]
       if not in_choice and @rng.below(3) == 0 { options.push(@alternative(depth)) }
       items.push(:one_of(options))
+    } else if not @vocabulary.paths.is_empty() and not @in_deep and @rng.below(3) == 0 {
+      items.push(:deep(@deep(depth, in_choice)))
     } else {
       items.push(:named(@named(depth, in_choice)))
     }
@@ -167,6 +217,39 @@ fn Maker.alternative(edit self, depth: Int) -> List<Item> {
   items = @items(depth, in_choice: true)
   @retired.extend(@homes.keys().filter(each => not outer.has(each)))
   items
+}
+
+fn Maker.deep(edit self, depth: Int, in_choice: Bool) -> Deep {
+  placeholder = copy @vocabulary.paths[@rng.below(@vocabulary.paths.size)]
+  if placeholder is some(name) and @retired.has(name) { return @deep(depth, in_choice) }
+  @deep_with(placeholder, depth, in_choice)
+}
+
+fn Maker.deep_with(edit self, placeholder: Text?, depth: Int, in_choice: Bool) -> Deep {
+  @next_id += 1
+  id = copy @next_id
+  if placeholder is some(name) and not @homes.has(name) { @homes[name] = id }
+
+  @in_deep = true
+  inside = if @rng.below(5) == 0 { @ban() } else { @block(depth, in_choice) }
+  @in_deep = false
+  Deep { id, placeholder, exception: @filter(), inside }
+}
+
+fn Maker.ban(edit self) -> Block {
+  known = @homes.keys().filter(each => placeholders.has(each) and not @retired.has(each))
+  patterns = filters + known
+  @next_id += 1
+  line = Named {
+    id: @next_id,
+    pattern: patterns[@rng.below(patterns.size)],
+    is_folder: @rng.below(2) == 0,
+    quantity: :forbidden,
+    exception: @filter(),
+    inside: none,
+  }
+
+  Block { items: [:named(line)], is_open: false, ignored: none }
 }
 
 fn Maker.named(edit self, depth: Int, in_choice: Bool) -> Named {
@@ -210,15 +293,22 @@ pub fn Block.text(self, indent: Str = "") -> Text {
   ignore + items_text(@items, indent) + if @is_open { "{indent}...\n" } else { "" }
 }
 
+fn except(exception: Text?) -> Text {
+  if exception is some(filter) { " except {filter}" } else { "" }
+}
+
 fn items_text(items: [Item], indent: Str) -> Text {
   var text = ""
   for item in items {
     match item {
       :named(line) => {
         slash = if line.is_folder { "/" } else { "" }
-        except = if line.exception is some(filter) { " except {filter}" } else { "" }
-        text.add("{indent}{line.pattern}{slash} {line.quantity.words}{except}\n")
+        text.add("{indent}{line.pattern}{slash} {line.quantity.words}{except(line.exception)}\n")
         if line.inside is some(inside) { text.add(inside.text(indent + " ")) }
+      }
+      :deep(line) => {
+        name = if line.placeholder is some(each) { each.replace("}", "**}") } else { "**" }
+        text.add("{indent}{name}/{except(line.exception)}\n{line.inside.text(indent + " ")}")
       }
       :one_of(options) => {
         text.add("{indent}one of\n")
