@@ -98,7 +98,8 @@
 - `...` under a `**/` or a mirror opens its own folder and each that it enters. `...` beside it
   opens only its own.
 - In an alternative, a `**/` or a mirror names the folders that it enters, so they count against the
-  other alternatives. A ban names none.
+  other alternatives. A ban names none. Its `...` or `ignore` only holds in the choice's folder if
+  that alternative fits or is the one explained. If it's unchecked, those entries are in doubt.
 - The first `{dir**}/` can be a ban, and still captures each path. A later one is never a ban.
 - An entry that a ban forbids isn't also the wrong type for a wildcard or a new placeholder. A ban
   outside a choice doesn't change which alternative is explained.

@@ -107,10 +107,12 @@ pub fn settle(folder: Folder, choice: Choice, take tried: List<Outcome>) -> Outc
 
   spec all = tried
   objections = List.filled_by(tried.size, index => objections_to(folder, choice, tried, index))
-  best =
-    choose(List.filled_by(tried.size, index => score(tried[index].findings, objections[index])))
+  scores = List.filled_by(tried.size, index => score(tried[index].findings, objections[index]))
+  best = choose(scores)
   prove is_closest(folder, all, best)
+  overlooked = overlooked_by_unbroken(tried, scores)
   var chosen = tried.remove(best)
+  chosen.overlooked.add_all(overlooked)
   for _, edit choices in chosen.in_place { choices.push(choice.line) }
   chosen.findings.extend(objections[best])
   prove lists(chosen.findings, folder, all, all[best])
@@ -140,6 +142,29 @@ pub fn settle(folder: Folder, choice: Choice, take tried: List<Outcome>) -> Outc
   prove if chosen.findings.all(is_hint) { vouches_for(all[best], chosen, folder) }
   prove explains(chosen.findings, folder, choice, all, best)
   chosen
+}
+
+// A `**/` with `...` opens the choice's folder whenever its alternative fits, even if another does.
+fn overlooked_by_unbroken(tried: [Outcome], scores: [Score]) -> Set<Size> {
+  var overlooked = Set<Size>()
+  for index, each in tried {
+    if scores[index].violations == 0 { overlooked.add_all(each.overlooked) }
+  }
+
+  overlooked
+}
+
+// An alternative that only might fit only might open the folder, so those entries are in doubt.
+pub fn doubt_overlooked(edit tried: List<Outcome>) {
+  claim tried.size == (old tried).size
+  claim every index, each in old tried { tried[index].follows(each) }
+
+  named = Set.of(tried.flat_map(each => each.claimed.keys()))
+  for edit each in tried {
+    if findings.verdict(each.findings) == :incomplete {
+      each.doubtful.add_all(each.overlooked.difference(named))
+    }
+  }
 }
 
 // Keeps what the other alternatives name, or may name, from also being called extra.

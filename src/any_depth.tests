@@ -47,11 +47,29 @@ test "** enters a folder that another line names" {
   expect summary("**/\n old/ forbidden\n *.c", "old/x") == "forbidden old/, extra old/x"
 }
 
-test "in an alternative, ** names the folders that it enters, and only opens one if it's picked" {
+test "in an alternative, ** names the folders that it enters, and doesn't open one if it loses" {
   layout = "one of\n **/\n  a\n  ...\n b"
   expect summary(layout, "a x d/a") == ""
   expect summary(layout, "b x") == "extra x"
   expect summary(layout, "b d/") == "closest_is_5 , mixed d/"
+}
+
+test "** opens the choice's folder if its alternative fits, wherever that's written" {
+  (opens, closed) = (" **/\n  ...\n", " b optional\n")
+  expect summary("one of\n" + each(opens + closed, closed + opens), "x") == ""
+}
+
+test "an entry that only an unchecked alternative would allow is neither extra nor passed" {
+  opens = " all of\n  d/\n   a\n  **/ except d\n   ...\n"
+  closed = each(" d/\n", " d/\n  b\n")
+  layout = "ignore y\none of\n" + each(opens + closed, closed + opens)
+  expect summary(layout, "x d/a") == ""
+  expect summary(layout, "x d/!") == "unreadable d/"
+  expect summary("ignore y\none of\n{opens} d/", "y d/!") == ""
+}
+
+test "an unchecked alternative that opens the folder is still broken by another's entry" {
+  expect summary("one of\n **/\n  ...\n b", "b d/!") == "closest_is_2 , mixed b, unreadable d/"
 }
 
 test "a folder that ** can't list is unchecked, and only casts doubt outside it" {

@@ -174,6 +174,7 @@ fn Checker.check_choice(edit self, folder: Folder, choice: Choice) -> Outcome {
     tried.push(outcome)
   }
 
+  alternatives.doubt_overlooked(edit tried)
   alternatives.settle(folder, choice, tried)
 }
 

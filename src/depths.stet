@@ -27,7 +27,8 @@ fn Checker.check_deep(edit self, folder: Folder, deep: Deep) -> Outcome {
   paths = if deep.role is :mirror(borrow) { @captures.values(borrow, @bindings) } else { [] }
   var descent = Descent { top: folder.path, routes: Routes.new(paths, deep.exceptions) }
   var outcome = @visit(own, deep, edit descent)
-  outcome.overlooked.extend(own.all().filter(index => deep.contents.is_open or own.ignored[index]))
+  let_off = own.all().filter(index => deep.contents.is_open or own.ignored[index])
+  outcome.overlooked.extend(let_off.filter(index => not folder.ignored[index]))
   while descent.pending.pop() is some(path) {
     outcome.findings.append(@check_below(path, tree.list(path), deep, edit descent))
   }

@@ -211,6 +211,7 @@ fn Model.items(edit self, items: [Item], folder: Str, values: Match, edit result
         result.gave.add_all(best.gave)
         result.placed.add_all(best.placed)
         for at, each in tried {
+          if each.violations.is_empty() { result.let_off.add_all(each.let_off) }
           result.spelled.add_all(each.spelled)
           result.captured.add_all(each.captured)
           if at == closest or fewest == 0 { continue }
