@@ -130,7 +130,10 @@ fn Checker.check_clauses(edit self, folder: Folder, clauses: [Clause]) -> Outcom
         @check_rule(folder, rule, contest, rule.borrows, everything, edit outcome)
       }
       :choice(choice) => outcome.merge(@check_choice(folder, choice))
-      :deep(deep) => outcome.merge(@check_deep(folder, deep))
+      :deep(deep) => {
+        outcome.merge(@check_deep(folder, deep))
+        prove rules_of(clause).size == 0
+      }
     }
 
     prove (old self).sets_aside(folder, rules_of(clause), outcome)

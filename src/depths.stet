@@ -21,6 +21,10 @@ fn Descent.binding(self, deep: Deep, path: Str) -> Binding {
 // The outcome is for the line's own folder, where other lines have a say too. It also has the
 // findings of all the folders below.
 fn Checker.check_deep(edit self, folder: Folder, deep: Deep) -> Outcome {
+  claim @bindings == old @bindings and @captures.has_all_of(old @captures)
+  claim before Checker.obligation(inner, _) { (old @bindings).is_prefix_of(inner.bindings) }
+  claim result.is_honest()
+
   outer_size = @ignored.size
   @ignored.extend(deep.contents.ignored)
   own = Folder.new(folder.path, folder.entries, @ignored)
@@ -30,6 +34,9 @@ fn Checker.check_deep(edit self, folder: Folder, deep: Deep) -> Outcome {
   let_off = own.all().filter(index => deep.contents.is_open or own.ignored[index])
   outcome.overlooked.extend(let_off.filter(index => not folder.ignored[index]))
   while descent.pending.pop() is some(path) {
+    invariant @bindings == old @bindings and @captures.has_all_of(old @captures)
+    invariant outcome.is_honest()
+
     outcome.findings.append(@check_below(path, tree.list(path), deep, edit descent))
   }
 
@@ -46,6 +53,9 @@ fn Checker.check_below(
   deep: Deep,
   edit descent: Descent,
 ) -> List<Finding> {
+  claim @bindings == old @bindings and @captures.has_all_of(old @captures)
+  claim before Checker.obligation(inner, _) { (old @bindings).is_prefix_of(inner.bindings) }
+
   match listing {
     :unreadable(reason) => {
       @record_path(path, deep, descent)
@@ -65,11 +75,17 @@ fn Checker.check_below(
 
 // Checks one folder, and adds the ones to enter from there to the descent.
 fn Checker.visit(edit self, folder: Folder, deep: Deep, edit descent: Descent) -> Outcome {
+  claim @bindings == old @bindings and @captures.has_all_of(old @captures)
+  claim before Checker.obligation(inner, _) { (old @bindings).is_prefix_of(inner.bindings) }
+  claim result.is_honest()
+
   if deep.role is :mirror(_) { return @visit_mirror(folder, deep, edit descent) }
 
   @record_path(folder.path, deep, descent)
   var outcome = @check_at_path(folder, deep, descent)
   for index, entry in reverse folder.entries {
+    invariant outcome.is_honest()
+
     if entry.kind == :folder and folder.is_eligible(index, is_exact: false, deep.exceptions) {
       descent.pending.push(folder.path_of(index))
       outcome.add_claim(
@@ -84,6 +100,10 @@ fn Checker.visit(edit self, folder: Folder, deep: Deep, edit descent: Descent) -
 
 // Checks the lines under a deep one, in the match for this folder.
 fn Checker.check_at_path(edit self, folder: Folder, deep: Deep, descent: Descent) -> Outcome {
+  claim @bindings == old @bindings and @captures.has_all_of(old @captures)
+  claim before Checker.obligation(inner, _) { (old @bindings).is_prefix_of(inner.bindings) }
+  claim result.is_honest()
+
   @bindings.push(descent.binding(deep, folder.path))
   outcome = @check_clauses(folder, deep.contents.clauses)
   _ = @bindings.pop()
@@ -91,10 +111,16 @@ fn Checker.check_at_path(edit self, folder: Folder, deep: Deep, descent: Descent
 }
 
 fn Checker.record_path(edit self, path: Str, deep: Deep, descent: Descent) {
+  claim @bindings == old @bindings and @captures.has_all_of(old @captures)
+
   @captures.record(deep.line, @bindings + [descent.binding(deep, path)])
 }
 
 fn Checker.record_deep_gaps(edit self, deep: Deep, root: Str) {
+  claim @bindings == old @bindings and @captures.has_all_of(old @captures)
+  claim @captures.has_same_values(old @captures)
+  claim @has_marked([deep.line] + lines_in(deep.contents), root)
+
   @captures.record_gap(deep.line, @bindings, root)
   @record_gaps_in(deep.contents, root)
 }

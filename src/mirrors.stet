@@ -3,8 +3,15 @@ part of checker
 
 // Checks one folder of a mirror, and adds the ones to enter from there to the descent.
 fn Checker.visit_mirror(edit self, folder: Folder, deep: Deep, edit descent: Descent) -> Outcome {
+  claim @bindings == old @bindings and @captures.has_all_of(old @captures)
+  claim before Checker.obligation(inner, _) { (old @bindings).is_prefix_of(inner.bindings) }
+  claim result.is_honest()
+
   var outcome = @check_stop(folder, deep, edit descent)
   for name in descent.ways_from(folder.path) {
+    invariant @bindings == old @bindings and @captures.has_all_of(old @captures)
+    invariant outcome.is_honest()
+
     path = "{folder.path}{name}/"
     value = descent.binding(deep, path)
     wanted = folder_obligation(deep, :literal(name), copy @bindings + [value])
@@ -30,8 +37,13 @@ fn Checker.visit_mirror(edit self, folder: Folder, deep: Deep, edit descent: Des
 
 // Checks a folder that isn't there as an empty one, and likewise those on the routes below it.
 fn Checker.check_absent(edit self, root: Str, deep: Deep, edit descent: Descent) -> List<Finding> {
+  claim @bindings == old @bindings and @captures.has_all_of(old @captures)
+  claim before Checker.obligation(inner, _) { (old @bindings).is_prefix_of(inner.bindings) }
+
   var found = List<Finding>(), pending: List<Text> = [root]
   while pending.pop() is some(path) {
+    invariant @bindings == old @bindings and @captures.has_all_of(old @captures)
+
     outcome = @check_stop(Folder.new(path, [], []), deep, edit descent)
     found.append(take outcome.findings)
     pending.append(descent.ways_from(path).map(name => "{path}{name}/"))
@@ -42,6 +54,10 @@ fn Checker.check_absent(edit self, root: Str, deep: Deep, edit descent: Descent)
 
 // The lines don't apply in a folder that's only on the way to a captured path.
 fn Checker.check_stop(edit self, folder: Folder, deep: Deep, edit descent: Descent) -> Outcome {
+  claim @bindings == old @bindings and @captures.has_all_of(old @captures)
+  claim before Checker.obligation(inner, _) { (old @bindings).is_prefix_of(inner.bindings) }
+  claim result.is_honest()
+
   here = descent.binding(deep, folder.path)
   is_captured = descent.routes.ends.has(here.value)
   var outcome = if is_captured { @check_at_path(folder, deep, descent) } else { Outcome {} }
@@ -63,6 +79,9 @@ fn Checker.report_unread_paths(
   deep: Deep,
   only_folders: Bool,
 ) -> Outcome {
+  claim @bindings == old @bindings and identical(@captures, old @captures)
+  claim result.is_honest()
+
   var outcome = Outcome {}
   for index, entry in folder.entries {
     may_lead_on = entry.kind == :folder and not any_covers(deep.exceptions, entry.name, :folder)
