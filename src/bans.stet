@@ -5,6 +5,8 @@ import ./outcome { Outcome }
 // Returns what a ban keeps of its lines' outcome in one folder.
 pub fn outcome_of(lines: Outcome) -> Outcome {
   claim if lines.is_honest() { result.is_honest() }
+  claim result.allows_nothing()
+  claim findings.verdict(result.findings) == findings.verdict(lines.findings)
 
   Outcome { findings: lines.findings.map(as_banned), forbidden: lines.forbidden }
 }

@@ -56,6 +56,22 @@ fn Checker.check_below(
   claim @bindings == old @bindings and @captures.has_all_of(old @captures)
   claim before Checker.obligation(inner, _) { (old @bindings).is_prefix_of(inner.bindings) }
 
+  // The folder is either unchecked, or all that the line enters from there is still to be listed.
+  claim (old descent.pending).is_prefix_of(descent.pending)
+  claim if listing is :unreadable(_) {
+    result.size == 1 and result[0].path == path and result[0].problem is :unreadable(_)
+  }
+
+  claim if listing is :entries(entries) and deep.role is not :mirror(_) {
+    every entry in entries {
+      if entry.kind == :folder
+          and not any_covers(old @ignored, entry.name, entry.kind)
+          and not any_covers(deep.exceptions, entry.name, entry.kind) {
+        descent.will_list(path, entry.name)
+      }
+    }
+  }
+
   match listing {
     :unreadable(reason) => {
       @record_path(path, deep, descent)
@@ -78,13 +94,36 @@ fn Checker.visit(edit self, folder: Folder, deep: Deep, edit descent: Descent) -
   claim @bindings == old @bindings and @captures.has_all_of(old @captures)
   claim before Checker.obligation(inner, _) { (old @bindings).is_prefix_of(inner.bindings) }
   claim result.is_honest()
+  claim (old descent.pending).is_prefix_of(descent.pending)
+  claim if deep.role is not :mirror(_) {
+    every index, entry in folder.entries {
+      if entry.kind == :folder
+          and folder.ignored.get(index) == false
+          and not any_covers(deep.exceptions, entry.name, entry.kind) {
+        descent.will_list(folder.path, entry.name)
+      }
+    }
+  }
+
+  claim if deep.role is :ban { result.allows_nothing() }
 
   if deep.role is :mirror(_) { return @visit_mirror(folder, deep, edit descent) }
 
   @record_path(folder.path, deep, descent)
-  var outcome = @check_at_path(folder, deep, descent)
+  var outcome = @check_at_path(folder, deep, descent.binding(deep, folder.path))
   for index, entry in reverse folder.entries {
-    invariant outcome.is_honest()
+    invariant outcome.is_honest() and (old descent.pending).is_prefix_of(descent.pending)
+    invariant every done in index..folder.entries.size {
+      if folder.entries[done].kind == :folder
+          and folder.ignored.get(done) == false
+          and not any_covers(
+            deep.exceptions,
+            folder.entries[done].name,
+            folder.entries[done].kind,
+          ) {
+        descent.will_list(folder.path, folder.entries[done].name)
+      }
+    }
 
     if entry.kind == :folder and folder.is_eligible(index, is_exact: false, deep.exceptions) {
       descent.pending.push(folder.path_of(index))
@@ -99,12 +138,17 @@ fn Checker.visit(edit self, folder: Folder, deep: Deep, edit descent: Descent) -
 }
 
 // Checks the lines under a deep one, in the match for this folder.
-fn Checker.check_at_path(edit self, folder: Folder, deep: Deep, descent: Descent) -> Outcome {
+fn Checker.check_at_path(edit self, folder: Folder, deep: Deep, here: Binding) -> Outcome {
   claim @bindings == old @bindings and @captures.has_all_of(old @captures)
   claim before Checker.obligation(inner, _) { (old @bindings).is_prefix_of(inner.bindings) }
   claim result.is_honest()
 
-  @bindings.push(descent.binding(deep, folder.path))
+  // Every line under it is checked with this folder's path as the value.
+  claim before Checker.obligation(inner, _) {
+    (old @bindings + [here]).is_prefix_of(inner.bindings)
+  }
+
+  @bindings.push(here)
   outcome = @check_clauses(folder, deep.contents.clauses)
   _ = @bindings.pop()
   outcome

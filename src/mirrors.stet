@@ -6,11 +6,12 @@ fn Checker.visit_mirror(edit self, folder: Folder, deep: Deep, edit descent: Des
   claim @bindings == old @bindings and @captures.has_all_of(old @captures)
   claim before Checker.obligation(inner, _) { (old @bindings).is_prefix_of(inner.bindings) }
   claim result.is_honest()
+  claim (old descent.pending).is_prefix_of(descent.pending)
 
   var outcome = @check_stop(folder, deep, edit descent)
   for name in descent.ways_from(folder.path) {
     invariant @bindings == old @bindings and @captures.has_all_of(old @captures)
-    invariant outcome.is_honest()
+    invariant outcome.is_honest() and (old descent.pending).is_prefix_of(descent.pending)
 
     path = "{folder.path}{name}/"
     value = descent.binding(deep, path)
@@ -60,7 +61,7 @@ fn Checker.check_stop(edit self, folder: Folder, deep: Deep, edit descent: Desce
 
   here = descent.binding(deep, folder.path)
   is_captured = descent.routes.ends.has(here.value)
-  var outcome = if is_captured { @check_at_path(folder, deep, descent) } else { Outcome {} }
+  var outcome = if is_captured { @check_at_path(folder, deep, here) } else { Outcome {} }
   if deep.role is :mirror(borrow) and @captures.has_gap(borrow, @bindings + [here]) {
     // In the mirror's own folder, even a file in a folder's place can sway a choice around it.
     outcome.merge(

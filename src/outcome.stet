@@ -49,6 +49,10 @@ pub spec fn Outcome.follows(self, earlier: Outcome) -> Bool {
     and if earlier.is_honest() { @is_honest() } else { true }
 }
 
+pub spec fn Outcome.allows_nothing(self) -> Bool {
+  @claimed.is_empty() and @doubtful.is_empty() and @overlooked.is_empty()
+}
+
 pub fn Outcome.add_claim(edit self, entry: Size, grip: Grip) {
   edit closest = @claimed.get_or_insert(entry, grip)
   if Int(grip) > Int(closest) { closest = grip }

@@ -105,11 +105,30 @@ pub fn Scope.read_alternatives(edit self, count: Size, read: fn(Size, edit Scope
 pub fn wildcard_name(line: Int) -> Text { "*{line}" }
 pub fn is_hidden(name: Str) -> Bool { name.starts_with("*") }
 
+spec fn Scope.asks(self, ids: [Size], source: Source) -> Bool {
+  any id in ids {
+    @lookups.get(id) is some(lookup)
+      and lookup.line == source.line
+      and lookup.name == source.name
+      and every key in source.bound { lookup.keys.has(key) == @bound.has(key) }
+  }
+}
+
 // A value has to come from the line that captures it. It also has to go with the other values in
 // the match, as a service does with its team, so their lines are asked too if they know of it.
 fn Scope.borrow(edit self, name: Str) -> Borrow {
+  // The capturing line is only asked about its matches that agree with this one, on each
+  // placeholder that both have. Under a mirror, one of those is the path.
+  claim every source in old @sources {
+    if source.name == name { @asks(result.lookups, source) }
+  }
+
   var ids = List<Size>()
-  for source in @sources {
+  for at, source in @sources {
+    invariant every done in @sources[..at] {
+      if done.name == name { @asks(ids, done) }
+    }
+
     if source.name == name or (@bound.has(source.name) and source.bound.has(name)) {
       keys = source.bound.filter(key => @bound.has(key))
 

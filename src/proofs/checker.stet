@@ -23,6 +23,11 @@ spec fn Checker.has_marked(self, lines: [Int], root: Str) -> Bool {
   every line in lines { @captures.is_marked(line, @bindings, root) }
 }
 
+// Whether the subfolder with this name is still to be listed.
+spec fn Descent.will_list(self, folder: Str, name: Str) -> Bool {
+  any path in @pending { path.bytes == folder.bytes + name.bytes + "/".bytes }
+}
+
 // Whether the last bindings give each of `borrows` a value that was really captured.
 spec fn Checker.has_borrowed(self, borrows: [Borrow]) -> Bool {
   borrows.size <= @bindings.size and every i, borrow in borrows {
