@@ -128,12 +128,17 @@ fn Checker.check_clauses(edit self, folder: Folder, clauses: [Clause]) -> Outcom
         contest = Contest.new(folder, rule, @captures, @bindings)
         place_unread(folder, rule, contest, edit @places)
         @check_rule(folder, rule, contest, rule.borrows, everything, edit outcome)
+        prove (old self).sets_aside(folder, [rule], outcome)  // This shortens the search.
       }
-      :choice(choice) => outcome.merge(@check_choice(folder, choice))
-      :deep(deep) => {
-        outcome.merge(@check_deep(folder, deep))
-        prove rules_of(clause).size == 0
+      :choice(choice) => {
+        outcome.merge(@check_choice(folder, choice))
+
+        // So does this.
+        prove every each in choice.alternatives {
+          (old self).sets_aside(folder, rules_in(each.clauses), outcome)
+        }
       }
+      :deep(deep) => outcome.merge(@check_deep(folder, deep))
     }
 
     prove (old self).sets_aside(folder, rules_of(clause), outcome)

@@ -35,7 +35,6 @@ fn Checker.check_deep(edit self, folder: Folder, deep: Deep) -> Outcome {
   outcome.overlooked.extend(let_off.filter(index => not folder.ignored[index]))
   while descent.pending.pop() is some(path) {
     invariant @bindings == old @bindings and @captures.has_all_of(old @captures)
-    invariant outcome.is_honest()
 
     outcome.findings.append(@check_below(path, tree.list(path), deep, edit descent))
   }

@@ -11,7 +11,6 @@ fn Checker.visit_mirror(edit self, folder: Folder, deep: Deep, edit descent: Des
   var outcome = @check_stop(folder, deep, edit descent)
   for name in descent.ways_from(folder.path) {
     invariant @bindings == old @bindings and @captures.has_all_of(old @captures)
-    invariant outcome.is_honest() and (old descent.pending).is_prefix_of(descent.pending)
 
     path = "{folder.path}{name}/"
     value = descent.binding(deep, path)
