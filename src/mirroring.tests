@@ -25,6 +25,14 @@ test "a mirror enters no other folder, and no link" {
   expect summary(mirror, "s/d/e/a.c t/d@") == "wrong_type t/d"
 }
 
+test "a name is only asked for, and only met, at the path where it was captured" {
+  folders: List<Text> = ["", "d/", "e/", "dd/", "d/d/", "d/e/", "e/d/"]
+  (captured, tested) = (each(folders), each(folders))
+  empty = folders.map(folder => "s/{folder} t/{folder}").join(" ")
+  found = summary(mirror + "  ...", "{empty} s/{captured}a.c t/{tested}a.t")
+  expect found == if captured == tested { "" } else { "missing t/{captured}a.t" }
+}
+
 test "a path is plain text" {
   expect summary(mirror, "s/*/a.c t/d/a.t") == "missing t/*/a.t, extra t/d/"
 }

@@ -26,3 +26,20 @@ list-only/: unchecked: can't read this folder: access is denied
 search-only/: unchecked: can't read this folder: access is denied
 END
 [ "$code" = 3 ]
+
+# A closed folder far down is unchecked, and what's in its mirror isn't extra.
+deep=$(printf 'd/%.0s' $(seq 40))closed
+mkdir -p "mirror/src/$deep" "mirror/tests/$deep/more"
+touch "mirror/tests/$deep/test_a.py"
+printf 'src/\n {dir**}/\n  {unit}.py\ntests/\n {dir**}/\n  test_{unit}.py\n' > layout
+chmod 000 "mirror/src/$deep"
+
+code=0
+$limited "$PROGRAM" layout mirror > out 2> err || code=$?
+chmod 700 "mirror/src/$deep"
+diff - out <<END
+src/$deep/: unchecked: can't read this folder: access is denied
+tests/$deep/test_{unit}.py: unchecked: not every {unit} could be read (line 6, dir=$deep)
+tests/$deep/{dir**}/: unchecked: not every {dir} could be read (line 5)
+END
+[ "$code" = 3 ]
