@@ -5,6 +5,8 @@
   so today `ignore`, `...` or `one of` makes it an ordinary `**/`. A ban can use `except`.
 - Should a folder with only a ban under it be free to hold anything? A ban "allows nothing", so
   today that folder needs `...` beside the ban, as it does beside a plain `forbidden` line.
+- Does rule 13 cover a ban that's written as `{dir**}/`? Today it's only held for `**/` and for a
+  new placeholder. One that takes over a later line's `{dir**}` turns that line into a mirror.
 
 ## Rules that must always hold
 1. A tree passes only if all that the layout asks for was checked, and none of it is broken.

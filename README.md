@@ -70,6 +70,7 @@ under it may hold anything. A word that starts with `#` begins a comment.
 | `...` on its own line | This folder may hold other entries too |
 | `ignore a *.b c/` | Names to overlook, in this folder and below. An exact name still finds them |
 | `one of` | Alternatives, indented under it. Each is a line, or `all of` with several under that |
+| `**/`, `{dir**}/` | This folder and every one below it. See "Any depth" |
 
 **Counts.** Without one, an exact name is required, and a name with a wildcard or a new placeholder
 may fit any number of entries, even none. An entry counts for every line that it fits, so use
@@ -125,6 +126,56 @@ too many, and a value isn't called missing if such entries could make up its cou
 inside, and what it would capture counts as unread. A line that forbids it for a known value still
 does.
 
+## Any depth
+examples/python.layout has a mirror and a ban. Each module needs a test at the same path under
+tests/, and there are no key files anywhere:
+
+    ignore .git/
+    src/
+      {dir**}/
+        __init__.py
+        {unit}.py except __init__.py
+    tests/
+      {dir**}/
+        test_{unit}.py
+    docs/
+    **/
+      *.pem any forbidden
+
+With a test in the wrong folder, and a key among the docs, it reports:
+
+    docs/old/site.pem: extra: *.pem is forbidden (line 11)
+    tests/net/http/test_client.py: missing: expected a file (line 8, dir=net/http, unit=client)
+    tests/test_client.py: extra: no line allows this file
+
+The lines under `**/` apply in the folder where it's written, and in every folder below. Each folder
+is a match of its own, with its own counts, choices and captures, and a later line outside gets the
+values from all of them. That's also the limit: counts are for each folder, so "somewhere below"
+can't be said. `LICENSE` under `**/` asks for one in every folder, and not for one in any of them.
+
+`**/` allows the folders that it enters and the entries that its lines name. Anything else is extra,
+unless `...` is under it. In its own folder, the lines beside it allow entries too. It enters every
+folder, even one that another line names, but no link or ignored folder. `**/ except vendor/`
+neither enters nor allows a folder of that name, at any level.
+
+**Bans.** A `**/` with nothing but `forbidden` lines under it allows nothing, and reports no
+violation but what it forbids. It also searches folders that are extra, forbidden or free to hold
+anything. An entry that it forbids isn't also reported as one that no line allows.
+
+**Mirrors.** The first `{dir**}/` works like `**/`, and captures each folder's path from its own
+folder, such as `net/http`, or `.` for its own. A later one applies its lines at each of those
+paths, with the values that were captured there. It allows those folders and the ones on the way to
+them, and enters no others. Its `except` lifts every path through such a folder.
+- An absent folder is checked as an empty one, since version control can't hold empty folders. Each
+  thing that's required in it is missing, and the folder itself never is.
+- Another kind of entry in a folder's place is one wrong type, and nothing below it is reported.
+- A stray folder can be a near miss for an absent one beside it.
+- If a folder can't be listed, nothing in or below its mirror is extra for want of its names.
+
+`**` and `{dir**}` can only be the whole name of a folder line. That line has no count, needs lines
+under it, and can't be anywhere under another. A placeholder can't be written both with and without
+the stars.
+
 ## Near misses
 An entry of the right kind is a near miss if, ignoring case, it's within an edit or two of a name
 that has room for it. One that breaks no rule is only a near miss for something that's missing, and
@@ -173,13 +224,25 @@ reported, and no other alternative's. A choice only passes if one alternative do
 entry of the choice's own folder that any of them names or might. What the lines find is only
 tested.
 
-**Unreadable folders.**
+**Any depth.**
+- Where a `**/` or a first `{dir**}/` lists a folder, each subfolder that isn't ignored or excepted
+  joins those that are still to be listed, and none is dropped from them. A folder that it or a
+  mirror can't list gives one finding, that it's unreadable. That the walk then takes each of them
+  in turn, and hands their findings up, is only tested.
+- The lines under it are all checked with the one path that they're given, and a borrowed name is
+  looked up by every placeholder that its own line shares with the match, the path among them.
+  Working out a folder's path, and which folders a mirror goes to, are only tested.
+- In each folder, a ban names no entry and sets none aside. Not calling a banned entry extra as well
+  changes no verdict. That adding a ban never makes a failing tree pass is only tested.
+
+**Unreadable folders.** These are for lines without `**`. How far the doubt reaches from a folder
+that a deep line can't list, and what a mirror then sets aside, are only tested.
 - Checking a folder that couldn't be listed gives one finding, that it's unreadable. It adds no
   value, and a line's entries are only counted for values that were captured, so it makes no new
   obligation.
 - The lines inside it, apart from those in a `one of`, are marked as having matches that weren't
   seen, and a mark is never lost. When a line asks a marked one for values, in a match that agrees
-  with the mark, it's unchecked and is marked in turn.
+  with the mark and at a path that it covers, it's unchecked and is marked in turn.
 - Unless that line forbids them, it sets aside every entry that could fit it for a value that wasn't
   seen. An entry that's set aside isn't reported as left over, or held against the alternative that
   set it aside.
@@ -201,17 +264,19 @@ printed, is only tested.
 **The verdict.** It's 0 exactly when the findings are at most notes and near misses, 1 exactly when
 one of them is a violation, and otherwise 3. The findings go to the report, and once that's written,
 the program exits with their verdict. It exits with 2 if the check or the writing fails. A folder
-without `...` only passes if each entry is ignored or named by a line. Reading the layout, picking
-and counting a line's entries, handing a subfolder's findings up and printing them are only tested.
+without `...` only passes if each entry is ignored, named by a line or let off by a deep line. That
+only its `...` or `ignore` does that is only tested. So are reading the layout, picking and counting
+a line's entries, handing a subfolder's findings up and printing them.
 
 The compiler checks that the program only reads files, and the runtime keeps it to its arguments and
 the working folder. That it follows no link in the tree is only tested. That a line's pattern has
 each placeholder that it borrows is checked at run time, as the layout is read.
 
-**The tests** compare the checker with a slow model on 11,000 random layouts and trees, and make
-their folders unreadable in turn. For several hundred small choices, a verdict that's reached
-without a folder is compared with the one for each of a few things that it might hold. So are the
-counts of a line whose entries may be in doubt. Name matching and edits are compared with plain
-searches. The hints are compared with the model's on 6,000 samples, and in small cases with those
-for each thing that an unreadable folder might hold. Scripts run the built program on links, pipes,
-odd bytes, real permissions, long paths and 100,000 files.
+**The tests** compare the checker with a slow model on 15,000 random layouts and trees, of which
+4,000 may have deep lines, and make their folders unreadable in turn. For several hundred small
+choices, a verdict that's reached without a folder is compared with the one for each of a few things
+that it might hold. So are the counts of a line whose entries may be in doubt. Name matching and
+edits are compared with plain searches. The hints are compared with the model's on 9,000 samples,
+and in small cases with those for each thing that an unreadable folder might hold. Scripts run the
+built program on links, pipes, odd bytes, real permissions, long paths, 2,000 levels and a mirror of
+100,000 files.

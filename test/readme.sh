@@ -1,5 +1,5 @@
 #!/bin/sh
-# Runs README.md's example with the built program, $PROGRAM, and expects the output that it shows.
+# Runs README.md's examples with the built program, $PROGRAM, and expects the output that it shows.
 set -eu
 
 project=$(dirname "$0")/..
@@ -13,5 +13,16 @@ sed -n '/^    services\/billing\/: /,/^$/s/^    //p' "$project/README.md" > expe
 
 code=0
 sh -e commands > out 2>&1 || code=$?
+diff expected out
+[ "$code" = 1 ]
+
+# The mirror and the ban.
+mkdir -p python/src/net/http python/tests python/docs/old
+(cd python/src && touch __init__.py net/__init__.py net/http/__init__.py net/http/client.py)
+touch python/tests/test_client.py python/docs/old/site.pem
+sed -n '/^    docs\/old\/site.pem: /,/^$/s/^    //p' "$project/README.md" > expected
+
+code=0
+"$PROGRAM" examples/python.layout python > out 2> err || code=$?
 diff expected out
 [ "$code" = 1 ]
