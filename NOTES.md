@@ -1,15 +1,16 @@
 # Notes
 
 ## Open questions about the spec
-- Should a ban be able to have `ignore` under it? The ticket says "nothing but `forbidden` lines",
-  so today `ignore`, `...` or `one of` makes it an ordinary `**/`. A ban can use `except`.
-- Should a folder with only a ban under it be free to hold anything? A ban "allows nothing", so
-  today that folder needs `...` beside the ban, as it does beside a plain `forbidden` line.
-- Does rule 13 cover a ban that's written as `{dir**}/`? Today it's only held for `**/` and for a
-  new placeholder. One that takes over a later line's `{dir**}` turns that line into a mirror.
+- Should `--known` be able to leave out an unchecked line? The ticket leaves out any line that's in
+  FILE, but then a tree could pass with a folder that nobody read, against rules 1, 4 and 11. So
+  today an unchecked line is always printed and counted, and the check exits with 3 or 1.
+- Should rules 9 and 13 go by what `--known` leaves? Today they're about the whole report. An
+  unreadable folder can reword a known violation or change which alternative is explained, and rule
+  14 then fails the check. A new ban can turn a line into one that's in FILE.
 
 ## Rules that must always hold
-1. A tree passes only if all that the layout asks for was checked, and none of it is broken.
+1. A tree passes only if all that the layout asks for was checked, and none of it is broken. A
+   violation whose line is in the file that `--known` names doesn't count as breaking it.
 2. A placeholder has the same value everywhere within one match.
 3. When no alternative fits, the one with the fewest violations is explained, and a tie goes to the
    first one written.
@@ -25,7 +26,11 @@
     name.
 11. A tree passes only if every folder that a `**/` reaches was checked, however deep.
 12. Under a mirror, a name captured at one path is only asked for, and only met, at that same path.
-13. Adding a ban at the top of a layout never makes a failing tree pass.
+13. Adding a ban at the top of a layout never makes a failing tree pass, unless it takes over a
+    later line's `{dir**}`, which turns that line into a mirror.
+14. A violation whose line isn't in the file that `--known` names is always printed, and fails the
+    check.
+15. Without `--known`, nothing is left out of the report.
 
 ## Rules that the owner has settled
 - The first line that's written with a placeholder captures it. Every later line with that
@@ -42,6 +47,8 @@
 - If all alternatives are broken and one is partly unreadable, the one with the fewest known
   violations is explained. That may not be the one that a readable tree would get, so other entries
   may be called missing or extra, but the tree is broken either way.
+- A ban may have `ignore` under it, which only narrows its search and allows nothing. A folder with
+  only a ban under it needs `...` to hold anything.
 
 ## Other rules
 - Where a name fits in several ways, earlier parts take as little as they can, so `{a}-{b}` reads
@@ -84,7 +91,10 @@
   that can't be opened for lack of permission. One that doesn't exist exits with 2.
 - Every 32nd level is held open while the walk is below it, so if one of those is moved meanwhile,
   it's still checked under its old path.
-- The top folder may be a link. The layout's own file gets no special treatment if it's in the tree.
+- The top folder may be a link. The layout's own file and the file of known lines get no special
+  treatment if they're in the tree.
+- Known lines are compared byte for byte, so a byte-order mark is part of the first, and one that
+  isn't UTF-8 matches nothing. Only one carriage return is dropped from a line's end.
 - In the report, a control character or an invalid byte is written as `\xNN`, and a backslash as `\\`.
 - A layout is indented with spaces, and has one level of folders on each line. Only its first
   mistake is reported.
@@ -103,6 +113,8 @@
   other alternatives. A ban names none. Its `...` or `ignore` only holds in the choice's folder if
   that alternative fits or is the one explained. If it's unchecked, those entries are in doubt.
 - The first `{dir**}/` can be a ban, and still captures each path. A later one is never a ban.
+- A `**/` with only `ignore` under it isn't a ban. An exact name in a ban still finds an entry that
+  the ban ignores, though not one inside an ignored folder.
 - An entry that a ban forbids isn't also the wrong type for a wildcard or a new placeholder. A ban
   outside a choice doesn't change which alternative is explained.
 - A mirror's folders are exact names, so it finds one that's ignored.
