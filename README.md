@@ -158,9 +158,18 @@ unless `...` is under it. In its own folder, the lines beside it allow entries t
 folder, even one that another line names, but no link or ignored folder. `**/ except vendor/`
 neither enters nor allows a folder of that name, at any level.
 
-**Bans.** A `**/` with nothing but `forbidden` lines under it allows nothing, and reports no
-violation but what it forbids. It also searches folders that are extra, forbidden or free to hold
-anything. An entry that it forbids isn't also reported as one that no line allows.
+**Bans.** A `**/` that has `forbidden` lines under it, and nothing else but `ignore`, allows nothing,
+and reports no violation but what it forbids. It also searches folders that are extra, forbidden or
+free to hold anything. An entry that it forbids isn't also reported as one that no line allows.
+
+Its `ignore` only narrows the search, and allows nothing either. So a folder with only a ban under it
+still needs `...` to hold anything:
+
+    docs/
+      ...
+      **/
+        ignore fixtures/
+        *.pem any forbidden
 
 **Mirrors.** The first `{dir**}/` works like `**/`, and captures each folder's path from its own
 folder, such as `net/http`, or `.` for its own. A later one applies its lines at each of those

@@ -29,8 +29,31 @@ test "what a ban forbids still breaks the other lines that name it" {
 }
 
 test "any other line makes it an ordinary **" {
-  expect summary("...\n{ban} {each("ignore y", "y optional", "one of\n  y forbidden")}", "d/x")
-    == "extra d/x"
+  expect summary("...\n{ban} {each("y optional", "one of\n  y forbidden")}", "d/x") == "extra d/x"
+  expect summary("{ban} ignore y\n ...", "d/x") == ""
+}
+
+test "ignore under a ban narrows its search, and allows nothing" {
+  layout = "{ban} ignore fake* y\n"
+  expect summary("...\n{layout}", "d/x d/a.pem d/fake.pem d/fakes/a.pem d/y/!")
+    == "forbidden d/a.pem"
+  expect summary(layout, "d/x fake.pem fakes/a.pem y")
+    == "extra d/, extra fake.pem, extra fakes/, extra y"
+  expect summary("one of\n **/\n  ignore y\n  x forbidden", "y") == "extra y"
+}
+
+test "ignore under a ban hides nothing from other lines, or from an exact name" {
+  expect summary("{ban} ignore y\nd/\n *.c", "d/y") == "extra d/y"
+  expect summary("...\n**/\n ignore .*\n .env forbidden", "d/.env .git/.env") == "forbidden d/.env"
+}
+
+test "a ban with ignore captures only the paths that it searches" {
+  layout = "s/\n ...\n \{dir**}/\n  ignore y\n  k forbidden\nt/\n \{dir**}/\n  a"
+  expect summary(layout, "s/d/x s/y/k t/a") == "missing t/d/a"
+}
+
+test "ignore alone doesn't make a ban" {
+  expect summary("**/\n ignore y", "y d/y d/x") == "extra d/x"
 }
 
 test "a banned entry counts once against its own alternative" {

@@ -24,6 +24,7 @@ fn Checker.check_deep(edit self, folder: Folder, deep: Deep) -> Outcome {
   claim @bindings == old @bindings and @captures.has_all_of(old @captures)
   claim before Checker.obligation(inner, _) { (old @bindings).is_prefix_of(inner.bindings) }
   claim result.is_honest()
+  claim if deep.role is :ban { result.allows_nothing() }
 
   outer_size = @ignored.size
   @ignored.extend(deep.contents.ignored)
@@ -31,8 +32,11 @@ fn Checker.check_deep(edit self, folder: Folder, deep: Deep) -> Outcome {
   paths = if deep.role is :mirror(borrow) { @captures.values(borrow, @bindings) } else { [] }
   var descent = Descent { top: folder.path, routes: Routes.new(paths, deep.exceptions) }
   var outcome = @visit(own, deep, edit descent)
-  let_off = own.all().filter(index => deep.contents.is_open or own.ignored[index])
-  outcome.overlooked.extend(let_off.filter(index => not folder.ignored[index]))
+  if deep.role is not :ban {
+    let_off = own.all().filter(index => deep.contents.is_open or own.ignored[index])
+    outcome.overlooked.extend(let_off.filter(index => not folder.ignored[index]))
+  }
+
   while descent.pending.pop() is some(path) {
     invariant @bindings == old @bindings and @captures.has_all_of(old @captures)
 

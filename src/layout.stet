@@ -37,7 +37,7 @@ pub type Role = search | ban | mirror(Borrow)
 
 pub fn Contents.only_forbids(self) -> Bool {
   not @is_open
-    and @ignored.is_empty()
+    and not @clauses.is_empty()
     and @clauses.all(clause => clause is :rule(rule) and rule.count.is_forbidden())
 }
 

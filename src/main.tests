@@ -324,6 +324,23 @@ test "a ban searches free and extra folders, and reports an entry once" with sce
   expect_run(layout, files, broken("4 violations", lines))
 }
 
+test "a ban doesn't search what it ignores, or allow it" with scenarios {
+  layout = `
+    docs/
+    **/
+      ignore fixtures/
+      *.pem any forbidden
+    `
+  files = "docs/a/page.md docs/a/key.pem docs/fixtures/fake.pem fixtures/fake.pem stray/old.pem"
+  lines = `
+    docs/a/key.pem: extra: *.pem is forbidden (line 4)
+    fixtures/: extra: no line allows this folder
+    stray/: extra: no line allows this folder
+    stray/old.pem: extra: *.pem is forbidden (line 4)
+    `
+  expect_run(layout, files, broken("4 violations", lines))
+}
+
 test "a mirror and a ban pass a tree that fits" with scenarios {
   layout = `
     ignore .git/

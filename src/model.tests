@@ -228,10 +228,9 @@ fn Model.items(edit self, items: [Item], folder: Str, values: Match, edit result
 fn Model.deep(edit self, line: Deep, folder: Str, values: Match, edit result: Result) {
   inside = line.inside
   if inside.ignored is some(filter) { @ignored.push(filter) }
-  result.let_off.extend(@children(folder).filter(path => inside.is_open or @is_ignored(path)))
+  let_off = @children(folder).filter(path => inside.is_open or @is_ignored(path))
 
   is_ban = not inside.is_open
-    and inside.ignored is none
     and inside.items.all(item => item is :named(each) and each.quantity == :forbidden)
 
   if line.placeholder is some(key) and @sample.homes.get(key) != line.id {
@@ -242,10 +241,12 @@ fn Model.deep(edit self, line: Deep, folder: Str, values: Match, edit result: Re
           and not levels(path).any(name => is_excepted(line.exception, name))
       })
 
+    result.let_off.extend(let_off)
     @mirror(line, folder, [], values, paths.map(levels), edit result)
   } else if is_ban {
     @ban(line, folder, [], values, edit result)
   } else {
+    result.let_off.extend(let_off)
     @search(line, folder, [], values, edit result)
   }
 
@@ -612,11 +613,12 @@ test "a ban at the top of a layout clears no path that was at fault or unchecked
   for seed in 0..1000 {
     sample = batch.sample(seed)
     layout = sample.top.text()
-    ban = "**/\n {["a any", "*.c", "b*/", "* any"][seed % 4]} forbidden\n"
+    plain = "**/\n {["a any", "*.c", "b*/", "* any"][seed % 4]} forbidden\n"
+    narrowed = "{plain} ignore {["a", "b*", "*"][seed % 3]}\n"
     closed = sample.paths.filter(path => path.ends_with("a/b/")).map(path => "{path}!")
     paths = (sample.paths + closed).join(" ")
     before = findings_of(layout, paths).filter(each => each.severity() != :note)
-    for with_ban in [ban + layout, layout + ban] {
+    for with_ban in [plain + layout, layout + plain, narrowed + layout] {
       after = findings_of(with_ban, paths)
       cleared = before.filter(each => {
         not after.any(other => other.path == each.path and other.severity() == each.severity())

@@ -190,8 +190,8 @@ fn Maker.block(edit self, depth: Int, in_choice: Bool) -> Block {
   Block { items: @items(depth, in_choice), is_open: @rng.below(3) == 0, ignored: @filter() }
 }
 
-fn Maker.filter(edit self) -> Text? {
-  if @rng.below(8) == 0 { filters[@rng.below(filters.size)] } else { none }
+fn Maker.filter(edit self, odds: Int = 8) -> Text? {
+  if @rng.below(odds) == 0 { filters[@rng.below(filters.size)] } else { none }
 }
 
 fn Maker.items(edit self, depth: Int, in_choice: Bool) -> List<Item> {
@@ -249,7 +249,7 @@ fn Maker.ban(edit self) -> Block {
     inside: none,
   }
 
-  Block { items: [:named(line)], is_open: false, ignored: none }
+  Block { items: [:named(line)], is_open: false, ignored: @filter(odds: 2) }
 }
 
 fn Maker.named(edit self, depth: Int, in_choice: Bool) -> Named {
