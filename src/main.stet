@@ -1,10 +1,11 @@
-// layout-check LAYOUT [FOLDER]
+// layout-check [--known FILE] LAYOUT [FOLDER]
 import cli
 import io
 import system
 import ./checker
 import ./disk
 import ./findings { Finding, is_hint, is_violation }
+import ./known
 import ./outline { Mistake }
 import ./parser
 import ./report
@@ -17,14 +18,19 @@ claim never uses files except [files.read]
 data Options {
   layout: cli.File,   // the file with the layout
   folder: cli.File?,  // the folder to check, which is the working folder by default
+  known: cli.File?,   // an earlier report, whose violations, notes and near misses are left out
 }
 
-Options is cli.Cli { layout as "LAYOUT", folder as "FOLDER" }
+Options is cli.Cli {
+  layout as "LAYOUT", folder as "FOLDER", known as "--known FILE"
+}
 
 fn check(options: Options) -> List<Finding> {
   // The layout is decoded as names are, so that it can have one that isn't UTF-8.
   layout = parser.parse(system.decode_file_name(io.read(options.layout.path())))
-  with Tree = disk.open(options.folder?.path() else ".") { checker.check(layout) }
+  saved = options.known.map(file => io.read(file.path()))
+  found = with Tree = disk.open(options.folder?.path() else ".") { checker.check(layout) }
+  if saved is some(contents) { known.leave_out(found, known.lines_of(contents)) } else { found }
 }
 
 fn print(found: [Finding]) {
