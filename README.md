@@ -3,11 +3,11 @@ Holds a folder tree to a written layout, where names captured in one place creat
 another. It reports missing, extra and wrongly typed entries, and points out likely typing mistakes.
 
     stet build -o tmp/layout-check
-    tmp/layout-check LAYOUT [FOLDER]
+    tmp/layout-check [--known FILE] LAYOUT [FOLDER]
 
 | Exit code | Meaning |
 |-|-|
-| 0 | The tree fits. Nothing is printed. |
+| 0 | The tree fits. Nothing is printed, except that `--known` may leave notes and near misses. |
 | 1 | It has violations. |
 | 2 | The check couldn't be run, or its report couldn't be written. |
 | 3 | No violation was found, but a part of the tree is unchecked. |
@@ -53,6 +53,27 @@ The findings are sorted by path, and the total goes to standard error:
 
 Findings that would print the very same line are one finding: in the report, where the first keeps
 its place, in the totals, and among an alternative's violations.
+
+## Known violations
+An old tree can have too many violations to mend at once. Save today's report outside the tree, and
+from then on hear only of what's new:
+
+    layout-check team.layout > ../known.txt
+    layout-check --known ../known.txt team.layout
+
+A line of the report that's also a line of that file is left out. The rest keep their order, and the
+totals and the exit code go by them. If only notes and near misses are left, they're printed without
+totals, and it exits with 0. If the file can't be read, it exits with 2.
+
+Whole lines are compared exactly, apart from a carriage return at the end of one in the file. Lines
+that match nothing are passed over, so the file can have comments. It doesn't affect which
+alternative is explained, or which near misses are found. An unchecked line is never left out, since
+what couldn't be read may hide new violations.
+
+The limit is that **an edit that renumbers the layout's lines calls for saving the report again,**
+since most findings give a line's number. Likewise, a known "too many" is new once the entries that
+it lists change, even if there are fewer. And a known extra folder can fill up unnoticed, unless a
+ban searches it.
 
 ## Writing a layout
 Each line names entries of one folder, as `NAME [KIND] [COUNT] [except NAME...]`. The lines that are

@@ -3,10 +3,11 @@
 # so the time limit only catches work that has become quadratic.
 set -eu
 
-# Runs the program, and checks its exit code and its standard error, less any commas.
+# Runs the program with any further options, and checks its exit code and its standard error, less
+# any commas.
 expect() {
   code=0
-  timeout 20 "$PROGRAM" layout tree > out 2> err || code=$?
+  timeout 20 "$PROGRAM" ${3:-} layout tree > out 2> err || code=$?
   [ "$code: $(tr -d , < err)" = "$1: $2" ] || { echo "expected $1: $2, but got $code: $(cat err)"; exit 1; }
 }
 
@@ -39,6 +40,15 @@ for pattern in 'tests_{unit}.py' '*-{unit}.py' 't*-{unit}.py' 'tests_{unit}.*' '
   wanted=$(printf '%s' "$pattern" | sed 's/[*.]/[&]/g; s/{unit}/\\1/')
   [ "$(grep -c "^tests/test_\([^.]*\)[.]py: near miss: close to $wanted " out)" = "$count" ]
 done
+
+# That report has 150,000 lines. Once they're known, only a new one is left.
+mv out known
+expect 0 "" "--known known"
+[ ! -s out ]
+touch tree/new
+expect 1 "layout-check: 1 violation" "--known known"
+[ "$(cat out)" = "new: extra: no line allows this file" ]
+rm tree/new
 
 # A third of the units have no test, and each is an edit away from some that do.
 mkdir tree/src2

@@ -30,6 +30,12 @@ expect 1 layout tree < expected
 ln -s tree shortcut
 expect 1 layout shortcut < expected
 
+# Such names can be known, and the known lines can come through a pipe.
+expect 0 --known expected layout tree < /dev/null
+expect 1 --known /dev/null layout tree < expected
+"$PROGRAM" --known /dev/stdin layout tree < expected
+cat expected | "$PROGRAM" --known /dev/stdin layout tree
+
 # A name that isn't UTF-8 can be captured, and can be written in the layout.
 odd=$(printf 'caf\351')
 mkdir -p "bytes/$odd"
