@@ -179,12 +179,13 @@ unless `...` is under it. In its own folder, the lines beside it allow entries t
 folder, even one that another line names, but no link or ignored folder. `**/ except vendor/`
 neither enters nor allows a folder of that name, at any level.
 
-**Bans.** A `**/` that has `forbidden` lines under it, and nothing else but `ignore`, allows nothing,
-and reports no violation but what it forbids. It also searches folders that are extra, forbidden or
-free to hold anything. An entry that it forbids isn't also reported as one that no line allows.
+**Bans.** A `**/` that has `forbidden` lines under it, and nothing else but `ignore`, allows
+nothing, and reports no violation but what it forbids. It also searches folders that are extra,
+forbidden or free to hold anything. An entry that it forbids isn't also reported as one that no line
+allows.
 
-Its `ignore` only narrows the search, and allows nothing either. So a folder with only a ban under it
-still needs `...` to hold anything:
+Its `ignore` only narrows the search, and allows nothing either. So a folder with only a ban under
+it still needs `...` to hold anything:
 
     docs/
       ...
@@ -262,8 +263,10 @@ tested.
 - The lines under it are all checked with the one path that they're given, and a borrowed name is
   looked up by every placeholder that its own line shares with the match, the path among them.
   Working out a folder's path, and which folders a mirror goes to, are only tested.
-- In each folder, a ban names no entry and sets none aside. Not calling a banned entry extra as well
-  changes no verdict. That adding a ban never makes a failing tree pass is only tested.
+- In each folder, a ban names no entry and sets none aside, even with `ignore` under it. Not calling
+  a banned entry extra as well changes no verdict. Which lines are bans is only tested. So is that
+  adding one never makes a failing tree pass. That leaves out a `{dir**}/` which takes over a later
+  line's placeholder, and so makes that line a mirror.
 
 **Unreadable folders.** These are for lines without `**`. How far the doubt reaches from a folder
 that a deep line can't list, and what a mirror then sets aside, are only tested.
@@ -291,12 +294,18 @@ names are near, which one wins, that no hint is left out, and the rule on altern
 line and changes no verdict. That the first keeps its place, and that the totals count what's
 printed, is only tested.
 
-**The verdict.** It's 0 exactly when the findings are at most notes and near misses, 1 exactly when
-one of them is a violation, and otherwise 3. The findings go to the report, and once that's written,
-the program exits with their verdict. It exits with 2 if the check or the writing fails. A folder
-without `...` only passes if each entry is ignored, named by a line or let off by a deep line. That
-only its `...` or `ignore` does that is only tested. So are reading the layout, picking and counting
-a line's entries, handing a subfolder's findings up and printing them.
+**Known violations.** A finding is left out exactly when the file that `--known` names has its line
+and it isn't an unchecked one, and the rest keep their order. So a violation whose line isn't there
+always goes to the report and fails the check, and no file makes a tree pass if a part is reported
+as unchecked. Without `--known`, nothing is left out. How a line is worded, that the file doesn't
+sway the walk, and the message for one that can't be read are only tested.
+
+**The verdict.** It's 0 exactly when the findings that are left are at most notes and near misses, 1
+exactly when one of them is a violation, and otherwise 3. The findings go to the report, and once
+that's written, the program exits with their verdict. It exits with 2 if the check or the writing
+fails. A folder without `...` only passes if each entry is ignored, named by a line or let off by a
+deep line. That only its `...` or `ignore` does that is only tested. So are reading the layout,
+picking and counting a line's entries, handing a subfolder's findings up and printing them.
 
 The compiler checks that the program only reads files, and the runtime keeps it to its arguments and
 the working folder. That it follows no link in the tree is only tested. That a line's pattern has
@@ -308,5 +317,5 @@ choices, a verdict that's reached without a folder is compared with the one for 
 that it might hold. So are the counts of a line whose entries may be in doubt. Name matching and
 edits are compared with plain searches. The hints are compared with the model's on 9,000 samples,
 and in small cases with those for each thing that an unreadable folder might hold. Scripts run the
-built program on links, pipes, odd bytes, real permissions, long paths, 2,000 levels and a mirror of
-100,000 files.
+built program on links, pipes, odd bytes, real permissions, long paths, 2,000 levels, a mirror of
+100,000 files and 150,000 known lines.

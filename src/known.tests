@@ -13,7 +13,7 @@ test "a report keeps its new and unchecked lines in order, and the verdict goes 
     var rng = random.new(u64(seed))
     var saved = whole.filter(_ => rng.below(4) < seed % 5)
     rng.shuffle(edit saved)
-    left = leave_out(found, lines_of(saved.join(if seed % 3 == 0 { "\r\n" } else { "\n" })))
+    left = leave_out(found, saved.join(if seed % 3 == 0 { "\r\n" } else { "\n" }))
 
     expected = whole.filter(line => not saved.has(line) or line.contains(": unchecked: "))
     expect left.map(report.line) == expected

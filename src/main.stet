@@ -26,11 +26,24 @@ Options is cli.Cli {
 }
 
 fn check(options: Options) -> List<Finding> {
+  claim checker.check.calls.size <= 1
+  claim if succeeds and options.known is none {
+    any checker.check(_) returned whole { result == whole }
+  }
+
+  // A finding is left out just if the file that --known names has its line, and it isn't a doubt.
+  claim if succeeds and options.known is some(file) {
+    any io.read(path, _) returned saved {
+      path == file.path()
+        and any checker.check(_) returned whole { known.is_left(result, whole, saved) }
+    }
+  }
+
   // The layout is decoded as names are, so that it can have one that isn't UTF-8.
   layout = parser.parse(system.decode_file_name(io.read(options.layout.path())))
-  saved = options.known.map(file => io.read(file.path()))
+  contents = options.known.map(file => io.read(file.path()))
   found = with Tree = disk.open(options.folder?.path() else ".") { checker.check(layout) }
-  if saved is some(contents) { known.leave_out(found, known.lines_of(contents)) } else { found }
+  if contents is some(bytes) { known.leave_out(found, bytes) } else { found }
 }
 
 fn print(found: [Finding]) {
