@@ -103,4 +103,5 @@ something new through with exit code 0.
    other, a.c and a.h pass at the top, and both are extra in a subfolder.
 
 The other limits that README.md and NOTES.md name behaved as they say, where I tried them:
-renumbered lines, the longest value, a slip that's in place for another value, and `k/a` with `k/b`.
+renumbered lines, the longest value, a slip that's in place for another value, `k/a` with `k/b`, and
+a ban that makes a failing tree pass by taking over `{dir**}`, which the owner has settled.
