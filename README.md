@@ -229,8 +229,15 @@ file in place for another value gets no hint. With the services `api` and `app`,
 misnamed test_app_login.py just counts for app.
 
 ## What's proved and what's tested
-Each of these is proved of the step that's responsible for it, for every input and in runs that
-don't panic. That the walk passes each step the right things is mostly only tested.
+Each rule below is proved of the one step that's responsible for it, for every input, in runs that
+don't panic. These gaps apply to them all:
+- That the walk through the tree gives each step the right things, and hands on what it finds, is
+  mostly only tested.
+- Reading the command line and the layout, wording and printing a line, and which entries an
+  `ignore` or `except` covers are only tested.
+- Where a rule says what's reported or what passes, that's before `--known` leaves anything out,
+  except under "Known violations" and "The verdict".
+- Nothing is proved about how long a check takes.
 
 **Names and placeholders.**
 - A name fits a pattern exactly when it's the pattern's parts in order, with `?` as one character
@@ -245,50 +252,49 @@ don't panic. That the walk passes each step the right things is mostly only test
 
 **The longest value.** Where an entry fits a line for some captured values, and the line isn't an
 exact name, it's judged not to belong to any shorter ones. That it does belong to the longest, which
-entries are in doubt, and that the walk acts on those answers are only tested. So is measuring a
-value.
+entries are in doubt, and measuring a value are only tested.
 
 **Alternatives.** Given what each alternative's lines found, the one picked is the first that's
-known to fit, or else the first with the fewest violations. Those are one for each different line
-that its own would print, and one for each entry that only the others name. All of them are
-reported, and no other alternative's. A choice only passes if one alternative does, and names every
-entry of the choice's own folder that any of them names or might. What the lines find is only
-tested.
+known to fit, or else the first with the fewest violations. An alternative's violations are those of
+its own lines, without repeats, and one for each entry that only the others name. All of the picked
+one's are reported, and no other's. A choice only passes if one alternative passes, and that one
+names every entry of the choice's folder that any of them names or might name. What the lines find
+is only tested.
 
 **Any depth.**
-- Where a `**/` or a first `{dir**}/` lists a folder, each subfolder that isn't ignored or excepted
-  joins those that are still to be listed, and none is dropped from them. A folder that it or a
-  mirror can't list gives one finding, that it's unreadable. That the walk then takes each of them
-  in turn, and hands their findings up, is only tested.
-- The lines under it are all checked with the one path that they're given, and a borrowed name is
-  looked up by every placeholder that its own line shares with the match, the path among them.
-  Working out a folder's path, and which folders a mirror goes to, are only tested.
-- In each folder, a ban names no entry and sets none aside, even with `ignore` under it. Not calling
-  a banned entry extra as well changes no verdict. Which lines are bans is only tested. So is that
-  adding one never makes a failing tree pass. That leaves out a `{dir**}/` which takes over a later
-  line's placeholder, and so makes that line a mirror.
+- In each folder that a `**/` or a first `{dir**}/` lists, every subfolder that isn't ignored or
+  excepted is queued to be checked. A folder that it or a mirror can't list is reported as
+  unchecked. That the whole queue is then checked is only tested.
+- In one folder, all the lines under a `{dir**}/` have the same path. Of the names that were
+  captured under the first `{dir**}/`, a mirror asks only for those from that same path. Working out
+  a folder's path, and which folders a mirror goes to, are only tested.
+- A ban itself allows no entry, in any folder. That an `ignore` under it hides nothing from the
+  other lines is only tested, and so is which lines are bans.
+- Reporting a banned entry as forbidden, and not also as one that no line allows, changes no
+  verdict.
 
-**Unreadable folders.** These are for lines without `**`. How far the doubt reaches from a folder
-that a deep line can't list, and what a mirror then sets aside, are only tested.
-- Checking a folder that couldn't be listed gives one finding, that it's unreadable. It adds no
-  value, and a line's entries are only counted for values that were captured, so it makes no new
-  obligation.
-- The lines inside it, apart from those in a `one of`, are marked as having matches that weren't
-  seen, and a mark is never lost. When a line asks a marked one for values, in a match that agrees
-  with the mark and at a path that it covers, it's unchecked and is marked in turn.
-- Unless that line forbids them, it sets aside every entry that could fit it for a value that wasn't
-  seen. An entry that's set aside isn't reported as left over, or held against the alternative that
-  set it aside.
+That adding a ban never makes a failing tree pass is only tested. It isn't promised for a `{dir**}/`
+that takes over a later line's placeholder, and so makes that line a mirror.
+
+**Unreadable folders.** These are for lines without `**`. For those with it, which other lines and
+entries an unreadable folder puts in doubt is only tested.
+- A folder that can't be listed gives one finding, that it's unchecked. No value is captured inside
+  it, so nothing is called missing for one.
+- A later line whose values might be in that folder is unchecked too, and the doubt passes on to
+  what that line would capture. For values that are captured inside a `one of`, this is only tested.
+- An entry that such a line might allow, for a value that couldn't be read, isn't reported as one
+  that no line allows. Nor does it count against that line's alternative.
 
 Those steps are proved one at a time. That together they make up no violation, compared with the
 same tree when it's all readable, is only tested. So is turning a failed system call into
 "unreadable".
 
-**Near misses.** The search adds nothing but near misses, after a folder's other findings. They
-don't count against an alternative, and adding or removing them changes no verdict. Where an entry
-has been recorded as in place for some values of a placeholder, the search never offers it for
-another, nor for any if it may be for an unread one. Recording that is only tested. So are which
-names are near, which one wins, that no hint is left out, and the rule on alternatives.
+**Near misses.** The search for them adds no other kind of finding. They don't count against an
+alternative, and adding or removing them changes no verdict. An entry that was found to be in place
+for some values of a placeholder is never called a slip for another value. If it may be for an
+unread value, it's never called a slip for any value of that placeholder. Finding which entries are
+in place is only tested. So are which names are near, which one wins, that no hint is left out, and
+the rule on alternatives.
 
 **Repeats.** No two of a check's findings have the same line. Merging them adds no finding, loses no
 line and changes no verdict. That the first keeps its place, and that the totals count what's
@@ -297,19 +303,25 @@ printed, is only tested.
 **Known violations.** A finding is left out exactly when the file that `--known` names has its line
 and it isn't an unchecked one, and the rest keep their order. So a violation whose line isn't there
 always goes to the report and fails the check, and no file makes a tree pass if a part is reported
-as unchecked. Without `--known`, nothing is left out. How a line is worded, that the file doesn't
-sway the walk, and the message for one that can't be read are only tested.
+as unchecked. Without `--known`, nothing is left out. That the file doesn't change what's found, and
+the message for one that can't be read, are only tested.
+
+This only covers what the check finds. Mirrors and bans aside, a folder that's missing or extra is
+one violation, whatever it holds or should hold. So while a missing `tests/` is known, a new service
+without tests passes.
 
 **The verdict.** It's 0 exactly when the findings that are left are at most notes and near misses, 1
 exactly when one of them is a violation, and otherwise 3. The findings go to the report, and once
-that's written, the program exits with their verdict. It exits with 2 if the check or the writing
-fails. A folder without `...` only passes if each entry is ignored, named by a line or let off by a
-deep line. That only its `...` or `ignore` does that is only tested. So are reading the layout,
-picking and counting a line's entries, handing a subfolder's findings up and printing them.
+that's written, the program exits with their verdict. It exits with 2 if the check can't be run or
+the report can't be written.
+
+**Extra entries.** A folder without `...` only passes if each entry is ignored, named by a line, or
+let off by a `**/`. That a `**/` only does that by its own `...` or `ignore` is only tested. So is
+picking and counting a line's entries, which decides what's missing, too many or the wrong type.
 
 The compiler checks that the program only reads files, and the runtime keeps it to its arguments and
-the working folder. That it follows no link in the tree is only tested. That a line's pattern has
-each placeholder that it borrows is checked at run time, as the layout is read.
+the working folder. That it follows no link in the tree is only tested. That a line only takes
+values for placeholders in its own name is checked at run time, as the layout is read.
 
 **The tests** compare the checker with a slow model on 15,000 random layouts and trees, of which
 4,000 may have deep lines, and make their folders unreadable in turn. For several hundred small
