@@ -105,3 +105,127 @@ something new through with exit code 0.
 The other limits that README.md and NOTES.md name behaved as they say, where I tried them:
 renumbered lines, the longest value, a slip that's in place for another value, `k/a` with `k/b`, and
 a ban that makes a failing tree pass by taking over `{dir**}`, which the owner has settled.
+
+## 2027-01-07, a second review, of 2dd8d88
+Three bugs: one of memory, one of time, and a small one that gives a wrong pass. I found no panic.
+The code is the same as in the review above, so its two bugs still stand.
+
+**What I tried,** all on the built program, and where that review didn't look:
+- About 70 small layouts by hand: placeholders that are joined, reused or misspelled, a mirror that
+  meets a folder line, exceptions on a line with values, and what else a known line can hide.
+- A mirror of folders named with each possible byte, with escape code points and with 255 bytes
+  that aren't UTF-8, down to 70 levels. Its report also went back in through `--known`.
+- Odd arguments, pipes that stall for 75 s, a non-blocking output, a full or closed standard error,
+  signals, 4 to 8 file descriptors, and 400 runs while a required file was being replaced.
+- 19,600 random layouts and trees on disk. Each gave the same report for two projects under a `*/`
+  as for each alone. Without `...` or `ignore` at its top, each kept its violations in a `one of`.
+- Memory, and 20 large inputs of other shapes, such as a layout of 100,000 lines, a choice of 30
+  and a mirror of 10,000 closed folders.
+
+### Bug 3: an optional name with two placeholders takes gigabytes, on a small tree that passes
+Each grant has to name a real user and a real project:
+
+    users/
+      {user}/
+    projects/
+      {project}/
+    grants/
+      {user}-{project}.json optional
+
+There are 5,000 of each, so the tree has 15,000 entries:
+
+    mkdir -p tree/users tree/projects tree/grants
+    python3 -c "
+    import os
+    for i in range(5000):
+        os.mkdir(f'tree/users/user{i}'); os.mkdir(f'tree/projects/proj{i}')
+        open(f'tree/grants/user{i}-proj{i}.json', 'w')"
+
+**Right:** exit with 0 in a moment and in little memory, since no pair is owed anything. With
+`{user}-*.json` on the last line, the same tree takes 0.1 s and 20 MB.
+
+**Seen:** it exits with 0 after 15 s and **8.5 GB**. One stray grants/notes.txt triples the memory.
+I stopped two runs at 14 GB, before they had printed anything, to spare the machine.
+
+| Of each | Tree fits | With the stray file |
+|-|-|-|
+| 1,000 | 0.7 s, 0.3 GB | 3 s, 1.0 GB |
+| 2,000 | 2 s, 1.4 GB | 11 s, 4.0 GB |
+| 4,000 | 13 s, 5.5 GB | stopped at 14 GB |
+| 10,000 | stopped at 14 GB | not tried |
+
+### Bug 4: missing files alone can take minutes, with no misnamed file in the tree
+This may be bug 1 by another way. One folder has 50,000 images, and half have their label so far:
+
+    mkdir data
+    python3 -c "
+    import uuid
+    for i in range(50000):
+        name = uuid.uuid4()
+        open(f'data/{name}.jpg', 'w')
+        if i < 25000: open(f'data/label_{name}.json', 'w')"
+
+The layout is:
+
+    {id}.jpg
+    *{id}*.json at least 1
+
+**Right:** 25,000 missing files, in a few seconds. With `label_{id}.json` on the last line, that
+takes 0.6 s. With the layout as it is and every label there, the check takes 0.4 s.
+
+**Seen:** 25,000 violations, after **150 s**.
+
+Bug 1 also needs fewer files if the names are Chinese. With 10,000 titles of 8 random characters,
+and `.pdf` for `.html`, it takes 45 s, with two other runs on the machine.
+
+### Bug 5: a working folder that's been deleted is checked as an empty one, and can pass
+A build replaces dist/ while a shell is in it. ban.layout is:
+
+    ...
+    **/
+      *.pem any forbidden
+
+And the shell runs:
+
+    mkdir dist; cd dist
+    rm -r ../dist; mkdir ../dist; touch ../dist/key.pem
+    layout-check ../ban.layout
+
+**Right:** exit with 2, as NOTES.md says of a top folder that doesn't exist, or else with 3, as for
+a folder that vanishes. Nothing was checked, so it shouldn't pass.
+
+**Seen:** it prints nothing and **exits with 0**, and likewise if dist/ isn't made again. With
+`"$PWD"` as the folder, it finds key.pem. With examples/services.layout, it calls services/ and
+tests/ missing.
+
+### For the owner to decide
+I saw each of these too. The first four let something through with exit code 0.
+
+10. **A misspelled placeholder turns its obligation off.** With `{servce}/` under `tests/` in
+    examples/services.layout, a service without tests passes. Nothing says that a placeholder is
+    only used once.
+11. **A second, new placeholder makes a line optional.** `{service}.yaml` asks each service for a
+    file, but `{service}-{env}.yaml` passes an empty folder, unless it has `at least 1`.
+12. **A known wrong type hides what's owed inside it,** as a known missing folder does. While a
+    link at `tests` is known, a new service without tests passes. README.md only names missing and
+    extra folders.
+13. **More ways for a ban to miss without a word.** `*.pem,*.key forbidden` and
+    `*.(pem|key) forbidden` are accepted, and don't find a.pem. `ignore *.pem !prod.pem` still
+    ignores prod.pem.
+14. **Two lines that list one folder call each other's entries extra.** With `*/` asking for
+    README.md and `api/` for openapi.yaml, api/README.md is both required and extra, unless `api/`
+    has `...` too. So it is with `{unit}/` under a mirror, when src/ has both net.py and net/.
+15. **A `one of` is picked for the whole folder, and not for each value.** With `{service}.yaml` and
+    `{service}.yml` as the alternatives, a.yaml with b.yml fails, though each service has exactly
+    one deployment file.
+16. **Values don't stay together through a third placeholder.** With `{team}/{service}/` and then
+    `{service}/{env}.yaml`, a later `{team}/{env}.csv` asks each team for every other team's envs.
+17. **An exception can't excuse a value from a line with a wildcard.**
+    `test_{unit}*.py at least 1 except test___init__*.py` still asks for that test, and no file can
+    meet it.
+18. **Both example layouts fail in a git worktree or submodule,** where `.git` is a file that
+    `ignore .git/` doesn't cover.
+19. **A second `--known` silently replaces the first,** whose violations then fail as new.
+20. **The walk can follow a folder out of the tree,** against rule 6, though NOTES.md names the
+    case. I moved the 32nd level out during a check, and then put a key file in it. The file was
+    reported under the old path, where it had never been.
