@@ -82,3 +82,12 @@ pub fn is_within(pattern: Str, name: Str, edits: Int) -> Bool {
     or is_within(pattern[1..], name[1..], if is_same { edits } else { edits - 1 })
     or (is_swap and is_within(pattern[2..], name[2..], edits - 1))
 }
+
+pub fn all_words(letters: [Str], longest: Int) -> List<Text> {
+  var words: List<Text> = [""]
+  for _ in 0..longest {
+    words = [""] + words.flat_map(word => letters.map(letter => word + letter))
+  }
+
+  words.filter(word => word != "" and not word.contains("**"))
+}

@@ -1,4 +1,5 @@
 import system
+import ./helpers { all_words, is_within }
 import ./outline { Mistake }
 
 fn first_rule_in(contents: Contents) -> Rule {
@@ -158,4 +159,47 @@ test "a placeholder isn't written both with and without stars" {
   expect parse("{first}\n a\n{second}\n a") fails Mistake { line: 3, .. }
   expect parse("{first}\n {second}\n  a") fails Mistake { line: 2, .. }
   expect parse("one of\n {first}\n  a\n {second}\n  a") fails Mistake { line: 4, .. }
+}
+
+fn mistake_in(layout: Str) -> Mistake? {
+  _ = parse(layout) catch mistake { return mistake }
+  none
+}
+
+fn is_refused(layout: Str) -> Bool { mistake_in(layout) is not none }
+
+test "two placeholders are refused exactly when they're a slip apart" {
+  (start, end) = each(("x", ""), ("", "yz"), ("X-", "_3"))
+  names = all_words(["a", "b", "A", "1", "2"], 3).map(word => start + word + end)
+  for first in names {
+    for second in names {
+      is_slip = first.replace("1", "").replace("2", "") != second.replace("1", "").replace("2", "")
+        and max(first.size, second.size) >= 4
+        and is_within(first.lower_ascii(), second.lower_ascii(), 1)
+      expect (first, second, is_refused("\{{first}}\n\{{second}}")) == (first, second, is_slip)
+    }
+  }
+}
+
+test "a slip is refused wherever the two placeholders are" {
+  (layout, line) = each(
+    ("\{ONE}-\{TWO}", 1),
+    ("\{ONE}/\n \{TWO}", 2),
+    ("a/\n \{ONE}\n\{other}\n\{ONE}.md\n\{TWO}.md\n\{TWO}.txt", 5),
+    ("\{ONE}\n\{TWO}.bak forbidden", 2),
+    ("one of\n \{ONE}\n \{TWO}", 3),
+    ("one of\n \{ONE}\n a\n\{TWO}", 4),
+    ("\{ONE**}/\n \{TWO}", 2),
+    ("\{ONE}\n\{TWO**}/\n a", 2),
+  )
+
+  (one, two) = each(("unit", "uni"), ("dir", "dirs"), ("Team", "taem"))
+  mistake = mistake_in(layout.replace("ONE", one).replace("TWO", two))
+  expect mistake?.line == line
+  expect [one, two].all(name => mistake?.message.contains("\{{name}}") == true)
+}
+
+test "stars don't add to a placeholder's length, and a quoted name isn't a placeholder" {
+  expect not is_refused("\{dir**}/\n \{Dir}")
+  expect not is_refused("\{service}\n'\{servce}' # \{servic}")
 }

@@ -1,4 +1,4 @@
-import ./helpers { is_within }
+import ./helpers { all_words, is_within }
 import ./outline
 
 fn pattern_of(text: Str) -> Pattern { outline.read(text)[0].words[0].pattern }
@@ -23,15 +23,6 @@ expect allowed_edits(pattern_of("src")) == 1
 expect allowed_edits(pattern_of("*.py")) == 0
 expect allowed_edits(pattern_of("README.md")) == 1
 expect allowed_edits(pattern_of("Dockerfile")) == 2
-
-fn all_words(letters: [Str], longest: Int) -> List<Text> {
-  var words: List<Text> = [""]
-  for _ in 0..longest {
-    words = [""] + words.flat_map(word => letters.map(letter => word + letter))
-  }
-
-  words.filter(word => word != "" and not word.contains("**"))
-}
 
 test "the search agrees with trying each edit on each name" {
   patterns = all_words(["a", "b", "*", "?"], 4)
