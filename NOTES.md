@@ -1,13 +1,5 @@
 # Notes
 
-## Open questions about the spec
-- Should `--known` be able to leave out an unchecked line? The ticket leaves out any line that's in
-  FILE, but then a tree could pass with a folder that nobody read, against rules 1, 4 and 11. So
-  today an unchecked line is always printed and counted, and the check exits with 3 or 1.
-- Should rules 9 and 13 go by what `--known` leaves? Today they're about the whole report. An
-  unreadable folder can reword a known violation or change which alternative is explained, and rule
-  14 then fails the check. A new ban can turn a line into one that's in FILE.
-
 ## Rules that must always hold
 1. A tree passes only if all that the layout asks for was checked, and none of it is broken. A
    violation whose line is in the file that `--known` names doesn't count as breaking it.
@@ -31,6 +23,8 @@
 14. A violation whose line isn't in the file that `--known` names is always printed, and fails the
     check.
 15. Without `--known`, nothing is left out of the report.
+16. A layout with two placeholders that are one slip apart, as README.md defines it, is never used
+    to check a tree.
 
 ## Rules that the owner has settled
 - The first line that's written with a placeholder captures it. Every later line with that
@@ -49,6 +43,8 @@
   may be called missing or extra, but the tree is broken either way.
 - A ban may have `ignore` under it, which only narrows its search and allows nothing. A folder with
   only a ban under it needs `...` to hold anything.
+- `--known` never leaves out an unchecked line.
+- Rules 9 and 13 are about the whole report, and not about what `--known` leaves of it.
 
 ## Other rules
 - Where a name fits in several ways, earlier parts take as little as they can, so `{a}-{b}` reads
@@ -104,6 +100,9 @@
   no-break space, a zero-width one or a lone carriage return.
 - A placeholder can't be written both with and without stars even in different alternatives. The
   later line is the one that's refused.
+- Two placeholders differ only in digits if they're the same without their digits, in case too. So
+  `{part}` may go with `{part2}`, and `{ipv4}` with `{ip4v}`, but not `{Part1}` with `{part2}`.
+  Of several earlier names that are too close, the message gives the first.
 - A `**/` heeds the `ignore` lines under it, beside it and above it, and not those under another
   line. An `ignore` under it keeps an entry of its own folder from being extra, but doesn't hide it
   from the lines beside it.

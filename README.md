@@ -111,6 +111,13 @@ is for each value. Values that were captured together, such as a team and its se
 together, and others come in every combination. What's captured inside one match of a folder line
 makes no obligation inside another match of that line.
 
+A misspelled placeholder would turn its obligation off. So a layout is refused if two placeholders
+have different names that are at most one edit apart, ignoring case, and the longer has four
+characters or more, as with `{service}` and `{servce}`. An edit adds, drops or replaces a character,
+or swaps two neighbors, and stars aren't part of a name. Names that differ only in digits, such as
+`{part1}` and `{part2}`, are allowed. The limit is that **any other slip is a new placeholder, which
+obliges nothing,** such as `{srvce}` for `{service}`, or `{evn}` for `{env}`.
+
 **The longest value.** Where a line applies once for each value, and an entry fits it for several,
 the entry belongs to the longest alone, in bytes. With several such placeholders, their values'
 lengths are added up, and if the longest tie, it belongs to each. It's counted, forbidden, called

@@ -12,6 +12,12 @@ pub type Scope {
   path: Text? = none,          // the placeholder of the `**/` that the current line is under
   spellings: Map<Text, Spelling> = Map(),
 }
+  // No placeholder is a slip for one that was written before it.
+  claim every later in 0..@spellings.size {
+    every earlier in 0..later {
+      not is_slip(@spellings.key_at(later), @spellings.key_at(earlier))
+    }
+  }
 
 // How a placeholder was first written.
 data Spelling { line: Int, has_stars: Bool }
@@ -25,6 +31,12 @@ pub fn Scope.new() -> Scope { Scope {} }
 
 // Binds a line's placeholders until `leave`.
 pub fn Scope.enter(edit self, line: Int, pattern: Pattern, has_stars: Bool = false) -> Entered {
+  claim if succeeds {
+    every part in pattern.parts {
+      if part is :placeholder(name) { @spellings.has(name) }
+    }
+  }
+
   for part in pattern.parts {
     if part is :placeholder(name) { @keep_spelling(name, Spelling { line, has_stars }) }
   }
@@ -60,12 +72,47 @@ pub fn Scope.enter(edit self, line: Int, pattern: Pattern, has_stars: Bool = fal
 }
 
 fn Scope.keep_spelling(edit self, name: Str, spelling: Spelling) {
+  if not @spellings.has(name) {
+    for earlier, other in @spellings {
+      if not is_slip(name, earlier) { continue }
+      reason = "is too close to \{{earlier}} on line {other.line}"
+      message = "\{{name}} {reason}, so spell them alike or further apart"
+      fail Mistake { line: spelling.line, message }
+    }
+  }
+
   first = @spellings.get_or_insert(name, spelling)
   if first.has_stars == spelling.has_stars { return }
 
   how = if first.has_stars { "with" } else { "without" }
   message = "\{{name}} is written {how} ** on line {first.line}, and can't be written both ways"
   fail Mistake { line: spelling.line, message }
+}
+
+// Whether one placeholder's name is probably the other's, misspelled. Both are ASCII.
+fn is_slip(a: Str, b: Str) -> Bool {
+  max(a.size, b.size) >= 4 and is_within_one_edit(a, b) and without_digits(a) != without_digits(b)
+}
+
+fn without_digits(name: [u8]) -> List<u8> { name.filter(byte => not byte.is_digit()) }
+
+// Case is ignored. This runs for each pair of placeholders, so it's quicker than typos.stet's way.
+fn is_within_one_edit(a: [u8], b: [u8]) -> Bool {
+  at = first_difference(a, b) else return (a.size - b.size).abs() <= 1
+  a[at + 1..].equals_no_case_ascii(b[at + 1..])
+    or a[at + 1..].equals_no_case_ascii(b[at..])
+    or a[at..].equals_no_case_ascii(b[at + 1..])
+    or (at + 2 <= min(a.size, b.size)
+      and a[at..at + 2].equals_no_case_ascii([b[at + 1], b[at]])
+      and a[at + 2..].equals_no_case_ascii(b[at + 2..]))
+}
+
+fn first_difference(a: [u8], b: [u8]) -> Size? {
+  for at in 0..min(a.size, b.size) {
+    if a[at].lower_ascii() != b[at].lower_ascii() { return at }
+  }
+
+  none
 }
 
 pub fn Scope.leave(edit self, entered: Entered) { @bound.truncate(entered.outer_size) }
