@@ -47,3 +47,16 @@ expect 0 layout bytes < /dev/null
 code=0
 "$PROGRAM" layout tree > /dev/full 2> err || code=$?
 [ "$code" = 2 ] || { echo "a full disk gave exit code $code"; exit 1; }
+
+# A working folder that's been deleted doesn't exist, even if another has its name now.
+printf '...\n**/\n  *.pem any forbidden\n' > layout
+for top in "" .; do
+  mkdir dist
+  (cd dist && "$PROGRAM" ../layout $top)
+  code=0
+  (cd dist && rm -r ../dist && mkdir ../dist && touch ../dist/key.pem &&
+    exec "$PROGRAM" ../layout $top) > out 2> err || code=$?
+  [ "$code: $(cat out err)" = "2: layout-check: .: no such file or folder" ] ||
+    { echo "a deleted folder gave exit code $code: $(cat out err)"; exit 1; }
+  rm -r dist
+done
