@@ -62,3 +62,18 @@ test "only a regular file is a file, and only a folder is a folder" {
   kinds: List<FileKind> = [:file, :folder, :link, :pipe, :socket, :char_device, :block_device]
   expect kinds.map(kind_of) == [:file, :folder, :link, :pipe, :socket, :device, :device]
 }
+
+// Any other folder is opened anew each time that it's listed.
+test "a folder that's held open is empty while it exists, and unreadable once it's deleted" {
+  path = each("", "d/".repeat(levels_between_stops))
+  above = io.Folder.open_to_edit(".")
+  name = "empty/{path}".trim_suffix("/")
+  above.make_folders(name)
+  with Tree = open("empty") {
+    expect tree.list(path) == :entries([])
+    above.remove(name)
+    if each(false, true) { above.make_folders("{name}/new") }
+    if each(false, true) { FileInfo.real_path_of.answer_next(:failed(:unsupported)) }
+    expect tree.list(path) == :unreadable("it changed during the check")
+  }
+}
