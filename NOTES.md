@@ -25,6 +25,7 @@
 15. Without `--known`, nothing is left out of the report.
 16. A layout with two placeholders that are one slip apart, as README.md defines it, is never used
     to check a tree.
+17. A top folder that's been deleted never passes.
 
 ## Rules that the owner has settled
 - The first line that's written with a placeholder captures it. Every later line with that
@@ -84,7 +85,8 @@
   alternatives', wherever it's written.
 - Listing a folder takes both read and search permission.
 - A folder that vanishes or is replaced by a link during the check is unchecked. So is a top folder
-  that can't be opened for lack of permission. One that doesn't exist exits with 2.
+  that can't be opened for lack of permission. One that doesn't exist exits with 2, as does a
+  working folder that was deleted before the check, even if another now has its name.
 - Every 32nd level is held open while the walk is below it, so if one of those is moved meanwhile,
   it's still checked under its old path.
 - The top folder may be a link. The layout's own file and the file of known lines get no special

@@ -18,6 +18,7 @@ const levels_between_stops = 32
 
 pub fn open(top: Path) -> DiskTree {
   folder = io.Folder.open_to_read(top) catch io.Error { reason: :denied, .. } { return :denied }
+  fail_if_deleted(folder)
   :opened(Trail { stops: [Stop { path: "", folder }] })
 }
 
@@ -57,6 +58,8 @@ fn read_entries(folder: io.Folder) -> List<Entry> {
     :failed(reason) => fail folder.error("", reason)
   }
 
+  if listed.is_empty() { fail_if_deleted(folder) }
+
   var entries = List<Entry>()
   for entry in listed {
     name = system.decode_file_name(entry.name)
@@ -65,6 +68,21 @@ fn read_entries(folder: io.Folder) -> List<Entry> {
   }
 
   entries
+}
+
+// Linux lists a deleted folder as an empty one, and still opens it if it's the working folder.
+fn fail_if_deleted(folder: io.Folder) {
+  // The count of links is the second choice, since some file systems make it up.
+  is_deleted = match FileInfo.real_path_of(folder.handle) {
+    :ok(_) => false
+    :failed(:missing) => true
+    :failed(_) => match FileInfo.stat_of(folder.handle) {
+      :ok(metadata) => metadata.links == 0
+      :failed(reason) => fail folder.error("", reason)
+    }
+  }
+
+  if is_deleted { fail folder.error("", :missing) }
 }
 
 // Some file systems leave the kinds out of a listing.
