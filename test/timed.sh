@@ -1,0 +1,43 @@
+# What the scripts for large trees share. Each run takes a few seconds at most, so the limits only
+# catch work that grows too fast.
+set -eu
+export LC_ALL=C
+trap 'rm -rf tree' EXIT
+
+# Checks tree/ against a layout in printf's notation. It expects that many violations and near
+# misses, or with `-` any number of near misses.
+expect() {
+  printf "$1" > layout
+  code=0
+  timeout 20 "$PROGRAM" layout tree > out 2> err || code=$?
+  hints=$(grep -c ': near miss: ' out) || true
+  if [ "$3" = - ]; then hints=-; fi
+  found="exit code $code, $(tr -cd 0-9 < err | grep . || echo 0) violations, $hints near misses"
+  wanted="exit code $(($2 > 0)), $2 violations, $3 near misses"
+  [ "$found" = "$wanted" ] || { cat layout; echo "expected $wanted, but got $found"; exit 1; }
+}
+
+# Prints that many names of one style. Another seed gives other names.
+names() {
+  awk -v style="$1" -v count="$2" -v seed="$3" '
+    function pick(n) { state = state * 48271 % 2147483647; return int(state / 7) % n }
+    function hex(n,  text) { while (n--) text = text sprintf("%x", pick(16)); return text }
+    function chinese(n,  text) {
+      while (n--) text = text sprintf("%c%c%c", 229 + pick(5), 128 + pick(64), 128 + pick(64))
+      return text
+    }
+    BEGIN {
+      state = seed
+      for (i = 0; i < count; i++) {
+        if (style == "uuid") print hex(8) "-" hex(4) "-" hex(4) "-" hex(4) "-" hex(12)
+        if (style == "numbered") printf "%03d%09d\n", 111 * (seed - 1), i
+        if (style == "chinese") print chinese(8)
+      }
+    }'
+}
+
+# Makes a folder under tree/ with a file for each line of the input, which is & in the name.
+files() {
+  mkdir -p "tree/$1"
+  sed "s|.*|tree/$1/$2|" | xargs touch
+}
