@@ -90,23 +90,26 @@ fn pair(
   claim every each in result { each.problem is :near_miss(_) }
   claim every each in result { keeps_its_place(each, placed) }
 
+  if suspects.is_empty() or vacancies.is_empty() { return [] }
+
+  ranked = by_preference(vacancies)
   var found = List<Finding>()
   for limits, group in suspects {
     var left = Set.of(group)
     for edits in 0..=typos.max_edits {
-      if left.is_empty() or vacancies.is_empty() { break }
+      if left.is_empty() { break }
 
-      names = Names.of(vacancies, limits, edits, placeholder_edits)
+      var names = Names.of(ranked, limits, edits, placeholder_edits)
       for index in left.keys() {
         entry = folder.entries[index]
         path = folder.path_of(index)
         own = values.get(index) else []
         place = placed.at(path)
         close = names.within(place.values, entry.name, edits)
-          .filter(each => could_fill(entry, place, own, vacancies[each].obligation))
-        id = break_tie(close, vacancies) else continue
-        prove every value in vacancies[id].obligation.bindings { place.allows(value) }
-        found.push(Finding { path, problem: :near_miss(vacancies[id].obligation) })
+        rank = first_of(close, each => could_fill(entry, place, own, ranked[each].obligation))
+          else continue
+        prove every value in ranked[rank].obligation.bindings { place.allows(value) }
+        found.push(Finding { path, problem: :near_miss(ranked[rank].obligation) })
         _ = left.swap_remove(index)
       }
     }
@@ -116,13 +119,29 @@ fn pair(
 }
 
 // Of equally close vacancies, the first line's win, then the longest values, and then the first.
-fn break_tie(ids: [Size], vacancies: [Vacancy]) -> Size? {
-  claim if result is some(id) { ids.has(id) }
+fn by_preference(vacancies: [Vacancy]) -> List<read Vacancy> {
+  var lines = Map<Int, Size>(), keys = List<(Size, Int, Size)>()
+  for id, vacancy in vacancies {
+    wanted = vacancy.obligation
+    keys.push((lines.get_or_insert(wanted.line, id), -length(wanted.bindings), id))
+  }
 
-  line = vacancies[try ids.min()].obligation.line
-  ids
-    .filter(id => vacancies[id].obligation.line == line)
-    .min_by(id => (-length(vacancies[id].obligation.bindings), id))
+  var ranked = List<read Vacancy>()
+  for (_, _, id) in keys.sorted() { ranked.push(vacancies[id]) }
+  ranked
+}
+
+// Returns the lowest rank that will do. Each group is in order, so most of a large tie isn't tried.
+fn first_of(groups: [List<Size>], will_do: fn(Size) -> Bool) -> Size? {
+  var first: Size? = none
+  for group in groups {
+    for rank in group {
+      if first is some(best) and rank >= best { break }
+      if will_do(rank) { first = rank }
+    }
+  }
+
+  first
 }
 
 // Whether renaming the entry could meet the obligation, without robbing another value or taking
@@ -139,7 +158,12 @@ fn could_fill(entry: Entry, place: Place, own: [Binding], wanted: Obligation) ->
 data Names { here: Patterns = Patterns.new(), by_value: Map<Binding, Names> = Map() }
 
 // Files the vacancies that can be this many edits from a slip with these limits.
-fn Names.of(vacancies: [Vacancy], limits: Limits, edits: Size, placeholder_edits: Size) -> Names {
+fn Names.of(
+  vacancies: [read Vacancy],
+  limits: Limits,
+  edits: Size,
+  placeholder_edits: Size,
+) -> Names {
   var names = Names {}
   for id, vacancy in vacancies {
     wanted = vacancy.obligation
@@ -162,10 +186,10 @@ fn Names.add(edit self, values: [Binding], pattern: Pattern, id: Size) {
 }
 
 // Returns the ids that are close to the name, and are filed under none but these values.
-fn Names.within(self, values: [Binding], name: Str, edits: Size) -> List<Size> {
+fn Names.within(edit self, values: [Binding], name: Str, edits: Size) -> List<List<Size>> {
   var ids = @here.within(name, edits)
   for value in values {
-    if @by_value.get(value) is some(inner) { ids.append(inner.within(values, name, edits)) }
+    if edit @by_value.get(value) is some(inner) { ids.append(inner.within(values, name, edits)) }
   }
 
   ids

@@ -2,8 +2,7 @@
 // two neighbors, and case is ignored.
 import unicode
 import ./pattern { Pattern }
-
-type Token = char(Char) | any_char | any_run
+import ./trie { Branch, Needs, Token, Trie }
 
 fn tokens_of(pattern: Pattern) -> List<Token> {
   var tokens = List<Token>()
@@ -29,91 +28,121 @@ pub fn allowed_edits(pattern: Pattern) -> Size {
   if letters < shortest { 0 } else if letters < 10 { 1 } else { max_edits }
 }
 
-// A trie, so that a search can deal with all the patterns that share a prefix at once. A trie of
-// names wouldn't do, since no prefix of a name rules out a pattern such as `*a`.
-pub type Patterns { nodes: List<Node> }
+pub type Patterns { trie: Trie }
 
-// One prefix. `ids` has the patterns that end with it.
-data Node { ids: List<Size> = [], edges: List<Edge> = [] }
-data Edge { token: Token, node: Size }
+pub fn Patterns.new() -> Patterns { Patterns { trie: Trie.new() } }
 
-const root = 0
+pub fn Patterns.add(edit self, pattern: Pattern, id: Size) { @trie.add(tokens_of(pattern), id) }
 
-pub fn Patterns.new() -> Patterns { Patterns { nodes: [Node {}] } }
-
-pub fn Patterns.add(edit self, pattern: Pattern, id: Size) {
-  var node: Size = root
-  for token in tokens_of(pattern) { node = @child(node, token) }
-  @nodes[node].ids.push(id)
+// Returns the ids of the patterns that the name would fit after that many edits or fewer. They come
+// in groups, each in the order in which they were added, and an id may be in several.
+pub fn Patterns.within(edit self, name: Str, edits: Size) -> List<List<Size>> {
+  root = @trie.root() else return []
+  var search = Search.new(unicode.lower(name).char_list())
+  search.walk(edit @trie, root, Spot { at: 0, edits })
+  search.ends.filter(end => search.can_stop(end.spot)).map(end => @trie.ids(end.branch))
 }
 
-// Adds the child if it's new.
-fn Patterns.child(edit self, parent: Size, token: Token) -> Size {
-  if @nodes[parent].edges.first_where(each => each.token == token) is some(edge) {
-    return edge.node
-  }
+// How much of a name has been read, and how many edits are left. Halfway through a swap, both of
+// its characters count as read, and the first of them has to be the pattern's next token.
+data Spot { at: Size, edits: Size, is_swapping: Bool = false }
 
-  node = @nodes.size
-  @nodes.push(Node {})
-  @nodes[parent].edges.push(Edge { token, node })
-  node
+// The first character that no token has stood for yet.
+fn Spot.next(self) -> Size {
+  if @is_swapping { @at - 2 } else { @at }
 }
 
-// Returns the ids of the patterns that the name would fit after that many edits or fewer.
-pub fn Patterns.within(self, name: Str, edits: Size) -> List<Size> {
-  chars = unicode.lower(name).char_list()
-  var search = Search { chars, edits, rows: [List.filled_by(chars.size + 1, size => size)] }
-  search.visit(@nodes, root)
-  take search.found
-}
+fn Spot.after_edit(self, read: Size) -> Spot { Spot { at: @at + read, edits: @edits - 1 } }
 
-// `rows` has a row for `prefix`, and one for each shorter prefix before that.
+// Some patterns that have ended, and where in the name.
+data End { branch: Branch, spot: Spot }
+
 data Search {
   chars: List<Char>,
-  edits: Size,
-  rows: List<Row>,
-  prefix: List<Token> = [],
-  found: List<Size> = [],
+  rests: List<Needs>,  // what the name has from each character on
+  ends: List<End> = [],
+  // For a `*` and the edits that are left, the first character from which it's been tried.
+  runs: Map<(Branch, Size), Size> = Map(),
 }
 
-fn Search.visit(edit self, nodes: [Node], node: Size) {
-  row = @rows[@prefix.size]
-  if not is_alive(row, @edits) { return }
-  if row[@chars.size] <= @edits { @found.extend(nodes[node].ids) }
+fn Search.new(take chars: List<Char>) -> Search {
+  var rests = List.filled(chars.size + 1, Needs {})
+  for at, c in reverse chars { rests[at] = rests[at + 1].plus(:char(c)) }
+  Search { chars, rests }
+}
 
-  for edge in nodes[node].edges {
-    @prefix.push(edge.token)
-    @rows.push(next_row(@chars, @rows, @prefix))
-    @visit(nodes, edge.node)
-    _ = @rows.pop()
-    _ = @prefix.pop()
+fn Search.can_stop(self, spot: Spot) -> Bool {
+  not spot.is_swapping and @chars.size - spot.at <= spot.edits
+}
+
+fn Search.walk(edit self, edit trie: Trie, branch: Branch, spot: Spot) {
+  if trie.needs(branch).beyond(@rests[spot.next()]) > spot.edits { return }
+
+  shared = trie.shared(branch)
+  if shared.is_empty() { return @walk_fork(edit trie, branch, spot) }
+
+  // An edit never helps where the only token that can come is the name's next character.
+  var same = 0
+  while not spot.is_swapping and same < shared.size and @token_at(spot.at + same) == shared[same] {
+    same += 1
+  }
+
+  if same > 0 {
+    return @walk(edit trie, branch.deeper(same), Spot { at: spot.at + same, edits: spot.edits })
+  }
+
+  token = copy shared[0]
+  if token is not :char(_) or spot.is_swapping {
+    @follow(edit trie, token, branch.deeper(1), spot)
+  } else if spot.edits > 0 {
+    @try_edits(edit trie, branch, branch.deeper(1), spot)
+    if @token_at(spot.at + 1) == token { @swap(edit trie, branch.deeper(1), spot) }
   }
 }
 
-// For one prefix of a pattern, item i is the fewest edits that make the first i characters fit it.
-type Row = List<Int>
+fn Search.walk_fork(edit self, edit trie: Trie, branch: Branch, spot: Spot) {
+  if trie.has_ends(branch) { @ends.push(End { branch, spot }) }
 
-// Whether a pattern with this prefix could still be close enough.
-fn is_alive(row: Row, edits: Size) -> Bool { row.any(cost => cost <= edits) }
-
-// `rows` has a row for each shorter prefix.
-fn next_row(chars: [Char], rows: [Row], prefix: [Token]) -> Row {
-  last = prefix.size - 1
-  token = prefix[last]
-  above = rows[last]
-  var row = List.filled(chars.size + 1, above[0] + if token is :any_run { 0 } else { 1 })
-  for i, c in chars {
-    if token is :any_run {
-      row[i + 1] = min(row[i], above[i + 1])
-      continue
-    }
-
-    fits = token is :any_char or token == :char(c)
-    row[i + 1] = min(min(row[i], above[i + 1]) + 1, above[i] + if fits { 0 } else { 1 })
-    if i > 0 and last > 0 and token == :char(chars[i - 1]) and prefix[last - 1] == :char(c) {
-      row[i + 1] = min(row[i + 1], rows[last - 1][i - 1] + 1)
+  for token in [some(Token.any_run), some(Token.any_char), @token_at(spot.next())] {
+    if token is some(each) and trie.child(branch, each) is some(child) {
+      @follow(edit trie, each, child, spot)
     }
   }
 
-  row
+  if spot.edits == 0 or spot.is_swapping { return }
+  if trie.past_any_char(branch) is some(past) { @try_edits(edit trie, branch, past, spot) }
+  if @token_at(spot.at + 1) is some(second) and trie.child(branch, second) is some(child) {
+    @swap(edit trie, child, spot)
+  }
+}
+
+fn Search.token_at(self, at: Size) -> Token? { :char(try @chars.get(at)) }
+
+// Goes on past a wildcard, or past the name's next character.
+fn Search.follow(edit self, edit trie: Trie, token: Token, past: Branch, spot: Spot) {
+  at = spot.at
+  edits = spot.edits
+  if spot.is_swapping {
+    if @token_at(spot.next()) == token { @walk(edit trie, past, Spot { at, edits }) }
+  } else if token is :any_run {
+    tried = copy (@runs.get((past, edits)) else @chars.size + 1)
+    @runs[(past, edits)] = min(at, tried)
+    for end in at..tried { @walk(edit trie, past, Spot { at: end, edits }) }
+  } else if at < @chars.size {
+    @walk(edit trie, past, Spot { at: at + 1, edits })
+  } else if edits > 0 {
+    @walk(edit trie, past, spot.after_edit(read: 0))
+  }
+}
+
+// The name lacks the patterns' next character, has another in its place, or has one before it.
+fn Search.try_edits(edit self, edit trie: Trie, here: Branch, past: Branch, spot: Spot) {
+  @walk(edit trie, past, spot.after_edit(read: 0))
+  if spot.at == @chars.size { return }
+  @walk(edit trie, past, spot.after_edit(read: 1))
+  @walk(edit trie, here, spot.after_edit(read: 1))
+}
+
+fn Search.swap(edit self, edit trie: Trie, past: Branch, spot: Spot) {
+  @walk(edit trie, past, Spot { ..spot.after_edit(read: 2), is_swapping: true })
 }

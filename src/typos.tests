@@ -1,3 +1,4 @@
+import random
 import ./helpers { all_words, is_within }
 import ./outline
 
@@ -10,7 +11,8 @@ fn index_of(patterns: [Text]) -> Patterns {
 }
 
 fn close_names(pattern: Text, names: [Text], edits: Size) -> List<Text> {
-  names.filter(name => not index_of([pattern]).within(name, edits).is_empty())
+  var index = index_of([pattern])
+  names.filter(name => not index.within(name, edits).is_empty())
 }
 
 expect close_names("Été.md", ["éTÉ.MD", "Ete.md"], 0) == ["éTÉ.MD"]
@@ -24,13 +26,43 @@ expect allowed_edits(pattern_of("*.py")) == 0
 expect allowed_edits(pattern_of("README.md")) == 1
 expect allowed_edits(pattern_of("Dockerfile")) == 2
 
-test "the search agrees with trying each edit on each name" {
-  patterns = all_words(["a", "b", "*", "?"], 4)
-  index = index_of(patterns)
-  for name in all_words(["a", "b", "c"], 4) {
+fn expect_plain_answers(patterns: [Text], names: [Text]) {
+  var index = index_of(patterns)
+  for name in names {
     for edits in 0..=2 {
       expected = patterns.filter(pattern => is_within(pattern, name, edits))
-      expect index.within(name, edits).sorted().map(id => copy patterns[id]) == expected
+      groups = index.within(name, edits)
+      ids = Set.of(groups.flat_map(group => copy group)).keys().sorted()
+      expect (name, edits, ids.map(id => copy patterns[id])) == (name, edits, expected)
+      expect groups.all(group => group.is_sorted())
     }
   }
+}
+
+test "the search agrees with trying each edit on each name" {
+  expect_plain_answers(all_words(["a", "b", "*", "?"], 4), all_words(["a", "b", "c"], 4))
+}
+
+// With so few, the trie has long stretches without a fork, and branches that lack some letters.
+test "it also does for a few patterns that start or end alike" {
+  var rng = random.new(1)
+  stems = all_words(["a", "b", "c", "1", "*", "?"], 3)
+  for _ in 0..400 {
+    start = ["", "a", "*b", "ab1"][rng.below(4)]
+    end = ["", "c", "a*", "ca?b"][rng.below(4)]
+    patterns = List.filled_by(1 + rng.below(6), _ => start + stems[rng.below(stems.size)] + end)
+    names = List.filled_by(20, _ => {
+      letters = List.filled_by(1 + rng.below(9), _ => ["a", "b", "c", "1"][rng.below(4)])
+      letters.join("")
+    })
+
+    expect_plain_answers(patterns, names)
+  }
+}
+
+test "a pattern that's added after a search is found" {
+  var index = index_of(["abc", "abd"])
+  expect index.within("xyz", 0).is_empty()
+  index.add(pattern_of("xyz"), 2)
+  expect index.within("xyz", 0) == [[2]]
 }
