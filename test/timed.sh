@@ -3,13 +3,14 @@
 set -eu
 export LC_ALL=C
 trap 'rm -rf tree' EXIT
+seconds=20
 
 # Checks tree/ against a layout in printf's notation. It expects that many violations and near
 # misses, or with `-` any number of near misses.
 expect() {
   printf "$1" > layout
   code=0
-  timeout 20 "$PROGRAM" layout tree > out 2> err || code=$?
+  timeout "$seconds" "$PROGRAM" layout tree > out 2> err || code=$?
   hints=$(grep -c ': near miss: ' out) || true
   if [ "$3" = - ]; then hints=-; fi
   found="exit code $code, $(tr -cd 0-9 < err | grep . || echo 0) violations, $hints near misses"
@@ -40,4 +41,10 @@ names() {
 files() {
   mkdir -p "tree/$1"
   sed "s|.*|tree/$1/$2|" | xargs touch
+}
+
+# The same, with folders.
+folders() {
+  mkdir -p "tree/$1"
+  sed "s|.*|tree/$1/$2|" | xargs mkdir
 }
