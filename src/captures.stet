@@ -1,4 +1,5 @@
 // Remembers the values that placeholders took, for the later lines that use them.
+import ./folder { Folder }
 import ./layout { Borrow, Lookup }
 import ./pattern { Binding, value_in, value_of }
 import ./subtrees { Subtrees, is_within }
@@ -11,11 +12,13 @@ pub type Captures {
   claim every line, ids in @feeds {
     every id in ids { @indexes.get(id)?.lookup.line == line }
   }
+  claim every index in @indexes { index.knows_its_sizes() }
 
 // What one Lookup has seen, by the values of its keys.
 data Index {
   lookup: Lookup,
   values: Map<List<Text>, Set<Text>> = Map(),
+  sizes: Set<Size> = Set(),  // of those values, in bytes
   // More values may exist for any key that starts with one of these, at the paths that it has.
   gaps: Map<List<Text>, Subtrees> = Map(),
 }
@@ -34,6 +37,14 @@ spec fn is_key(lookup: Lookup, key: [Text], bindings: [Binding]) -> Bool {
 
 spec fn Index.holds(self, key: List<Text>, value: Text) -> Bool {
   @values.get(key) is some(set) and set.has(value)
+}
+
+spec fn Index.knows_its_sizes(self) -> Bool {
+  every key: List<Text> {
+    every value: Text {
+      if @holds(key, value) { @sizes.has(value.size) }
+    }
+  }
 }
 
 spec fn Index.offers(self, bindings: [Binding], value: Text) -> Bool {
@@ -161,6 +172,7 @@ pub fn Captures.record(edit self, line: Int, bindings: [Binding]) {
     key = index.key(bindings)
     proof has_one_key(index.lookup, key, bindings)
     index.values.get_or_insert(key, Set()).add(value)
+    index.sizes.add(value.size)
   }
 }
 
@@ -183,6 +195,40 @@ pub fn Captures.record_gap(edit self, line: Int, bindings: [Binding], root: Str)
 pub fn Captures.values(self, borrow: Borrow, bindings: [Binding]) -> List<Text> {
   claim every value: Text { result.has(value) == @offers(borrow, bindings, value) }
 
+  sets = @sets(borrow, bindings) else return []
+  smallest(sets).keys().filter(value => sets.all(set => set.has(value)))
+}
+
+// Like `values`, and in the same order, but may leave out any that none of the names contains. So
+// its time goes by the names, however many values there are.
+pub fn Captures.values_in(
+  self,
+  borrow: Borrow,
+  bindings: [Binding],
+  folder: Folder,
+  among: [Size],
+) -> List<Text> {
+  claim every value in result { @offers(borrow, bindings, value) }
+  claim every value: Text {
+    if @offers(borrow, bindings, value) and folder.mentions(among, value) { result.has(value) }
+  }
+
+  sets = @sets(borrow, bindings) else return []
+  all = smallest(sets)
+  if all.size <= among.size { return @values(borrow, bindings) }
+
+  folder.mentioned(among, all, @indexes[borrow.lookups[0]].sizes)
+    .keys()
+    .filter(value => sets.all(set => set.has(value)))
+    .sorted_by(value => all.position(value) else panic("it's one of them"))
+}
+
+// Returns each lookup's values, or none if one of them has none.
+fn Captures.sets(self, borrow: Borrow, bindings: [Binding]) -> List<read Set<Text>>? {
+  claim every value: Text {
+    @offers(borrow, bindings, value) == (result is some(sets) and sets.all(set => set.has(value)))
+  }
+
   var sets = List<read Set<Text>>()
   for at, id in borrow.lookups {
     invariant sets.size == at
@@ -194,11 +240,14 @@ pub fn Captures.values(self, borrow: Borrow, bindings: [Binding]) -> List<Text> 
 
     key = @indexes[id].key(bindings)
     proof has_one_key(@indexes[id].lookup, key, bindings)
-    sets.push(@indexes[id].values.get(key) else return [])
+    sets.push(try @indexes[id].values.get(key))
   }
 
-  smallest = sets.min_by(set => set.size) else panic("a borrowed placeholder was captured")
-  smallest.keys().filter(value => sets.all(set => set.has(value)))
+  sets
+}
+
+fn smallest(sets: [read Set<Text>]) -> read Set<Text> {
+  sets.min_by(set => set.size) else panic("a borrowed placeholder was captured")
 }
 
 // Whether `values` might have returned more, if all of the tree could be read.

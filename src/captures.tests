@@ -89,3 +89,15 @@ test "a value has to go with each of the others in its match" {
   paths = "teams/a/x/ teams/a/m.key teams/b/x/ teams/c/m.key x-m/"
   expect summary(layout, paths) == "missing x-m/a"
 }
+
+test "a ban finds the few values that a folder has" {
+  layout = "src/\n */\n  \{a}\n...\n**/\n \{a}.é\{a} forbidden\n \{a}-* forbidden"
+  paths = "src/1/zé src/2/b src/2/unused src/3/zé-x docs/zé.ézé docs/zé.éb docs/b-1 docs/zé-x-1"
+  expect summary(layout, paths)
+    == "forbidden docs/b-1, forbidden docs/zé-x-1, forbidden docs/zé.ézé, forbidden src/3/zé-x"
+}
+
+test "a value that's in no name still leads to its unread ones" {
+  expect summary(teams + "d/\n  \{team}-\{service} forbidden", "teams/a/! teams/b/y/ d/")
+    == `unknown_values d/a-{service}, unreadable teams/a/`
+}

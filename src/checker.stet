@@ -217,7 +217,15 @@ fn Checker.check_rule(
   }
 
   [borrow, ..] = borrows else return @check_obligation(folder, rule, contest, among, edit outcome)
-  values = @captures.values(borrow, @bindings)
+
+  // A value that's in no name can't be forbidden, but it may lead to a later one that's unread.
+  values = if rule.count.is_forbidden()
+      and not borrows[1..].any(each => @captures.has_any_gap(each)) {
+    @captures.values_in(borrow, @bindings, folder, among)
+  } else {
+    @captures.values(borrow, @bindings)
+  }
+
   groups = folder.group_by_value(among, values)
   for index, group in groups {
     invariant every done in 0..index {

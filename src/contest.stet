@@ -97,7 +97,7 @@ fn Contest.enter(
   if among.is_empty() { return }
 
   [borrow, ..] = borrows else return @measure(folder, pattern, bindings, unread, among)
-  values = captured.values(borrow, bindings)
+  values = captured.values_in(borrow, bindings, folder, among)
   groups = folder.group_by_value(among, values)
   for index, group in groups {
     invariant if unread.is_empty() {

@@ -58,6 +58,34 @@ pub fn Folder.is_eligible(self, index: Size, is_exact: Bool, exceptions: [Filter
   (is_exact or not @ignored[index]) and not any_covers(exceptions, entry.name, entry.kind)
 }
 
+// Whether the name of one of these entries contains the value.
+pub spec fn Folder.mentions(self, among: [Size], value: Text) -> Bool {
+  any index in among {
+    index < @entries.size and @entries[index].name.bytes.contains(value.bytes)
+  }
+}
+
+// Returns those of the values that it mentions, and that have one of these sizes.
+pub fn Folder.mentioned(self, among: [Size], values: Set<Text>, sizes: Set<Size>) -> Set<Text> {
+  claim every value in values {
+    if sizes.has(value.size) and @mentions(among, value) { result.has(value) }
+  }
+
+  var found = Set<Text>()
+  for index in among {
+    name = @entries[index].name.bytes
+    for size in sizes {
+      for start in 0..name.size - size + 1 {
+        if name[start..start + size].utf8() is some(piece) and values.has(piece) {
+          found.add(piece)
+        }
+      }
+    }
+  }
+
+  found
+}
+
 // For each value, returns those of `among` whose names contain it. This takes one pass over the
 // names, where trying `*-{service}.yaml` on each of them would take a pass for each service.
 pub fn Folder.group_by_value(self, among: [Size], values: [Text]) -> List<List<Size>> {
