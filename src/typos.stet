@@ -1,7 +1,9 @@
 // Finds the patterns that a name nearly fits. An edit adds, drops or replaces a character, or swaps
 // two neighbors, and case is ignored.
+part slots
+
 import unicode
-import ./pattern { Pattern }
+import ./pattern { Part, Pattern }
 import ./trie { Branch, Needs, Token, Trie }
 
 fn tokens_of(pattern: Pattern) -> List<Token> {
@@ -37,10 +39,15 @@ pub fn Patterns.add(edit self, pattern: Pattern, id: Size) { @trie.add(tokens_of
 // Returns the ids of the patterns that the name would fit after that many edits or fewer. They come
 // in groups, each in the order in which they were added, and an id may be in several.
 pub fn Patterns.within(edit self, name: Str, edits: Size) -> List<List<Size>> {
-  root = @trie.root() else return []
   var search = Search.new(unicode.lower(name).char_list())
-  search.walk(edit @trie, root, Spot { at: 0, edits })
-  search.ends.filter(end => search.can_stop(end.spot)).map(end => @trie.ids(end.branch))
+  ends = search.ends_from(edit @trie, [Spot { at: 0, edits }])
+  ends.filter(end => search.can_stop(end.spot)).map(end => @trie.ids(end.branch))
+}
+
+pub fn is_close(pattern: Pattern, name: Str, edits: Size) -> Bool {
+  var only = Patterns.new()
+  only.add(pattern, 0)
+  not only.within(name, edits).is_empty()
 }
 
 // How much of a name has been read, and how many edits are left. Halfway through a swap, both of
@@ -69,6 +76,13 @@ fn Search.new(take chars: List<Char>) -> Search {
   var rests = List.filled(chars.size + 1, Needs {})
   for at, c in reverse chars { rests[at] = rests[at + 1].plus(:char(c)) }
   Search { chars, rests }
+}
+
+fn Search.ends_from(edit self, edit trie: Trie, starts: [Spot]) -> List<End> {
+  root = trie.root() else return []
+  for start in starts { @walk(edit trie, root, start) }
+  @runs.clear()
+  @ends.take()
 }
 
 fn Search.can_stop(self, spot: Spot) -> Bool {

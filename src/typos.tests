@@ -66,3 +66,33 @@ test "a pattern that's added after a search is found" {
   index.add(pattern_of("xyz"), 2)
   expect index.within("xyz", 0) == [[2]]
 }
+
+fn close_values(pattern: Str, xs: [Text], ys: [Text], name: Str, edits: Size) -> List<Text> {
+  var lists: List<Values> = [Values.of(xs), Values.of(ys)]
+  slots = Map<Text, Size>.of_pairs([("x", 0), ("y", 1)])
+  groups = values_within(pattern_of(pattern), "x", slots, edit lists, name, edits)
+  expect groups.all(group => Set.of(group.map(id => xs[id].char_count())).size == 1)
+  Set.of(groups.flat_map(group => copy group)).keys().sorted().map(id => copy xs[id])
+}
+
+test "the values that are found are those that are close when they're filled in" {
+  pattern = each(`{x}`, `a{x}`, `{x}b`, `{x}{y}`, `{y}c{x}`, `*{x}?{y}*`, `{z}{x}""{y}`)
+  ys: List<Text> = ["ab", "c"]
+  xs = all_words(["a", "b"], 3)
+  for name in all_words(["a", "b", "c"], 4) {
+    for edits in 0..=2 {
+      open = pattern.replace(`{z}`, "?*").replace(`""`, "")
+      expected = xs.filter(x => {
+        ys.any(y => is_within(open.replace(`{x}`, x).replace(`{y}`, y), name, edits))
+      })
+
+      expect (name, edits, close_values(pattern, xs, ys, name, edits)) == (name, edits, expected)
+    }
+  }
+}
+
+test "a value is found whichever form its last sigma takes" {
+  expect is_close(pattern_of("ΟΔΟΣ.txt"), "οδοσ.txt", 0)
+  expect not is_close(pattern_of("ΟΔΟΣ.txt"), "οδος.txt", 0)
+  expect close_values(`{x}.txt`, ["ΟΔΟΣ"], [], "οδοσ.txt", 0) == ["ΟΔΟΣ"]
+}
