@@ -223,6 +223,48 @@ pub fn Captures.values_in(
     .sorted_by(value => all.position(value) else panic("it's one of them"))
 }
 
+// About how many values and combinations of them there are. It stops once that's over the limit.
+pub fn Captures.count(self, borrows: [Borrow], bindings: [Binding], limit: Int) -> Int {
+  [borrow, ..] = borrows else return 0
+  sets = @sets(borrow, bindings) else return 0
+  var total: Int = smallest(sets).size
+  if total > limit or borrows.size == 1 { return total }
+
+  for value in @values(borrow, bindings) {
+    total += @count(borrows[1..], bindings + [Binding { name: borrow.name, value }], limit - total)
+    if total > limit { break }
+  }
+
+  total
+}
+
+// Like `values`, where `bindings` may still lack some placeholders that they depend on. It then has
+// at least those for each value that these could take.
+pub fn Captures.possible_values(self, borrow: Borrow, bindings: [Binding]) -> List<Text> {
+  for id in borrow.lookups {
+    index = @indexes[id]
+    start = index.key(bindings)
+    if start.size == index.lookup.keys.size { continue }
+
+    var all = Set<Text>()
+    for key, set in index.values {
+      if key.first_items(start.size) == start { all.add_all(set) }
+    }
+
+    return all.into_list()
+  }
+
+  @values(borrow, bindings)
+}
+
+// All that a borrow's values depend on. The lines that capture them come earlier in the match that
+// has these keys, so once a later line asks, they no longer change.
+pub type Query { keys: List<(Size, List<Text>)> }
+
+pub fn Captures.query(self, borrow: Borrow, bindings: [Binding]) -> Query {
+  Query { keys: borrow.lookups.map(id => (id, @indexes[id].key(bindings))) }
+}
+
 // Returns each lookup's values, or none if one of them has none.
 fn Captures.sets(self, borrow: Borrow, bindings: [Binding]) -> List<read Set<Text>>? {
   claim every value: Text {

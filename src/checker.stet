@@ -8,8 +8,8 @@ import ./contest { Contest }
 import ./findings { Finding, Obligation, is_doubt, is_hint, is_violation }
 import ./folder { Folder }
 import ./layout { Borrow, Choice, Clause, Contents, Count, Deep, Filter, Layout, Rule, any_covers }
-import ./near_misses
-import ./outcome { Grip, Outcome, Source, Vacancy }
+import ./near_misses { Glossary }
+import ./outcome { Grip, Outcome, Source, Unlisted, Vacancy }
 import ./pattern as patterns { Binding, Part, Pattern, keeps, none_empty, spells, value_in }
 import ./places { Places }
 import ./report
@@ -17,17 +17,19 @@ import ./routes { Routes }
 import ./scope
 import ./tree { Listing }
 
-// Returns the findings, sorted by path, with each one once.
-pub fn check(layout: Layout) -> List<Finding> {
+// Returns the findings, sorted by path, with each one once. `names_per_entry` only affects the time
+// that it takes, by deciding which lines are sparse.
+pub fn check(layout: Layout, names_per_entry: Size = 4) -> List<Finding> {
   claim report.has_no_repeats(result)
 
-  var checker = Checker { captures: Captures.new(layout.lookups) }
+  var checker = Checker { captures: Captures.new(layout.lookups), names_per_entry }
   var found = checker.check_folder("", tree.list(""), layout.top)
 
   // Where two lines list one folder, what the second puts in place can change the first one's
   // hints. So if there's anything to report, walk again, knowing every place from the start.
   if checker.places.came_late and not found.is_empty() {
     checker.captures = Captures.new(layout.lookups)
+    checker.glossary = Glossary.new()
     found = checker.check_folder("", tree.list(""), layout.top)
   }
 
@@ -41,7 +43,9 @@ pub fn check(layout: Layout) -> List<Finding> {
 // nothing that was captured.
 type Checker {
   captures: Captures,
+  names_per_entry: Size,
   places: Places = Places.new(),
+  glossary: Glossary = Glossary.new(),
   bindings: List<Binding> = [],  // the values within the current match, outermost first
   ignored: List<Filter> = [],    // those of the current folder and the ones above it
 }
@@ -74,13 +78,20 @@ fn Checker.check_folder(
       outcome = @check_clauses(folder, contents.clauses)
       @ignored.truncate(outer_size)
       @places.finish(folder)
-      conclude(folder, outcome, contents.is_open, @places)
+      conclude(folder, outcome, contents.is_open, @places, @captures, edit @glossary)
     }
   }
 }
 
 // Returns all of a folder's findings, once its rules have been checked.
-fn conclude(folder: Folder, take outcome: Outcome, is_open: Bool, placed: Places) -> List<Finding> {
+fn conclude(
+  folder: Folder,
+  take outcome: Outcome,
+  is_open: Bool,
+  placed: Places,
+  captured: Captures,
+  edit glossary: Glossary,
+) -> List<Finding> {
   proved require outcome.is_honest()
   spec own = old outcome.findings
   spec strays = if is_open { [] } else { (old outcome).strays(folder) }
@@ -102,7 +113,7 @@ fn conclude(folder: Folder, take outcome: Outcome, is_open: Bool, placed: Places
   }
 
   leftovers = if is_open { [] } else { outcome.leftovers(folder) }
-  hints = near_misses.find(folder, outcome, is_open, placed)
+  hints = near_misses.find(folder, outcome, is_open, placed, captured, edit glossary)
   var found = take outcome.findings
   found.append(leftovers)
   found.append(hints)
@@ -127,7 +138,21 @@ fn Checker.check_clauses(edit self, folder: Folder, clauses: [Clause]) -> Outcom
       :rule(rule) => {
         contest = Contest.new(folder, rule, @captures, @bindings)
         place_unread(folder, rule, contest, edit @places)
-        @check_rule(folder, rule, contest, rule.borrows, everything, edit outcome)
+        var unlisted: Unlisted? = none
+        if @is_sparse(folder, rule) {
+          unlisted = Unlisted { borrows: rule.borrows, exceptions: rule.exceptions }
+        }
+
+        @check_rule(folder, rule, contest, rule.borrows, everything, edit unlisted, edit outcome)
+        if unlisted is some(names) and not rule.count.is_forbidden() {
+          outcome.vacancies.push(Vacancy {
+            obligation: @obligation(rule),
+            is_unmet: false,
+            has_placeholder: true,
+            unlisted: Box.of(names),
+          })
+        }
+
         prove (old self).sets_aside(folder, [rule], outcome)  // This shortens the search.
       }
       :choice(choice) => {
@@ -145,6 +170,13 @@ fn Checker.check_clauses(edit self, folder: Folder, clauses: [Clause]) -> Outcom
   }
 
   outcome
+}
+
+// A line is sparse in a folder if it requires nothing, and has far more names than there are
+// entries. It's only checked for values that those have, and its vacancies aren't listed.
+fn Checker.is_sparse(self, folder: Folder, rule: Rule) -> Bool {
+  limit = @names_per_entry * folder.entries.size
+  rule.count.least == 0 and @captures.count(rule.borrows, @bindings, limit) > limit
 }
 
 // Notes the entries that would count for the rule, given the right values in an unreadable folder.
@@ -193,7 +225,8 @@ fn Checker.check_rule(
   rule: Rule,
   contest: Contest,
   borrows: [Borrow],
-  among: [Size],  // the entries whose names contain the values so far
+  among: [Size],             // the entries whose names contain the values so far
+  edit unlisted: Unlisted?,  // none unless the line is sparse
   edit outcome: Outcome,
 ) {
   proved require borrows.size <= rule.borrows.size
@@ -216,11 +249,19 @@ fn Checker.check_rule(
     @has_marked(lines_of(rule), ".") and outcome.findings.any(is_doubt)
   }
 
-  [borrow, ..] = borrows else return @check_obligation(folder, rule, contest, among, edit outcome)
+  [borrow, ..] = borrows else {
+    vacancy = @check_obligation(folder, rule, contest, among, edit outcome)
+    if edit unlisted is some(names) {
+      if vacancy is none { names.taken.add(@bindings) }
+    } else if vacancy is some(listed) {
+      outcome.vacancies.push(listed)
+    }
 
-  // A value that's in no name can't be forbidden, but it may lead to a later one that's unread.
-  values = if rule.count.is_forbidden()
-      and not borrows[1..].any(each => @captures.has_any_gap(each)) {
+    return
+  }
+
+  // A value that's in no name breaks no sparse line, but it may lead to a later one that's unread.
+  values = if unlisted is not none and not borrows[1..].any(each => @captures.has_any_gap(each)) {
     @captures.values_in(borrow, @bindings, folder, among)
   } else {
     @captures.values(borrow, @bindings)
@@ -246,7 +287,7 @@ fn Checker.check_rule(
       values[index],
     )
     proof doubt_moves_in(old self, self, rule, borrows, values[index])
-    @check_rule(folder, rule, contest, borrows[1..], group, edit outcome)
+    @check_rule(folder, rule, contest, borrows[1..], group, edit unlisted, edit outcome)
     _ = @bindings.pop()
   }
 
@@ -326,6 +367,7 @@ fn Checker.obligation(self, rule: Rule) -> Obligation {
   }
 }
 
+// Returns a vacancy if there's room for another entry.
 fn Checker.check_obligation(
   edit self,
   folder: Folder,
@@ -333,7 +375,7 @@ fn Checker.check_obligation(
   contest: Contest,
   among: [Size],
   edit outcome: Outcome,
-) {
+) -> Vacancy? {
   // Only this calls anything missing, so nothing is missing for a value that couldn't be read.
   proved require @has_borrowed(rule.borrows)
   claim @bindings == old @bindings and @captures.has_all_of(old @captures)
@@ -342,7 +384,7 @@ fn Checker.check_obligation(
 
   obligation = @obligation(rule)
   pattern = obligation.pattern
-  if pattern.exact_name() is some(name) and any_covers(rule.exceptions, name, rule.kind) { return }
+  if obligation.is_lifted_by(rule.exceptions) { return none }
 
   named = folder.select(pattern, among, rule.exceptions)
     .filter(index => contest.standing(index, @bindings) != :lost)
@@ -355,7 +397,7 @@ fn Checker.check_obligation(
       outcome.forbidden.add(index)
     }
 
-    return
+    return none
   }
 
   for index in named {
@@ -373,7 +415,7 @@ fn Checker.check_obligation(
       // The name is taken, so the entry isn't also missing.
       outcome.add_claim(index, :exact_name)
       outcome.report(folder.path_of(index), :wrong_type(obligation, kind))
-      return
+      return none
     } else {
       _ = outcome.wrong_kinds.get_or_insert(index, obligation)
     }
@@ -392,11 +434,6 @@ fn Checker.check_obligation(
     }
   }
 
-  if rule.count.has_room(owned.size) {
-    has_placeholder = rule.pattern.has_placeholder()
-    outcome.vacancies.push(Vacancy { obligation, is_unmet: amount == :too_few, has_placeholder })
-  }
-
   path = folder.path + obligation.name()
   match amount {
     :enough => {}
@@ -406,6 +443,10 @@ fn Checker.check_obligation(
       outcome.report(path, :too_many(obligation, names))
     }
   }
+
+  if not rule.count.has_room(owned.size) { return none }
+  has_placeholder = rule.pattern.has_placeholder()
+  Vacancy { obligation, is_unmet: amount == :too_few, has_placeholder }
 }
 
 fn grip(pattern: Pattern) -> Grip {

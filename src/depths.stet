@@ -87,7 +87,7 @@ fn Checker.check_below(
       if deep.role is :ban { return take outcome.findings }
 
       @places.finish(folder)
-      conclude(folder, outcome, deep.contents.is_open, @places)
+      conclude(folder, outcome, deep.contents.is_open, @places, @captures, edit @glossary)
     }
   }
 }

@@ -1,5 +1,5 @@
 // What a check finds, and the verdict that follows.
-import ./layout { Count }
+import ./layout { Count, Filter, any_covers }
 import ./pattern { Binding, Pattern }
 import ./tree { Kind }
 
@@ -15,6 +15,11 @@ pub data Obligation {
 // The name as a layout would have it, such as `*.md` or `docs/`.
 pub fn Obligation.name(self) -> Text {
   if @kind == Kind.folder { "{@pattern.text()}/" } else { @pattern.text() }
+}
+
+// An exception that covers an exact name lifts its obligation.
+pub fn Obligation.is_lifted_by(self, exceptions: [Filter]) -> Bool {
+  @pattern.exact_name() is some(name) and any_covers(exceptions, name, @kind)
 }
 
 // `path` is from the top of the tree, and a folder's ends in a slash.

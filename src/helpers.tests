@@ -2,6 +2,7 @@
 import ./checker
 import ./findings { Finding }
 import ./parser
+import ./report
 import ./tree { Entry, Kind, Listing, Tree }
 
 pub data FakeTree { folders: Map<Text, Map<Text, Kind>>, unreadable: Set<Text> }
@@ -42,6 +43,16 @@ pub FakeTree is Tree {
 
 pub fn findings_of(layout: Str, paths: Str) -> List<Finding> {
   with Tree = FakeTree.new(paths) { checker.check(parser.parse(layout)) }
+}
+
+// The report if every line that could be sparse is, and the report if none is.
+pub fn sparse_and_listed(layout: Str, paths: Str) -> (List<Text>, List<Text>) {
+  parsed = parser.parse(layout)
+  with Tree = FakeTree.new(paths) {
+    sparse = checker.check(parsed, names_per_entry: 0)
+    listed = checker.check(parsed, names_per_entry: 1_000_000)
+    (sparse.map(report.line), listed.map(report.line))
+  }
 }
 
 pub fn label(finding: Finding) -> Text {

@@ -28,14 +28,14 @@ Options is cli.Cli {
 fn check(options: Options) -> List<Finding> {
   claim checker.check.calls.size <= 1
   claim if succeeds and options.known is none {
-    any checker.check(_) returned whole { result == whole }
+    any checker.check(_, _) returned whole { result == whole }
   }
 
   // A finding is left out just if the file that --known names has its line, and it isn't a doubt.
   claim if succeeds and options.known is some(file) {
     any io.read(path, _) returned saved {
       path == file.path()
-        and any checker.check(_) returned whole { known.is_left(result, whole, saved) }
+        and any checker.check(_, _) returned whole { known.is_left(result, whole, saved) }
     }
   }
 

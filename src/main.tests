@@ -615,3 +615,88 @@ fn slip(line: Int, later: Str, earlier: Str, earlier_line: Int) -> CommandResult
       + "so spell them alike or further apart"
   )
 }
+
+test "a pair of values is only allowed if both were captured" with scenarios {
+  layout = `
+    users/
+      {user}/
+    projects/
+      {project}/
+    grants/
+      {user}-{project}.json optional
+    `
+  files = `
+    users/alice/key users/robert/key projects/apollo/plan projects/gemini/plan
+    grants/alice-apollo.json grants/alice-mercury.json grants/notes.txt grants/robret-gemni.json
+    `
+  lines = `
+    grants/alice-mercury.json: extra: no line allows this file
+    grants/notes.txt: extra: no line allows this file
+    grants/robret-gemni.json: extra: no line allows this file
+    grants/robret-gemni.json: near miss: close to robert-gemini.json (line 6, user=robert, project=gemini)
+    `
+  expect_run(layout, files, broken("3 violations", lines))
+}
+
+test "labels that are an edit or two off are near misses" with scenarios {
+  layout = `
+    images/
+      {id}.jpg
+    labels/
+      {id}.json
+    `
+  files = `
+    images/0a1b2c3d.jpg images/4e5f6a7b.jpg images/8c9d0e1f.jpg labels/0a1b2c3d.txt
+    labels/e45f6a7b.jsn labels/8C9D1E0F.json
+    `
+  lines = `
+    labels/0a1b2c3d.json: missing: expected a file (line 4, id=0a1b2c3d)
+    labels/0a1b2c3d.txt: extra: no line allows this file
+    labels/4e5f6a7b.json: missing: expected a file (line 4, id=4e5f6a7b)
+    labels/8C9D1E0F.json: extra: no line allows this file
+    labels/8C9D1E0F.json: near miss: close to 8c9d0e1f.json (line 4, id=8c9d0e1f)
+    labels/8c9d0e1f.json: missing: expected a file (line 4, id=8c9d0e1f)
+    labels/e45f6a7b.jsn: extra: no line allows this file
+    labels/e45f6a7b.jsn: near miss: close to 4e5f6a7b.json (line 4, id=4e5f6a7b)
+    `
+  expect_run(layout, files, broken("6 violations", lines))
+}
+
+test "a name under a later ** has to be for a captured value" with scenarios {
+  layout = `
+    src/
+      **/
+        {unit}.py
+    tests/
+      **/
+        test_{unit}.py optional
+    `
+  files = `
+    src/net/client.py src/store/cache.py tests/a/test_cache.py tests/a/test_clinet.py
+    tests/b/test_cache.py tests/b/test_parser.py
+    `
+  lines = `
+    tests/a/test_clinet.py: extra: no line allows this file
+    tests/a/test_clinet.py: near miss: close to test_client.py (line 6, unit=client)
+    tests/b/test_parser.py: extra: no line allows this file
+    `
+  expect_run(layout, files, broken("2 violations", lines))
+}
+
+test "a ban forbids a captured name in any folder" with scenarios {
+  layout = `
+    src/
+      **/
+        {unit}.py
+    tests/
+    **/
+      {unit}.pyc forbidden
+    `
+  files = `
+    src/net/client.py tests/old/client.pyc tests/old/other.pyc
+    `
+  lines = `
+    tests/old/client.pyc: extra: client.pyc is forbidden (line 6, unit=client)
+    `
+  expect_run(layout, files, broken("1 violation", lines))
+}

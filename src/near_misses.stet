@@ -1,9 +1,13 @@
 // Points out the entries of a folder that were probably meant to have a name that's asked for.
+part unlisted
+
+import ./captures { Captures, Query }
 import ./contest { length }
 import ./findings { Finding, Obligation }
 import ./folder { Folder }
-import ./outcome { Outcome, Source, Vacancy }
-import ./pattern { Binding, Pattern }
+import ./layout { Borrow }
+import ./outcome { Outcome, Source, Unlisted, Vacancy }
+import ./pattern { Binding, Pattern, length_of }
 import ./places { Place, Places }
 import ./tree { Entry }
 import ./typos { Patterns }
@@ -21,7 +25,14 @@ spec fn keeps_its_place(hint: Finding, placed: Places) -> Bool {
     and every value in wanted.bindings { not placed.rules_out(hint.path, value) }
 }
 
-pub fn find(folder: Folder, outcome: Outcome, is_open: Bool, placed: Places) -> List<Finding> {
+pub fn find(
+  folder: Folder,
+  outcome: Outcome,
+  is_open: Bool,
+  placed: Places,
+  captures: Captures,
+  edit glossary: Glossary,
+) -> List<Finding> {
   claim every each in result { each.problem is :near_miss(_) }
   claim every each in result { keeps_its_place(each, placed) }
 
@@ -44,9 +55,9 @@ pub fn find(folder: Folder, outcome: Outcome, is_open: Bool, placed: Places) -> 
 
   // An entry that breaks no rule is only suspected if something is missing.
   unmet = outcome.vacancies.filter(vacancy => vacancy.is_unmet)
-  pair(folder, placed, unwanted, outcome.vacancies)
-    + pair(folder, placed, tolerated, unmet)
-    + pair_captured(folder, placed, captured, unmet, outcome.sources)
+  pair(folder, placed, captures, edit glossary, unwanted, outcome.vacancies)
+    + pair(folder, placed, captures, edit glossary, tolerated, unmet)
+    + pair_captured(folder, placed, captures, edit glossary, captured, unmet, outcome.sources)
 }
 
 // The values that were captured from each entry.
@@ -57,6 +68,8 @@ type Values = Map<Size, List<Binding>>
 fn pair_captured(
   folder: Folder,
   placed: Places,
+  captures: Captures,
+  edit glossary: Glossary,
   suspects: Suspects,
   unmet: [Vacancy],
   sources: [Source],
@@ -74,7 +87,7 @@ fn pair_captured(
     }
   }
 
-  pair(folder, placed, suspects, unmet, values, placeholder_edits: 1)
+  pair(folder, placed, captures, edit glossary, suspects, unmet, values, placeholder_edits: 1)
 }
 
 // Gives each suspect its closest vacancy, if any is close, is allowed by its place and isn't for a
@@ -82,6 +95,8 @@ fn pair_captured(
 fn pair(
   folder: Folder,
   placed: Places,
+  captures: Captures,
+  edit glossary: Glossary,
   suspects: Suspects,
   vacancies: [Vacancy],
   values: Values = Map(),
@@ -101,15 +116,12 @@ fn pair(
 
       var names = Names.of(ranked, limits, edits, placeholder_edits)
       for index in left.keys() {
-        entry = folder.entries[index]
         path = folder.path_of(index)
         own = values.get(index) else []
-        place = placed.at(path)
-        close = names.within(place.values, entry.name, edits)
-        rank = first_of(close, each => could_fill(entry, place, own, ranked[each].obligation))
-          else continue
-        prove every value in ranked[rank].obligation.bindings { place.allows(value) }
-        found.push(Finding { path, problem: :near_miss(ranked[rank].obligation) })
+        suspect = Suspect { entry: folder.entries[index], place: placed.at(path), own }
+        wanted = names.closest(ranked, suspect, edits, captures, edit glossary) else continue
+        prove every value in wanted.bindings { suspect.place.allows(value) }
+        found.push(Finding { path, problem: :near_miss(wanted) })
         _ = left.swap_remove(index)
       }
     }
@@ -144,18 +156,25 @@ fn first_of(groups: [List<Size>], will_do: fn(Size) -> Bool) -> Size? {
   first
 }
 
+// `own` has the values that were captured from the entry.
+data Suspect { entry: read Entry, place: Place, own: [Binding] }
+
 // Whether renaming the entry could meet the obligation, without robbing another value or taking
 // away the obligation's reason.
-fn could_fill(entry: Entry, place: Place, own: [Binding], wanted: Obligation) -> Bool {
-  (wanted.kind is none or wanted.kind == entry.kind)
-    and not wanted.pattern.fits(entry.name)
-    and wanted.bindings.all(binding => place.allows(binding))
-    and not own.any(binding => wanted.bindings.has(binding))
+fn Suspect.could_fill(self, wanted: Obligation) -> Bool {
+  (wanted.kind is none or wanted.kind == @entry.kind)
+    and not wanted.pattern.fits(@entry.name)
+    and wanted.bindings.all(binding => @place.allows(binding))
+    and not @own.any(binding => wanted.bindings.has(binding))
 }
 
 // Vacancies, filed under their values for some placeholders. A search only opens an entry's own
 // values, so a correct file spends no time on its neighbors' names, however alike they are.
-data Names { here: Patterns = Patterns.new(), by_value: Map<Binding, Names> = Map() }
+data Names {
+  here: Patterns = Patterns.new(),
+  by_value: Map<Binding, Names> = Map(),
+  unlisted: List<Size> = [],  // those of sparse lines, which aren't filed
+}
 
 // Files the vacancies that can be this many edits from a slip with these limits.
 fn Names.of(
@@ -169,12 +188,12 @@ fn Names.of(
     wanted = vacancy.obligation
     if vacancy.lost_choices.any(line => limits.choices.has(line)) { continue }
     if vacancy.has_placeholder and edits > placeholder_edits { continue }
-    if edits > typos.allowed_edits(wanted.pattern) { continue }
-    names.add(
-      wanted.bindings.filter(each => limits.placeholders.has(each.name)),
-      wanted.pattern,
-      id,
-    )
+    if vacancy.unlisted is not none {
+      names.unlisted.push(id)
+    } else if edits <= typos.allowed_edits(wanted.pattern) {
+      values = wanted.bindings.filter(each => limits.placeholders.has(each.name))
+      names.add(values, wanted.pattern, id)
+    }
   }
 
   names
@@ -183,6 +202,32 @@ fn Names.of(
 fn Names.add(edit self, values: [Binding], pattern: Pattern, id: Size) {
   [first, ..] = values else return @here.add(pattern, id)
   @by_value.get_or_insert(first, Names {}).add(values[1..], pattern, id)
+}
+
+// Returns the first of the vacancies that's this close to the suspect, and that it could fill.
+fn Names.closest(
+  edit self,
+  vacancies: [read Vacancy],
+  suspect: Suspect,
+  edits: Size,
+  captures: Captures,
+  edit glossary: Glossary,
+) -> Obligation? {
+  claim if result is some(wanted) { suspect.could_fill(wanted) }
+
+  close = @within(suspect.place.values, suspect.entry.name, edits)
+  listed = first_of(close, id => suspect.could_fill(vacancies[id].obligation))
+  for id in @unlisted {
+    if listed is some(first) and first < id { break }
+
+    line = vacancies[id].unlisted else panic("it was filed as unlisted")
+    hunt = Hunt { suspect, edits, line, captures }
+    if hunt.best(vacancies[id].obligation, line.borrows, edit glossary) is some(wanted) {
+      return wanted
+    }
+  }
+
+  vacancies[try listed].obligation
 }
 
 // Returns the ids that are close to the name, and are filed under none but these values.

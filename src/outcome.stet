@@ -1,7 +1,8 @@
 // What some rules made of one folder.
 import ./findings { Finding, Obligation, Problem, is_doubt, is_violation }
 import ./folder { Folder }
-import ./pattern { Pattern }
+import ./layout { Borrow, Filter }
+import ./pattern { Binding, Pattern }
 
 pub data Outcome {
   findings: List<Finding> = [],
@@ -26,6 +27,15 @@ pub data Vacancy {
   has_placeholder: Bool,
   // the lines of the choices around it that picked another alternative
   lost_choices: List<Int> = [],
+  unlisted: Box<Unlisted>? = none,  // if it stands for all the vacancies of a sparse line
+}
+
+// A sparse line has room for each combination of these values, unless that's taken or excepted. Its
+// vacancy's obligation has none of them filled in.
+pub data Unlisted {
+  borrows: List<Borrow>,
+  exceptions: List<Filter>,
+  taken: Set<List<Binding>> = Set(),
 }
 
 // A pattern with a new placeholder, and the entries that gave it values, or may have.

@@ -1,0 +1,81 @@
+// Finds a near miss among the names of a sparse line, which are too many to list.
+part of near_misses
+
+// The captured values that searches have needed. It's for the whole walk, since a line under `**/`
+// has the same ones in every folder.
+pub type Glossary {
+  ids: Map<Query, Size> = Map(),
+  values: List<List<Value>> = [],  // by id, with the longest first, and then as they were captured
+  filed: List<typos.Values> = [],  // by id
+}
+
+data Value { text: Text, position: Size }
+
+pub fn Glossary.new() -> Glossary { Glossary {} }
+
+// Returns the id of a borrow's values, and adds them if they're new.
+fn Glossary.id_of(edit self, captures: Captures, borrow: Borrow, bindings: [Binding]) -> Size {
+  id = copy @ids.get_or_insert(captures.query(borrow, bindings), @values.size)
+  if id == @values.size {
+    var values = List<Value>()
+    for position, text in captures.possible_values(borrow, bindings) {
+      values.push(Value { text, position })
+    }
+
+    values.sort_by_int(value => -length_of(value.text))
+    @filed.push(typos.Values.of(values.map(value => copy value.text)))
+    @values.push(values)
+  }
+
+  id
+}
+
+// One suspect's search of one line.
+data Hunt { suspect: read Suspect, edits: Size, line: read Unlisted, captures: read Captures }
+
+// Gives `borrows` the longest values, and then the first, that make `open` a hint.
+fn Hunt.best(self, open: Obligation, borrows: [Borrow], edit glossary: Glossary) -> Obligation? {
+  claim if result is some(wanted) { @suspect.could_fill(wanted) }
+
+  [borrow, ..] = borrows else panic("a sparse line has a borrow")
+  if open.kind is some(kind) and kind != @suspect.entry.kind { return none }
+
+  slots = Map.of(borrows, each => (copy each.name, glossary.id_of(@captures, each, open.bindings)))
+  name = @suspect.entry.name
+  var close =
+    typos.values_within(open.pattern, borrow.name, slots, edit glossary.filed, name, @edits)
+  own = copy slots[borrow.name]
+  if borrows.size == 1 {
+    values = glossary.values[own]
+
+    // A group's names are equally long, so they're all too short for this many edits if one is.
+    close.retain(
+      group => @edits <= typos.allowed_edits(with_value(open, borrow, values[group[0]]).pattern)
+    )
+    id = try first_of(close, each => @is_hint(with_value(open, borrow, values[each])))
+    return with_value(open, borrow, values[id])
+  }
+
+  var found = List<(Size, Obligation)>()
+  for id in Set.of(close.flat_map(group => copy group)) {
+    value = copy glossary.values[own][id]
+    if @best(with_value(open, borrow, value), borrows[1..], edit glossary) is some(wanted) {
+      found.push((value.position, wanted))
+    }
+  }
+
+  found.min_by(((position, wanted)) => (-length(wanted.bindings), position))?.1
+}
+
+fn with_value(open: Obligation, borrow: Borrow, value: Value) -> Obligation {
+  binding = Binding { name: borrow.name, value: value.text }
+  Obligation { ..open, pattern: open.pattern.fill([binding]), bindings: open.bindings + [binding] }
+}
+
+// Whether one of the line's names has room, and the suspect is a near miss for it.
+fn Hunt.is_hint(self, wanted: Obligation) -> Bool {
+  not @line.taken.has(wanted.bindings)
+    and not wanted.is_lifted_by(@line.exceptions)
+    and @suspect.could_fill(wanted)
+    and typos.is_close(wanted.pattern, @suspect.entry.name, @edits)
+}
