@@ -72,18 +72,42 @@ pub fn Folder.mentioned(self, among: [Size], values: Set<Text>, sizes: Set<Size>
   }
 
   var found = Set<Text>()
-  for index in among {
-    name = @entries[index].name.bytes
-    for size in sizes {
-      for start in 0..name.size - size + 1 {
-        if name[start..start + size].utf8() is some(piece) and values.has(piece) {
-          found.add(piece)
-        }
-      }
+  for at, index in among {
+    invariant every value in values {
+      if sizes.has(value.size) and @mentions(among[..at], value) { found.has(value) }
     }
+
+    add_pieces(@entries[index].name.bytes, values, sizes, edit found)
   }
 
   found
+}
+
+// Adds the values that `name` contains.
+fn add_pieces(name: [u8], values: Set<Text>, sizes: Set<Size>, edit found: Set<Text>) {
+  claim every value in old found { found.has(value) }
+  claim every value in values {
+    if sizes.has(value.size) and name.contains(value.bytes) { found.has(value) }
+  }
+
+  for size in sizes {
+    invariant every value in values {
+      if sizes.has(value.size) and not _rest.has(value.size) and name.contains(value.bytes) {
+        found.has(value)
+      }
+    }
+
+    for start in 0..name.size - size + 1 {
+      invariant every done in 0..start {
+        every value in values {
+          if name[done..done + size] == value.bytes { found.has(value) }
+        }
+      }
+
+      piece = name[start..start + size].utf8() else continue
+      if values.has(piece) { found.add(piece) }
+    }
+  }
 }
 
 // For each value, returns those of `among` whose names contain it. This takes one pass over the

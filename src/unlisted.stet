@@ -37,34 +37,45 @@ data Hunt { suspect: read Suspect, edits: Size, line: read Unlisted, captures: r
 fn Hunt.best(self, open: Obligation, borrows: [Borrow], edit glossary: Glossary) -> Obligation? {
   claim if result is some(wanted) { @suspect.could_fill(wanted) }
 
-  [borrow, ..] = borrows else panic("a sparse line has a borrow")
-  if open.kind is some(kind) and kind != @suspect.entry.kind { return none }
-
-  slots = Map.of(borrows, each => (copy each.name, glossary.id_of(@captures, each, open.bindings)))
-  name = @suspect.entry.name
-  var close =
-    typos.values_within(open.pattern, borrow.name, slots, edit glossary.filed, name, @edits)
-  own = copy slots[borrow.name]
-  if borrows.size == 1 {
-    values = glossary.values[own]
-
-    // A group's names are equally long, so they're all too short for this many edits if one is.
-    close.retain(
-      group => @edits <= typos.allowed_edits(with_value(open, borrow, values[group[0]]).pattern)
-    )
-    id = try first_of(close, each => @is_hint(with_value(open, borrow, values[each])))
-    return with_value(open, borrow, values[id])
-  }
+  [borrow, ..] = borrows else return if @is_hint(open) { open } else { none }
 
   var found = List<(Size, Obligation)>()
-  for id in Set.of(close.flat_map(group => copy group)) {
-    value = copy glossary.values[own][id]
+  for value in @candidates(open, borrows, edit glossary) {
+    invariant every each in found { @suspect.could_fill(each.1) }
+
     if @best(with_value(open, borrow, value), borrows[1..], edit glossary) is some(wanted) {
       found.push((value.position, wanted))
     }
   }
 
   found.min_by(((position, wanted)) => (-length(wanted.bindings), position))?.1
+}
+
+// Returns the values of the first borrow that could lead to the best hint.
+fn Hunt.candidates(
+  self,
+  open: Obligation,
+  borrows: [Borrow],
+  edit glossary: Glossary,
+) -> List<Value> {
+  if open.kind is some(kind) and kind != @suspect.entry.kind { return [] }
+
+  borrow = borrows[0]
+  slots = Map.of(borrows, each => (copy each.name, glossary.id_of(@captures, each, open.bindings)))
+  name = @suspect.entry.name
+  close = typos.values_within(open.pattern, borrow.name, slots, edit glossary.filed, name, @edits)
+  values = glossary.values[slots[borrow.name]]
+  if borrows.size > 1 {
+    return Set.of(close.flat_map(group => copy group)).map(id => copy values[id])
+  }
+
+  // A group's names are equally long, so they're all too short for this many edits if one is.
+  allowed = close.into_filtered(group => {
+    @edits <= typos.allowed_edits(with_value(open, borrow, values[group[0]]).pattern)
+  })
+
+  id = first_of(allowed, each => @is_hint(with_value(open, borrow, values[each]))) else return []
+  [copy values[id]]
 }
 
 fn with_value(open: Obligation, borrow: Borrow, value: Value) -> Obligation {
