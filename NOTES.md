@@ -1,5 +1,9 @@
 # Notes
 
+## Open questions about the spec
+- Do `{ipv4}` and `{ip4v}` "differ only in digits"? Today they do, since they're the same without
+  their digits, so a layout may have both, though they're one swap apart.
+
 ## Rules that must always hold
 1. A tree passes only if all that the layout asks for was checked, and none of it is broken. A
    violation whose line is in the file that `--known` names doesn't count as breaking it.
@@ -26,6 +30,8 @@
 16. A layout with two placeholders that are one slip apart, as README.md defines it, is never used
     to check a tree.
 17. A top folder that's been deleted never passes.
+18. The same rules give the report, down to its near misses, however large the tree is. Nothing is
+    left out to save time.
 
 ## Rules that the owner has settled
 - The first line that's written with a placeholder captures it. Every later line with that
@@ -103,8 +109,8 @@
 - A placeholder can't be written both with and without stars even in different alternatives. The
   later line is the one that's refused.
 - Two placeholders differ only in digits if they're the same without their digits, in case too. So
-  `{part}` may go with `{part2}`, and `{ipv4}` with `{ip4v}`, but not `{Part1}` with `{part2}`.
-  Of several earlier names that are too close, the message gives the first.
+  `{part}` may go with `{part2}`, but `{Part1}` may not. Of several earlier names that are too
+  close, the message gives the first.
 - A `**/` heeds the `ignore` lines under it, beside it and above it, and not those under another
   line. An `ignore` under it keeps an entry of its own folder from being extra, but doesn't hide it
   from the lines beside it.

@@ -235,6 +235,15 @@ billing-runbook.md, even if `{service}*.md` has it in place. The limit is that a
 file in place for another value gets no hint. With the services `api` and `app`, api's test that's
 misnamed test_app_login.py just counts for app.
 
+## Large trees
+A check's time goes by the size of the tree and of the report. A line that requires nothing, such as
+an `optional` or a `forbidden` one, can have millions of names, or apply in thousands of folders.
+Two things still take time for each name, in each folder:
+- A line that requires its names, even in an alternative that isn't picked. A mirror likewise goes
+  to each of its paths.
+- A line with several captured placeholders, if a later one has values that couldn't be read. The
+  earlier ones are then tried with all of theirs.
+
 ## What's proved and what's tested
 Each rule below is proved of the one step that's responsible for it, for every input, in runs that
 don't panic. These gaps apply to them all:
@@ -256,6 +265,10 @@ don't panic. These gaps apply to them all:
 - Looking up a placeholder gives exactly the values that were recorded for the current match. That
   the right lines are recorded and asked, which decides what stays together, is only tested. So is
   that the line is then checked for each value.
+- Where a line that requires nothing skips some values, none of those is in the name of an entry
+  that it was to look for them in. That skipping them changes no report is only tested.
+- No placeholder is accepted if it's a slip for one that was accepted before. Which names count as
+  slips, and that every line's placeholders are put to this test, are only tested.
 
 **The longest value.** Where an entry fits a line for some captured values, and the line isn't an
 exact name, it's judged not to belong to any shorter ones. That it does belong to the longest, which
@@ -293,8 +306,8 @@ entries an unreadable folder puts in doubt is only tested.
   that no line allows. Nor does it count against that line's alternative.
 
 Those steps are proved one at a time. That together they make up no violation, compared with the
-same tree when it's all readable, is only tested. So is turning a failed system call into
-"unreadable".
+same tree when it's all readable, is only tested. So are turning a failed system call into
+"unreadable", and telling a deleted folder from an empty one.
 
 **Near misses.** The search for them adds no other kind of finding. They don't count against an
 alternative, and adding or removing them changes no verdict. An entry that was found to be in place
@@ -335,6 +348,8 @@ values for placeholders in its own name is checked at run time, as the layout is
 choices, a verdict that's reached without a folder is compared with the one for each of a few things
 that it might hold. So are the counts of a line whose entries may be in doubt. Name matching and
 edits are compared with plain searches. The hints are compared with the model's on 9,000 samples,
-and in small cases with those for each thing that an unreadable folder might hold. Scripts run the
-built program on links, pipes, odd bytes, real permissions, long paths, 2,000 levels, a mirror of
-100,000 files and 150,000 known lines.
+and in small cases with those for each thing that an unreadable folder might hold. On 7,000 samples,
+the report is compared with the one that's made without skipping any values. Scripts run the built
+program on links, pipes, odd bytes, real permissions, a deleted working folder, long paths, 2,000
+levels, a mirror of 100,000 files, 150,000 known lines, 100,000 misnamed files and optional lines
+with 25 million names or more.

@@ -143,13 +143,13 @@ fn by_preference(vacancies: [Vacancy]) -> List<read Vacancy> {
   ranked
 }
 
-// Returns the lowest rank that will do. Each group is in order, so most of a large tie isn't tried.
+// Returns the lowest id that will do. Each group is in order, so most of a large tie isn't tried.
 fn first_of(groups: [List<Size>], will_do: fn(Size) -> Bool) -> Size? {
   var first: Size? = none
   for group in groups {
-    for rank in group {
-      if first is some(best) and rank >= best { break }
-      if will_do(rank) { first = rank }
+    for id in group {
+      if first is some(best) and id >= best { break }
+      if will_do(id) { first = id }
     }
   }
 
