@@ -72,11 +72,7 @@ pub fn Folder.mentioned(self, among: [Size], values: Set<Text>, sizes: Set<Size>
   }
 
   var found = Set<Text>()
-  for at, index in among {
-    invariant every value in values {
-      if sizes.has(value.size) and @mentions(among[..at], value) { found.has(value) }
-    }
-
+  for index in among {
     add_pieces(@entries[index].name.bytes, values, sizes, edit found)
   }
 

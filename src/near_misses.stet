@@ -120,7 +120,6 @@ fn pair(
         own = values.get(index) else []
         suspect = Suspect { entry: folder.entries[index], place: placed.at(path), own }
         wanted = names.closest(ranked, suspect, edits, captures, edit glossary) else continue
-        prove every value in wanted.bindings { suspect.place.allows(value) }
         found.push(Finding { path, problem: :near_miss(wanted) })
         _ = left.swap_remove(index)
       }
