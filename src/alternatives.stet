@@ -2,8 +2,9 @@
 import ./findings { Finding, Problem, is_doubt, is_hint, is_violation }
 import ./folder { Folder }
 import ./layout { Choice }
-import ./outcome { Outcome, Vacancy }
+import ./outcome { Outcome }
 import ./report
+import ./vacancies { Vacancy }
 
 spec fn is_named(tried: [Outcome], entry: Int) -> Bool {
   any each in tried { each.claimed.has(entry) }

@@ -9,17 +9,22 @@ import ./findings { Finding, Obligation, is_doubt, is_hint, is_violation }
 import ./folder { Folder }
 import ./layout { Borrow, Choice, Clause, Contents, Count, Deep, Filter, Layout, Rule, any_covers }
 import ./near_misses { Glossary }
-import ./outcome { Grip, Outcome, Source, Unlisted, Vacancy }
+import ./outcome { Grip, Outcome, Source }
 import ./pattern as patterns { Binding, Part, Pattern, keeps, none_empty, spells, value_in }
 import ./places { Places }
 import ./report
 import ./routes { Routes }
 import ./scope
+import ./sparse { Sweep }
 import ./tree { Listing }
+import ./vacancies { Vacancy }
 
 // Returns the findings, sorted by path, with each one once. `names_per_entry` only affects the time
 // that it takes, by deciding which lines are sparse.
-pub fn check(layout: Layout, names_per_entry: Size = 4) -> List<Finding> {
+pub fn check(
+  layout: Layout,
+  names_per_entry: Size = sparse.default_names_per_entry,
+) -> List<Finding> {
   claim report.has_no_repeats(result)
 
   var checker = Checker { captures: Captures.new(layout.lookups), names_per_entry }
@@ -126,7 +131,6 @@ fn Checker.check_clauses(edit self, folder: Folder, clauses: [Clause]) -> Outcom
   claim (old self).sets_aside(folder, rules_in(clauses), result)
   claim result.is_honest()
 
-  everything = folder.all()
   var outcome = Outcome {}
   for at, clause in clauses {
     invariant @bindings == old @bindings and @captures.has_all_of(old @captures)
@@ -135,30 +139,11 @@ fn Checker.check_clauses(edit self, folder: Folder, clauses: [Clause]) -> Outcom
 
     proof doubts_remain(old self, self)
     match clause {
-      :rule(rule) => {
-        contest = Contest.new(folder, rule, @captures, @bindings)
-        place_unread(folder, rule, contest, edit @places)
-        var unlisted: Unlisted? = none
-        if @is_sparse(folder, rule) {
-          unlisted = Unlisted { borrows: rule.borrows, exceptions: rule.exceptions }
-        }
-
-        @check_rule(folder, rule, contest, rule.borrows, everything, edit unlisted, edit outcome)
-        if unlisted is some(names) and not rule.count.is_forbidden() {
-          outcome.vacancies.push(Vacancy {
-            obligation: @obligation(rule),
-            is_unmet: false,
-            has_placeholder: true,
-            unlisted: Box.of(names),
-          })
-        }
-
-        prove (old self).sets_aside(folder, [rule], outcome)  // This shortens the search.
-      }
+      :rule(rule) => @check_rule(folder, rule, edit outcome)
       :choice(choice) => {
         outcome.merge(@check_choice(folder, choice))
 
-        // So does this.
+        // This shortens the search.
         prove every each in choice.alternatives {
           (old self).sets_aside(folder, rules_in(each.clauses), outcome)
         }
@@ -170,13 +155,6 @@ fn Checker.check_clauses(edit self, folder: Folder, clauses: [Clause]) -> Outcom
   }
 
   outcome
-}
-
-// A line is sparse in a folder if it requires nothing, and has far more names than there are
-// entries. It's only checked for values that those have, and its vacancies aren't listed.
-fn Checker.is_sparse(self, folder: Folder, rule: Rule) -> Bool {
-  limit = @names_per_entry * folder.entries.size
-  rule.count.least == 0 and @captures.count(rule.borrows, @bindings, limit) > limit
 }
 
 // Notes the entries that would count for the rule, given the right values in an unreadable folder.
@@ -218,15 +196,33 @@ fn Checker.check_choice(edit self, folder: Folder, choice: Choice) -> Outcome {
   alternatives.settle(folder, choice, tried)
 }
 
+fn Checker.check_rule(edit self, folder: Folder, rule: Rule, edit outcome: Outcome) {
+  claim @bindings == old @bindings and @captures.has_all_of(old @captures)
+  claim before Checker.obligation(inner, _) { (old @bindings).is_prefix_of(inner.bindings) }
+  claim outcome.follows(old outcome)
+  claim (old self).sets_aside(folder, [rule], outcome)
+
+  contest = Contest.new(folder, rule, @captures, @bindings)
+  place_unread(folder, rule, contest, edit @places)
+  var sweep: Sweep = if sparse.is_sparse(folder, rule, @captures, @bindings, @names_per_entry) {
+    Sweep.of_sparse(rule, @obligation(rule))
+  } else {
+    :dense([])
+  }
+
+  @check_values(folder, rule, contest, rule.borrows, folder.all(), edit sweep, edit outcome)
+  outcome.vacancies.append(sweep.into_vacancies())
+}
+
 // Checks the rule once for each combination of the values in `borrows`.
-fn Checker.check_rule(
+fn Checker.check_values(
   edit self,
   folder: Folder,
   rule: Rule,
   contest: Contest,
   borrows: [Borrow],
-  among: [Size],             // the entries whose names contain the values so far
-  edit unlisted: Unlisted?,  // none unless the line is sparse
+  among: [Size],  // the entries whose names contain the values so far
+  edit sweep: Sweep,
   edit outcome: Outcome,
 ) {
   proved require borrows.size <= rule.borrows.size
@@ -251,20 +247,13 @@ fn Checker.check_rule(
 
   [borrow, ..] = borrows else {
     vacancy = @check_obligation(folder, rule, contest, among, edit outcome)
-    if edit unlisted is some(names) {
-      if vacancy is none { names.taken.add(@bindings) }
-    } else if vacancy is some(listed) {
-      outcome.vacancies.push(listed)
-    }
-
-    return
+    return sweep.record(@bindings, vacancy)
   }
 
-  // A value that's in no name breaks no sparse line, but it may lead to a later one that's unread.
-  values = if unlisted is not none and not borrows[1..].any(each => @captures.has_any_gap(each)) {
-    @captures.values_in(borrow, @bindings, folder, among)
-  } else {
+  values = if sweep.needs_every_value(borrows[1..], @captures) {
     @captures.values(borrow, @bindings)
+  } else {
+    @captures.values_in(borrow, @bindings, folder, among)
   }
 
   groups = folder.group_by_value(among, values)
@@ -287,7 +276,7 @@ fn Checker.check_rule(
       values[index],
     )
     proof doubt_moves_in(old self, self, rule, borrows, values[index])
-    @check_rule(folder, rule, contest, borrows[1..], group, edit unlisted, edit outcome)
+    @check_values(folder, rule, contest, borrows[1..], group, edit sweep, edit outcome)
     _ = @bindings.pop()
   }
 
@@ -446,7 +435,7 @@ fn Checker.check_obligation(
 
   if not rule.count.has_room(owned.size) { return none }
   has_placeholder = rule.pattern.has_placeholder()
-  Vacancy { obligation, is_unmet: amount == :too_few, has_placeholder }
+  Vacancy { wanted: :name(obligation), is_unmet: amount == :too_few, has_placeholder }
 }
 
 fn grip(pattern: Pattern) -> Grip {

@@ -28,7 +28,7 @@ fn Checker.visit_mirror(edit self, folder: Folder, deep: Deep, edit descent: Des
       found = @check_absent(path, deep, edit descent)
       is_unmet = found.any(finding => finding.problem is :missing(_, _))
       outcome.findings.append(found)
-      outcome.vacancies.push(Vacancy { obligation: wanted, is_unmet, has_placeholder: true })
+      outcome.vacancies.push(Vacancy { wanted: :name(wanted), is_unmet, has_placeholder: true })
     }
   }
 

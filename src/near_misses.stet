@@ -1,16 +1,18 @@
 // Points out the entries of a folder that were probably meant to have a name that's asked for.
-part unlisted
+part sparse_hints
 
 import ./captures { Captures, Query }
 import ./contest { length }
 import ./findings { Finding, Obligation }
 import ./folder { Folder }
 import ./layout { Borrow }
-import ./outcome { Outcome, Source, Unlisted, Vacancy }
+import ./outcome { Outcome, Source }
 import ./pattern { Binding, Pattern, length_of }
 import ./places { Place, Places }
+import ./sparse { SparseLine }
 import ./tree { Entry }
 import ./typos { Patterns }
+import ./vacancies { Vacancy }
 
 // What narrows an entry's search: the placeholders for which it has to keep its own values, and the
 // lines of the choices that picked an alternative where it's in place.
@@ -133,7 +135,7 @@ fn pair(
 fn by_preference(vacancies: [Vacancy]) -> List<read Vacancy> {
   var lines = Map<Int, Size>(), keys = List<(Size, Int, Size)>()
   for id, vacancy in vacancies {
-    wanted = vacancy.obligation
+    wanted = vacancy.obligation()
     keys.push((lines.get_or_insert(wanted.line, id), -length(wanted.bindings), id))
   }
 
@@ -172,7 +174,7 @@ fn Suspect.could_fill(self, wanted: Obligation) -> Bool {
 data Names {
   here: Patterns = Patterns.new(),
   by_value: Map<Binding, Names> = Map(),
-  unlisted: List<Size> = [],  // those of sparse lines, which aren't filed
+  sparse: List<Size> = [],  // those of sparse lines, which aren't filed
 }
 
 // Files the vacancies that can be this many edits from a slip with these limits.
@@ -184,14 +186,14 @@ fn Names.of(
 ) -> Names {
   var names = Names {}
   for id, vacancy in vacancies {
-    wanted = vacancy.obligation
     if vacancy.lost_choices.any(line => limits.choices.has(line)) { continue }
     if vacancy.has_placeholder and edits > placeholder_edits { continue }
-    if vacancy.unlisted is not none {
-      names.unlisted.push(id)
-    } else if edits <= typos.allowed_edits(wanted.pattern) {
-      values = wanted.bindings.filter(each => limits.placeholders.has(each.name))
-      names.add(values, wanted.pattern, id)
+    match vacancy.wanted {
+      :any_of(_) => names.sparse.push(id)
+      :name(wanted) => if edits <= typos.allowed_edits(wanted.pattern) {
+        values = wanted.bindings.filter(each => limits.placeholders.has(each.name))
+        names.add(values, wanted.pattern, id)
+      }
     }
   }
 
@@ -215,18 +217,16 @@ fn Names.closest(
   claim if result is some(wanted) { suspect.could_fill(wanted) }
 
   close = @within(suspect.place.values, suspect.entry.name, edits)
-  listed = first_of(close, id => suspect.could_fill(vacancies[id].obligation))
-  for id in @unlisted {
+  listed = first_of(close, id => suspect.could_fill(vacancies[id].obligation()))
+  for id in @sparse {
     if listed is some(first) and first < id { break }
 
-    line = vacancies[id].unlisted else panic("it was filed as unlisted")
+    :any_of(line) = vacancies[id].wanted else panic("it was filed as a sparse line")
     hunt = Hunt { suspect, edits, line, captures }
-    if hunt.best(vacancies[id].obligation, line.borrows, edit glossary) is some(wanted) {
-      return wanted
-    }
+    if hunt.best(line.unfilled, line.borrows, edit glossary) is some(wanted) { return wanted }
   }
 
-  vacancies[try listed].obligation
+  vacancies[try listed].obligation()
 }
 
 // Returns the ids that are close to the name, and are filed under none but these values.

@@ -1,8 +1,8 @@
 // What some rules made of one folder.
 import ./findings { Finding, Obligation, Problem, is_doubt, is_violation }
 import ./folder { Folder }
-import ./layout { Borrow, Filter }
-import ./pattern { Binding, Pattern }
+import ./pattern { Pattern }
+import ./vacancies { Vacancy }
 
 pub data Outcome {
   findings: List<Finding> = [],
@@ -19,24 +19,6 @@ pub data Outcome {
 
 // How closely a rule names an entry, from loosest to closest.
 pub type Grip = wildcard | placeholder | exact_name
-
-// An obligation that has room for another entry, and needs one if it's unmet.
-pub data Vacancy {
-  obligation: Obligation,
-  is_unmet: Bool,
-  has_placeholder: Bool,
-  // the lines of the choices around it that picked another alternative
-  lost_choices: List<Int> = [],
-  unlisted: Box<Unlisted>? = none,  // if it stands for all the vacancies of a sparse line
-}
-
-// A sparse line has room for each combination of these values, unless that's taken or excepted. Its
-// vacancy's obligation has none of them filled in.
-pub data Unlisted {
-  borrows: List<Borrow>,
-  exceptions: List<Filter>,
-  taken: Set<List<Binding>> = Set(),
-}
 
 // A pattern with a new placeholder, and the entries that gave it values, or may have.
 pub data Source { pattern: Pattern, entries: List<Size> }

@@ -31,7 +31,7 @@ fn Glossary.id_of(edit self, captures: Captures, borrow: Borrow, bindings: [Bind
 }
 
 // One suspect's search of one line.
-data Hunt { suspect: read Suspect, edits: Size, line: read Unlisted, captures: read Captures }
+data Hunt { suspect: read Suspect, edits: Size, line: read SparseLine, captures: read Captures }
 
 // Gives `borrows` the longest values, and then the first, that make `open` a hint.
 fn Hunt.best(self, open: Obligation, borrows: [Borrow], edit glossary: Glossary) -> Obligation? {
@@ -85,8 +85,7 @@ fn with_value(open: Obligation, borrow: Borrow, value: Value) -> Obligation {
 
 // Whether one of the line's names has room, and the suspect is a near miss for it.
 fn Hunt.is_hint(self, wanted: Obligation) -> Bool {
-  not @line.taken.has(wanted.bindings)
-    and not wanted.is_lifted_by(@line.exceptions)
+  @line.has_room_for(wanted)
     and @suspect.could_fill(wanted)
     and typos.is_close(wanted.pattern, @suspect.entry.name, @edits)
 }
