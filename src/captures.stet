@@ -3,6 +3,7 @@ import ./folder { Folder }
 import ./layout { Borrow, Lookup }
 import ./pattern { Binding, value_in, value_of }
 import ./subtrees { Subtrees, is_within }
+import ./value_set { ValueSet }
 
 pub type Captures {
   indexes: List<Index>,         // one for each of the layout's lookups
@@ -12,13 +13,11 @@ pub type Captures {
   claim every line, ids in @feeds {
     every id in ids { @indexes.get(id)?.lookup.line == line }
   }
-  claim every index in @indexes { index.knows_its_sizes() }
 
 // What one Lookup has seen, by the values of its keys.
 data Index {
   lookup: Lookup,
-  values: Map<List<Text>, Set<Text>> = Map(),
-  sizes: Set<Size> = Set(),  // of those values, in bytes
+  values: Map<List<Text>, ValueSet> = Map(),
   // More values may exist for any key that starts with one of these, at the paths that it has.
   gaps: Map<List<Text>, Subtrees> = Map(),
 }
@@ -36,15 +35,7 @@ spec fn is_key(lookup: Lookup, key: [Text], bindings: [Binding]) -> Bool {
 }
 
 spec fn Index.holds(self, key: List<Text>, value: Text) -> Bool {
-  @values.get(key) is some(set) and set.has(value)
-}
-
-spec fn Index.knows_its_sizes(self) -> Bool {
-  every key: List<Text> {
-    every value: Text {
-      if @holds(key, value) { @sizes.has(value.size) }
-    }
-  }
+  @values.get(key) is some(set) and set.values.has(value)
 }
 
 spec fn Index.offers(self, bindings: [Binding], value: Text) -> Bool {
@@ -171,8 +162,7 @@ pub fn Captures.record(edit self, line: Int, bindings: [Binding]) {
     value = value_of(bindings, index.lookup.name) else panic("a line binds what it's asked for")
     key = index.key(bindings)
     proof has_one_key(index.lookup, key, bindings)
-    index.values.get_or_insert(key, Set()).add(value)
-    index.sizes.add(value.size)
+    index.values.get_or_insert(key, ValueSet.new()).add(value)
   }
 }
 
@@ -196,38 +186,67 @@ pub fn Captures.values(self, borrow: Borrow, bindings: [Binding]) -> List<Text> 
   claim every value: Text { result.has(value) == @offers(borrow, bindings, value) }
 
   sets = @sets(borrow, bindings) else return []
-  smallest(sets).keys().filter(value => sets.all(set => set.has(value)))
+  smallest(sets).values.keys().filter(value => all_have(sets, value))
 }
 
-// Like `values`, and in the same order, but may leave out any that none of the names contains. So
-// its time goes by the names, however many values there are.
-pub fn Captures.values_in(
+// A captured value, and the entries whose names contain it.
+pub data Group { value: Text, entries: List<Size> }
+
+// Returns a group for each of `values`, in the same order. Without `keep_empty`, a value that's in
+// no name is left out, and the time goes by the names, however many values there are.
+pub fn Captures.groups(
   self,
   borrow: Borrow,
   bindings: [Binding],
   folder: Folder,
   among: [Size],
-) -> List<Text> {
-  claim every value in result { @offers(borrow, bindings, value) }
+  keep_empty: Bool,
+) -> List<Group> {
+  claim every group in result { @offers(borrow, bindings, group.value) }
   claim every value: Text {
-    if @offers(borrow, bindings, value) and folder.mentions(among, value) { result.has(value) }
+    if keep_empty and @offers(borrow, bindings, value) {
+      any group in result { group.value == value }
+    }
+  }
+
+  claim every index in among {
+    every value: Text {
+      if @offers(borrow, bindings, value) and folder.mentions(index, value) {
+        any group in result { group.value == value and group.entries.has(index) }
+      }
+    }
   }
 
   sets = @sets(borrow, bindings) else return []
   all = smallest(sets)
-  if all.size <= among.size { return @values(borrow, bindings) }
+  found = folder.group_by_value(among, all)
+  positions = if keep_empty { all.positions() } else { found.keys().sorted() }
+  var groups = List<Group>()
+  for at, position in positions {
+    invariant every value: Text {
+      if all.values.position(value) is some(done)
+          and positions[..at].has(done)
+          and all_have(sets, value) {
+        any group in groups {
+          group.value == value and group.entries == (found.get(done) else [])
+        }
+      }
+    }
 
-  folder.mentioned(among, all, @indexes[borrow.lookups[0]].sizes)
-    .keys()
-    .filter(value => sets.all(set => set.has(value)))
-    .sorted_by(value => all.position(value) else panic("it's one of them"))
+    value = all.values.key_at(position)
+    if all_have(sets, value) {
+      groups.push(Group { value, entries: found.get(position) else [] })
+    }
+  }
+
+  groups
 }
 
 // About how many values and combinations of them there are. It stops once that's over the limit.
 pub fn Captures.count(self, borrows: [Borrow], bindings: [Binding], limit: Int) -> Int {
   [borrow, ..] = borrows else return 0
   sets = @sets(borrow, bindings) else return 0
-  var total: Int = smallest(sets).size
+  var total: Int = smallest(sets).values.size
   if total > limit or borrows.size == 1 { return total }
 
   for value in @values(borrow, bindings) {
@@ -248,7 +267,7 @@ pub fn Captures.possible_values(self, borrow: Borrow, bindings: [Binding]) -> Li
 
     var all = Set<Text>()
     for key, set in index.values {
-      if key.first_items(start.size) == start { all.add_all(set) }
+      if key.first_items(start.size) == start { all.add_all(set.values) }
     }
 
     return all.into_list()
@@ -266,17 +285,17 @@ pub fn Captures.query(self, borrow: Borrow, bindings: [Binding]) -> Query {
 }
 
 // Returns each lookup's values, or none if one of them has none.
-fn Captures.sets(self, borrow: Borrow, bindings: [Binding]) -> List<read Set<Text>>? {
+fn Captures.sets(self, borrow: Borrow, bindings: [Binding]) -> List<read ValueSet>? {
   claim every value: Text {
-    @offers(borrow, bindings, value) == (result is some(sets) and sets.all(set => set.has(value)))
+    @offers(borrow, bindings, value) == (result is some(sets) and all_have(sets, value))
   }
 
-  var sets = List<read Set<Text>>()
+  var sets = List<read ValueSet>()
   for at, id in borrow.lookups {
     invariant sets.size == at
     invariant every i in 0..at {
       borrow.lookups[i] < @indexes.size and every value: Text {
-        sets[i].has(value) == @indexes[borrow.lookups[i]].offers(bindings, value)
+        sets[i].values.has(value) == @indexes[borrow.lookups[i]].offers(bindings, value)
       }
     }
 
@@ -288,9 +307,11 @@ fn Captures.sets(self, borrow: Borrow, bindings: [Binding]) -> List<read Set<Tex
   sets
 }
 
-fn smallest(sets: [read Set<Text>]) -> read Set<Text> {
-  sets.min_by(set => set.size) else panic("a borrowed placeholder was captured")
+fn smallest(sets: [read ValueSet]) -> read ValueSet {
+  sets.min_by(set => set.values.size) else panic("a borrowed placeholder was captured")
 }
+
+fn all_have(sets: [read ValueSet], value: Str) -> Bool { sets.all(set => set.values.has(value)) }
 
 // Whether `values` might have returned more, if all of the tree could be read.
 pub fn Captures.has_gap(self, borrow: Borrow, bindings: [Binding]) -> Bool {

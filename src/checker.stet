@@ -250,33 +250,28 @@ fn Checker.check_values(
     return sweep.record(@bindings, vacancy)
   }
 
-  values = if sweep.needs_every_value(borrows[1..], @captures) {
-    @captures.values(borrow, @bindings)
-  } else {
-    @captures.values_in(borrow, @bindings, folder, among)
-  }
-
-  groups = folder.group_by_value(among, values)
-  for index, group in groups {
-    invariant every done in 0..index {
-      every entry in groups[done] {
+  keep_empty = sweep.needs_every_value(borrows[1..], @captures)
+  groups = @captures.groups(borrow, @bindings, folder, among, keep_empty)
+  for at, group in groups {
+    invariant every done in groups[..at] {
+      every entry in done.entries {
         if entry < folder.entries.size
-            and (old self).may_ask_with(rule, borrows, values[done], folder.entries[entry].name) {
+            and (old self).may_ask_with(rule, borrows, done.value, folder.entries[entry].name) {
           outcome.doubtful.has(entry)
         }
       }
     }
 
-    @bindings.push(Binding { name: borrow.name, value: values[index] })
+    @bindings.push(Binding { name: borrow.name, value: group.value })
     proof one_more_borrowed(
       old self,
       self,
       rule.borrows,
       rule.borrows.size - borrows.size,
-      values[index],
+      group.value,
     )
-    proof doubt_moves_in(old self, self, rule, borrows, values[index])
-    @check_values(folder, rule, contest, borrows[1..], group, edit sweep, edit outcome)
+    proof doubt_moves_in(old self, self, rule, borrows, group.value)
+    @check_values(folder, rule, contest, borrows[1..], group.entries, edit sweep, edit outcome)
     _ = @bindings.pop()
   }
 

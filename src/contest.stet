@@ -97,24 +97,23 @@ fn Contest.enter(
   if among.is_empty() { return }
 
   [borrow, ..] = borrows else return @measure(folder, pattern, bindings, unread, among)
-  values = captured.values_in(borrow, bindings, folder, among)
-  groups = folder.group_by_value(among, values)
-  for index, group in groups {
+  groups = captured.groups(borrow, bindings, folder, among, keep_empty: false)
+  for at, group in groups {
     invariant if unread.is_empty() {
-      every done in 0..index {
+      every done in groups[..at] {
         @has_rivals(
           folder,
           pattern,
           captured,
           borrows[1..],
-          bindings + [Binding { name: borrow.name, value: values[done] }],
-          groups[done],
+          bindings + [Binding { name: borrow.name, value: done.value }],
+          done.entries,
         )
       }
     }
 
-    binding = Binding { name: borrow.name, value: values[index] }
-    @enter(folder, pattern, captured, borrows[1..], bindings + [binding], unread, group)
+    binding = Binding { name: borrow.name, value: group.value }
+    @enter(folder, pattern, captured, borrows[1..], bindings + [binding], unread, group.entries)
   }
 
   prove if unread.is_empty() {

@@ -3,6 +3,7 @@ import ./findings { Finding }
 import ./layout { Filter, any_covers }
 import ./pattern { Pattern }
 import ./tree { Entry }
+import ./value_set { ValueSet }
 
 // `entries` is sorted by name.
 pub data Folder { path: Str, entries: [Entry], ignored: List<Bool> }
@@ -58,133 +59,103 @@ pub fn Folder.is_eligible(self, index: Size, is_exact: Bool, exceptions: [Filter
   (is_exact or not @ignored[index]) and not any_covers(exceptions, entry.name, entry.kind)
 }
 
-// Whether the name of one of these entries contains the value.
-pub spec fn Folder.mentions(self, among: [Size], value: Text) -> Bool {
-  any index in among {
-    index < @entries.size and @entries[index].name.bytes.contains(value.bytes)
-  }
+// By a value's position in its set, the entries whose names contain it.
+pub type Groups = Map<Size, List<Size>>
+
+pub spec fn is_grouped(groups: Groups, position: Size, index: Size) -> Bool {
+  groups.get(position) is some(group) and group.has(index)
 }
 
-// Returns those of the values that it mentions, and that have one of these sizes.
-pub fn Folder.mentioned(self, among: [Size], values: Set<Text>, sizes: Set<Size>) -> Set<Text> {
-  claim every value in values {
-    if sizes.has(value.size) and @mentions(among, value) { result.has(value) }
-  }
-
-  var found = Set<Text>()
-  for index in among {
-    add_pieces(@entries[index].name.bytes, values, sizes, edit found)
-  }
-
-  found
+// Whether the entry's name contains the value.
+pub spec fn Folder.mentions(self, index: Size, value: Text) -> Bool {
+  index < @entries.size and @entries[index].name.bytes.contains(value.bytes)
 }
 
-// Adds the values that `name` contains.
-fn add_pieces(name: [u8], values: Set<Text>, sizes: Set<Size>, edit found: Set<Text>) {
-  claim every value in old found { found.has(value) }
-  claim every value in values {
-    if sizes.has(value.size) and name.contains(value.bytes) { found.has(value) }
-  }
-
-  for size in sizes {
-    invariant every value in values {
-      if sizes.has(value.size) and not _rest.has(value.size) and name.contains(value.bytes) {
-        found.has(value)
-      }
-    }
-
-    for start in 0..name.size - size + 1 {
-      invariant every done in 0..start {
-        every value in values {
-          if name[done..done + size] == value.bytes { found.has(value) }
-        }
-      }
-
-      piece = name[start..start + size].utf8() else continue
-      if values.has(piece) { found.add(piece) }
-    }
-  }
-}
-
-// For each value, returns those of `among` whose names contain it. This takes one pass over the
-// names, where trying `*-{service}.yaml` on each of them would take a pass for each service.
-pub fn Folder.group_by_value(self, among: [Size], values: [Text]) -> List<List<Size>> {
-  claim result.size == values.size
+// Groups the entries in `among`, and leaves out the values that none has. This takes one pass over
+// the names, where trying `*-{service}.yaml` on each of them would take a pass for each service.
+pub fn Folder.group_by_value(self, among: [Size], set: ValueSet) -> Groups {
   claim every index in among {
-    every value in values {
-      if index < @entries.size and @entries[index].name.bytes.contains(value.bytes) {
-        any position in 0..values.size { values[position] == value and result[position].has(index) }
+    every value: Text {
+      if set.values.position(value) is some(position) and @mentions(index, value) {
+        is_grouped(result, position, index)
       }
     }
   }
 
-  var positions = Map<List<u8>, Size>(), sizes = Set<Size>()
-  for position, value in values {
-    invariant every done in values[..position] {
-      positions.has(done.bytes) and sizes.has(done.size)
-    }
-
-    invariant every bytes, at in positions { at < values.size and values[at].bytes == bytes }
-
-    positions[value.bytes] = position
-    sizes.add(value.size)
-  }
-
-  var groups = List.filled(values.size, List<Size>())
+  var groups: Groups = Map()
   for at, index in among {
     invariant every done in among[..at] {
-      every bytes, position in positions {
-        if done < @entries.size
-            and sizes.has(bytes.size)
-            and @entries[done].name.bytes.contains(bytes) {
-          groups[position].has(done)
+      every value: Text {
+        if set.values.position(value) is some(position) and @mentions(done, value) {
+          is_grouped(groups, position, done)
         }
       }
     }
 
-    add_to_groups(@entries[index].name.bytes, index, positions, sizes, edit groups)
+    add_to_groups(@entries[index].name, index, set, edit groups)
   }
 
   groups
 }
 
 // Adds `index` to the group of each value that `name` contains.
-fn add_to_groups(
-  name: [u8],
-  index: Size,
-  positions: Map<List<u8>, Size>,
-  sizes: Set<Size>,
-  edit groups: List<List<Size>>,
-) {
+fn add_to_groups(name: Str, index: Size, set: ValueSet, edit groups: Groups) {
   claim only_grew(old groups, groups)
-  claim every bytes, position in positions {
-    if sizes.has(bytes.size) and name.contains(bytes) {
-      position < groups.size and groups[position].has(index)
+  claim every value: Text {
+    if set.values.position(value) is some(position) and name.bytes.contains(value.bytes) {
+      is_grouped(groups, position, index)
     }
   }
 
-  for size in sizes {
-    invariant every bytes, position in positions {
-      if sizes.has(bytes.size) and not _rest.has(bytes.size) and name.contains(bytes) {
-        position < groups.size and groups[position].has(index)
+  for at, size in set.sizes {
+    invariant every value: Text {
+      if set.values.position(value) is some(position)
+          and set.sizes[..at].has(value.size)
+          and name.bytes.contains(value.bytes) {
+        is_grouped(groups, position, index)
       }
     }
 
     for start in 0..name.size - size + 1 {
       invariant every done in 0..start {
-        if positions.get(name[done..done + size]) is some(position) {
-          position < groups.size and groups[position].has(index)
+        every value: Text {
+          if set.values.position(value) is some(position)
+              and name.slice(done, done + size) == value {
+            is_grouped(groups, position, index)
+          }
         }
       }
 
-      position = positions.get(name[start..start + size]) else continue
-      if groups[position].last() != index { groups[position].push(index) }
+      piece = name.slice(start, start + size) else continue
+      position = set.values.position(piece) else continue
+      edit group = groups.get_or_insert(position, [])
+      if group.last() != index { group.push(index) }
+    }
+
+    prove every value: Text {
+      if name.bytes.contains(value.bytes) { is_slice_of(name, value) }
+    } by {
+      contains_a_slice(name, value)
     }
   }
 }
 
-spec fn only_grew(before: [List<Size>], after: [List<Size>]) -> Bool {
-  before.size == after.size and every i, group in before {
-    every index in group { after[i].has(index) }
+spec fn is_slice_of(name: Str, value: Text) -> Bool {
+  any start in 0..name.size - value.size + 1 { name.slice(start, start + value.size) == value }
+}
+
+// One text is only found in another between whole characters.
+proof fn contains_a_slice(name: Str, value: Text) {
+  claim if name.bytes.contains(value.bytes) { is_slice_of(name, value) }
+
+  if name.bytes.find_bytes(value.bytes) is some(start) {
+    utf8_match(name.bytes, value.bytes, start)
+    prove name.slice(start, start + value.size) == value
+  }
+}
+
+spec fn only_grew(before: Groups, after: Groups) -> Bool {
+  every position, group in before {
+    every index in group { is_grouped(after, position, index) }
   }
 }
