@@ -1,13 +1,15 @@
 // Walks a tree and holds it to a layout. It lists only the folders whose contents have rules.
-part depths, mirrors, proofs/checker
+part depths, mirrors, obligations, proofs/checker
 
 import ./alternatives
 import ./bans
 import ./captures { Captures }
 import ./contest { Contest }
-import ./findings { Finding, Obligation, is_doubt, is_hint, is_violation }
+import ./findings { Finding, Obligation, Problem, is_doubt, is_hint, is_violation }
 import ./folder { Folder }
-import ./layout { Borrow, Choice, Clause, Contents, Count, Deep, Filter, Layout, Rule, any_covers }
+import ./layout {
+  Amount, Borrow, Choice, Clause, Contents, Count, Deep, Filter, Layout, Rule, any_covers,
+}
 import ./near_misses { Glossary }
 import ./outcome { Grip, Outcome, Source }
 import ./pattern as patterns { Binding, Part, Pattern, keeps, none_empty, spells, value_in }
@@ -336,174 +338,5 @@ fn Checker.record_gaps_in(edit self, contents: Contents, root: Str = ".") {
       :deep(deep) => @record_deep_gaps(deep, root)
       :choice(_) => {}
     }
-  }
-}
-
-fn Checker.obligation(self, rule: Rule) -> Obligation {
-  claim result.pattern.is_filled_from(rule.pattern, @bindings)
-
-  Obligation {
-    line: rule.line,
-    pattern: rule.pattern.fill(@bindings),
-    kind: rule.kind,
-    count: rule.count,
-    bindings: @bindings,
-  }
-}
-
-// Returns a vacancy if there's room for another entry.
-fn Checker.check_obligation(
-  edit self,
-  folder: Folder,
-  rule: Rule,
-  contest: Contest,
-  among: [Size],
-  edit outcome: Outcome,
-) -> Vacancy? {
-  // Only this calls anything missing, so nothing is missing for a value that couldn't be read.
-  proved require @has_borrowed(rule.borrows)
-  claim @bindings == old @bindings and @captures.has_all_of(old @captures)
-  claim before Checker.obligation(inner, _) { (old @bindings).is_prefix_of(inner.bindings) }
-  claim outcome.follows(old outcome)
-
-  obligation = @obligation(rule)
-  pattern = obligation.pattern
-  if obligation.is_lifted_by(rule.exceptions) { return none }
-
-  named = folder.select(pattern, among, rule.exceptions)
-    .filter(index => contest.standing(index, @bindings) != :lost)
-  matches = named.filter(index => rule.accepts(folder.entries[index].kind))
-  if rule.count.is_forbidden() {
-    for index in matches {
-      invariant outcome.follows(old outcome)
-
-      outcome.report(folder.path_of(index), :forbidden(obligation))
-      outcome.forbidden.add(index)
-    }
-
-    return none
-  }
-
-  for index in named {
-    invariant outcome.follows(old outcome)
-
-    kind = folder.entries[index].kind
-    if rule.accepts(kind) {
-      outcome.add_claim(index, grip(pattern))
-      if contest.standing(index, @bindings) == :owned {
-        outcome.findings.append(@check_match(folder, index, rule, pattern))
-      } else {
-        @record_doubt(rule, pattern, folder.entries[index].name)
-      }
-    } else if pattern.exact_name() is not none {
-      // The name is taken, so the entry isn't also missing.
-      outcome.add_claim(index, :exact_name)
-      outcome.report(folder.path_of(index), :wrong_type(obligation, kind))
-      return none
-    } else {
-      _ = outcome.wrong_kinds.get_or_insert(index, obligation)
-    }
-  }
-
-  if pattern.has_placeholder() { outcome.sources.push(Source { pattern, entries: matches }) }
-
-  owned = matches.filter(index => contest.standing(index, @bindings) == :owned)
-  amount = rule.count.compare(certain: owned.size, possible: matches.size)
-  if amount != :too_many {
-    for borrowed in @bindings.last_items(rule.borrows.size) {
-      for index in owned {
-        @places.add(folder, index, borrowed)
-        _ = outcome.in_place.get_or_insert(index, [])
-      }
-    }
-  }
-
-  path = folder.path + obligation.name()
-  match amount {
-    :enough => {}
-    :too_few => outcome.report(path, :missing(obligation, owned.size))
-    :too_many => {
-      names = owned.map(index => copy folder.entries[index].name)
-      outcome.report(path, :too_many(obligation, names))
-    }
-  }
-
-  if not rule.count.has_room(owned.size) { return none }
-  has_placeholder = rule.pattern.has_placeholder()
-  Vacancy { wanted: :name(obligation), is_unmet: amount == :too_few, has_placeholder }
-}
-
-fn grip(pattern: Pattern) -> Grip {
-  if pattern.exact_name() is not none {
-    :exact_name
-  } else if pattern.has_placeholder() {
-    :placeholder
-  } else {
-    :wildcard
-  }
-}
-
-// Binds the placeholders to an entry's name, and checks what the entry holds.
-fn Checker.check_match(
-  edit self,
-  folder: Folder,
-  index: Size,
-  rule: Rule,
-  pattern: Pattern,
-) -> List<Finding> {
-  proved require pattern.is_filled_from(rule.pattern, @bindings)
-  claim @bindings == old @bindings and @captures.has_all_of(old @captures)
-  claim before Checker.obligation(inner, _) { (old @bindings).is_prefix_of(inner.bindings) }
-
-  // Every line inside the entry is checked with values that spell the entry's name.
-  claim before Checker.obligation(inner, _) {
-    spells(rule.pattern.parts, inner.bindings, folder.entries[index].name.bytes, 0)
-  }
-
-  outer_size = @bindings.size
-  @bind(rule, pattern, folder.entries[index].name)
-  @captures.record(rule.line, @bindings)
-
-  var found = List<Finding>()
-  if rule.contents is some(contents) {
-    path = folder.path_of(index)
-    found = @check_folder(path, tree.list(path), contents)
-  }
-
-  @bindings.truncate(outer_size)
-  found
-}
-
-// Notes that what an entry would capture is unread, since it may belong to other values.
-fn Checker.record_doubt(edit self, rule: Rule, pattern: Pattern, name: Str) {
-  proved require pattern.is_filled_from(rule.pattern, @bindings)
-  claim @bindings == old @bindings and @captures.has_all_of(old @captures)
-  claim @captures.has_same_values(old @captures)
-
-  outer_size = @bindings.size
-  @bind(rule, pattern, name)
-  @record_gaps(rule)
-  @bindings.truncate(outer_size)
-}
-
-// Adds the values that a name gives. `pattern` is the rule's, with the earlier values filled in.
-fn Checker.bind(edit self, rule: Rule, pattern: Pattern, name: Str) {
-  proved require pattern.is_filled_from(rule.pattern, @bindings)
-  claim (old @bindings).is_prefix_of(@bindings)
-  claim every later: List<Binding> {
-    if @bindings.is_prefix_of(later) { spells(rule.pattern.parts, later, name.bytes, 0) }
-  }
-
-  captured = pattern.capture(name) else panic("the name fits")
-  spec own = captured
-  @bindings.append(captured)
-  if pattern.has_wildcard() {
-    @bindings.push(Binding { name: scope.wildcard_name(rule.line), value: name })
-  }
-
-  prove every later: List<Binding> {
-    if @bindings.is_prefix_of(later) { spells(rule.pattern.parts, later, name.bytes, 0) }
-  } by {
-    patterns.still_spells(pattern.parts, own, later, name.bytes, 0)
   }
 }
