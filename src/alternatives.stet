@@ -3,6 +3,7 @@ import ./findings { Finding, Problem, is_doubt, is_hint, is_violation }
 import ./folder { Folder }
 import ./layout { Choice }
 import ./outcome { Outcome }
+import ./places { Placement }
 import ./report
 import ./vacancies { Vacancy }
 
@@ -114,7 +115,7 @@ pub fn settle(folder: Folder, choice: Choice, take tried: List<Outcome>) -> Outc
   overlooked = overlooked_by_unbroken(tried, scores)
   var chosen = tried.remove(best)
   chosen.overlooked.add_all(overlooked)
-  for _, edit choices in chosen.in_place { choices.push(choice.line) }
+  gather_placements(edit chosen.placements, choice, tried)
   chosen.findings.extend(objections[best])
   prove lists(chosen.findings, folder, all, all[best])
   let_off(edit chosen, tried)
@@ -143,6 +144,17 @@ pub fn settle(folder: Folder, choice: Choice, take tried: List<Outcome>) -> Outc
   prove if chosen.findings.all(is_hint) { vouches_for(all[best], chosen, folder) }
   prove explains(chosen.findings, folder, choice, all, best)
   chosen
+}
+
+// Any alternative can put an entry in place, but only the chosen one's lines have won the choice.
+fn gather_placements(edit chosen: List<Placement>, choice: Choice, others: [Outcome]) {
+  for edit placement in chosen {
+    if edit placement.won_choices is some(lines) { lines.push(choice.line) }
+  }
+
+  for other in others {
+    chosen.append(other.placements.map(each => Placement { ..each, won_choices: none }))
+  }
 }
 
 // A `**/` with `...` opens the choice's folder whenever its alternative fits, even if another does.

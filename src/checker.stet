@@ -84,7 +84,7 @@ fn Checker.check_folder(
       folder = Folder.new(path, entries, @ignored)
       outcome = @check_clauses(folder, contents.clauses)
       @ignored.truncate(outer_size)
-      @places.finish(folder)
+      @places.finish(folder, outcome.placements)
       conclude(folder, outcome, contents.is_open, @places, @captures, edit @glossary)
     }
   }

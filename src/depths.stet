@@ -86,7 +86,7 @@ fn Checker.check_below(
       outcome = @visit(folder, deep, edit descent)
       if deep.role is :ban { return take outcome.findings }
 
-      @places.finish(folder)
+      @places.finish(folder, outcome.placements)
       conclude(folder, outcome, deep.contents.is_open, @places, @captures, edit @glossary)
     }
   }

@@ -19,7 +19,7 @@ fn Checker.visit_mirror(edit self, folder: Folder, deep: Deep, edit descent: Des
       outcome.add_claim(index, :exact_name)
       kind = folder.entries[index].kind
       if kind == :folder {
-        @places.add(folder, index, value)
+        outcome.place([index], [value])
         descent.pending.push(path)
       } else {
         outcome.report(folder.path_of(index), :wrong_type(wanted, kind))

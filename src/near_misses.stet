@@ -40,6 +40,7 @@ pub fn find(
 
   if outcome.vacancies.is_empty() { return [] }
 
+  won_choices = places.won_choices(outcome.placements)
   var unwanted: Suspects = Map(), tolerated: Suspects = Map(), captured: Suspects = Map()
   for index in 0..folder.entries.size {
     edit suspects = match outcome.claimed.get(index) {
@@ -51,7 +52,7 @@ pub fn find(
     }
 
     placeholders = placed.at(folder.path_of(index)).placeholders
-    choices = outcome.in_place.get(index) else []
+    choices = won_choices.get(index) else []
     suspects.get_or_insert(Limits { placeholders, choices }, []).push(index)
   }
 

@@ -51,7 +51,7 @@ fn Checker.check_obligation(
   amount = rule.count.compare(certain: owned.size, possible: named.matches.size)
   report_count(folder, obligation, amount, owned, edit outcome)
   if amount != :too_many {
-    place(folder, owned, @bindings.last_items(rule.borrows.size), edit @places, edit outcome)
+    outcome.place(owned, @bindings.last_items(rule.borrows.size))
   }
 
   if not rule.count.has_room(owned.size) { return none }
@@ -139,21 +139,6 @@ fn report_count(
   }
 
   outcome.report(folder.path + obligation.name(), problem)
-}
-
-fn place(
-  folder: Folder,
-  owned: [Size],
-  values: [Binding],
-  edit placed: Places,
-  edit outcome: Outcome,
-) {
-  for value in values {
-    for index in owned {
-      placed.add(folder, index, value)
-      _ = outcome.in_place.get_or_insert(index, [])
-    }
-  }
 }
 
 // Captures from each match and looks inside it, unless it's in doubt.

@@ -1,7 +1,8 @@
 // What some rules made of one folder.
 import ./findings { Finding, Obligation, Problem, is_doubt, is_violation }
 import ./folder { Folder }
-import ./pattern { Pattern }
+import ./pattern { Binding, Pattern }
+import ./places { Placement }
 import ./vacancies { Vacancy }
 
 pub data Outcome {
@@ -11,8 +12,7 @@ pub data Outcome {
   doubtful: Set<Size> = Set(),  // those that may count, for a value that couldn't be read
   overlooked: Set<Size> = Set(),  // those that `...` or `ignore` under a `**/` lets off
   wrong_kinds: Map<Size, Obligation> = Map(),  // those that only their kind kept from counting
-  // those that are in place, each with the lines of the choices whose pick has it in place
-  in_place: Map<Size, List<Int>> = Map(),
+  placements: List<Placement> = [],
   vacancies: List<Vacancy> = [],
   sources: List<Source> = [],
 }
@@ -50,6 +50,12 @@ pub fn Outcome.add_claim(edit self, entry: Size, grip: Grip) {
   if Int(grip) > Int(closest) { closest = grip }
 }
 
+// Records that the entries are in place for each of these values.
+pub fn Outcome.place(edit self, entries: [Size], values: [Binding]) {
+  if entries.is_empty() or values.is_empty() { return }
+  @placements.push(Placement { entries, values })
+}
+
 pub fn Outcome.report(edit self, take path: Text, take problem: Problem) {
   @findings.push(Finding { path, problem })
 }
@@ -67,8 +73,8 @@ pub fn Outcome.merge(edit self, take other: Outcome) {
   claim @keeps_doubts(old self) and @keeps_doubts(old other)
   claim if (old self).is_honest() and (old other).is_honest() { @is_honest() }
 
-  for entry, choices in other.in_place { @in_place.get_or_insert(entry, []).extend(choices) }
   @findings.append(take other.findings)
+  @placements.append(take other.placements)
   @vacancies.append(take other.vacancies)
   @sources.append(take other.sources)
   for entry, grip in other.claimed { @add_claim(entry, grip) }

@@ -10,6 +10,15 @@ pub type Places {
   pub readonly came_late: Bool = false,      // An entry of one of those was recorded.
 }
 
+// Entries of one folder that count for a line with these values, which don't have too many.
+pub data Placement {
+  entries: List<Size>,
+  values: List<Binding>,
+  // The lines of the choices around it, which all picked it. It's none once one has picked another
+  // alternative, though the entries are still in place.
+  won_choices: List<Int>? = List<Int>(),
+}
+
 // For each of `placeholders`, the entry can only be a slip for a value in `values`.
 pub data Place { placeholders: List<Text>, values: List<Binding> }
 
@@ -24,19 +33,35 @@ pub spec fn Places.rules_out(self, path: Str, wanted: Binding) -> Bool {
 
 pub fn Places.new() -> Places { Places {} }
 
-// Records that the entry counts for this value, which doesn't have too many.
-pub fn Places.add(edit self, folder: Folder, entry: Size, value: Binding) {
-  if @finished.has(folder.path) { @came_late = true }
-  @values.get_or_insert(folder.path_of(entry), []).push_unique(value)
-}
-
 // Records that the entry may be for a value of the placeholder that couldn't be read.
 pub fn Places.add_unread(edit self, folder: Folder, entry: Size, placeholder: Str) {
   if @finished.has(folder.path) { @came_late = true }
   @unread.get_or_insert(folder.path_of(entry), []).push_unique(placeholder)
 }
 
-pub fn Places.finish(edit self, folder: Folder) { @finished.add(folder.path) }
+// Records what one listing of a folder has in place, just before its hints are looked for.
+pub fn Places.finish(edit self, folder: Folder, placements: [Placement]) {
+  if not placements.is_empty() and @finished.has(folder.path) { @came_late = true }
+  @finished.add(folder.path)
+  for placement in placements {
+    for entry in placement.entries {
+      edit own = @values.get_or_insert(folder.path_of(entry), [])
+      for value in placement.values { own.push_unique(value) }
+    }
+  }
+}
+
+// By entry, the lines of the choices that have it in place in the alternative that's explained.
+pub fn won_choices(placements: [Placement]) -> Map<Size, List<Int>> {
+  var lines = Map<Size, List<Int>>()
+  for placement in placements {
+    for line in placement.won_choices else [] {
+      for entry in placement.entries { lines.get_or_insert(entry, []).push_unique(line) }
+    }
+  }
+
+  lines
+}
 
 pub fn Places.at(self, path: Str) -> Place {
   claim every wanted: Binding { result.allows(wanted) == not @rules_out(path, wanted) }
