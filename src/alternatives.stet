@@ -137,7 +137,7 @@ pub fn settle(folder: Folder, choice: Choice, take tried: List<Outcome>) -> Outc
         Vacancy { ..each, lost_choices: each.lost_choices + [choice.line] }
       }))
 
-      chosen.sources.extend(other.sources)
+      chosen.capturing.extend(other.capturing)
     }
   }
 

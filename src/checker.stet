@@ -10,8 +10,8 @@ import ./folder { Folder }
 import ./layout {
   Amount, Borrow, Choice, Clause, Contents, Count, Deep, Filter, Layout, Rule, any_covers,
 }
-import ./near_misses { Glossary }
-import ./outcome { Grip, Outcome, Source }
+import ./near_misses { Finder, Glossary }
+import ./outcome { Grip, Outcome, Matches }
 import ./pattern as patterns { Binding, Part, Pattern, keeps, none_empty, spells, value_in }
 import ./places { Places }
 import ./report
@@ -84,20 +84,17 @@ fn Checker.check_folder(
       folder = Folder.new(path, entries, @ignored)
       outcome = @check_clauses(folder, contents.clauses)
       @ignored.truncate(outer_size)
-      @places.finish(folder, outcome.placements)
-      conclude(folder, outcome, contents.is_open, @places, @captures, edit @glossary)
+      @conclude(folder, outcome, contents.is_open)
     }
   }
 }
 
 // Returns all of a folder's findings, once its rules have been checked.
-fn conclude(
+fn Checker.conclude(
+  edit self,
   folder: Folder,
   take outcome: Outcome,
   is_open: Bool,
-  placed: Places,
-  captured: Captures,
-  edit glossary: Glossary,
 ) -> List<Finding> {
   proved require outcome.is_honest()
   spec own = old outcome.findings
@@ -120,7 +117,9 @@ fn conclude(
   }
 
   leftovers = if is_open { [] } else { outcome.leftovers(folder) }
-  hints = near_misses.find(folder, outcome, is_open, placed, captured, edit glossary)
+  @places.finish(folder, outcome.placements)
+  finder = Finder { folder, outcome, is_open, places: @places, captures: @captures }
+  hints = finder.find(edit @glossary)
   var found = take outcome.findings
   found.append(leftovers)
   found.append(hints)
@@ -160,13 +159,13 @@ fn Checker.check_clauses(edit self, folder: Folder, clauses: [Clause]) -> Outcom
 }
 
 // Notes the entries that would count for the rule, given the right values in an unreadable folder.
-fn place_unread(folder: Folder, rule: Rule, contest: Contest, edit placed: Places) {
+fn place_unread(folder: Folder, rule: Rule, contest: Contest, edit places: Places) {
   if rule.count.is_forbidden() { return }
 
   for (index, placeholder) in contest.open_to_unread() {
     if rule.accepts(folder.entries[index].kind)
         and folder.is_eligible(index, rule.is_exact, rule.exceptions) {
-      placed.add_unread(folder, index, placeholder)
+      places.add_unread(folder, index, placeholder)
     }
   }
 }

@@ -20,14 +20,14 @@ pub type Standing = owned | in_doubt | lost
 // This includes the values that enclosing folders have fixed, which add the same to every rival.
 pub fn length(bindings: [Binding]) -> Int { bindings.sum(each => length_of(each.value)) }
 
-pub fn Contest.new(folder: Folder, rule: Rule, captured: Captures, bindings: [Binding]) -> Contest {
+pub fn Contest.new(folder: Folder, rule: Rule, captures: Captures, bindings: [Binding]) -> Contest {
   // An entry is lost to any values that are shorter than some others that it fits the line for.
   claim if not rule.is_exact and not rule.borrows.is_empty() {
     every entry in 0..folder.entries.size {
       every rival: List<Binding> {
         if is_rival(
           rule.pattern,
-          captured,
+          captures,
           rule.borrows,
           bindings,
           rival,
@@ -43,8 +43,8 @@ pub fn Contest.new(folder: Folder, rule: Rule, captured: Captures, bindings: [Bi
 
   // An exact name has no rivals, and is only entered to find what unread values could have.
   var contest = Contest { is_exact: rule.is_exact }
-  if rule.borrows.any(borrow => not rule.is_exact or captured.has_any_gap(borrow)) {
-    contest.enter(folder, rule.pattern, captured, rule.borrows, bindings, [], folder.all())
+  if rule.borrows.any(borrow => not rule.is_exact or captures.has_any_gap(borrow)) {
+    contest.enter(folder, rule.pattern, captures, rule.borrows, bindings, [], folder.all())
   }
 
   contest
@@ -83,7 +83,7 @@ fn Contest.enter(
   edit self,
   folder: Folder,
   pattern: Pattern,
-  captured: Captures,
+  captures: Captures,
   borrows: [Borrow],
   bindings: [Binding],
   unread: [Text],  // the placeholders so far that stand for any value
@@ -91,20 +91,20 @@ fn Contest.enter(
 ) {
   claim @keeps_lengths(old self)
   claim if unread.is_empty() {
-    @has_rivals(folder, pattern, captured, borrows, bindings, among)
+    @has_rivals(folder, pattern, captures, borrows, bindings, among)
   }
 
   if among.is_empty() { return }
 
   [borrow, ..] = borrows else return @measure(folder, pattern, bindings, unread, among)
-  groups = captured.groups(borrow, bindings, folder, among, keep_empty: false)
+  groups = captures.groups(borrow, bindings, folder, among, keep_empty: false)
   for at, group in groups {
     invariant if unread.is_empty() {
       every done in groups[..at] {
         @has_rivals(
           folder,
           pattern,
-          captured,
+          captures,
           borrows[1..],
           bindings + [Binding { name: borrow.name, value: done.value }],
           done.entries,
@@ -113,15 +113,15 @@ fn Contest.enter(
     }
 
     binding = Binding { name: borrow.name, value: group.value }
-    @enter(folder, pattern, captured, borrows[1..], bindings + [binding], unread, group.entries)
+    @enter(folder, pattern, captures, borrows[1..], bindings + [binding], unread, group.entries)
   }
 
   prove if unread.is_empty() {
-    @has_rivals(folder, pattern, captured, borrows, bindings, among)
+    @has_rivals(folder, pattern, captures, borrows, bindings, among)
   }
 
-  if captured.has_gap(borrow, bindings) or captured.depends_on(borrow, unread) {
-    @enter(folder, pattern, captured, borrows[1..], bindings, unread + [borrow.name], among)
+  if captures.has_gap(borrow, bindings) or captures.depends_on(borrow, unread) {
+    @enter(folder, pattern, captures, borrows[1..], bindings, unread + [borrow.name], among)
   }
 }
 

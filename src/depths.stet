@@ -85,9 +85,7 @@ fn Checker.check_below(
       folder = Folder.new(path, entries, @ignored)
       outcome = @visit(folder, deep, edit descent)
       if deep.role is :ban { return take outcome.findings }
-
-      @places.finish(folder, outcome.placements)
-      conclude(folder, outcome, deep.contents.is_open, @places, @captures, edit @glossary)
+      @conclude(folder, outcome, deep.contents.is_open)
     }
   }
 }

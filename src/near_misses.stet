@@ -6,13 +6,22 @@ import ./contest { length }
 import ./findings { Finding, Obligation }
 import ./folder { Folder }
 import ./layout { Borrow }
-import ./outcome { Outcome, Source }
+import ./outcome { Outcome }
 import ./pattern { Binding, Pattern, length_of }
 import ./places { Place, Places }
 import ./sparse { SparseLine }
 import ./tree { Entry }
 import ./typos { Patterns }
 import ./vacancies { Vacancy }
+
+// How the check left an entry that may be a slip. One that breaks no rule is only suspected if
+// something is missing. part1.c, which a placeholder captured, isn't a slip for its neighbor's
+// part2.h, so for such an entry a name with a placeholder has to be within one edit.
+table Status | needs_unmet: Bool | placeholder_edits: Size {
+  unwanted   | false             | typos.max_edits
+  tolerated  | true              | typos.max_edits
+  captured   | true              | 1
+}
 
 // What narrows an entry's search: the placeholders for which it has to keep its own values, and the
 // lines of the choices that picked an alternative where it's in place.
@@ -22,107 +31,76 @@ data Limits { placeholders: List<Text>, choices: List<Int> }
 type Suspects = Map<Limits, List<Size>>
 
 // Whether following this hint wouldn't take the entry from its own values and give it to another.
-spec fn keeps_its_place(hint: Finding, placed: Places) -> Bool {
+spec fn keeps_its_place(hint: Finding, places: Places) -> Bool {
   hint.problem is :near_miss(wanted)
-    and every value in wanted.bindings { not placed.rules_out(hint.path, value) }
+    and every value in wanted.bindings { not places.rules_out(hint.path, value) }
 }
 
-pub fn find(
-  folder: Folder,
-  outcome: Outcome,
+// A folder whose lines have all been checked, and what the walk has learned so far.
+pub data Finder {
+  folder: read Folder,
+  outcome: read Outcome,
   is_open: Bool,
-  placed: Places,
-  captures: Captures,
-  edit glossary: Glossary,
-) -> List<Finding> {
-  claim every each in result { each.problem is :near_miss(_) }
-  claim every each in result { keeps_its_place(each, placed) }
-
-  if outcome.vacancies.is_empty() { return [] }
-
-  won_choices = places.won_choices(outcome.placements)
-  var unwanted: Suspects = Map(), tolerated: Suspects = Map(), captured: Suspects = Map()
-  for index in 0..folder.entries.size {
-    edit suspects = match outcome.claimed.get(index) {
-      some(:exact_name) => continue
-      some(:placeholder) => captured
-      some(:wildcard) => tolerated
-      none if is_open or not outcome.is_left_over(folder, index) => tolerated
-      none => unwanted
-    }
-
-    placeholders = placed.at(folder.path_of(index)).placeholders
-    choices = won_choices.get(index) else []
-    suspects.get_or_insert(Limits { placeholders, choices }, []).push(index)
-  }
-
-  // An entry that breaks no rule is only suspected if something is missing.
-  unmet = outcome.vacancies.filter(vacancy => vacancy.is_unmet)
-  pair(folder, placed, captures, edit glossary, unwanted, outcome.vacancies)
-    + pair(folder, placed, captures, edit glossary, tolerated, unmet)
-    + pair_captured(folder, placed, captures, edit glossary, captured, unmet, outcome.sources)
+  places: read Places,
+  captures: read Captures,
 }
 
-// The values that were captured from each entry.
-type Values = Map<Size, List<Binding>>
-
-// part1.c isn't a slip for part1.h, if it's the reason that part1.h is asked for. Nor is it one for
-// its neighbor's part2.h, so a name with a placeholder has to be within one edit.
-fn pair_captured(
-  folder: Folder,
-  placed: Places,
-  captures: Captures,
-  edit glossary: Glossary,
-  suspects: Suspects,
-  unmet: [Vacancy],
-  sources: [Source],
-) -> List<Finding> {
+pub fn Finder.find(self, edit glossary: Glossary) -> List<Finding> {
   claim every each in result { each.problem is :near_miss(_) }
-  claim every each in result { keeps_its_place(each, placed) }
+  claim every each in result { keeps_its_place(each, @places) }
 
-  if unmet.is_empty() { return [] }
+  if @outcome.vacancies.is_empty() { return [] }
 
-  var values: Values = Map()
-  for source in sources {
-    for index in source.entries {
-      captured = source.pattern.capture(folder.entries[index].name) else panic("the name fits")
-      values.get_or_insert(index, []).append(captured)
-    }
-  }
-
-  pair(folder, placed, captures, edit glossary, suspects, unmet, values, placeholder_edits: 1)
+  var found = List<Finding>()
+  for status, suspects in @suspects() { found.append(@pair(status, suspects, edit glossary)) }
+  found
 }
 
-// Gives each suspect its closest vacancy, if any is close, is allowed by its place and isn't for a
-// value that was captured from it.
-fn pair(
-  folder: Folder,
-  placed: Places,
-  captures: Captures,
-  edit glossary: Glossary,
-  suspects: Suspects,
-  vacancies: [Vacancy],
-  values: Values = Map(),
-  placeholder_edits: Size = typos.max_edits,
-) -> List<Finding> {
+fn Finder.suspects(self) -> Map<Status, Suspects> {
+  won_choices = places.won_choices(@outcome.placements)
+  var all = Map<Status, Suspects>()
+  for index in 0..@folder.entries.size {
+    status = @status_of(index) else continue
+    placeholders = @places.at(@folder.path_of(index)).placeholders
+    limits = Limits { placeholders, choices: won_choices.get(index) else [] }
+    all.get_or_insert(status, Map()).get_or_insert(limits, []).push(index)
+  }
+
+  all
+}
+
+// An entry that has a line's exact name isn't suspected.
+fn Finder.status_of(self, index: Size) -> Status? {
+  match @outcome.claimed.get(index) {
+    some(:exact_name) => none
+    some(:placeholder) => :captured
+    some(:wildcard) => :tolerated
+    none if @is_open or not @outcome.is_left_over(@folder, index) => :tolerated
+    none => :unwanted
+  }
+}
+
+// Gives each suspect the closest vacancy that it could fill, if any is close.
+fn Finder.pair(self, status: Status, suspects: Suspects, edit glossary: Glossary) -> List<Finding> {
   claim every each in result { each.problem is :near_miss(_) }
-  claim every each in result { keeps_its_place(each, placed) }
+  claim every each in result { keeps_its_place(each, @places) }
 
-  if suspects.is_empty() or vacancies.is_empty() { return [] }
+  ranked = by_preference(@outcome.vacancies, status)
+  if ranked.is_empty() { return [] }
 
-  ranked = by_preference(vacancies)
+  given = if status == :captured { @values_given() } else { Map() }
   var found = List<Finding>()
   for limits, group in suspects {
     var left = Set.of(group)
     for edits in 0..=typos.max_edits {
       if left.is_empty() { break }
 
-      var names = Names.of(ranked, limits, edits, placeholder_edits)
+      var names = Names.of(ranked, status, limits, edits)
       for index in left.keys() {
-        path = folder.path_of(index)
-        own = values.get(index) else []
-        suspect = Suspect { entry: folder.entries[index], place: placed.at(path), own }
-        wanted = names.closest(ranked, suspect, edits, captures, edit glossary) else continue
+        path = @folder.path_of(index)
+        own = given.get(index) else []
+        suspect = Suspect { entry: @folder.entries[index], place: @places.at(path), own }
+        wanted = names.closest(ranked, suspect, edits, @captures, edit glossary) else continue
         found.push(Finding { path, problem: :near_miss(wanted) })
         _ = left.swap_remove(index)
       }
@@ -132,16 +110,34 @@ fn pair(
   found
 }
 
-// Of equally close vacancies, the first line's win, then the longest values, and then the first.
-fn by_preference(vacancies: [Vacancy]) -> List<read Vacancy> {
-  var lines = Map<Int, Size>(), keys = List<(Size, Int, Size)>()
+// By entry, the values that were captured from it.
+fn Finder.values_given(self) -> Map<Size, List<Binding>> {
+  var given = Map<Size, List<Binding>>()
+  for matches in @outcome.capturing {
+    for index in matches.entries {
+      values = matches.pattern.capture(@folder.entries[index].name) else panic("the name fits")
+      given.get_or_insert(index, []).append(values)
+    }
+  }
+
+  given
+}
+
+// Of one line's equally close names, the lowest rank wins: the longest values, and then the first.
+// `by_preference` sorts listed names by it, and `Hunt.best` picks among a sparse line's by it.
+fn rank(wanted: Obligation, position: Size) -> (Int, Size) { (-length(wanted.bindings), position) }
+
+// Returns the vacancies that such an entry may be a slip for, by their line and then by `rank`.
+fn by_preference(vacancies: [Vacancy], status: Status) -> List<read Vacancy> {
+  var lines = Map<Int, Size>(), keys = List<(Size, (Int, Size))>()
   for id, vacancy in vacancies {
+    if status.needs_unmet and not vacancy.is_unmet { continue }
     wanted = vacancy.obligation()
-    keys.push((lines.get_or_insert(wanted.line, id), -length(wanted.bindings), id))
+    keys.push((lines.get_or_insert(wanted.line, id), rank(wanted, id)))
   }
 
   var ranked = List<read Vacancy>()
-  for (_, _, id) in keys.sorted() { ranked.push(vacancies[id]) }
+  for (_, (_, id)) in keys.sorted() { ranked.push(vacancies[id]) }
   ranked
 }
 
@@ -162,7 +158,7 @@ fn first_of(groups: [List<Size>], will_do: fn(Size) -> Bool) -> Size? {
 data Suspect { entry: read Entry, place: Place, own: [Binding] }
 
 // Whether renaming the entry could meet the obligation, without robbing another value or taking
-// away the obligation's reason.
+// away the obligation's reason. part1.c isn't a slip for part1.h, if it's why that's asked for.
 fn Suspect.could_fill(self, wanted: Obligation) -> Bool {
   (wanted.kind is none or wanted.kind == @entry.kind)
     and not wanted.pattern.fits(@entry.name)
@@ -179,16 +175,11 @@ data Names {
 }
 
 // Files the vacancies that can be this many edits from a slip with these limits.
-fn Names.of(
-  vacancies: [read Vacancy],
-  limits: Limits,
-  edits: Size,
-  placeholder_edits: Size,
-) -> Names {
+fn Names.of(vacancies: [read Vacancy], status: Status, limits: Limits, edits: Size) -> Names {
   var names = Names {}
   for id, vacancy in vacancies {
     if vacancy.lost_choices.any(line => limits.choices.has(line)) { continue }
-    if vacancy.has_placeholder and edits > placeholder_edits { continue }
+    if vacancy.has_placeholder and edits > status.placeholder_edits { continue }
     match vacancy.wanted {
       :any_of(_) => names.sparse.push(id)
       :name(wanted) => if edits <= typos.allowed_edits(wanted.pattern) {

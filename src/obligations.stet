@@ -109,7 +109,7 @@ fn claim_entries(obligation: Obligation, named: Named, edit outcome: Outcome) {
   for index in named.matches { outcome.add_claim(index, grip(pattern)) }
   for index in named.wrong_kinds { _ = outcome.wrong_kinds.get_or_insert(index, obligation) }
   if pattern.has_placeholder() {
-    outcome.sources.push(Source { pattern, entries: named.matches })
+    outcome.capturing.push(Matches { pattern, entries: named.matches })
   }
 }
 

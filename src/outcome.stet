@@ -14,14 +14,14 @@ pub data Outcome {
   wrong_kinds: Map<Size, Obligation> = Map(),  // those that only their kind kept from counting
   placements: List<Placement> = [],
   vacancies: List<Vacancy> = [],
-  sources: List<Source> = [],
+  capturing: List<Matches> = [],  // those of the lines with a new placeholder
 }
 
 // How closely a rule names an entry, from loosest to closest.
 pub type Grip = wildcard | placeholder | exact_name
 
 // A pattern with a new placeholder, and the entries that gave it values, or may have.
-pub data Source { pattern: Pattern, entries: List<Size> }
+pub data Matches { pattern: Pattern, entries: List<Size> }
 
 pub spec fn Outcome.keeps_doubts(self, other: Outcome) -> Bool {
   every entry in other.doubtful { @doubtful.has(entry) }
@@ -76,7 +76,7 @@ pub fn Outcome.merge(edit self, take other: Outcome) {
   @findings.append(take other.findings)
   @placements.append(take other.placements)
   @vacancies.append(take other.vacancies)
-  @sources.append(take other.sources)
+  @capturing.append(take other.capturing)
   for entry, grip in other.claimed { @add_claim(entry, grip) }
   @forbidden.add_all(other.forbidden)
   @doubtful.add_all(other.doubtful)

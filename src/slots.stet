@@ -2,12 +2,12 @@
 part of typos
 
 // Some values of a placeholder, which are known by their positions.
-pub type Values { trie: Trie }
+pub type ValueTrie { trie: Trie }
 
-pub fn Values.of(values: [Text]) -> Values {
+pub fn ValueTrie.of(values: [Text]) -> ValueTrie {
   var filed = Trie.new()
   for id, value in values { filed.add(loose_tokens(:literal(value)), id) }
-  Values { trie: filed }
+  ValueTrie { trie: filed }
 }
 
 // A capital sigma has two lowercase forms, and what's beside a value can decide which it gets.
@@ -31,7 +31,7 @@ pub fn values_within(
   pattern: Pattern,
   placeholder: Str,
   slots: Map<Text, Size>,
-  edit lists: List<Values>,
+  edit lists: List<ValueTrie>,
   name: Str,
   edits: Size,
 ) -> List<List<Size>> {
@@ -58,7 +58,7 @@ fn Search.spots_after(
   edit self,
   parts: [Part],
   slots: Map<Text, Size>,
-  edit lists: List<Values>,
+  edit lists: List<ValueTrie>,
   start: Spot,
 ) -> List<Spot> {
   var spots: List<Spot> = [start]

@@ -5,11 +5,12 @@ part of near_misses
 // has the same ones in every folder.
 pub type Glossary {
   ids: Map<Query, Size> = Map(),
-  values: List<List<Value>> = [],  // by id, with the longest first, and then as they were captured
-  filed: List<typos.Values> = [],  // by id
+  // by id, each in the order of `rank`
+  values: List<List<Candidate>> = [],
+  filed: List<typos.ValueTrie> = [],  // by id
 }
 
-data Value { text: Text, position: Size }
+data Candidate { text: Text, position: Size }
 
 pub fn Glossary.new() -> Glossary { Glossary {} }
 
@@ -17,13 +18,13 @@ pub fn Glossary.new() -> Glossary { Glossary {} }
 fn Glossary.id_of(edit self, captures: Captures, borrow: Borrow, bindings: [Binding]) -> Size {
   id = copy @ids.get_or_insert(captures.query(borrow, bindings), @values.size)
   if id == @values.size {
-    var values = List<Value>()
+    var values = List<Candidate>()
     for position, text in captures.possible_values(borrow, bindings) {
-      values.push(Value { text, position })
+      values.push(Candidate { text, position })
     }
 
     values.sort_by_int(value => -length_of(value.text))
-    @filed.push(typos.Values.of(values.map(value => copy value.text)))
+    @filed.push(typos.ValueTrie.of(values.map(value => copy value.text)))
     @values.push(values)
   }
 
@@ -33,11 +34,11 @@ fn Glossary.id_of(edit self, captures: Captures, borrow: Borrow, bindings: [Bind
 // One suspect's search of one line.
 data Hunt { suspect: read Suspect, edits: Size, line: read SparseLine, captures: read Captures }
 
-// Gives `borrows` the longest values, and then the first, that make `open` a hint.
+// Gives `borrows` the values that make `open` a near miss, and have the lowest `rank`.
 fn Hunt.best(self, open: Obligation, borrows: [Borrow], edit glossary: Glossary) -> Obligation? {
   claim if result is some(wanted) { @suspect.could_fill(wanted) }
 
-  [borrow, ..] = borrows else return if @is_hint(open) { open } else { none }
+  [borrow, ..] = borrows else return if @is_near_miss(open) { open } else { none }
 
   var found = List<(Size, Obligation)>()
   for value in @candidates(open, borrows, edit glossary) {
@@ -48,7 +49,7 @@ fn Hunt.best(self, open: Obligation, borrows: [Borrow], edit glossary: Glossary)
     }
   }
 
-  found.min_by(((position, wanted)) => (-length(wanted.bindings), position))?.1
+  found.min_by(((position, wanted)) => rank(wanted, position))?.1
 }
 
 // Returns the values of the first borrow that could lead to the best hint.
@@ -57,7 +58,7 @@ fn Hunt.candidates(
   open: Obligation,
   borrows: [Borrow],
   edit glossary: Glossary,
-) -> List<Value> {
+) -> List<Candidate> {
   if open.kind is some(kind) and kind != @suspect.entry.kind { return [] }
 
   borrow = borrows[0]
@@ -74,17 +75,18 @@ fn Hunt.candidates(
     @edits <= typos.allowed_edits(with_value(open, borrow, values[group[0]]).pattern)
   })
 
-  id = first_of(allowed, each => @is_hint(with_value(open, borrow, values[each]))) else return []
+  id = first_of(allowed, each => @is_near_miss(with_value(open, borrow, values[each])))
+    else return []
   [copy values[id]]
 }
 
-fn with_value(open: Obligation, borrow: Borrow, value: Value) -> Obligation {
+fn with_value(open: Obligation, borrow: Borrow, value: Candidate) -> Obligation {
   binding = Binding { name: borrow.name, value: value.text }
   Obligation { ..open, pattern: open.pattern.fill([binding]), bindings: open.bindings + [binding] }
 }
 
 // Whether one of the line's names has room, and the suspect is a near miss for it.
-fn Hunt.is_hint(self, wanted: Obligation) -> Bool {
+fn Hunt.is_near_miss(self, wanted: Obligation) -> Bool {
   @line.has_room_for(wanted)
     and @suspect.could_fill(wanted)
     and typos.is_close(wanted.pattern, @suspect.entry.name, @edits)

@@ -68,7 +68,7 @@ test "a pattern that's added after a search is found" {
 }
 
 fn close_values(pattern: Str, xs: [Text], ys: [Text], name: Str, edits: Size) -> List<Text> {
-  var lists: List<Values> = [Values.of(xs), Values.of(ys)]
+  var lists: List<ValueTrie> = [ValueTrie.of(xs), ValueTrie.of(ys)]
   slots = Map<Text, Size>.of_pairs([("x", 0), ("y", 1)])
   groups = values_within(pattern_of(pattern), "x", slots, edit lists, name, edits)
   expect groups.all(group => Set.of(group.map(id => xs[id].char_count())).size == 1)

@@ -11,7 +11,7 @@ spec fn fits_with(pattern: Pattern, bindings: [Binding], name: Str) -> Bool {
 // values and fits with them.
 spec fn is_rival(
   pattern: Pattern,
-  captured: Captures,
+  captures: Captures,
   borrows: [Borrow],
   bindings: [Binding],
   rival: [Binding],
@@ -20,9 +20,9 @@ spec fn is_rival(
   borrow = borrows.first() else return rival == bindings and fits_with(pattern, bindings, name)
   value = rival.get(bindings.size)?.value else return false
   next = bindings + [Binding { name: borrow.name, value }]
-  captured.offers(borrow, bindings, value)
+  captures.offers(borrow, bindings, value)
     and name.bytes.contains(value.bytes)
-    and is_rival(pattern, captured, borrows[1..], next, rival, name)
+    and is_rival(pattern, captures, borrows[1..], next, rival, name)
 }
 
 spec fn Contest.reaches(self, entry: Size, least: Int) -> Bool {
@@ -38,7 +38,7 @@ spec fn Contest.has_rivals(
   self,
   folder: Folder,
   pattern: Pattern,
-  captured: Captures,
+  captures: Captures,
   borrows: [Borrow],
   bindings: [Binding],
   among: [Size],
@@ -46,7 +46,7 @@ spec fn Contest.has_rivals(
   every entry in among {
     every rival: List<Binding> {
       if entry < folder.entries.size
-          and is_rival(pattern, captured, borrows, bindings, rival, folder.entries[entry].name) {
+          and is_rival(pattern, captures, borrows, bindings, rival, folder.entries[entry].name) {
         @reaches(entry, length(rival))
       }
     }
