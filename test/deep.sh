@@ -1,54 +1,48 @@
 #!/bin/sh
-# Tries mirrors and bans with the built program, $PROGRAM, on very deep trees and very wide ones.
-# Each run takes a few seconds at most, so the time limit only catches work that grows too fast.
-set -eu
-trap 'rm -rf tree' EXIT
+# Tries the built program, $PROGRAM, on very deep trees, and mirrors and bans on very wide ones too.
+. "$(dirname "$0")/timed.sh"
 
-# Runs the program with few file descriptors, and checks its exit code and its standard error, less
-# any commas.
-expect() {
-  code=0
-  (ulimit -n 256 && exec timeout 20 "$PROGRAM" layout tree) > out 2> err || code=$?
-  [ "$code: $(tr -d , < err)" = "$1: $2" ] || { echo "expected $1: $2, but got $code: $(cat err)"; exit 1; }
-}
-
-cat > layout <<'END'
-src/
-  {dir**}/
-    {unit}.py any
-tests/
-  {dir**}/
-    test_{unit}.py any
-**/
-  *.pem any forbidden
-END
+mirror='src/\n  {dir**}/\n    {unit}.py any\ntests/\n  {dir**}/\n    test_{unit}.py any\n'
+ban='**/\n  *.pem any forbidden\n'
 
 # 2,000 levels, whose path is far longer than the system's limit of 4,096 bytes.
 bottom=$(printf 'package/%.0s' $(seq 2000))
 mkdir -p "tree/src/${bottom}a.py" tree/tests
-expect 1 "layout-check: 1 violation"
+expect "$mirror$ban" 1 0
 [ "$(cat out)" = "tests/${bottom}test_a.py: missing: expected an entry (line 6, dir=${bottom%/}, unit=a)" ]
 
 mkdir -p "tree/tests/${bottom}test_a.py"
-expect 0 ""
+expect "$mirror$ban" 0 0
 
 mkdir -p "tree/tests/${bottom}test_a.py/key.pem"
-expect 1 "layout-check: 1 violation"
+expect "$mirror$ban" 1 0
 [ "$(cat out)" = "tests/${bottom}test_a.py/key.pem/: extra: *.pem is forbidden (line 8)" ]
 rm -r tree
 
-# 20,000 folders with 100,000 files, on each side.
-mkdir -p tree/src tree/tests
-seq -f 'part%05g' 20000 > folders
-(cd tree/src && xargs mkdir) < folders
-(cd tree/tests && xargs mkdir) < folders
-for unit in a b c d e; do
-  sed "s|.*|tree/src/&/$unit.py\ntree/tests/&/test_$unit.py|" folders | xargs touch
+# A path that's over that limit too, with a line of the layout for each of its 100 levels.
+name=$(printf '%0100d' 0)
+path=tree levels="" indent=""
+for _ in $(seq 100); do
+  path="$path/$name"
+  levels="$levels$indent*/\n"
+  indent="$indent "
 done
-expect 0 ""
+mkdir -p "$path"
+expect "$levels${indent}bottom\n" 1 0
+rm -r tree
+
+# 20,000 folders with 100,000 files, on each side.
+seq -f '%05g' 20000 > ids
+folders src 'part&' < ids
+folders tests 'part&' < ids
+for unit in a b c d e; do
+  files src "part&/$unit.py" < ids
+  files tests "part&/test_$unit.py" < ids
+done
+expect "$mirror$ban" 0 0
 
 # Every folder of the mirror is absent, and has a stray one that's close to it.
-rm -r tree/tests/*
-sed 's|^part|tree/tests/prat|' folders | xargs mkdir
-expect 1 "layout-check: 120000 violations"
+rm -r tree/tests
+folders tests 'prat&' < ids
+expect "$mirror$ban" 120000 20000
 [ "$(grep -c '^tests/prat\([0-9]*\)/: near miss: close to part\1/ ' out)" = 20000 ]

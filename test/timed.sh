@@ -5,16 +5,22 @@ export LC_ALL=C
 trap 'rm -rf tree' EXIT
 seconds=20
 
-# Checks tree/ against a layout in printf's notation. It expects that many violations and near
-# misses, or with `-` any number of near misses.
+# expect LAYOUT VIOLATIONS NEAR_MISSES [OPTION...]
+# Checks tree/ against a layout in printf's notation, with few file descriptors. It expects the exit
+# code and the totals for that many violations, and that many near misses. Its report is in out.
 expect() {
   printf "$1" > layout
+  case $2 in
+    0) wanted="exit code 0, '', $3 near misses" ;;
+    1) wanted="exit code 1, 'layout-check: 1 violation', $3 near misses" ;;
+    *) wanted="exit code 1, 'layout-check: $2 violations', $3 near misses" ;;
+  esac
+
+  shift 3
   code=0
-  timeout "$seconds" "$PROGRAM" layout tree > out 2> err || code=$?
+  (ulimit -n 256 && exec timeout "$seconds" "$PROGRAM" "$@" layout tree) > out 2> err || code=$?
   hints=$(grep -c ': near miss: ' out) || true
-  if [ "$3" = - ]; then hints=-; fi
-  found="exit code $code, $(tr -cd 0-9 < err | grep . || echo 0) violations, $hints near misses"
-  wanted="exit code $(($2 > 0)), $2 violations, $3 near misses"
+  found="exit code $code, '$(tr -d , < err)', $hints near misses"
   [ "$found" = "$wanted" ] || { cat layout; echo "expected $wanted, but got $found"; exit 1; }
 }
 
