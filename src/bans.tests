@@ -1,4 +1,6 @@
-import ./helpers { summary }
+import ./helpers { findings_of, summary }
+import ./report
+import ./samples { Batch }
 
 const ban = "**/\n *.pem any forbidden\n"
 
@@ -73,4 +75,25 @@ test "a ban can use captured values" {
 
 test "a folder that a ban can't list is unchecked, even if it's free" {
   expect summary(with_ban("d/"), "d/e/!") == "unreadable d/e/"
+}
+
+test "a ban at the top of a layout clears no path that was at fault or unchecked" {
+  set_time_limit(120s)
+  batch = each(Batch.all)
+  for seed in 0..1000 {
+    sample = batch.sample(seed)
+    layout = sample.top.text()
+    plain = "**/\n {["a any", "*.c", "b*/", "* any"][seed % 4]} forbidden\n"
+    narrowed = "{plain} ignore {["a", "b*", "*"][seed % 3]}\n"
+    paths = sample.with_closed("a/b/")
+    before = findings_of(layout, paths).filter(each => each.severity() != :note)
+    for banning in [plain + layout, layout + plain, narrowed + layout] {
+      after = findings_of(banning, paths)
+      cleared = before.filter(each => {
+        not after.any(other => other.path == each.path and other.severity() == each.severity())
+      })
+
+      expect (banning, paths, cleared.map(report.line)) == (banning, paths, [])
+    }
+  }
 }

@@ -1,16 +1,13 @@
 import system
-import ./helpers { findings_of, summary }
+import ./helpers { captures_x, findings_of, summary }
 import ./report
 
-// The values of {x} are the files in the folders of x/.
-const source = "x/\n */\n  \{x}\n"
-
 fn with_both(lines: Str, paths: Str) -> Text {
-  summary(source + lines, "x/a/api x/b/api-v2 {paths}")
+  summary(captures_x + lines, "x/a/api x/b/api-v2 {paths}")
 }
 
 test "an entry is only the wrong type for its own value" {
-  found = findings_of(source + `{x}-*`, "x/a/api x/b/api-v2 api-v2-prod/")
+  found = findings_of(captures_x + `{x}-*`, "x/a/api x/b/api-v2 api-v2-prod/")
   expect found.map(report.line)
     == ["api-v2-prod/: wrong type: expected a file, found a folder (line 4, x=api-v2)"]
 }
@@ -35,10 +32,10 @@ test "an exact name counts for all the values that spell it" {
 }
 
 test "a length is in bytes on disk" {
-  expect summary(source + `*{x}* exactly 1`, "x/a/abc x/a/éé abc-éé") == "missing *abc*"
+  expect summary(captures_x + `*{x}* exactly 1`, "x/a/abc x/a/éé abc-éé") == "missing *abc*"
 
   odd = system.decode_file_name([0xff])
-  expect summary(source + `*{x}* exactly 1`, "x/a/ab x/a/{odd} ab-{odd}") == "missing *{odd}*"
+  expect summary(captures_x + `*{x}* exactly 1`, "x/a/ab x/a/{odd} ab-{odd}") == "missing *{odd}*"
 }
 
 test "a placeholder that's written twice adds its length once" {
@@ -47,7 +44,7 @@ test "a placeholder that's written twice adds its length once" {
 }
 
 // Here api is known, and other values may be in a folder that can't be read.
-fn with_gap(lines: Str, paths: Str) -> Text { summary(source + lines, "x/a/api x/b/! {paths}") }
+fn with_gap(lines: Str, paths: Str) -> Text { summary(captures_x + lines, "x/a/api x/b/! {paths}") }
 
 const unchecked = `unreadable x/b/, unknown_values {x}-*`
 
@@ -59,7 +56,7 @@ test "a value isn't missing if entries in doubt could make up its count" {
 
 test "an entry in doubt isn't among those that were found" {
   (count, ending) = each(("exactly 1", "found 2: api-a, api-b"), ("exactly 4", "found 2"))
-  found = findings_of("{source}\{x}-* {count}", "x/a/api x/b/! api-a api-b api-v2-a")
+  found = findings_of("{captures_x}\{x}-* {count}", "x/a/api x/b/! api-a api-b api-v2-a")
   expect report.line(found[0]).ends_with("{ending} (line 4, x=api)")
 }
 

@@ -5,6 +5,9 @@ import ./parser
 import ./report
 import ./tree { Entry, Kind, Listing, Tree }
 
+// The start of a layout. The values of {x} are the files in the folders of x/.
+pub const captures_x = "x/\n */\n  \{x}\n"
+
 pub data FakeTree { folders: Map<Text, Map<Text, Kind>>, unreadable: Set<Text> }
 
 // `paths` has spaces between its paths. `a/` is a folder, `a/!` one that can't be read, and `a@` a
@@ -46,12 +49,12 @@ pub fn findings_of(layout: Str, paths: Str) -> List<Finding> {
 }
 
 // The report if every line that could be sparse is, and the report if none is.
-pub fn sparse_and_listed(layout: Str, paths: Str) -> (List<Text>, List<Text>) {
+pub fn sparse_and_dense(layout: Str, paths: Str) -> (List<Text>, List<Text>) {
   parsed = parser.parse(layout)
   with Tree = FakeTree.new(paths) {
     sparse = checker.check(parsed, names_per_entry: 0)
-    listed = checker.check(parsed, names_per_entry: 1_000_000)
-    (sparse.map(report.line), listed.map(report.line))
+    dense = checker.check(parsed, names_per_entry: 1_000_000)
+    (sparse.map(report.line), dense.map(report.line))
   }
 }
 
@@ -68,6 +71,14 @@ pub fn label(finding: Finding) -> Text {
     :unreadable(_) => "unreadable"
     :unknown_values(_, _) => "unknown_values"
   }
+}
+
+// Such as "missing a/b". An extra entry and a wrongly typed one are both "unwanted".
+pub fn violations(found: [Finding]) -> List<Text> {
+  found.filter(finding => finding.severity() == :violation).map(finding => {
+    kind = label(finding).replace("extra", "unwanted").replace("wrong_type", "unwanted")
+    "{kind} {finding.path}"
+  })
 }
 
 // Such as "missing a/b, extra c".

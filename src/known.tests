@@ -1,13 +1,13 @@
 import random
 import ./helpers { findings_of }
-import ./samples
+import ./samples { Batch }
 
 // The model goes by the printed lines alone.
 test "a report keeps its new and unchecked lines in order, and the verdict goes by them" {
   for seed in 0..1000 {
-    sample = samples.make(u64(seed), if seed % 2 == 0 { samples.varied } else { samples.nested })
-    closed = sample.paths.filter(path => path.ends_with("b/a/")).map(path => "{path}!")
-    found = findings_of(sample.top.text(), (sample.paths + closed).join(" "))
+    batch: Batch = if seed % 2 == 0 { :varied } else { :nested }
+    sample = batch.sample(seed)
+    found = findings_of(sample.top.text(), sample.with_closed("b/a/"))
     whole = found.map(report.line)
 
     var rng = random.new(u64(seed))

@@ -1,9 +1,8 @@
 // Compares the checker with a slow model, which tries every value for every placeholder.
 import glob
 import ./findings
-import ./helpers { findings_of, is_within, label }
-import ./report
-import ./samples { Block, Deep, Item, Named, Sample }
+import ./helpers { findings_of, is_within, violations }
+import ./samples { Batch, Block, Deep, Item, Named, Sample }
 
 // The placeholders' values, and for each enclosing line's id, the path that it matched.
 type Match = Map<Text, Text>
@@ -468,30 +467,6 @@ fn Model.obligation(
   }
 }
 
-// The model doesn't tell an extra entry from a wrongly typed one.
-fn violations(found: [findings.Finding]) -> List<Text> {
-  found.filter(finding => finding.severity() == :violation).map(finding => {
-    kind = label(finding).replace("extra", "unwanted").replace("wrong_type", "unwanted")
-    "{kind} {finding.path}"
-  })
-}
-
-table Batch | size: Int {
-  varied    | 8000
-  ambiguous | 3000
-  nested    | 3000
-  mirrors   | 1000
-}
-
-fn Batch.sample(self, seed: Int) -> Sample {
-  match self {
-    :varied => samples.make(u64(seed), samples.varied)
-    :ambiguous => samples.make(u64(seed), samples.ambiguous)
-    :nested => samples.make(u64(seed), samples.nested)
-    :mirrors => samples.make_mirrors(u64(seed))
-  }
-}
-
 test "the checker finds what the model finds" {
   set_time_limit(120s)
   batch = each(Batch.all)
@@ -530,63 +505,6 @@ test "the checker gives the model's hints" {
   for seed in 0..min(batch.size, 2000) { expect_model_hints(batch.sample(seed)) }
 }
 
-test "the checker gives the model's hints, where the values look alike" {
-  set_time_limit(120s)
-  for seed in 0..2000 { expect_model_hints(samples.make_lookalikes(u64(seed))) }
-}
-
-fn folders_of(sample: Sample) -> List<Text> { sample.paths.filter(path => path.ends_with("/")) }
-
-test "an unreadable folder never makes up a violation, or turns a failure into a pass" {
-  set_time_limit(120s)
-  batch = each(Batch.all)
-  for seed in 0..batch.size {
-    sample = batch.sample(seed)
-    layout = sample.top.text()
-    paths = sample.paths.join(" ")
-    truth = violations(findings_of(layout, paths))
-    is_deep = batch is :nested | :mirrors
-    for folder in folders_of(sample).filter(path => is_deep or path.count("/") <= 2) {
-      found = findings_of(layout, "{paths} {folder}!")
-      expect found.all(finding => finding.path == folder or not finding.path.starts_with(folder))
-      match findings.verdict(found) {
-        :fits => expect truth.is_empty()
-        :broken => expect not truth.is_empty()
-        :incomplete =>
-          expect found.any(each => each.path == folder and each.problem is :unreadable(_))
-      }
-
-      // An entry that no line allows may also be forbidden, for a value that couldn't be read.
-      made_up = violations(found).filter(each => {
-        not truth.has(each) and not truth.has(each.replace("unwanted", "forbidden"))
-      })
-
-      // With a choice, knowing less can make another alternative the closest.
-      if not sample.has_choice { expect (layout, folder, made_up) == (layout, folder, []) }
-    }
-  }
-}
-
-test "no report has the same line twice, and the totals count what's printed" {
-  set_time_limit(120s)
-  batch = each(Batch.all)
-  for seed in 0..batch.size {
-    sample = batch.sample(seed)
-    layout = sample.top.text()
-    closed = sample.paths.filter(path => path.ends_with("a/")).map(path => "{path}!")
-    for paths in [sample.paths, sample.paths + closed] {
-      found = findings_of(layout, paths.join(" "))
-      lines = found.map(report.line)
-      expect (layout, lines) == (layout, Set.of(lines).keys())
-
-      unchecked = lines.count(line => line.contains(": unchecked: "))
-      hints = lines.count(line => line.contains(": note: ") or line.contains(": near miss: "))
-      numbers = report.totals(found).replace(",", "").words().filter_map(word => word.to_int())
-      expect (numbers[0], numbers[1..].sum()) == (lines.size - unchecked - hints, unchecked)
-    }
-  }
-}
-
 // A choice may pass by an alternative that doesn't need the folder.
 test "a tree doesn't pass if a folder that a deep line reaches is unreadable" {
   set_time_limit(120s)
@@ -599,32 +517,10 @@ test "a tree doesn't pass if a folder that a deep line reaches is unreadable" {
     paths = sample.paths.join(" ")
     var model = Model { sample }
     _ = model.check()
-    for folder in folders_of(sample).filter(path => model.reached.has(path)) {
+    for folder in sample.folders().filter(path => model.reached.has(path)) {
       found = findings_of(layout, "{paths} {folder}!")
       is_reported = found.any(each => each.path == folder and each.problem is :unreadable(_))
       expect (layout, folder, is_reported) == (layout, folder, true)
-    }
-  }
-}
-
-test "a ban at the top of a layout clears no path that was at fault or unchecked" {
-  set_time_limit(120s)
-  batch = each(Batch.all)
-  for seed in 0..1000 {
-    sample = batch.sample(seed)
-    layout = sample.top.text()
-    plain = "**/\n {["a any", "*.c", "b*/", "* any"][seed % 4]} forbidden\n"
-    narrowed = "{plain} ignore {["a", "b*", "*"][seed % 3]}\n"
-    closed = sample.paths.filter(path => path.ends_with("a/b/")).map(path => "{path}!")
-    paths = (sample.paths + closed).join(" ")
-    before = findings_of(layout, paths).filter(each => each.severity() != :note)
-    for with_ban in [plain + layout, layout + plain, narrowed + layout] {
-      after = findings_of(with_ban, paths)
-      cleared = before.filter(each => {
-        not after.any(other => other.path == each.path and other.severity() == each.severity())
-      })
-
-      expect (with_ban, paths, cleared.map(report.line)) == (with_ban, paths, [])
     }
   }
 }

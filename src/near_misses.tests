@@ -1,4 +1,4 @@
-import ./helpers { findings_of, summary }
+import ./helpers { captures_x, findings_of, summary }
 
 fn hints(layout: Str, paths: Str) -> Text {
   found = findings_of(layout, paths).filter_map(finding => {
@@ -82,66 +82,63 @@ test "an entry isn't a slip for what it asks for, or for what its neighbor does"
   expect hints("one of\n main.c forbidden\n all of\n  \{a}.c\n  \{a}.h", "main.c") == ""
 }
 
-// The values of {x} are the files in the folders of x/.
-const source = "x/\n */\n  \{x}\n"
-
 test "a file that may be an unread service's isn't a slip for a known one's" {
   paths = "x/a/db x/b/! test_api.py test_billing.py test_search.py"
-  expect hints(source + `test_{x}*.py at least 1`, paths) == ""
+  expect hints(captures_x + `test_{x}*.py at least 1`, paths) == ""
 }
 
 test "an entry whose closest name is ruled out gets the closest that isn't" {
-  layout = source + "\{x}-*\n\{x}-runbook.md except api*\n\{x}-runbooks.rd except app*"
+  layout = captures_x + "\{x}-*\n\{x}-runbook.md except api*\n\{x}-runbooks.rd except app*"
   expect hints(layout, "x/a/api x/a/app api-runbook.md") == "api-runbook.md for api-runbooks.rd"
 }
 
 test "an entry is in place for every line that lists its folder, whichever comes first" {
   placing = "d/\n \{x}-*\n"
   asking = "d/\n ...\n \{x}-runbook.md except api*\n \{x}-runbooks.rd except app*\n"
-  layout = source + each(placing + asking, asking + placing)
+  layout = captures_x + each(placing + asking, asking + placing)
   expect hints(layout, "x/a/api x/a/app d/api-runbook.md") == "d/api-runbook.md for api-runbooks.rd"
   expect hints(layout, "x/b/! x/a/app d/api-runbook.md") == ""
 }
 
 test "an entry that's in place for two values may be a slip for those, and no third" {
-  layout = source + "*\{x}*\n\{x}-app.md except apt* "
+  layout = captures_x + "*\{x}*\n\{x}-app.md except apt* "
   paths = "x/a/api x/a/app x/a/apt apt-app.md"
   expect hints(layout + "api*", paths) == "apt-app.md for app-app.md"
   expect hints(layout + "app*", paths) == ""
 }
 
 test "a slip that puts a file in place for another value gets no hint" {
-  expect hints(source + `{x}-*.yaml at least 1`, "x/a/api x/a/app app-a.yaml app-b.yaml") == ""
+  expect hints(captures_x + `{x}-*.yaml at least 1`, "x/a/api x/a/app app-a.yaml app-b.yaml") == ""
 }
 
 test "an unread value only rules out hints for its own placeholder" {
   asks = each("api-eu.c", `api-{y}.c`)
-  layout = source + "y/\n \{y}\n\{x}-\{y}.c optional\n{asks}"
+  layout = captures_x + "y/\n \{y}\n\{x}-\{y}.c optional\n{asks}"
   expect hints(layout, "x/b/! y/eu app-eu.c") == "app-eu.c for api-eu.c"
 }
 
 test "an entry that no unread value could have is still a suspect" {
   expect hints(
-    source + `{x}-*.yaml exactly 1`,
+    captures_x + `{x}-*.yaml exactly 1`,
     "x/a/api x/a/app x/b/! api-a.yaml api-b.yaml api-v2-a.yaml",
   ) == "api-a.yaml for app-*.yaml, api-b.yaml for app-*.yaml"
 }
 
 test "a later line that lists the folder can bring a hint back" {
-  layout = source + "d/\n \{x}_*.c exactly 1\n"
+  layout = captures_x + "d/\n \{x}_*.c exactly 1\n"
   paths = "x/a/api x/a/api-v2 d/api-v2_eu.c"
   expect hints(layout, paths) == ""
   expect hints(layout + "d/\n \{x}-*.c", paths) == "d/api-v2_eu.c for api_*.c"
 }
 
 test "an entry in place gets its own value's hint, unless it may also be for an unread one" {
-  layout = source + "\{x}-*.md\n\{x}-runbook.md\n"
+  layout = captures_x + "\{x}-*.md\n\{x}-runbook.md\n"
   paths = "x/a/billing x/b/! billing-runbok.md"
   expect hints(layout, paths) == "billing-runbok.md for billing-runbook.md"
   expect hints(layout + `{x}.md optional`, paths) == ""
 }
 
-const either_ending = source + "one of\n \{x}-*.yaml exactly 1\n \{x}-*.yml exactly 1\n"
+const either_ending = captures_x + "one of\n \{x}-*.yaml exactly 1\n \{x}-*.yml exactly 1\n"
 
 test "a file that fits another alternative may be a slip for the closest" {
   paths = "x/a/billing x/a/orders x/a/search billing-a.yaml orders-a.yaml search-a.yml"
@@ -156,21 +153,21 @@ test "a file that fits one choice may be a slip for any alternative of another" 
 
 test "a choice inside an alternative that isn't explained rules out no hint" {
   inner = " one of\n  \{x}-*.yaml exactly 1\n  \{x}-*.yml exactly 1\n"
-  layout = source + "one of\n *.yaml exactly 2\n{inner}"
+  layout = captures_x + "one of\n *.yaml exactly 2\n{inner}"
   expect hints(layout, "x/a/billing x/a/orders billing-a.yaml")
     == "billing-a.yaml for billing-*.yml"
 }
 
 test "the longest value only breaks a tie within the first line" {
   both = "x/a/api x/a/api-v2"
-  expect hints(source + `{x}-*.yaml exactly 1`, "{both} api-v2-a.yml")
+  expect hints(captures_x + `{x}-*.yaml exactly 1`, "{both} api-v2-a.yml")
     == "api-v2-a.yml for api-v2-*.yaml"
-  expect hints(source + "\{x}-*.yaml\n\{x}.yaml", "{both} api-v2.yml")
+  expect hints(captures_x + "\{x}-*.yaml\n\{x}.yaml", "{both} api-v2.yml")
     == "api-v2.yml for api-*.yaml"
 }
 
 test "between values that are as long in bytes, the first one captured wins" {
-  layout = source + `{x}.yaml`
+  layout = captures_x + `{x}.yaml`
   expect hints(layout, "x/a/api x/b/app apt.yaml") == "apt.yaml for api.yaml"
   expect hints(layout, "x/a/app x/b/api apt.yaml") == "apt.yaml for app.yaml"
   expect hints(layout, "x/a/app x/b/apé apt.yaml") == "apt.yaml for apé.yaml"

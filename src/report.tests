@@ -1,4 +1,5 @@
 import ./helpers { findings_of }
+import ./samples { Batch }
 
 fn lines(layout: Str, paths: Str) -> Text { findings_of(layout, paths).map(line).join("\n") }
 
@@ -44,4 +45,23 @@ test "a violation that's printed just like an earlier doubt still breaks the tre
   extra = Finding { path: "a: unchecked: can't read this folder: b", problem: :extra(:file) }
   expect distinct([doubt, extra]) == [extra]
   expect distinct([extra, doubt]) == [extra]
+}
+
+test "no report has the same line twice, and the totals count what's printed" {
+  set_time_limit(120s)
+  batch = each(Batch.all)
+  for seed in 0..batch.size {
+    sample = batch.sample(seed)
+    layout = sample.top.text()
+    for paths in [sample.paths.join(" "), sample.with_closed("a/")] {
+      found = findings_of(layout, paths)
+      printed = found.map(line)
+      expect (layout, printed) == (layout, Set.of(printed).keys())
+
+      unchecked = printed.count(text => text.contains(": unchecked: "))
+      hints = printed.count(text => text.contains(": note: ") or text.contains(": near miss: "))
+      numbers = totals(found).replace(",", "").words().filter_map(word => word.to_int())
+      expect (numbers[0], numbers[1..].sum()) == (printed.size - unchecked - hints, unchecked)
+    }
+  }
 }

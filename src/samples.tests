@@ -5,9 +5,9 @@ pub const placeholders: List<Text> = [`{x}`, `{y}`, `{z}`]
 
 // Whatever one of the patterns captures from one of the names is one of the names too.
 // `paths` has the placeholders that a deep line can have, with none for `**/`.
-pub data Vocabulary { names: List<Text>, patterns: List<Text>, paths: List<Text?> = [] }
+data Vocabulary { names: List<Text>, patterns: List<Text>, paths: List<Text?> = [] }
 
-pub const varied = Vocabulary {
+const varied = Vocabulary {
   names: ["a", "b", "a.c", "b.c", "a-b", "b-a"],
   patterns: [
     "a",
@@ -31,13 +31,13 @@ pub const varied = Vocabulary {
 }
 
 // Here a name often fits a line for several values.
-pub const ambiguous = Vocabulary {
+const ambiguous = Vocabulary {
   names: ["a", "b", "a-b", "b-a", "a-b-a", "b-a-b", "a-b-a-b"],
   patterns: ["a", "*", `{x}`, `{y}`, `{x}-*`, `*{x}*`, `{y}*`, `{x}-{y}`, `{x}-{y}*`, `{y}-{z}`],
 }
 
 // Here a third of the lines are deep. With fewer names, two subtrees often have the same paths.
-pub const nested = Vocabulary {
+const nested = Vocabulary {
   names: ["a", "b", "a.c", "b.c"],
   patterns: ["a", "b", "a.c", "*", "*.c", `{x}`, `{x}`, `{y}`, `{x}.c`, `{x}.c`, `{y}.c`, `{x}*`],
   paths: [none, none, `{d}`, `{d}`, `{d}`, `{d}`, `{e}`],
@@ -96,6 +96,33 @@ pub data Sample {
   paths: List<Text>,
 }
 
+pub fn Sample.folders(self) -> List<Text> { @paths.filter(path => path.ends_with("/")) }
+
+// The tree as `FakeTree` takes it, where the folders whose paths have this ending can't be read.
+pub fn Sample.with_closed(self, ending: Str) -> Text {
+  closed = @folders().filter(path => path.ends_with(ending)).map(path => "{path}!")
+  (@paths + closed).join(" ")
+}
+
+// Each style of sample, and how many seeds a test of it can afford.
+pub table Batch | size: Int {
+  varied        | 8000
+  ambiguous     | 3000
+  nested        | 3000
+  mirrors       | 1000
+  lookalikes    | 2000
+}
+
+pub fn Batch.sample(self, seed: Int) -> Sample {
+  match self {
+    :varied => make(u64(seed), varied)
+    :ambiguous => make(u64(seed), ambiguous)
+    :nested => make(u64(seed), nested)
+    :mirrors => make_mirrors(u64(seed))
+    :lookalikes => make_lookalikes(u64(seed))
+  }
+}
+
 data Maker {
   rng: Rng,
   vocabulary: Vocabulary,
@@ -107,7 +134,7 @@ data Maker {
   in_deep: Bool = false,
 }
 
-pub fn make(seed: u64, vocabulary: Vocabulary) -> Sample {
+fn make(seed: u64, vocabulary: Vocabulary) -> Sample {
   var maker = Maker { rng: random.new(seed), vocabulary }
   top = maker.block(depth: 0, in_choice: false)
   paths = maker.paths("", depth: 0)
@@ -115,7 +142,7 @@ pub fn make(seed: u64, vocabulary: Vocabulary) -> Sample {
 }
 
 // The folders x/ and y/ give the values, and one or two lines say which files d/ holds.
-pub fn make_lookalikes(seed: u64) -> Sample {
+fn make_lookalikes(seed: u64) -> Sample {
   var maker = Maker { rng: random.new(seed), vocabulary: lookalike, choice_odds: 3 }
   var items: List<Item> = [maker.source("x"), maker.source("y")]
   for _ in 0..=maker.rng.below(2) {
@@ -136,7 +163,7 @@ pub fn make_lookalikes(seed: u64) -> Sample {
 }
 
 // The paths in s/ and s2/ are mirrored in t/ and u/, which have most of the same entries.
-pub fn make_mirrors(seed: u64) -> Sample {
+fn make_mirrors(seed: u64) -> Sample {
   var maker = Maker { rng: random.new(seed), vocabulary: nested }
   var items = List<Item>()
   for name in ["s*", "t", "u"] {

@@ -1,31 +1,22 @@
 // A sparse line skips most of its names, which mustn't change the report.
 import random { Rng }
-import ./helpers { sparse_and_listed }
-import ./samples
+import ./helpers { sparse_and_dense }
+import ./samples { Batch }
 
 // Returns how many hints the report has.
 fn expect_same(layout: Str, paths: Str) -> Int {
-  (sparse, listed) = sparse_and_listed(layout, paths)
-  expect (layout, paths, sparse) == (layout, paths, listed)
-  listed.count(line => line.contains(": near miss: "))
+  (sparse, dense) = sparse_and_dense(layout, paths)
+  expect (layout, paths, sparse) == (layout, paths, dense)
+  dense.count(line => line.contains(": near miss: "))
 }
 
 test "the model's samples get the same report with sparse lines as without" {
   set_time_limit(120s)
-  style = each(0..5)
-  for number in 0..1000 {
-    seed = u64(number)
-    sample = match style {
-      0 => samples.make(seed, samples.varied)
-      1 => samples.make(seed, samples.ambiguous)
-      2 => samples.make(seed, samples.nested)
-      3 => samples.make_mirrors(seed)
-      else => samples.make_lookalikes(seed)
-    }
-
-    closed = sample.paths.filter(path => path.ends_with("b/")).map(path => "{path}!")
-    for paths in [sample.paths, sample.paths + closed] {
-      _ = expect_same(sample.top.text(), paths.join(" "))
+  batch = each(Batch.all)
+  for seed in 0..1000 {
+    sample = batch.sample(seed)
+    for paths in [sample.paths.join(" "), sample.with_closed("b/")] {
+      _ = expect_same(sample.top.text(), paths)
     }
   }
 }
@@ -110,7 +101,7 @@ test "so do names that are a slip or two from those of a line with several place
 
 test "each match has its own values for near misses" {
   layout = "*/\n src/\n  \{unit}.c\n doc/\n  \{unit}.md optional"
-  (sparse, _) = sparse_and_listed(layout, "a/src/one.c a/doc/twp.md b/src/two.c b/doc/twp.md")
+  (sparse, _) = sparse_and_dense(layout, "a/src/one.c a/doc/twp.md b/src/two.c b/doc/twp.md")
   expect sparse.filter(line => line.contains("near miss"))
     == ["b/doc/twp.md: near miss: close to two.md (line 5, unit=two)"]
 }

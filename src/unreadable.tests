@@ -1,8 +1,9 @@
 // What a folder that can't be read does to the rest of a check.
 import ./checker
 import ./findings { Finding }
-import ./helpers { FakeTree, findings_of, label, summary }
+import ./helpers { FakeTree, captures_x, findings_of, label, summary, violations }
 import ./parser
+import ./samples { Batch }
 import ./tree { Tree }
 
 const capture = "src/\n \{x}\n"
@@ -117,9 +118,8 @@ fn miscounts(layout: Str, paths: Str) -> List<Text> {
 
 test "a count is called wrong exactly if it's wrong whatever the unread values are" {
   set_time_limit(120s)
-  x = "x/\n */\n  \{x}\n"
   y = "y/\n \{y}\n"
-  sources = each(x + y, y + x)
+  sources = each(captures_x + y, y + captures_x)
   layout = sources + each(`{x}-*`, `{x}-{new}`, `{x}-{y}*`) + each(" exactly 1", " exactly 2")
   for known in trees(["x/open/a", "x/open/a-b"]) {
     for entries in trees(["a-1", "a-2", "a-b-1", "a-b-2", "a-b-c-1"]) {
@@ -145,7 +145,7 @@ const contested: List<Text> = [
 test "an entry in doubt never gives a choice a verdict that the unread values could overturn" {
   set_time_limit(120s)
   choice = one_of(each(contested), each(contested + ["a-1\n", "a-b-1/\n"]))
-  layout = "x/\n */\n  \{x}\n" + choice + each("", "...")
+  layout = captures_x + choice + each("", "...")
   for rest in trees(["a-1", "a-b-1/a", "a-b-1/a-b", "a-b-2", "1", "b-1"]) {
     verdict = findings.verdict(findings_of(layout, "x/open/a x/shut/! {rest}"))
     if verdict == :incomplete { continue }
@@ -163,7 +163,6 @@ fn has_hint_for(name: Str, layout: Str, paths: Str) -> Bool {
 
 test "a known value gets a hint exactly if it would whatever the unread values are" {
   set_time_limit(120s)
-  x = "x/\n */\n  \{x}\n"
   y = "y/\n \{y}\n"
   line = each(`{x}-*`, `{x}-eu.c`, `{x}-{new}`, `{x}-{y}.c`, `{x}-{y}*`, `{x}-*/`)
     + each(" optional", " forbidden", " optional except app*", " optional\nignore app-*")
@@ -171,7 +170,7 @@ test "a known value gets a hint exactly if it would whatever the unread values a
 
   // The exceptions lift this line for the unread values, so it asks for api-eu.c alone.
   asks = each(`{x}-eu.c`, `{x}-{y}.c`) + " except app* api-*-*"
-  layout = each(x + y, y + x) + "{asks}\n{line}"
+  layout = each(captures_x + y, y + captures_x) + "{asks}\n{line}"
   for entry in ["app-eu.c", "api-ue.c", "api--eu.c", "api-eu.h", "api_eu.c"] {
     rest = "x/open/api y/eu {entry}"
 
@@ -180,5 +179,35 @@ test "a known value gets a hint exactly if it would whatever the unread values a
       .all(hidden => has_hint_for("api-eu.c", layout, "{rest} {hidden}"))
     expect (layout, entry, has_hint_for("api-eu.c", layout, "{rest} x/shut/!"))
       == (layout, entry, is_certain)
+  }
+}
+
+test "an unreadable folder never makes up a violation, or turns a failure into a pass" {
+  set_time_limit(120s)
+  batch = each(Batch.all)
+  for seed in 0..batch.size {
+    sample = batch.sample(seed)
+    layout = sample.top.text()
+    paths = sample.paths.join(" ")
+    truth = violations(findings_of(layout, paths))
+    is_deep = batch is :nested | :mirrors
+    for folder in sample.folders().filter(path => is_deep or path.count("/") <= 2) {
+      found = findings_of(layout, "{paths} {folder}!")
+      expect found.all(finding => finding.path == folder or not finding.path.starts_with(folder))
+      match findings.verdict(found) {
+        :fits => expect truth.is_empty()
+        :broken => expect not truth.is_empty()
+        :incomplete =>
+          expect found.any(each => each.path == folder and each.problem is :unreadable(_))
+      }
+
+      // An entry that no line allows may also be forbidden, for a value that couldn't be read.
+      made_up = violations(found).filter(each => {
+        not truth.has(each) and not truth.has(each.replace("unwanted", "forbidden"))
+      })
+
+      // With a choice, knowing less can make another alternative the closest.
+      if not sample.has_choice { expect (layout, folder, made_up) == (layout, folder, []) }
+    }
   }
 }
