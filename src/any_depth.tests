@@ -1,5 +1,7 @@
 // What `**/` does.
+import server/scenarios
 import ./helpers { summary }
+import ./main { broken, expect_run }
 
 test "the lines under ** apply in its own folder and in every one below" {
   layout = "src/\n **/\n  README"
@@ -82,4 +84,27 @@ test "a folder that ** can't list is unchecked, and only casts doubt outside it"
 test "** reaches the bottom of 2,000 levels" {
   bottom = "d/".repeat(2000)
   expect summary("**/\n *.c", "{bottom}x {bottom}y/!") == "extra {bottom}x, unreadable {bottom}y/"
+}
+
+// The rest run the real main, and expect all that it prints.
+
+test "each folder under ** is a match of its own" with scenarios {
+  layout = `
+    README.md
+    **/
+      {unit}.c
+      {unit}.h
+      one of
+        Makefile
+        BUILD
+    `
+  files = "README.md Makefile main.c main.h lib/BUILD lib/README.md lib/queue.c lib/sys/queue.h"
+  lines = `
+    lib/README.md: extra: no line allows this file
+    lib/queue.h: missing: expected a file (line 4, unit=queue)
+    lib/sys/: note: no alternative fits (line 5), and the one on line 6 is closest
+    lib/sys/Makefile: missing: expected a file (line 6)
+    lib/sys/queue.h: extra: no line allows this file
+    `
+  expect_run(layout, files, broken("4 violations", lines))
 }

@@ -1,4 +1,6 @@
+import server/scenarios
 import ./helpers { findings_of, summary }
+import ./main { broken, expect_run }
 import ./report
 import ./samples { Batch }
 
@@ -96,4 +98,44 @@ test "a ban at the top of a layout clears no path that was at fault or unchecked
       expect (banning, paths, cleared.map(report.line)) == (banning, paths, [])
     }
   }
+}
+
+// The rest run the real main, and expect all that it prints.
+
+test "a ban searches free and extra folders, and reports an entry once" with scenarios {
+  layout = `
+    ignore .git/
+    README.md
+    docs/
+    **/ except fixtures/
+      *.pem any forbidden
+    `
+  files = `
+    README.md top.pem .git/a.pem docs/a/b/key.pem docs/a/b/page.md docs/a/fixtures/x/fake.pem
+    stray/old.pem stray/notes.txt
+    `
+  lines = `
+    docs/a/b/key.pem: extra: *.pem is forbidden (line 5)
+    stray/: extra: no line allows this folder
+    stray/old.pem: extra: *.pem is forbidden (line 5)
+    top.pem: extra: *.pem is forbidden (line 5)
+    `
+  expect_run(layout, files, broken("4 violations", lines))
+}
+
+test "a ban doesn't search what it ignores, or allow it" with scenarios {
+  layout = `
+    docs/
+    **/
+      ignore fixtures/
+      *.pem any forbidden
+    `
+  files = "docs/a/page.md docs/a/key.pem docs/fixtures/fake.pem fixtures/fake.pem stray/old.pem"
+  lines = `
+    docs/a/key.pem: extra: *.pem is forbidden (line 4)
+    fixtures/: extra: no line allows this folder
+    stray/: extra: no line allows this folder
+    stray/old.pem: extra: *.pem is forbidden (line 4)
+    `
+  expect_run(layout, files, broken("4 violations", lines))
 }

@@ -1,5 +1,7 @@
 import system
-import ./helpers { captures_x, findings_of, summary }
+import server/scenarios { CommandResult }
+import ./helpers { captures_x, deployments, findings_of, services, summary, two_services }
+import ./main { broken, expect_run }
 import ./report
 
 fn with_both(lines: Str, paths: Str) -> Text {
@@ -99,4 +101,42 @@ test "an unread value may come with any others, even if all those of the known v
   expect summary(layout, "{paths} teams/a-web/!")
     == `unknown_values a-web-{service}-{env}/, unknown_values a/{env}-{job}-*, `
       + "unreadable teams/a-web/"
+}
+
+// The rest run the real main, and expect all that it prints.
+
+test "a service doesn't pass on another service's file" with scenarios {
+  line = "deploy/api-*.yaml: missing: expected exactly 1 file, found 0 (line 4, service=api)"
+  expect_run(deployments, "{two_services} deploy/api-v2-prod.yaml", broken("1 violation", line))
+}
+
+test "another service's file isn't one too many" with scenarios {
+  files = "deploy/api-prod.yaml deploy/api-v2-prod.yaml deploy/api-v2-beta-prod.yaml"
+  expect_run(deployments, "{two_services} services/api-v2-beta/README.md {files}", CommandResult {})
+}
+
+test "a folder is only looked inside and captured from for its own service" with scenarios {
+  layout = services + "deploy/\n  \{service}-\{env}/\n    \{service}.yaml\nenvs/\n  \{env}.tfvars\n"
+  files = "deploy/api-prod/api.yaml deploy/api-v2-prod/api-v2.yaml envs/prod.tfvars"
+  expect_run(layout, "{two_services} {files}", CommandResult {})
+}
+
+test "a file belongs to each of the longest values" with scenarios {
+  layout = services + "docs/\n  *\{service}*.md exactly 1\n"
+  three = "services/api/README.md services/web/README.md services/billing/README.md"
+  expect_run(layout, "{three} docs/api-web.md docs/web-billing.md", CommandResult {})
+}
+
+test "the lengths of several values are added up" with scenarios {
+  layout = "teams/\n  \{team}/\n    \{service}/\ndeploy/\n  \{team}-\{service}-*.yaml exactly 1\n"
+  files = "teams/core/web/README.md teams/core-web/ui/README.md deploy/core-web-ui-prod.yaml"
+  line = "deploy/core-web-*.yaml: missing: expected exactly 1 file, found 0"
+  expect_run(layout, files, broken("1 violation", "{line} (line 5, team=core, service=web)"))
+}
+
+test "a fixed value has no rivals, and a file is only forbidden for its own" with scenarios {
+  layout = services + "    \{service}-*.yaml exactly 1\nkeys/\n  \{service}-*.pem forbidden\n"
+  files = "services/api/api-v2-prod.yaml services/api-v2/api-v2-prod.yaml keys/api-v2-prod.pem"
+  line = "keys/api-v2-prod.pem: extra: api-v2-*.pem is forbidden (line 5, service=api-v2)"
+  expect_run(layout, files, broken("1 violation", line))
 }

@@ -113,3 +113,13 @@ pub fn all_words(letters: [Str], longest: Int) -> List<Text> {
 
   words.filter(word => word != "" and not word.contains("**"))
 }
+
+// The start of a layout, a whole one, and a tree for either.
+pub const services = "services/\n  \{service}/\n"
+pub const deployments = services + "deploy/\n  \{service}-*.yaml exactly 1\n"
+pub const two_services = "services/api/README.md services/api-v2/README.md"
+
+// `names` has spaces between them, as the result does.
+pub fn readmes(names: Str) -> Text {
+  names.words().map(name => "services/{name}/README.md").join(" ")
+}

@@ -1,5 +1,7 @@
 // What `{dir**}/` does.
+import server/scenarios { CommandResult }
 import ./helpers { findings_of, summary }
+import ./main { broken, expect_run }
 import ./report
 
 const sources = "s/\n \{dir**}/\n  \{x}.c\n"
@@ -117,4 +119,93 @@ test "a file that may be in a mirrored folder's place leaves a choice unchecked"
   layout = sources + "t/\n ...\n one of\n  \{dir**}/\n   a\n  b optional"
   expect summary(layout.replace("s/", "s*/"), "s1/! s2/ t/d")
     == `unreadable s1/, unknown_values t/{dir**}/`
+}
+
+// The rest run the real main, and expect all that it prints.
+
+const tested_modules = `
+  src/
+    {dir**}/
+      {unit}.py
+  tests/
+    {dir**}/
+      test_{unit}.py
+  `
+
+test "a mirror keeps each name at its own path" with scenarios {
+  files = `
+    src/app.py src/db/pool.py src/net/http/client.py src/net/http/server.py tests/test_pool.py
+    tests/db/test_app.py tests/legacy/deep/test_gone.py
+    `
+  lines = `
+    tests/db/test_app.py: extra: no line allows this file
+    tests/db/test_pool.py: missing: expected a file (line 6, dir=db, unit=pool)
+    tests/legacy/: extra: no line allows this folder
+    tests/net/http/test_client.py: missing: expected a file (line 6, dir=net/http, unit=client)
+    tests/net/http/test_server.py: missing: expected a file (line 6, dir=net/http, unit=server)
+    tests/test_app.py: missing: expected a file (line 6, dir=., unit=app)
+    tests/test_pool.py: extra: no line allows this file
+    `
+  expect_run(tested_modules, files, broken("7 violations", lines))
+}
+
+test "a mirror's folder can be misspelled, or of the wrong kind" with scenarios {
+  files = `
+    src/core/utils/text.py src/net/dns.py src/net/http/client.py tests/core/utlis/test_text.py
+    tests/net
+    `
+  lines = `
+    tests/core/utils/test_text.py: missing: expected a file (line 6, dir=core/utils, unit=text)
+    tests/core/utlis/: extra: no line allows this folder
+    tests/core/utlis/: near miss: close to utils/ (line 5, dir=core/utils)
+    tests/net: wrong type: expected a folder, found a file (line 5, dir=net)
+    `
+  expect_run(tested_modules, files, broken("3 violations", lines))
+}
+
+test "a mirror and a ban pass a tree that fits" with scenarios {
+  layout = `
+    ignore .git/
+    src/
+      {dir**}/ except vendor/
+        __init__.py
+        {unit}.py except __init__.py
+      vendor/ optional
+    tests/
+      {dir**}/
+        test_{unit}.py
+    docs/
+    **/
+      *.pem any forbidden
+    `
+  files = `
+    .git/k.pem docs/a/b.md src/__init__.py src/app.py src/net/__init__.py src/net/http/__init__.py
+    src/net/http/client.py src/bare/__init__.py src/vendor/x/six.txt tests/test_app.py
+    tests/net/http/test_client.py
+    `
+  expect_run(layout, files, CommandResult {})
+}
+
+test "each match has its own mirror, and a later line gets all the names" with scenarios {
+  layout = `
+    apps/
+      {app}/
+        src/
+          {dir**}/
+            {unit}.py
+        tests/
+          {dir**}/
+            test_{unit}.py
+    docs/
+      {unit}.md
+    `
+  files = `
+    apps/shop/src/db/cart.py apps/shop/tests/db/test_cart.py apps/blog/src/db/post.py
+    apps/blog/src/web/feed/atom.py apps/blog/tests/db/test_post.py docs/cart.md docs/post.md
+    `
+  lines = `
+    apps/blog/tests/web/feed/test_atom.py: missing: expected a file (line 8, app=blog, dir=web/feed, unit=atom)
+    docs/atom.md: missing: expected a file (line 10, unit=atom)
+    `
+  expect_run(layout, files, broken("2 violations", lines))
 }

@@ -1,4 +1,6 @@
-import ./helpers { captures_x, findings_of, summary }
+import server/scenarios
+import ./helpers { captures_x, deployments, findings_of, readmes, services, summary, two_services }
+import ./main { broken, expect_run }
 
 fn hints(layout: Str, paths: Str) -> Text {
   found = findings_of(layout, paths).filter_map(finding => {
@@ -175,4 +177,120 @@ test "between values that are as long in bytes, the first one captured wins" {
 
 test "the lines of the alternative that's explained come before the others'" {
   expect hints("one of\n all of\n  test1\n  other\n test2", "test3") == "test3 for test2"
+}
+
+// The rest run the real main, and expect all that it prints.
+
+const yaml_or_yml =
+  services + "deploy/\n  one of\n    \{service}-*.yaml exactly 1\n    \{service}-*.yml exactly 1\n"
+
+const two_deployments = " deploy/billing-prod.yaml deploy/orders-prod.yaml"
+
+const search_is_missing = `
+  deploy/: note: no alternative fits (line 4), and the one on line 5 is closest
+  deploy/search-*.yaml: missing: expected exactly 1 file, found 0 (line 5, service=search)
+  `
+
+test "other services' tests aren't slips for a missing one" with scenarios {
+  layout = services + "tests/\n  test_\{service}*.py at least 1\n"
+  files = readmes("api billing db search")
+    + " tests/test_api.py tests/test_billing.py tests/test_billing_tax.py tests/test_search.py"
+  line = "tests/test_db*.py: missing: expected at least 1 file, found 0 (line 4, service=db)"
+  expect_run(layout, files, broken("1 violation", line))
+}
+
+test "a real slip is pointed out, and the correct files beside it aren't" with scenarios {
+  files = readmes("api app worker1 worker2")
+    + " deploy/app-prod.yaml deploy/worker1-prod.yaml deploy/wroker2-prod.yaml"
+  lines = `
+    deploy/api-*.yaml: missing: expected exactly 1 file, found 0 (line 4, service=api)
+    deploy/worker2-*.yaml: missing: expected exactly 1 file, found 0 (line 4, service=worker2)
+    deploy/wroker2-prod.yaml: extra: no line allows this file
+    deploy/wroker2-prod.yaml: near miss: close to worker2-*.yaml (line 4, service=worker2)
+    `
+  expect_run(deployments, files, broken("3 violations", lines))
+}
+
+test "the files of a service that has too many are still suspects" with scenarios {
+  files = readmes("api app") + " deploy/api-dev.yaml deploy/api-prod.yaml"
+  found = "found 2: api-dev.yaml, api-prod.yaml (line 4, service=api)"
+  rest = `
+    deploy/api-dev.yaml: near miss: close to app-*.yaml (line 4, service=app)
+    deploy/api-prod.yaml: near miss: close to app-*.yaml (line 4, service=app)
+    deploy/app-*.yaml: missing: expected exactly 1 file, found 0 (line 4, service=app)
+    `
+  lines = "deploy/api-*.yaml: too many: expected exactly 1 file, {found}\n{rest}"
+  expect_run(deployments, files, broken("2 violations", lines))
+}
+
+test "a file in place may be a slip for its own service's name, or a plain one" with scenarios {
+  layout = services + "docs/\n  \{service}*.md\n  \{service}-runbook.md\n  api-guide.md\n"
+  files = readmes("api app billing")
+    + " docs/api-runbook.md docs/api-runbooks.md docs/api-giude.md docs/billing-runbok.md"
+  lines = `
+    docs/api-giude.md: near miss: close to api-guide.md (line 6)
+    docs/api-guide.md: missing: expected a file (line 6)
+    docs/app-runbook.md: missing: expected a file (line 5, service=app)
+    docs/billing-runbok.md: near miss: close to billing-runbook.md (line 5, service=billing)
+    docs/billing-runbook.md: missing: expected a file (line 5, service=billing)
+    `
+  expect_run(layout, files, broken("3 violations", lines))
+}
+
+test "with several placeholders, one other value rules out a hint" with scenarios {
+  layout = services + "envs/\n  \{env}.tfvars\ndeploy/\n  \{service}-\{env}-*.yaml exactly 1\n"
+  files = readmes("billing") + " envs/eu.tfvars envs/us.tfvars deploy/billing-eu-main.yaml"
+  line = "deploy/billing-us-*.yaml: missing: expected exactly 1 file, found 0"
+  expect_run(layout, files, broken("1 violation", "{line} (line 6, service=billing, env=us)"))
+}
+
+test "files that fit the closest alternative aren't slips for another" with scenarios {
+  files = readmes("billing orders search") + two_deployments
+  expect_run(yaml_or_yml, files, broken("1 violation", search_is_missing))
+}
+
+test "a stray file may still be a slip for another alternative" with scenarios {
+  files = readmes("billing orders search") + two_deployments + " deploy/serach-prod.yml"
+  lines = `
+    deploy/serach-prod.yml: extra: no line allows this file
+    deploy/serach-prod.yml: near miss: close to search-*.yml (line 6, service=search)
+    `
+  expect_run(yaml_or_yml, files, broken("2 violations", "{search_is_missing}\n{lines}"))
+}
+
+test "of a line's equally close names, the one with the longest value wins" with scenarios {
+  files = "{two_services} deploy/api-v2-prod.yml deploy/api-v3-prod.yml"
+  lines = `
+    deploy/api-*.yaml: missing: expected exactly 1 file, found 0 (line 4, service=api)
+    deploy/api-v2-*.yaml: missing: expected exactly 1 file, found 0 (line 4, service=api-v2)
+    deploy/api-v2-prod.yml: extra: no line allows this file
+    deploy/api-v2-prod.yml: near miss: close to api-v2-*.yaml (line 4, service=api-v2)
+    deploy/api-v3-prod.yml: extra: no line allows this file
+    deploy/api-v3-prod.yml: near miss: close to api-*.yaml (line 4, service=api)
+    `
+  expect_run(deployments, files, broken("4 violations", lines))
+}
+
+test "labels that are an edit or two off are near misses" with scenarios {
+  layout = `
+    images/
+      {id}.jpg
+    labels/
+      {id}.json
+    `
+  files = `
+    images/0a1b2c3d.jpg images/4e5f6a7b.jpg images/8c9d0e1f.jpg labels/0a1b2c3d.txt
+    labels/e45f6a7b.jsn labels/8C9D1E0F.json
+    `
+  lines = `
+    labels/0a1b2c3d.json: missing: expected a file (line 4, id=0a1b2c3d)
+    labels/0a1b2c3d.txt: extra: no line allows this file
+    labels/4e5f6a7b.json: missing: expected a file (line 4, id=4e5f6a7b)
+    labels/8C9D1E0F.json: extra: no line allows this file
+    labels/8C9D1E0F.json: near miss: close to 8c9d0e1f.json (line 4, id=8c9d0e1f)
+    labels/8c9d0e1f.json: missing: expected a file (line 4, id=8c9d0e1f)
+    labels/e45f6a7b.jsn: extra: no line allows this file
+    labels/e45f6a7b.jsn: near miss: close to 4e5f6a7b.json (line 4, id=4e5f6a7b)
+    `
+  expect_run(layout, files, broken("6 violations", lines))
 }

@@ -1,5 +1,7 @@
 import system
+import server/scenarios { CommandResult }
 import ./helpers { all_words, is_within }
+import ./main { expect_run, refusal }
 import ./outline { Mistake }
 
 fn first_rule_in(contents: Contents) -> Rule {
@@ -202,4 +204,75 @@ test "a slip is refused wherever the two placeholders are" {
 test "stars don't add to a placeholder's length, and a quoted name isn't a placeholder" {
   expect not is_refused("\{dir**}/\n \{Dir}")
   expect not is_refused("\{service}\n'\{servce}' # \{servic}")
+}
+
+// The rest run the real main, and expect all that it prints.
+
+fn slip(line: Int, later: Str, earlier: Str, earlier_line: Int) -> CommandResult {
+  refusal(
+    "line {line} of the layout: \{{later}} is too close to \{{earlier}} on line {earlier_line}, "
+      + "so spell them alike or further apart"
+  )
+}
+
+test "** under another is refused" with scenarios {
+  layout = `
+    **/
+      docs/ optional
+        **/
+          *.md
+    `
+  files = "src/app.py"
+  message = `line 3 of the layout: a line with ** can't be under another`
+  expect_run(layout, files, refusal(message))
+}
+
+test "a placeholder with and without stars is refused" with scenarios {
+  layout = `
+    src/
+      {dir**}/
+        *.py
+    docs/
+      {dir}.md
+    `
+  files = "src/app.py"
+  message =
+    `line 5 of the layout: {dir} is written with ** on line 2, and can't be written both ways`
+  expect_run(layout, files, refusal(message))
+}
+
+test "a misspelled placeholder is refused" with scenarios {
+  layout = `
+    services/
+      {service}/
+        README.md
+    tests/
+      {servce}/
+        test_*.py at least 1
+    `
+  files = "services/api/README.md services/billing/README.md tests/api/test_a.py"
+  expect_run(layout, files, slip(5, "servce", "service", 2))
+}
+
+test "a placeholder for paths is refused if only its case differs" with scenarios {
+  layout = "src/\n  \{Dirs**}/\n    \{unit}.py\ntests/\n  \{dirs**}/\n    test_\{unit}.py\n"
+  expect_run(layout, "src/a.py tests/test_a.py", slip(5, "dirs", "Dirs", 2))
+}
+
+test "the later of two close placeholders is refused where it's first written" with scenarios {
+  layout = "users/\n  \{uesr}.json\nkeys/\n  \{user}.pub\nhomes/\n  \{user}/\n"
+  files = "users/ann.json users/bob.json keys/ann.pub homes/ann/profile"
+  expect_run(layout, files, slip(4, "user", "uesr", 2))
+}
+
+test "placeholders may be numbered, short or two edits apart" with scenarios {
+  layout = `
+    pairs/
+      {part1}-{part2}.txt
+    releases/
+      v{major}.{minor}.md
+    routes/
+      {src}-{svc}.conf
+    `
+  expect_run(layout, "pairs/a-b.txt releases/v1.2.md routes/web-api.conf", CommandResult {})
 }

@@ -1,4 +1,6 @@
+import server/scenarios { CommandResult, main_host, run_command, write_file }
 import ./helpers { findings_of }
+import ./main { broken, expect_run, with_tool }
 import ./samples { Batch }
 
 fn lines(layout: Str, paths: Str) -> Text { findings_of(layout, paths).map(line).join("\n") }
@@ -64,4 +66,46 @@ test "no report has the same line twice, and the totals count what's printed" {
       expect (numbers[0], numbers[1..].sum()) == (printed.size - unchecked - hints, unchecked)
     }
   }
+}
+
+// The rest run the real main, and expect all that it prints.
+
+test "a stray file that two lines find is one violation" with scenarios {
+  lines = `
+    api/README.md: missing: expected a file (line 2)
+    api/README.md: missing: expected a file (line 4)
+    api/junk: extra: no line allows this file
+    `
+  expect_run("*/\n  README.md\napi/\n  README.md\n", "api/junk", broken("3 violations", lines))
+}
+
+test "a stray file that two lines find counts once against an alternative" with scenarios {
+  layout = `
+    one of
+      all of
+        */
+          README.md
+        api/
+          README.md
+      all of
+        api/
+        Makefile
+    `
+  lines = `
+    ./: note: no alternative fits (line 1), and the one on line 2 is closest
+    api/junk: extra: no line allows this file
+    `
+  expect_run(layout, "api/README.md api/junk", broken("1 violation", lines))
+}
+
+test "an unreadable folder that two lines find is unchecked once" with scenarios {
+  with_tool(() => {
+    write_file("layout", "*/\n  README.md\na/\n  README.md\n")
+    main_host().edit_disk(disk => disk.denied = ["tree/a"])
+    expect run_command("layout tree") == CommandResult {
+      exit_code: 3,
+      stdout: "a/: unchecked: can't read this folder: access is denied\n",
+      stderr: "layout-check: 0 violations, 1 unchecked\n",
+    }
+  })
 }

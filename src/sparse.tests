@@ -1,6 +1,8 @@
 // A sparse line skips most of its names, which mustn't change the report.
 import random { Rng }
+import server/scenarios
 import ./helpers { sparse_and_dense }
+import ./main { broken, expect_run }
 import ./samples { Batch }
 
 // Returns how many hints the report has.
@@ -104,4 +106,67 @@ test "each match has its own values for near misses" {
   (sparse, _) = sparse_and_dense(layout, "a/src/one.c a/doc/twp.md b/src/two.c b/doc/twp.md")
   expect sparse.filter(line => line.contains("near miss"))
     == ["b/doc/twp.md: near miss: close to two.md (line 5, unit=two)"]
+}
+
+// The rest run the real main, and expect all that it prints.
+
+test "a pair of values is only allowed if both were captured" with scenarios {
+  layout = `
+    users/
+      {user}/
+    projects/
+      {project}/
+    grants/
+      {user}-{project}.json optional
+    `
+  files = `
+    users/alice/key users/robert/key projects/apollo/plan projects/gemini/plan
+    grants/alice-apollo.json grants/alice-mercury.json grants/notes.txt grants/robret-gemni.json
+    `
+  lines = `
+    grants/alice-mercury.json: extra: no line allows this file
+    grants/notes.txt: extra: no line allows this file
+    grants/robret-gemni.json: extra: no line allows this file
+    grants/robret-gemni.json: near miss: close to robert-gemini.json (line 6, user=robert, project=gemini)
+    `
+  expect_run(layout, files, broken("3 violations", lines))
+}
+
+test "a name under a later ** has to be for a captured value" with scenarios {
+  layout = `
+    src/
+      **/
+        {unit}.py
+    tests/
+      **/
+        test_{unit}.py optional
+    `
+  files = `
+    src/net/client.py src/store/cache.py tests/a/test_cache.py tests/a/test_clinet.py
+    tests/b/test_cache.py tests/b/test_parser.py
+    `
+  lines = `
+    tests/a/test_clinet.py: extra: no line allows this file
+    tests/a/test_clinet.py: near miss: close to test_client.py (line 6, unit=client)
+    tests/b/test_parser.py: extra: no line allows this file
+    `
+  expect_run(layout, files, broken("2 violations", lines))
+}
+
+test "a ban forbids a captured name in any folder" with scenarios {
+  layout = `
+    src/
+      **/
+        {unit}.py
+    tests/
+    **/
+      {unit}.pyc forbidden
+    `
+  files = `
+    src/net/client.py tests/old/client.pyc tests/old/other.pyc
+    `
+  lines = `
+    tests/old/client.pyc: extra: client.pyc is forbidden (line 6, unit=client)
+    `
+  expect_run(layout, files, broken("1 violation", lines))
 }
