@@ -1,4 +1,6 @@
+import server/scenarios
 import ./helpers { summary }
+import ./main { broken, expect_run }
 
 const deployment = `
   one of
@@ -79,4 +81,21 @@ test "an entry that's required outside a choice is in it too, unless it's except
   layout = "README.md\none of\n  index.html\n  *.md at least 1"
   expect summary(layout, "README.md index.html") == "closest_is_3 , mixed README.md"
   expect summary("{layout} except README.md", "README.md {each("index.html", "a.md")}") == ""
+}
+
+// The rest run the real main, and expect all that it prints.
+
+test "an entry of a second alternative is extra, even in an open folder" with scenarios {
+  layout = `
+    one of
+      Dockerfile
+      compose.yaml
+    ...
+    `
+  files = "Dockerfile compose.yaml notes.txt"
+  lines = `
+    ./: note: no alternative fits (line 1), and the one on line 2 is closest
+    compose.yaml: extra: this belongs to the alternative on line 3, not the one on line 2
+    `
+  expect_run(layout, files, broken("1 violation", lines))
 }

@@ -1,4 +1,6 @@
+import server/scenarios
 import ./helpers { summary }
+import ./main { broken, expect_run }
 
 const services = `
   services/
@@ -100,4 +102,42 @@ test "a ban finds the few values that a folder has" {
 test "a value that's in no name still leads to its unread ones" {
   expect summary(teams + "d/\n  \{team}-\{service} forbidden", "teams/a/! teams/b/y/ d/")
     == `unknown_values d/a-{service}, unreadable teams/a/`
+}
+
+// The rest run the real main, and expect all that it prints.
+
+test "each language needs every page that isn't excepted" with scenarios {
+  layout = `
+    pages/
+      {page}.md
+    locales/
+      {language}/
+        {page}.po except draft.po
+    `
+  files = `
+    pages/index.md pages/about.md pages/draft.md locales/de/index.po locales/fr/about.po
+    locales/fr/index.po
+    `
+  lines = `
+    locales/de/about.po: missing: expected a file (line 5, language=de, page=about)
+    `
+  expect_run(layout, files, broken("1 violation", lines))
+}
+
+test "a name with a new placeholder is only required if it has a count" with scenarios {
+  layout = `
+    services/
+      {service}/
+    deploy/
+      {service}-{env}.yaml
+    charts/
+      {service}-{stage}.yaml at least 1
+    `
+  files = `
+    services/api/README.md services/billing/README.md deploy/api-prod.yaml charts/api-prod.yaml
+    `
+  lines = `
+    charts/billing-{stage}.yaml: missing: expected at least 1 file, found 0 (line 6, service=billing)
+    `
+  expect_run(layout, files, broken("1 violation", lines))
 }

@@ -1,4 +1,6 @@
+import server/scenarios { run_command, write_file }
 import ./helpers { summary }
+import ./main { broken, expect_run, with_tree }
 
 test "missing, extra and wrongly typed entries" {
   layout = "README.md\nsrc/\n  main.c"
@@ -91,4 +93,43 @@ test "a line finds the same with an entry that it excepts as without it" {
   (exception, entry) = each(("x", "x"), ("x", "x/"), ("*", "x@"), ("x/", "x/"), ("*/", "x/"))
   layout = "src/\n  \{known}\n{name}{kind} {count} except {exception}\n..."
   expect summary(layout, "src/x {entry}") == summary(layout, "src/x")
+}
+
+// The rest run the real main, and expect all that it prints.
+
+test "kinds and counts are each reported in their own words" with scenarios {
+  layout = `
+    # A release
+    README.md
+    src/
+    *.tar 2 to 3
+    *.sig at most 1
+    notes any
+    `
+  files = "README.md/x src a.tar a.sig b.sig notes/x"
+  lines = `
+    *.sig: too many: expected at most 1 file, found 2: a.sig, b.sig (line 5)
+    *.tar: missing: expected 2 to 3 files, found 1 (line 4)
+    README.md/: wrong type: expected a file, found a folder (line 2)
+    src: wrong type: expected a folder, found a file (line 3)
+    `
+  expect_run(layout, files, broken("4 violations", lines))
+}
+
+test "a quoted name is plain text, and an exact one finds what's ignored" with scenarios {
+  layout = `
+    ignore .* *~
+    .gitignore
+    .env forbidden
+    "read me.txt"
+    '*.md' optional
+    `
+  lines = `
+    .env: extra: .env is forbidden (line 3)
+    guide.md: extra: no line allows this file
+    `
+  with_tree(layout, ".gitignore .env .cache/x guide.md", () => {
+    for name in ["read me.txt", "read me.txt~"] { write_file("tree/{name}", "") }
+    expect run_command("layout tree") == broken("2 violations", lines)
+  })
 }

@@ -276,3 +276,26 @@ test "placeholders may be numbered, short or two edits apart" with scenarios {
     `
   expect_run(layout, "pairs/a-b.txt releases/v1.2.md routes/web-api.conf", CommandResult {})
 }
+
+test "a placeholder that an alternative captures is refused outside it" with scenarios {
+  layout = `
+    one of
+      {unit}.c
+      main.go
+    {unit}.md
+    `
+  files = "a.c a.md"
+  reason = "is captured in an alternative, on line 2, and has no value outside it"
+  expect_run(layout, files, refusal("line 4 of the layout: \{unit} {reason}"))
+}
+
+test "placeholders that are the same without their digits may be a swap apart" with scenarios {
+  layout = `
+    hosts/
+      {ipv4}.conf
+    old/
+      {ip4v}.conf
+    `
+  files = "hosts/10.0.0.1.conf old/10.0.0.2.conf"
+  expect_run(layout, files, CommandResult {})
+}

@@ -1,7 +1,7 @@
 // A sparse line skips most of its names, which mustn't change the report.
 import random { Rng }
 import server/scenarios
-import ./helpers { sparse_and_dense }
+import ./helpers { readmes, sparse_and_dense }
 import ./main { broken, expect_run }
 import ./samples { Batch }
 
@@ -169,4 +169,22 @@ test "a ban forbids a captured name in any folder" with scenarios {
     tests/old/client.pyc: extra: client.pyc is forbidden (line 6, unit=client)
     `
   expect_run(layout, files, broken("1 violation", lines))
+}
+
+test "of a sparse line's equally close names, the longest wins, and then the first" with scenarios {
+  layout = `
+    services/
+      {service}/
+    deploy/
+      {service}.yaml optional
+    `
+  files = readmes("api app apps billing ledger orders search shipping users")
+    + " deploy/appz.yaml deploy/apt.yaml"
+  lines = `
+    deploy/appz.yaml: extra: no line allows this file
+    deploy/appz.yaml: near miss: close to apps.yaml (line 4, service=apps)
+    deploy/apt.yaml: extra: no line allows this file
+    deploy/apt.yaml: near miss: close to api.yaml (line 4, service=api)
+    `
+  expect_run(layout, files, broken("2 violations", lines))
 }
