@@ -44,7 +44,7 @@ These are the ones that neither SPEC.md nor README.md gives.
 
 ### Names, kinds and counts
 - Names are compared byte for byte, so case and Unicode normalization matter.
-- Square brackets and backslashes are plain text, so `*.[ch]` doesn't fit `a.c`.
+- A backslash is plain text, and escapes nothing.
 - Where a name fits in several ways, earlier parts take as little as they can, so `{a}-{b}` reads
   `x-y-z` as `x` and `y-z`.
 - A value's length counts once, even if its placeholder is written twice.
@@ -122,7 +122,8 @@ These are the ones that neither SPEC.md nor README.md gives.
 - Every 32nd level is held open while the walk is below it, so if one of those is moved meanwhile,
   it's still checked under its old path.
 - The layout's own file and the file of known lines get no special treatment if they're in the tree.
-- In the report, a control character or an invalid byte is written as `\xNN`, and a backslash as `\\`.
+- In the report, a control character or an invalid byte is written as `\xNN`, and a backslash as
+  `\\`.
 - If odd names make two kinds of finding print the same line, it counts as the worse of them.
 - A byte-order mark is part of the first known line, and a known line that isn't UTF-8 matches
   nothing. Only one carriage return is dropped from a line's end.

@@ -1,9 +1,66 @@
 # layout-check
-Holds a folder tree to a written layout, where names captured in one place create obligations in
-another. It reports missing, extra and wrongly typed entries, and points out likely typing mistakes.
+layout-check tells you where a folder tree has drifted from the layout that your team agreed on. You
+write the agreement in a short file, where a name that's found in one place can be required in
+another, as in "every service needs a test folder of the same name". The program reports missing,
+extra and wrongly typed entries, and points out likely typing mistakes. It runs on Linux, and never
+changes the tree.
 
-    stet build -o tmp/layout-check
-    tmp/layout-check [--known FILE] LAYOUT [FOLDER]
+## Checking a tree
+Run all the commands on this page from the top of this project, in order. First build the program:
+
+```sh
+stet build -o tmp/layout-check
+```
+
+It takes a layout and a folder, as `layout-check [--known FILE] LAYOUT [FOLDER]`. Without a folder,
+it checks the working one.
+
+examples/services.layout says that every service needs a readme, a src folder, exactly one
+deployment file and a matching test folder:
+
+```layout examples/services.layout
+ignore .git/ *~
+
+services/
+  {service}/ at least 1
+    README.md
+    src/
+    one of
+      Dockerfile
+      k8s/
+        deploy.* exactly 1
+
+tests/
+  {service}/
+    test_*.py at least 1
+```
+
+These commands make a tree with a few slips in it, and check it:
+
+```sh
+mkdir -p tmp/demo/services/billing tmp/demo/tests/biling
+touch tmp/demo/services/billing/REDME.md tmp/demo/services/billing/src
+tmp/layout-check examples/services.layout tmp/demo
+```
+
+The findings are sorted by path, and the total goes to standard error:
+
+```text
+services/billing/: note: no alternative fits (line 7), and the one on line 8 is closest
+services/billing/Dockerfile: missing: expected a file (line 8, service=billing)
+services/billing/README.md: missing: expected a file (line 5, service=billing)
+services/billing/REDME.md: extra: no line allows this file
+services/billing/REDME.md: near miss: close to README.md (line 5, service=billing)
+services/billing/src: wrong type: expected a folder, found a file (line 6, service=billing)
+tests/biling/: extra: no line allows this folder
+tests/biling/: near miss: close to billing/ (line 13, service=billing)
+tests/billing/: missing: expected a folder (line 13, service=billing)
+layout-check: 6 violations
+```
+
+Notes and near misses are only hints, so they aren't among the violations. Findings that would print
+the very same line are one finding: in the report, where the first keeps its place, in the totals,
+and among an alternative's violations.
 
 | Exit code | Meaning |
 |-|-|
@@ -13,53 +70,24 @@ another. It reports missing, extra and wrongly typed entries, and points out lik
 | 3 | No violation was found, but a part of the tree is unchecked. |
 | 141 | The report's reader went away, as with `head`. |
 
-## An example
-examples/services.layout says that every service needs a readme, exactly one deployment file and a
-matching test folder:
-
-    ignore .git/ *~
-
-    services/
-      {service}/ at least 1
-        README.md
-        src/
-        one of
-          Dockerfile
-          k8s/
-            deploy.* exactly 1
-
-    tests/
-      {service}/
-        test_*.py at least 1
-
-These commands make a tree with a few slips in it, and check it:
-
-    mkdir -p tmp/demo/services/billing tmp/demo/tests/biling
-    touch tmp/demo/services/billing/REDME.md tmp/demo/services/billing/src
-    tmp/layout-check examples/services.layout tmp/demo
-
-The findings are sorted by path, and the total goes to standard error:
-
-    services/billing/: note: no alternative fits (line 7), and the one on line 8 is closest
-    services/billing/Dockerfile: missing: expected a file (line 8, service=billing)
-    services/billing/README.md: missing: expected a file (line 5, service=billing)
-    services/billing/REDME.md: extra: no line allows this file
-    services/billing/REDME.md: near miss: close to README.md (line 5, service=billing)
-    services/billing/src: wrong type: expected a folder, found a file (line 6, service=billing)
-    tests/biling/: extra: no line allows this folder
-    tests/biling/: near miss: close to billing/ (line 13, service=billing)
-    tests/billing/: missing: expected a folder (line 13, service=billing)
-    layout-check: 6 violations
-
-Findings that would print the very same line are one finding: in the report, where the first keeps
-its place, in the totals, and among an alternative's violations.
-
 ## Known violations
 An old tree can have too many violations to mend at once. Save today's report outside the tree, and
-from then on hear only of what's new:
+from then on you only hear of what's new. These commands save the report from above, add a stray
+file and check again:
 
-    layout-check team.layout > ../known.txt
-    layout-check --known ../known.txt team.layout
+```sh
+tmp/layout-check examples/services.layout tmp/demo > tmp/known.txt
+touch tmp/demo/notes.txt
+tmp/layout-check --known tmp/known.txt examples/services.layout tmp/demo
+```
+
+The first check only shows its total, and the second only reports the new file:
+
+```text
+layout-check: 6 violations
+notes.txt: extra: no line allows this file
+layout-check: 1 violation
+```
 
 A line of the report that's also a line of that file is left out. The rest keep their order, and the
 totals and the exit code go by them. If only notes and near misses are left, they're printed without
@@ -69,11 +97,6 @@ Whole lines are compared exactly, apart from a carriage return at the end of one
 that match nothing are passed over, so the file can have comments. It doesn't affect which
 alternative is explained, or which near misses are found. An unchecked line is never left out, since
 what couldn't be read may hide new violations.
-
-The limit is that **an edit that renumbers the layout's lines calls for saving the report again,**
-since most findings give a line's number. Likewise, a known "too many" is new once the entries that
-it lists change, even if there are fewer. And a known extra folder can fill up unnoticed, unless a
-ban searches it.
 
 ## Writing a layout
 Each line names entries of one folder, as `NAME [KIND] [COUNT] [except NAME...]`. The lines that are
@@ -97,17 +120,14 @@ under it may hold anything. A word that starts with `#` begins a comment.
 may fit any number of entries, even none. An entry counts for every line that it fits, so use
 `except` to keep lines apart:
 
-    {unit}.py except test_*
-    test_{unit}.py
-
-`forbidden` covers only the kind that's written, so where other entries are allowed, a link named
-x.pem gets past `*.pem forbidden`. To stop links too, write:
-
-    *.pem any forbidden
+```layout
+{unit}.py except test_*
+test_{unit}.py
+```
 
 **Placeholders.** The first line that has a placeholder captures it from real names. Inside that
-folder it keeps its value. Any later line with it applies once for each captured value, and its count
-is for each value. Values that were captured together, such as a team and its services, stay
+folder it keeps its value. Any later line with it applies once for each captured value, and its
+count is for each value. Values that were captured together, such as a team and its services, stay
 together, and others come in every combination. What's captured inside one match of a folder line
 makes no obligation inside another match of that line.
 
@@ -115,23 +135,23 @@ A misspelled placeholder would turn its obligation off. So a layout is refused i
 have different names that are at most one edit apart, ignoring case, and the longer has four
 characters or more, as with `{service}` and `{servce}`. An edit adds, drops or replaces a character,
 or swaps two neighbors, and stars aren't part of a name. Names that differ only in digits, such as
-`{part1}` and `{part2}`, are allowed. The limit is that **any other slip is a new placeholder, which
-obliges nothing,** such as `{srvce}` for `{service}`, or `{evn}` for `{env}`.
+`{part1}` and `{part2}`, are allowed.
 
 **The longest value.** Where a line applies once for each value, and an entry fits it for several,
 the entry belongs to the longest alone, in bytes. With several such placeholders, their values'
 lengths are added up, and if the longest tie, it belongs to each. It's counted, forbidden, called
 the wrong type, looked inside and captured from only for the values that it belongs to.
 
-    services/
-      {service}/
-    deploy/
-      {service}-*.yaml exactly 1
+```layout
+services/
+  {service}/
+deploy/
+  {service}-*.yaml exactly 1
+```
 
 With the services `api` and `api-v2`, api-v2-prod.yaml is api-v2's, and api needs a file of its own.
-That's also the rule's limit: while `api-v2` exists, api-v2-prod.yaml can't be api's. Only the
-values that the line applies to in that match compete. Different lines don't, and the rule doesn't
-affect an exact name, or a placeholder that an enclosing folder has fixed.
+Only the values that the line applies to in that match compete. Different lines don't, and the rule
+doesn't affect an exact name, or a placeholder that an enclosing folder has fixed.
 
 **Alternatives.** Exactly one is used, so an entry of that folder which only another one names is a
 violation. When none fits, the one with the fewest violations is explained, and a tie goes to the
@@ -140,10 +160,12 @@ first. What an alternative captures can only be used inside it.
 An entry counts against the other alternatives even if a line outside the choice requires it. Use
 `except` to keep it out of the choice, or here README.md would always rule out index.html:
 
-    README.md
-    one of
-      index.html
-      *.md at least 1 except README.md
+```layout
+README.md
+one of
+  index.html
+  *.md at least 1 except README.md
+```
 
 **Unreadable folders** are reported as unchecked. So is a line whose values might be in one, and the
 entries that could fit that line aren't called extra. If that line is in an alternative, another one
@@ -158,28 +180,41 @@ does.
 examples/python.layout has a mirror and a ban. Each module needs a test at the same path under
 tests/, and there are no key files anywhere:
 
-    ignore .git/
-    src/
-      {dir**}/
-        __init__.py
-        {unit}.py except __init__.py
-    tests/
-      {dir**}/
-        test_{unit}.py
-    docs/
-    **/
-      *.pem any forbidden
+```layout examples/python.layout
+ignore .git/
+src/
+  {dir**}/
+    __init__.py
+    {unit}.py except __init__.py
+tests/
+  {dir**}/
+    test_{unit}.py
+docs/
+**/
+  *.pem any forbidden
+```
 
-With a test in the wrong folder, and a key among the docs, it reports:
+These commands make a tree with a test in the wrong folder and a key among the docs, and check it:
 
-    docs/old/site.pem: extra: *.pem is forbidden (line 11)
-    tests/net/http/test_client.py: missing: expected a file (line 8, dir=net/http, unit=client)
-    tests/test_client.py: extra: no line allows this file
+```sh
+mkdir -p tmp/python/src/net/http tmp/python/tests tmp/python/docs/old
+touch tmp/python/src/__init__.py tmp/python/src/net/__init__.py tmp/python/src/net/http/__init__.py
+touch tmp/python/src/net/http/client.py tmp/python/tests/test_client.py tmp/python/docs/old/site.pem
+tmp/layout-check examples/python.layout tmp/python
+```
+
+The test is missing where it belongs, and extra where it is:
+
+```text
+docs/old/site.pem: extra: *.pem is forbidden (line 11)
+tests/net/http/test_client.py: missing: expected a file (line 8, dir=net/http, unit=client)
+tests/test_client.py: extra: no line allows this file
+layout-check: 3 violations
+```
 
 The lines under `**/` apply in the folder where it's written, and in every folder below. Each folder
 is a match of its own, with its own counts, choices and captures, and a later line outside gets the
-values from all of them. That's also the limit: counts are for each folder, so "somewhere below"
-can't be said. `LICENSE` under `**/` asks for one in every folder, and not for one in any of them.
+values from all of them.
 
 `**/` allows the folders that it enters and the entries that its lines name. Anything else is extra,
 unless `...` is under it. In its own folder, the lines beside it allow entries too. It enters every
@@ -194,11 +229,13 @@ allows.
 Its `ignore` only narrows the search, and allows nothing either. So a folder with only a ban under
 it still needs `...` to hold anything:
 
-    docs/
-      ...
-      **/
-        ignore fixtures/
-        *.pem any forbidden
+```layout
+docs/
+  ...
+  **/
+    ignore fixtures/
+    *.pem any forbidden
+```
 
 **Mirrors.** The first `{dir**}/` works like `**/`, and captures each folder's path from its own
 folder, such as `net/http`, or `.` for its own. A later one applies its lines at each of those
@@ -231,22 +268,58 @@ closest one that's left, if that's close enough:
   that choice.
 
 So test_api.py isn't a slip for a missing `test_db*.py`, but billing-runbok.md is one for
-billing-runbook.md, even if `{service}*.md` has it in place. The limit is that a slip which puts a
-file in place for another value gets no hint. With the services `api` and `app`, api's test that's
-misnamed test_app_login.py just counts for app.
+billing-runbook.md, even if `{service}*.md` has it in place.
 
-## Large trees
-A check's time goes by the size of the tree and of the report. A line that requires nothing, such as
-an `optional` or a `forbidden` one, can have millions of names, or apply in thousands of folders.
-Two things still take time for each name, in each folder:
-- A line that requires its names, even in an alternative that isn't picked. A mirror likewise goes
-  to each of its paths.
-- A line with several captured placeholders, if a later one has values that couldn't be read. The
-  earlier ones are then tried with all of theirs.
+## Limits
+These can let a mistake through:
+- **A known line can hide new trouble.** A known missing folder or wrong type hides what's owed
+  inside it, so mend those first. A known extra folder can fill up, unless a ban searches it.
+- **A mended violation can come back unnoticed** while its line is known. Save the report again
+  after you mend something.
+- **A badly misspelled placeholder is a new one, which obliges nothing,** as with `{srvce}` for
+  `{service}`, or `{evn}` for `{env}`. Try a new layout on a tree that should fail.
+- **`{service}-{env}.yaml` requires nothing if `{env}` is new.** Give it a count, such as
+  `at least 1`.
+- **Brackets, commas, `|` and `!` are plain text,** so `*.[pP]em forbidden` doesn't find a.pem.
+  Write a line for each spelling.
+- **`forbidden` covers only the kind that's written,** so where other entries are allowed, a link
+  named x.pem gets past `*.pem forbidden`. Write `*.pem any forbidden`.
 
-## What's proved and what's tested
-Each rule below is proved of the one step that's responsible for it, for every input, in runs that
-don't panic. These gaps apply to them all:
+These can fail a tree that you meant to pass:
+- **Known lines go out of date.** Most findings give a line's number, so an edit that renumbers the
+  layout makes them new. So is a "too many" whose entries change, even to fewer. Save the report
+  again.
+- **Two lines that list one folder call each other's entries extra,** as `*/` and `api/` do. Write
+  `*/ except api`, and put all that api holds under `api/`. Two `**/` lines do the same below their
+  own folder, so put their lines under one.
+- **A `one of` is picked for the whole folder, and not for each value,** so one service can't have
+  a.yaml while another has b.yml. Write one pattern, such as `{service}.y*ml exactly 1`, or put the
+  choice in each service's own folder.
+- **A file belongs to the longest value that it fits.** While the service `api-v2` exists,
+  api-v2-prod.yaml can't be api's. Use a separator that no value has, as in `{service}.*.yaml`.
+- **"Somewhere below" can't be said.** `LICENSE` under `**/` asks for one in every folder.
+- **`ignore .git/` doesn't cover a worktree's `.git` file,** so both example layouts fail there.
+  Write `ignore .git`.
+
+These only cost a hint or some time:
+- **A slip that puts a file in place for another value gets no hint.** With the services `api` and
+  `app`, api's test that's misnamed test_app_login.py just counts for app.
+- **Some lines take time for each of their names, in each folder.** Otherwise the time goes by the
+  size of the tree and of the report, even if an `optional` or `forbidden` line has millions of
+  names. The slow ones are a line that requires its names, even in an alternative that isn't picked,
+  and a mirror, which goes to each of its paths. So is a line with several captured placeholders,
+  until all the values of the later ones can be read.
+
+## What's proved and what's tested You can rely on the exit code to match what was found: it's
+proved that a check only passes if no violation is left and nothing is reported as unchecked, and
+that `--known` hides nothing but the lines in its file. The steps that match a name and pick an
+alternative are proved too, and so is that a folder which can't be listed is unchecked, and not
+taken for an empty one. The compiler checks that the program only reads files. That the steps
+together find every violation, and make none up, is only tested, on thousands of random trees. So
+are reading the layout and the disk, counting a line's entries and choosing the near misses.
+
+The rest of this section has the details. Each rule is proved of the one step that's responsible for
+it, for every input, in runs that don't panic. These gaps apply to them all:
 - That the walk through the tree gives each step the right things, and hands on what it finds, is
   mostly only tested.
 - Reading the command line and the layout, wording and printing a line, and which entries an
@@ -343,7 +416,7 @@ The compiler checks that the program only reads files, and the runtime keeps it 
 the working folder. That it follows no link in the tree is only tested. That a line only takes
 values for placeholders in its own name is checked at run time, as the layout is read.
 
-**The tests** compare the checker with a slow model on 15,000 random layouts and trees, of which
+**The tests** compare the checker with a slow model on 17,000 random layouts and trees, of which
 4,000 may have deep lines, and make their folders unreadable in turn. For several hundred small
 choices, a verdict that's reached without a folder is compared with the one for each of a few things
 that it might hold. So are the counts of a line whose entries may be in doubt. Name matching and

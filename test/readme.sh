@@ -3,36 +3,37 @@
 set -eu
 
 project=$(dirname "$0")/..
-mkdir tmp
+mkdir tmp empty
 ln -s "$PROGRAM" tmp/layout-check
 cp -R "$project/examples" .
 
-sed -n 's/^    \(.*tmp\/demo.*\)/\1/p' "$project/README.md" > commands
-sed -n '/^    services\/billing\/: /,/^$/s/^    //p' "$project/README.md" > expected
-[ -s expected ]
+# Puts each fenced block in a file such as 2.sh. Output has the number of the commands before it,
+# and a layout that's said to be in a file gets a .source with that file's name.
+awk '
+  /^```$/ { file = ""; next }
+  /^```/ {
+    kind = substr($1, 4)
+    if (kind != "text") number++
+    file = number "." kind
+    if ($2) print $2 > (number ".source")
+    next
+  }
+  file { print > file }' "$project/README.md"
 
-code=0
-sh -e commands > out 2>&1 || code=$?
-diff expected out
-[ "$code" = 1 ]
+# Every example but the build ends in a check that finds violations.
+examples=$(ls *.sh | sort -n | xargs grep -L '^stet build')
+[ "$(echo $examples | wc -w)" = 3 ]
+for commands in $examples; do
+  code=0
+  sh "$commands" > out 2>&1 || code=$?
+  diff "${commands%.sh}.text" out
+  [ "$code" = 1 ]
+done
 
-# Known violations, with the file outside the working folder.
-mkdir bin
-ln -s "$PROGRAM" bin/layout-check
-cp examples/services.layout tmp/demo/team.layout
-sed -n 's/^    \(layout-check .*team.layout.*\)/\1/p' "$project/README.md" > commands
-[ "$(wc -l < commands)" = 2 ]
-(PATH="$PWD/bin:$PATH" && cd tmp/demo && sh ../../commands) > out 2> err
-[ ! -s out ]
-[ "$(cat err)" = "layout-check: 7 violations" ]  # The layout is the seventh.
+for source in *.source; do diff "$(cat "$source")" "${source%.source}.layout"; done
 
-# The mirror and the ban.
-mkdir -p python/src/net/http python/tests python/docs/old
-(cd python/src && touch __init__.py net/__init__.py net/http/__init__.py net/http/client.py)
-touch python/tests/test_client.py python/docs/old/site.pem
-sed -n '/^    docs\/old\/site.pem: /,/^$/s/^    //p' "$project/README.md" > expected
-
-code=0
-"$PROGRAM" examples/python.layout python > out 2> err || code=$?
-diff expected out
-[ "$code" = 1 ]
+for layout in *.layout; do
+  code=0
+  "$PROGRAM" "$layout" empty > out 2>&1 || code=$?
+  [ "$code" -le 1 ] || { cat "$layout" out; exit 1; }
+done

@@ -36,6 +36,10 @@ expect 1 --known /dev/null layout tree < expected
 "$PROGRAM" --known /dev/stdin layout tree < expected
 cat expected | "$PROGRAM" --known /dev/stdin layout tree
 
+# The layout and the known lines can be outside the working folder.
+(cd tree && "$PROGRAM" --known ../expected ../layout) > out 2>&1
+[ ! -s out ]
+
 # A name that isn't UTF-8 can be captured, and can be written in the layout.
 odd=$(printf 'caf\351')
 mkdir -p "bytes/$odd"
