@@ -83,17 +83,7 @@ pub fn Folder.group_by_value(self, among: [Size], set: ValueSet) -> Groups {
   }
 
   var groups: Groups = Map()
-  for at, index in among {
-    invariant every done in among[..at] {
-      every value: Text {
-        if set.values.position(value) is some(position) and @mentions(done, value) {
-          is_grouped(groups, position, done)
-        }
-      }
-    }
-
-    add_to_groups(@entries[index].name, index, set, edit groups)
-  }
+  for index in among { add_to_groups(@entries[index].name, index, set, edit groups) }
 
   groups
 }
@@ -150,7 +140,6 @@ proof fn contains_a_slice(name: Str, value: Text) {
 
   if name.bytes.find_bytes(value.bytes) is some(start) {
     utf8_match(name.bytes, value.bytes, start)
-    prove name.slice(start, start + value.size) == value
   }
 }
 

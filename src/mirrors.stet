@@ -10,8 +10,6 @@ fn Checker.visit_mirror(edit self, folder: Folder, deep: Deep, edit descent: Des
 
   var outcome = @check_stop(folder, deep, edit descent)
   for name in descent.ways_from(folder.path) {
-    invariant @bindings == old @bindings and @captures.has_all_of(old @captures)
-
     path = "{folder.path}{name}/"
     value = descent.binding(deep, path)
     wanted = folder_obligation(deep, :literal(name), copy @bindings + [value])

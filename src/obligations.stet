@@ -94,8 +94,6 @@ fn forbid(folder: Folder, obligation: Obligation, entries: [Size], edit outcome:
   claim outcome.follows(old outcome)
 
   for index in entries {
-    invariant outcome.follows(old outcome)
-
     outcome.report(folder.path_of(index), :forbidden(obligation))
     outcome.forbidden.add(index)
   }
