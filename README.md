@@ -310,13 +310,14 @@ These only cost a hint or some time:
   and a mirror, which goes to each of its paths. So is a line with several captured placeholders,
   until all the values of the later ones can be read.
 
-## What's proved and what's tested You can rely on the exit code to match what was found: it's
-proved that a check only passes if no violation is left and nothing is reported as unchecked, and
-that `--known` hides nothing but the lines in its file. The steps that match a name and pick an
-alternative are proved too, and so is that a folder which can't be listed is unchecked, and not
-taken for an empty one. The compiler checks that the program only reads files. That the steps
-together find every violation, and make none up, is only tested, on thousands of random trees. So
-are reading the layout and the disk, counting a line's entries and choosing the near misses.
+## What's proved and what's tested
+You can rely on the exit code to match what was found: it's proved that a check only passes if no
+violation is left and nothing is reported as unchecked, and that `--known` hides nothing but the
+lines in its file. The steps that match a name and pick an alternative are proved too, and so is
+that a folder which can't be listed is unchecked, and not taken for an empty one. The compiler
+checks that the program only reads files. That the steps together find every violation, and make
+none up, is only tested, on thousands of random trees. So are reading the layout and the disk,
+counting a line's entries and choosing the near misses.
 
 The rest of this section has the details. Each rule is proved of the one step that's responsible for
 it, for every input, in runs that don't panic. These gaps apply to them all:
