@@ -99,3 +99,12 @@ test "an entry of a second alternative is extra, even in an open folder" with sc
     `
   expect_run(layout, files, broken("1 violation", lines))
 }
+
+test "if no alternative is there, the first is missing, and the note isn't counted" with scenarios {
+  layout = "one of\n  Makefile\n  build.sh\nsrc/\n"
+  lines = `
+    ./: note: no alternative fits (line 1), and the one on line 2 is closest
+    Makefile: missing: expected a file (line 2)
+    `
+  expect_run(layout, "src/main.c", broken("1 violation", lines))
+}

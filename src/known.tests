@@ -1,7 +1,7 @@
 import random
 import server/scenarios { CommandResult, main_host, run_command, write_file }
 import ./helpers { findings_of, services }
-import ./main { broken, refusal, with_tool, with_tree }
+import ./main { broken, expect_run, refusal, with_tool, with_tree }
 import ./samples { Batch }
 
 // The model goes by the printed lines alone.
@@ -65,6 +65,17 @@ test "only what's new is printed and counted, whatever else is in the file" with
     tests/search/: missing: expected a folder (line 5, service=search)
     `
   expect_knowing(saved, tested_services, files, broken("2 violations", lines))
+}
+
+test "a check only passes once no violation is left" with scenarios {
+  layout = "README.md\nsrc/\n"
+  expect_run(layout, "README.md src/main.c", CommandResult {})
+
+  files = "src/main.c notes.txt"
+  missing = "README.md: missing: expected a file (line 1)"
+  extra = "notes.txt{is_extra}"
+  expect_knowing("{missing}\n", layout, files, broken("1 violation", extra))
+  expect_knowing("{missing}\n{extra}\n", layout, files, CommandResult {})
 }
 
 test "a line is only known if all of it is the same" with scenarios {
